@@ -1,0 +1,60 @@
+// The command. Only this module reads files or prints.
+import cli
+import io
+import system
+import ./logs
+import ./messages { Message }
+
+type LogFiles = List<cli.FileOrDash> where it.size > 0
+
+// Joins cell logs into handover episodes, and says which went wrong and why.
+data Options {
+  files: LogFiles,  // CSV with the columns time, cell, number, event, peer_cell and peer_number
+}
+
+Options is cli.Cli { files as "LOG" }
+
+// The ways that a run can fail. Each one holds the message for the user.
+type Failure = bad_log(Text) | read_failed(Text) | write_failed(Text)
+
+fn read_logs(files: [cli.FileOrDash]) -> List<Message> {
+  var logged = List<Message>()
+  for index, file in files {
+    contents = (io.reader_or_stdin(file.path()).read_all()) catch e {
+      fail Failure.read_failed("{e}")
+    }
+
+    parsed = logs.parse(contents, index) catch e {
+      fail Failure.bad_log("{file.text()}:{e.line}: {e.reason}")
+    }
+
+    logged.append(parsed)
+  }
+
+  logged
+}
+
+fn run(options: Options) {
+  output = "{read_logs(options.files).size.with_noun("message", "messages")}\n"
+  io.with_stdout(printer => printer(output)) catch e {
+    fail Failure.write_failed("the output is incomplete: {e.text()}")
+  }
+}
+
+// Prints the message on standard error, with any control characters escaped, and returns the code.
+fn report_error(exit_code: u8, message: Str) -> u8 {
+  io.report(exit_code, "handovers: {system.unquoted_line(message)}")
+}
+
+fn main() -> u8 {
+  options = cli.read<Options>("handovers") catch e { return cli.report(e) }
+  run(options) catch failure {
+    return match failure {
+      :bad_log(message) => report_error(1, message)
+      :read_failed(message) => report_error(2, message)
+      :write_failed(message) => report_error(3, message)
+    }
+  }
+
+  0
+}

@@ -1,0 +1,23 @@
+// What the cells log.
+
+pub type Cell = Text
+
+// A temporary number in one cell. Over time, many connections have the same address.
+pub data Address { cell: Cell, number: Int }
+
+pub type Event =
+  | connect                       // A new connection got this number.
+  | prepare(target: Cell)         // The source asked a target to take the phone.
+  | admit(source: Address)        // The target set this number aside for the phone.
+  | reject(target: Cell)          // The source was told that the target won't take the phone.
+  | cancel(target: Cell)          // The source called the handover off.
+  | transfer(target: Address)     // The source told the phone to move.
+  | complete                      // The phone arrived in the target.
+  | failure                       // The cell lost the radio link.
+  | reconnect(previous: Address)  // A phone that had lost its link got this number.
+  | release                       // The number is free to be used again.
+
+// Where a message was read. `file` is a position in the list of logs.
+pub data Origin { file: Int, line: Int }
+
+pub data Message { at: Moment, address: Address, event: Event, origin: Origin }
