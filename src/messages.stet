@@ -21,3 +21,15 @@ pub type Event =
 pub data Origin { file: Int, line: Int }
 
 pub data Message { at: Moment, address: Address, event: Event, origin: Origin }
+
+// Whether the cell gives out the number with this event.
+pub fn Event.is_opening(self) -> Bool { self is :connect | :admit(_) | :reconnect(_) }
+
+// Whether the cell is serving the phone when it logs this. It may log the others before the phone
+// has come, or after it has gone.
+pub fn Event.shows_phone(self) -> Bool {
+  match self {
+    :connect | :reconnect(_) | :complete | :prepare(_) | :transfer(_) => true
+    :admit(_) | :reject(_) | :cancel(_) | :failure | :release => false
+  }
+}

@@ -1,0 +1,130 @@
+// Cuts the logs into legs. A leg is one connection's use of one temporary number in one cell.
+// Everything after this links legs, and never bare numbers.
+import ./messages { Address, Cell, Event, Message }
+
+pub type Leg { pub readonly messages: List<Message> } where messages.size > 0
+  claim every message in @messages { message.address == @messages[0].address }
+  // Nothing that's logged after a release belongs to the connection that was released.
+  claim every i in 1..@messages.size { @messages[i - 1].event is not :release }
+  // Nor does a leg go on when its number is given out again, even if the release wasn't logged.
+  claim every i in 1..@messages.size {
+    @messages[i].event is not :connect | :admit(_) | :reconnect(_)
+  }
+
+pub fn Leg.first(self) -> read Message { @messages[0] }
+pub fn Leg.last(self) -> read Message { @messages[@messages.size - 1] }
+pub fn Leg.address(self) -> read Address { @messages[0].address }
+pub fn Leg.is_released(self) -> Bool { @last().event is :release }
+
+pub fn Leg.failure(self) -> read Message? {
+  @messages.first_where(message => message.event is :failure)
+}
+
+pub fn Leg.has_ended(self) -> Bool { @is_released() or @failure() is not none }
+
+// Whether `next` can belong to the same connection as the event before it.
+fn continues(previous: Event, next: Event, has_failed: Bool) -> Bool {
+  if previous is :release or next.is_opening() { return false }
+  if next is :complete { return previous is :admit(_) }
+  not (has_failed and next.shows_phone())
+}
+
+// `ordered` has each address's messages together, from the earliest.
+fn cut(ordered: [Message]) -> List<Leg> {
+  // Each message is in exactly one leg.
+  claim result.flat_map(leg => leg.messages) == ordered
+
+  var legs = List<Leg>(), start = 0
+  while start < ordered.size {
+    leg = first_leg(ordered[start..])
+    start += leg.messages.size
+    legs.push(leg)
+  }
+
+  legs
+}
+
+fn first_leg(ordered: [Message]) -> Leg {
+  require ordered.size > 0
+  claim result.messages.size <= ordered.size and result.messages == ordered[..result.messages.size]
+
+  var end = 1, has_failed = false
+  while end < ordered.size and ordered[end].address == ordered[0].address {
+    if ordered[end - 1].event is :failure { has_failed = true }
+    if not continues(ordered[end - 1].event, ordered[end].event, has_failed) { break }
+    end += 1
+  }
+
+  Leg { messages: copy ordered[..end] }
+}
+
+// Leaves out a line that's logged twice in a row, or that's in two files which overlap. `ordered`
+// is one address's messages, from the earliest.
+fn without_repeats(ordered: [Message]) -> List<Message> {
+  var kept = List<Message>()
+  for instant in ordered.chunks_by(message => message.at) {
+    var first_file = Map<Event, Int>()
+    for index, message in instant {
+      is_overlap =
+        first_file.get_or_insert(message.event, message.origin.file) != message.origin.file
+      is_echo = index > 0 and instant[index - 1].event == message.event
+      if not is_overlap and not is_echo { kept.push(message) }
+    }
+  }
+
+  kept
+}
+
+pub type LegId = index of Legs.all
+
+// When a leg may have held its number. Where an opening or an ending wasn't logged, this reaches as
+// far as the number's neighboring leg, and is none if there's no such leg.
+data Tenure { leg: LegId, from: Moment?, until: Moment? }
+
+pub type Legs {
+  pub readonly all: List<Leg> = [],
+  tenures: Map<Address, List<Tenure>> = Map(),
+  log_ends: Map<Cell, Moment> = Map(),
+}
+
+// Messages with the same address and time keep the order that they're given in.
+pub fn Legs.new(take logged: List<Message>) -> Legs {
+  logged.sort_by(message => (message.address.cell[..], message.address.number, message.at))
+  var legs = Legs {}
+  for history in logged.chunks_by(message => message.address) {
+    for leg in take cut(without_repeats(history)) { legs.add(leg) }
+  }
+
+  legs
+}
+
+fn Legs.add(edit self, take leg: Leg) {
+  start = leg.first().at
+  end = leg.last().at
+  edit log_end = @log_ends.get_or_insert(leg.address().cell, end)
+  log_end = max(log_end, end)
+
+  edit tenures = @tenures.get_or_insert(leg.address(), [])
+  var from: Moment? = if leg.first().event.is_opening() { start } else { none }
+  if edit tenures.last() is some(previous) {
+    if previous.until is none { previous.until = start }
+    if from is none { from = @all[previous.leg].last().at }
+  }
+
+  until: Moment? = if leg.has_ended() { end } else { none }
+  @all.push(leg)
+  tenures.push(Tenure { leg: LegId.at(@all, @all.size - 1), from, until })
+}
+
+// Returns the legs that may have held the address at some time from `from` to `until`.
+pub fn Legs.holders(self, address: Address, from: Moment, until: Moment) -> List<LegId> {
+  tenures = @tenures.get(address) else return []
+  later = tenures[tenures.partition_point(tenure => tenure.until is some(end) and end < from)..]
+  count = later.partition_point(tenure => not (tenure.from is some(start) and start > until))
+  later[..count].map(tenure => tenure.leg)
+}
+
+// Whether the cell's log goes on until this moment, so that its silence means something.
+pub fn Legs.is_logged_until(self, cell: Str, moment: Moment) -> Bool {
+  @log_ends.get(cell) is some(end) and end >= moment
+}

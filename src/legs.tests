@@ -1,0 +1,52 @@
+import ./stories { story }
+
+// Each leg, as the times of its messages.
+fn times(logged: [Message]) -> Text {
+  "{Legs(logged).all.map(leg => leg.messages.map(message => message.at.ms()))}"
+}
+
+test "a number that's used after its release starts a new leg" {
+  next = each("connect", "admit B/1", "reconnect B/1", "prepare B", "failure", "cancel B")
+  expect times(story("1 A/1 connect; 2 A/1 release; 2 A/1 {next}")) == "[[1, 2], [2]]"
+}
+
+test "reuse is noticed even if the release wasn't logged" {
+  next = each("connect", "admit B/1", "reconnect B/1", "complete")
+  expect times(story("1 A/1 connect; 2 A/1 {next}")) == "[[1], [2]]"
+  expect times(story("1 A/1 failure; 2 A/1 cancel B; 3 A/1 prepare B")) == "[[1, 2], [3]]"
+}
+
+test "cells have their own numbers, and a log needn't be sorted" {
+  expect times(story("4 B/1 release; 3 A/1 failure; 5 A/2 failure; 2 B/1 connect; 1 A/1 connect"))
+    == "[[1, 3], [5], [2, 4]]"
+}
+
+test "a repeated line and an overlapping file add nothing" {
+  expect times(story("1 A/1 connect; 1 A/1 connect; 2 A/1 release")) == "[[1, 2]]"
+
+  first = story("1 A/1 connect; 1 A/1 release; 1 A/1 connect; 2 A/1 release")
+  var second = copy first
+  for edit message in second { message.origin.file = 1 }
+  expect times(first + second) == "[[1, 1], [1, 2]]"
+}
+
+test "a number's holders are found by time, and a gap in the log leaves both neighbors" {
+  legs = Legs(story("10 A/1 connect; 20 A/1 release; 30 A/1 connect; 50 A/1 complete"))
+  (from, until, expected) = each(
+    (0, 9, "[]"),
+    (10, 10, "[0]"),
+    (21, 29, "[]"),
+    (20, 30, "[0, 1, 2]"),
+    (40, 40, "[1, 2]"),
+    (51, 99, "[2]"),
+  )
+  found =
+    legs.holders(Address { cell: "A", number: 1 }, Moment.from_ms(from), Moment.from_ms(until))
+  expect "{found.map(id => Int(id))}" == expected
+}
+
+test "a cell's log lasts until its last message under any number" {
+  legs = Legs(story("30 A/1 connect; 10 A/2 connect; 99 B/1 connect"))
+  expect legs.is_logged_until("A", Moment.from_ms(30))
+  expect not legs.is_logged_until(each("A", "C"), Moment.from_ms(31))
+}

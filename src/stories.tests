@@ -1,0 +1,22 @@
+// A short way to write logs in tests. A story is lines such as "10 B/40 admit A/17", with a line
+// break or a semicolon between them. The first word is the time in milliseconds.
+import time
+import ./logs
+import ./messages { Message }
+
+pub fn story(text: Str) -> List<Message> {
+  var log = "time,cell,number,event,peer_cell,peer_number\n"
+  for line in text.replace(";", "\n").lines() {
+    words = line.words().list()
+    [ms, address, event, ..] = words else continue
+    at = Moment.from_ms(ms.to_int() else panic("a line starts with its time"))
+    log.add("{time.format(at)},{columns(address)},{event},{columns(words.get(3) else "")}\n")
+  }
+
+  logs.parse(log, 0)
+}
+
+fn columns(address: Str) -> Text {
+  (cell, number) = address.cut('/')
+  "{cell},{number else ""}"
+}
