@@ -1,0 +1,11 @@
+pub type Window = Duration where it >= 0s, "can't be negative"
+
+// The lengths of time that linking and judging depend on.
+pub data Windows {
+  early: Window,   // A drop at most this long after a handover is "just after" it.
+  bounce: Window,  // A handover back at most this long after a handover is a ping-pong.
+  link: Window,    // Two steps of one handover, or of one recovery, are at most this far apart.
+  skew: Window,    // Two cells' clocks differ by at most this much.
+}
+
+pub const defaults = Windows { early: 3s, bounce: 5s, link: 10s, skew: 50ms }
