@@ -1,0 +1,86 @@
+// Judges a dropped connection by its timing and by where the phone reconnected.
+import ./messages { Cell }
+import ./outcomes { Outcome }
+
+// The handover that brought the phone to a cell. If its completion wasn't logged, `at` is when the
+// phone was admitted, which is the earliest that it can have come.
+pub data Arrival { from: Cell?, at: Moment }
+
+// What the logs say about a drop.
+pub data Drop {
+  cell: Cell,
+  at: Moment,               // The earlier of the failure and the reconnection.
+  is_failure_logged: Bool,  // If not, the drop may have been well before `at`.
+  reconnected_in: Cell?,
+  arrival: Arrival?,
+  began_here: Bool,     // The phone connected or reconnected in this cell.
+  first_seen: Moment?,  // When the cell is first known to have served the phone.
+  leaving_for: Cell?,   // The target of a transfer that was under way.
+}
+
+// Which handover a drop counts against: the one into the cell, the one out of it, or neither.
+pub type Blame = arrival | transfer | neither
+
+pub data Verdict { blame: Blame, outcome: Outcome }
+
+spec fn is_just_after_handover(drop: Drop, early: Duration) -> Bool {
+  drop.arrival is some(arrival) and drop.at.micros() - arrival.at.micros() <= early.micros()
+}
+
+spec fn returned_to_old_cell(drop: Drop) -> Bool {
+  drop.arrival is some(arrival) and arrival.from is not none and drop.reconnected_in == arrival.from
+}
+
+pub fn judge(drop: Drop, early: Duration) -> Verdict {
+  // A drop just after a handover, followed by a return to the old cell, counts as too early, and
+  // nothing else makes a completed handover too early.
+  claim (result == Verdict { blame: :arrival, outcome: :too_early })
+    == (is_just_after_handover(drop, early) and returned_to_old_cell(drop))
+
+  // Nothing is judged without knowing where the phone reconnected.
+  claim if drop.reconnected_in is none { result.outcome is :unknown(_) }
+
+  // A handover isn't blamed for a drop long after it, or if it never began.
+  claim if result.blame is :arrival { is_just_after_handover(drop, early) }
+  claim if result.blame is :transfer { drop.leaving_for is not none }
+  claim if result.blame is :neither { result.outcome is :too_late | :same_cell | :unknown(_) }
+
+  // A phone that came back to the same cell never counts as moved too late.
+  claim if result.outcome is :too_late { drop.reconnected_in != drop.cell }
+
+  if drop.arrival is some(arrival) and drop.at - arrival.at <= early {
+    outcome = after_handover(drop, arrival)
+
+    // A newer transfer takes the blame, unless the phone went back to where it had just come from.
+    if outcome is :too_early or drop.leaving_for is none {
+      return Verdict { blame: :arrival, outcome }
+    }
+  }
+
+  if drop.leaving_for is some(target) {
+    return Verdict { blame: :transfer, outcome: during_handover(drop, target) }
+  }
+
+  Verdict { blame: :neither, outcome: without_handover(drop, early) }
+}
+
+fn after_handover(drop: Drop, arrival: Arrival) -> Outcome {
+  cell = drop.reconnected_in else return :unknown(:no_reconnection)
+  source = arrival.from else return :unknown(:no_source)
+  if cell == source { :too_early } else if cell == drop.cell { :same_cell } else { :wrong_cell }
+}
+
+fn during_handover(drop: Drop, target: Cell) -> Outcome {
+  cell = drop.reconnected_in else return :unknown(:no_reconnection)
+  if cell == drop.cell { :too_early } else if cell == target { :too_late } else { :wrong_cell }
+}
+
+fn without_handover(drop: Drop, early: Duration) -> Outcome {
+  cell = drop.reconnected_in else return :unknown(:no_reconnection)
+  if cell == drop.cell { return :same_cell }
+  if not drop.is_failure_logged { return :unknown(:no_failure) }
+
+  // Unless the phone had settled here, a handover that wasn't logged could be to blame.
+  had_settled = drop.began_here or (drop.first_seen is some(seen) and drop.at - seen > early)
+  if had_settled { :too_late } else { :unknown(:no_history) }
+}
