@@ -32,6 +32,13 @@ fn Request.accepts(self, event: Event) -> Bool {
 pub data Attempt { request: Request?, arrival: LegId? }
   where request is not none or arrival is not none
 
+// Returns the source's leg if this attempt is how the phone left it, given when the phone was known
+// to have reached the target.
+pub fn Attempt.vacated_leg(self, legs: Legs, reached: Moment, skew: Duration) -> LegId? {
+  id = try @request?.leg
+  if legs.all[id].last_seen() is some(seen) and seen.at > reached + skew { none } else { id }
+}
+
 // Each request is in one attempt, and so is each leg that began with a handover.
 pub fn find(legs: Legs, limits: Windows) -> List<Attempt> {
   var requests = List<Request>(), arrivals = List<LegId>()

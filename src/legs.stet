@@ -20,6 +20,15 @@ pub fn Leg.failure(self) -> read Message? {
   @messages.first_where(message => message.event is :failure)
 }
 
+// The first and last messages that show the cell serving the phone.
+pub fn Leg.first_seen(self) -> read Message? {
+  @messages.first_where(message => message.event.shows_phone())
+}
+
+pub fn Leg.last_seen(self) -> read Message? {
+  @messages.last_where(message => message.event.shows_phone())
+}
+
 pub fn Leg.has_ended(self) -> Bool { @is_released() or @failure() is not none }
 
 // Whether `next` can belong to the same connection as the event before it.

@@ -1,0 +1,94 @@
+// Links each reconnection to the leg that dropped. The phone gives its old cell and number, but by
+// then that number may have been released and given to another phone.
+import ./attempts { Attempt }
+import ./legs { Leg, LegId, Legs }
+import ./matching
+import ./outcomes { Gap }
+import ./windows { Windows }
+
+// A reconnection that can't be linked. `leg` is the one that it opened.
+pub data Stray { leg: LegId, gap: Gap }
+
+pub data Reconnections {
+  next_leg: Map<LegId, LegId>,  // By the leg that dropped.
+  strays: List<Stray>,
+  // For each leg, the earliest reconnection that may be its phone's, whether or not it's linked.
+  suspected: Map<LegId, Moment>,
+}
+
+// What a cell's log says about one recent holder of the number.
+type Standing =
+  | failed      // Its link failed at about that time.
+  | silent      // It could have dropped without the cell logging it.
+  | carried_on  // It kept the number until well after the reconnection.
+  | released    // It had already ended, with no sign of trouble.
+
+// Returns the position of the holder that reconnected, unless that would be a guess.
+fn choose(holders: [Standing]) -> Int? {
+  // A connection that ended normally is never continued by a later reconnection.
+  claim if result is some(chosen) {
+    0 <= chosen < holders.size and holders[chosen] is not :released
+  }
+
+  // No holder is chosen over another that could have dropped.
+  claim if result is some(chosen) {
+    every i in 0..holders.size { i == chosen or holders[i] is :carried_on | :released }
+  }
+
+  if holders.size == 1 {
+    return if holders[0] is :released { none } else { 0 }
+  }
+
+  chosen = try holders.find(:failed)
+  if holders.has(:silent) or holders[chosen + 1..].has(:failed) { none } else { chosen }
+}
+
+// Returns none if the log shows that the leg's phone can't be the one that reconnected `at`.
+fn standing(leg: Leg, at: Moment, limits: Windows) -> Standing? {
+  if leg.last_seen() is some(seen) and seen.at > at + limits.skew { return none }
+  if leg.failure() is some(failure) {
+    return if (failure.at - at).abs() <= limits.link { :failed } else { none }
+  }
+
+  // A source may release a phone that it has told to move, and never learn that it was lost.
+  if leg.last_seen() is some(seen) and seen.event is :transfer(_) and at - seen.at <= limits.link {
+    return :silent
+  }
+
+  if leg.is_released() and leg.last().at < at - limits.skew { return :released }
+  if leg.last().at - at > limits.link { :carried_on } else { :silent }
+}
+
+pub fn link(legs: Legs, tried: [Attempt], limits: Windows) -> Reconnections {
+  vacated = Set.of(tried.filter_map(attempt => {
+    seen = try legs.all[try attempt.arrival].first_seen()
+    attempt.vacated_leg(legs, seen.at, limits.skew)
+  }))
+
+  var links = List<(LegId, LegId)>(), strays = List<Stray>(), suspected = Map<LegId, Moment>()
+  for id: LegId, leg in legs.all {
+    :reconnect(previous) = leg.first().event else continue
+    at = leg.first().at
+    holders =
+      legs.holders(previous, at - limits.link, at + limits.skew).filter(holder => holder != id)
+    suspects = holders
+      .filter(holder => not vacated.has(holder))
+      .filter_map(holder => (holder, try standing(legs.all[holder], at, limits)))
+    for (holder, _) in suspects { suspected[holder] = min(at, suspected.get(holder) else at) }
+
+    if choose(suspects.map(suspect => suspect.1)) is some(chosen) {
+      links.push((suspects[chosen].0, id))
+    }
+
+    strays.push(Stray {
+      leg: id,
+      gap: if holders.is_empty() { :no_connection } else { :unclear_number },
+    })
+  }
+
+  // Each reconnection is a stray until its link is known to have no rival.
+  next_leg = Map.of_pairs(matching.one_to_one(links))
+  linked = Set.of(next_leg.values())
+  strays.retain(stray => not linked.has(stray.leg))
+  Reconnections { next_leg, strays, suspected }
+}

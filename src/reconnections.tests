@@ -1,0 +1,49 @@
+import ./stories { story }
+
+// A phone reconnects at 5000 and gives A/1. Returns when the leg that it's linked to began, or else
+// why it isn't linked.
+fn linked_to(text: Str) -> Text {
+  all_legs = Legs(story("{text}; 5000 C/9 reconnect A/1"))
+  found = link(all_legs, attempts.find(all_legs, windows.defaults), windows.defaults)
+  starts = found.next_leg.keys().map(id => "{all_legs.all[id].first().at.ms()}")
+  (starts + found.strays.map(stray => "{stray.gap.name}")).join(" ")
+}
+
+test "the number's only holder is linked, whenever its cell notices the failure" {
+  noticed = each("4000 A/1 failure; 4001 A/1 release", "6000 A/1 failure", "5020 A/1 release", "")
+  expect linked_to("7 A/1 connect; {noticed}") == "7"
+}
+
+test "a phone that was released on its way to another cell is linked" {
+  expect linked_to("7 A/1 connect; 4000 A/1 transfer B/2; 4500 A/1 release") == "7"
+}
+
+test "a connection that ended normally, moved on or failed long ago isn't linked" {
+  expect linked_to("7 A/1 connect; 4000 A/1 release") == "unclear_number"
+  expect linked_to("7 A/1 transfer B/2; 50 B/2 complete") == "unclear_number"
+  expect linked_to("-5000 A/1 failure") == "-5000"
+  expect linked_to("-5001 A/1 failure") == "no_connection"
+}
+
+test "the holder that failed is linked, and not the one before or after it" {
+  expect linked_to("7 A/1 connect; 8 A/1 release; 9 A/1 connect; 4000 A/1 failure") == "9"
+
+  later = each("6000 A/1 prepare B", "60000 A/1 release", "60000 A/1 failure")
+  expect linked_to("7 A/1 connect; 8 A/1 failure; 9 A/1 release; 10 A/1 connect; {later}") == "7"
+}
+
+test "neither of two holders that could have dropped is linked" {
+  (first, second) = each(("8 A/1 failure", "11 A/1 failure"), ("8 A/1 failure", ""), ("", ""))
+  expect linked_to("7 A/1 connect; {first}; 9 A/1 release; 10 A/1 connect; {second}")
+    == "unclear_number"
+}
+
+test "two reconnections can't both continue one leg" {
+  expect linked_to("7 A/1 connect; 8 A/1 failure; 4000 B/3 reconnect A/1")
+    == "unclear_number unclear_number"
+}
+
+test "a phone may be given its old number again" {
+  expect linked_to("-9000 A/1 connect; -8000 A/1 failure; -7000 A/1 reconnect A/1; 8 A/1 failure")
+    == "-9000 -7000"
+}
