@@ -20,6 +20,10 @@ pub fn Leg.failure(self) -> read Message? {
   @messages.first_where(message => message.event is :failure)
 }
 
+pub fn Leg.completion(self) -> read Message? {
+  @messages.first_where(message => message.event is :complete)
+}
+
 // The first and last messages that show the cell serving the phone.
 pub fn Leg.first_seen(self) -> read Message? {
   @messages.first_where(message => message.event.shows_phone())

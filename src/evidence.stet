@@ -1,0 +1,149 @@
+// The linked legs, and what they say about each drop.
+import ./attempts { Attempt, Request }
+import ./drops { Arrival, Drop, Verdict }
+import ./legs { Leg, LegId, Legs }
+import ./messages { Cell, Message }
+import ./outcomes { Outcome }
+import ./reconnections { Reconnections }
+import ./windows { Windows }
+
+pub type AttemptId = index of Evidence.attempts
+
+pub type Evidence {
+  pub readonly limits: Windows,
+  pub readonly legs: Legs,
+  pub readonly attempts: List<Attempt>,
+  pub readonly reconnections: Reconnections,
+  attempt_into: Map<LegId, AttemptId> = Map(),
+  attempts_from: Map<LegId, List<AttemptId>> = Map(),
+}
+
+pub fn Evidence.new(take logged: List<Message>, limits: Windows) -> Evidence {
+  cut = Legs(logged)
+  tried = attempts.find(cut, limits)
+  linked = reconnections.link(cut, tried, limits)
+  var evidence = Evidence { limits, legs: cut, attempts: tried, reconnections: linked }
+  for id: AttemptId, attempt in evidence.attempts {
+    if attempt.arrival is some(leg) { evidence.attempt_into[leg] = id }
+    if attempt.request is some(request) {
+      evidence.attempts_from.get_or_insert(request.leg, []).push(id)
+    }
+  }
+
+  evidence
+}
+
+pub fn Evidence.leg(self, id: LegId) -> read Leg { @legs.all[id] }
+
+// The attempts to move the phone out of this leg, from the earliest.
+pub fn Evidence.departures(self, id: LegId) -> [AttemptId] { @attempts_from.get(id) else return [] }
+
+pub fn Evidence.source(self, attempt: Attempt) -> Cell? {
+  if attempt.request is some(request) { return request.first().address.cell }
+  :admit(source) = @leg(try attempt.arrival).first().event else return none
+  source.cell
+}
+
+pub fn Evidence.target(self, attempt: Attempt) -> Cell {
+  if attempt.request is some(request) { return request.target }
+  @leg(attempt.arrival else panic("an attempt has at least one side")).address().cell
+}
+
+pub fn Evidence.completion(self, attempt: Attempt) -> read Message? {
+  @leg(try attempt.arrival).completion()
+}
+
+fn Evidence.reconnection(self, id: LegId) -> read Message? {
+  @leg(try @reconnections.next_leg.get(id)).first()
+}
+
+// By when the phone is known to have reached the target. Even if the target never saw it, the phone
+// may have named the target as its last cell when it reconnected.
+pub fn Evidence.reached(self, attempt: Attempt) -> Moment? {
+  id = try attempt.arrival
+  @leg(id).first_seen()?.at else @reconnection(id)?.at
+}
+
+// Whether the phone left this leg by a handover.
+pub fn Evidence.has_left(self, id: LegId) -> Bool {
+  @departures(id).any(departure => {
+    attempt = @attempts[departure]
+    @reached(attempt) is some(at) and attempt.vacated_leg(@legs, at, @limits.skew) is not none
+  })
+}
+
+// A drop that has been judged.
+pub data Incident {
+  drop: Drop,
+  outcome: Outcome,
+  blamed: AttemptId?,
+  under_way: List<AttemptId>,  // The attempts to move the phone that hadn't ended yet.
+  messages: List<Message>,     // The failure and the reconnection.
+}
+
+// Returns the drop that ended this leg, if one did.
+pub fn Evidence.incident(self, id: LegId) -> Incident? {
+  leg = @leg(id)
+  reconnection = @reconnection(id)
+
+  // A target that gives up waiting for a phone had no connection to drop.
+  was_never_used = leg.first().event is :admit(_) and leg.first_seen() is none
+  if was_never_used and reconnection is none { return none }
+
+  var signs = List<Message>()
+  if leg.failure() is some(failure) { signs.push(failure) }
+  if reconnection is some(message) { signs.push(message) }
+  at = try signs.map(message => message.at).min()
+
+  under_way = @departures(id).filter(departure => is_under_way(@request(departure), at, @limits))
+  transferring = under_way.last_where(departure => {
+    @request(departure).transfer() is some(transfer) and leg.last_seen() == transfer
+  })
+
+  drop = Drop {
+    cell: leg.address().cell,
+    at,
+    is_failure_logged: leg.failure() is not none,
+    reconnected_in: reconnection?.address.cell,
+    arrival: @arrival(id),
+    began_here: leg.first().event is :connect | :reconnect(_),
+    first_seen: leg.first_seen()?.at,
+    leaving_for: transferring.map(departure => @target(@attempts[departure])),
+  }
+
+  verdict = if @has_left(id) {
+    Verdict { blame: :neither, outcome: :unknown(:already_left) }
+  } else {
+    drops.judge(drop, @limits.early)
+  }
+
+  blamed: AttemptId? = match verdict.blame {
+    :arrival => @attempt_into.get(id)
+    :transfer => transferring
+    // If the right cell was already being prepared, that attempt is the one that came too late.
+    :neither if verdict.outcome is :too_late =>
+      under_way.last_where(departure => drop.reconnected_in == @request(departure).target)
+    :neither => none
+  }
+
+  Incident { drop, outcome: verdict.outcome, blamed, under_way, messages: signs }
+}
+
+fn Evidence.request(self, departure: AttemptId) -> read Request {
+  @attempts[departure].request else panic("a departure comes from a request")
+}
+
+fn Evidence.arrival(self, id: LegId) -> Arrival? {
+  attempt = @attempts[try @attempt_into.get(id)]
+  Arrival { from: @source(attempt), at: @completion(attempt)?.at else @leg(id).first().at }
+}
+
+// A source cancels its request once it learns of the drop, so only an earlier cancel counts.
+fn is_under_way(request: Request, at: Moment, limits: Windows) -> Bool {
+  if request.ending() is some(ending)
+      and (ending.event is :reject(_) or ending.at < at - limits.skew) {
+    return false
+  }
+
+  at - (request.transfer()?.at else request.first().at) <= limits.link
+}
