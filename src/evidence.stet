@@ -95,7 +95,10 @@ pub fn Evidence.incident(self, id: LegId) -> Incident? {
   if reconnection is some(message) { signs.push(message) }
   at = try signs.map(message => message.at).min()
 
-  under_way = @departures(id).filter(departure => is_under_way(@request(departure), at, @limits))
+  under_way = @departures(id).filter(departure => {
+    @reached(@attempts[departure]) is none and is_under_way(@request(departure), at, @limits)
+  })
+
   transferring = under_way.last_where(departure => {
     @request(departure).transfer() is some(transfer) and leg.last_seen() == transfer
   })

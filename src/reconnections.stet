@@ -71,15 +71,15 @@ pub fn link(legs: Legs, tried: [Attempt], limits: Windows) -> Reconnections {
     at = leg.first().at
     holders =
       legs.holders(previous, at - limits.link, at + limits.skew).filter(holder => holder != id)
-    suspects = holders
+    var suspects = holders
       .filter(holder => not vacated.has(holder))
       .filter_map(holder => (holder, try standing(legs.all[holder], at, limits)))
-    for (holder, _) in suspects { suspected[holder] = min(at, suspected.get(holder) else at) }
-
     if choose(suspects.map(suspect => suspect.1)) is some(chosen) {
       links.push((suspects[chosen].0, id))
+      suspects = [suspects[chosen]]
     }
 
+    for (holder, _) in suspects { suspected[holder] = min(at, suspected.get(holder) else at) }
     strays.push(Stray {
       leg: id,
       gap: if holders.is_empty() { :no_connection } else { :unclear_number },

@@ -1,0 +1,176 @@
+// An episode is a handover attempt with the drop that's blamed on it, if any, or else a drop that's
+// blamed on no attempt.
+import ./evidence { AttemptId, Evidence, Incident }
+import ./legs { LegId }
+import ./messages { Cell, Event, Message }
+import ./outcomes { Gap, Outcome }
+import ./reconnections { Stray }
+
+// For a drop with no attempt, `from` is where the phone dropped and `to` is where it reconnected.
+pub data Episode {
+  attempt: AttemptId?,
+  from: Cell?,
+  to: Cell?,
+  reconnected_in: Cell?,
+  outcome: Outcome,
+  at: Moment,  // When the attempt began, or else when the phone dropped.
+  timeline: List<Message>,
+}
+
+type Incidents = Map<LegId, Incident>
+
+// Returns the episodes, from the earliest.
+pub fn build(facts: Evidence) -> List<Episode> {
+  // Each attempt is in exactly one episode, and so has exactly one outcome.
+  claim every id: AttemptId {
+    if Int(id) < facts.attempts.size { result.count(episode => episode.attempt == id) == 1 }
+  }
+
+  var incidents = Incidents()
+  for id: LegId, _ in facts.legs.all {
+    if facts.incident(id) is some(incident) { incidents[id] = incident }
+  }
+
+  var built = List<Episode>()
+  for id: AttemptId, _ in facts.attempts { built.push(of_attempt(facts, incidents, id)) }
+  for id, incident in incidents {
+    if incident.blamed is none { built.push(of_drop(facts, id, incident)) }
+  }
+
+  for stray in facts.reconnections.strays { built.push(of_stray(facts, stray)) }
+  built.sort_by(episode => episode.at)
+  built
+}
+
+fn of_attempt(facts: Evidence, incidents: Incidents, id: AttemptId) -> Episode {
+  claim result.attempt == id
+
+  attempt = facts.attempts[id]
+  var timeline = List<Message>(), sides = List<LegId>()
+  if attempt.request is some(request) {
+    timeline.extend(request.messages)
+    sides.push(request.leg)
+  }
+
+  if attempt.arrival is some(leg) {
+    timeline.append(facts.leg(leg).messages.filter(message => {
+      message.event is :admit(_) | :complete
+        or (message.event is :failure and not incidents.has(leg))
+    }))
+
+    sides.push_unique(leg)
+  }
+
+  at = timeline.map(message => message.at).min() else panic("an attempt has a message")
+  blaming = sides.filter(leg => incidents.get(leg) is some(incident) and incident.blamed == id)
+  if blaming.size > 1 {
+    panic("a phone can't drop both before and after it reaches the target")
+  }
+
+  var outcome = outcome_without_drop(facts, incidents, id), reconnected_in: Cell? = none
+  if blaming.first() is some(leg) and incidents.get(leg) is some(incident) {
+    outcome = incident.outcome
+    reconnected_in = incident.drop.reconnected_in
+    timeline.extend(incident.messages)
+  }
+
+  Episode {
+    attempt: id,
+    from: facts.source(attempt),
+    to: facts.target(attempt),
+    reconnected_in,
+    outcome,
+    at,
+    timeline: in_order(timeline),
+  }
+}
+
+fn outcome_without_drop(facts: Evidence, incidents: Incidents, id: AttemptId) -> Outcome {
+  attempt = facts.attempts[id]
+  if attempt.arrival is some(leg) and facts.completion(attempt) is some(completion) {
+    if facts.source(attempt) is none { return :unknown(:no_source) }
+    gap = doubt_about_stay(facts, incidents, leg, completion.at) else return :succeeded
+    return :unknown(gap)
+  }
+
+  if facts.reached(attempt) is not none { return :unknown(:no_completion) }
+
+  request = attempt.request else return :unknown(:no_transfer)
+  if incidents.get(request.leg) is some(incident) and incident.under_way.has(id) {
+    return :interrupted
+  }
+
+  if request.ending() is some(ending) {
+    return if ending.event is :reject(_) { :rejected } else { :canceled }
+  }
+
+  :unknown(if request.transfer() is none { :no_transfer } else { :no_completion })
+}
+
+// Success takes evidence too. Returns what keeps us from ruling out a drop just after the handover.
+fn doubt_about_stay(facts: Evidence, incidents: Incidents, id: LegId, arrived: Moment) -> Gap? {
+  leg = facts.leg(id)
+  safe_after = arrived + facts.limits.early
+  if facts.has_left(id) or (leg.last_seen() is some(seen) and seen.at > safe_after) { return none }
+
+  if incidents.get(id) is some(incident) and incident.drop.at <= safe_after {
+    // This drop is blamed on a newer transfer, which is only certain if it could be judged.
+    :unknown(gap) = incident.outcome else return none
+    return gap
+  }
+
+  if facts.reconnections.suspected.get(id) is some(reconnected) {
+    if reconnected <= safe_after { return :unclear_number }
+    if leg.failure() is none and reconnected <= safe_after + facts.limits.link {
+      return :no_failure
+    }
+  }
+
+  if leg.has_ended() or facts.legs.is_logged_until(leg.address().cell, safe_after) { return none }
+  :log_ends
+}
+
+fn of_drop(facts: Evidence, id: LegId, incident: Incident) -> Episode {
+  var timeline = incident.messages
+  if facts.leg(id).first_seen() is some(seen) { timeline.push(seen) }
+  Episode {
+    attempt: none,
+    from: incident.drop.cell,
+    to: incident.drop.reconnected_in,
+    reconnected_in: incident.drop.reconnected_in,
+    outcome: incident.outcome,
+    at: incident.drop.at,
+    timeline: in_order(timeline),
+  }
+}
+
+fn of_stray(facts: Evidence, stray: Stray) -> Episode {
+  message = facts.leg(stray.leg).first()
+  :reconnect(previous) = message.event else panic("a stray is a reconnection")
+  Episode {
+    attempt: none,
+    from: previous.cell,
+    to: message.address.cell,
+    reconnected_in: message.address.cell,
+    outcome: :unknown(stray.gap),
+    at: message.at,
+    timeline: [message],
+  }
+}
+
+// Messages with the same time are shown in the order in which a handover sends them.
+table step(event: Event) -> Int {
+  :connect                => 0
+  :prepare(_)             => 1
+  :admit(_) or :reject(_) => 2
+  :transfer(_)            => 3
+  :complete               => 4
+  :failure                => 5
+  :reconnect(_)           => 6
+  :cancel(_) or :release  => 7
+}
+
+fn in_order(take timeline: List<Message>) -> List<Message> {
+  timeline.sort_by(message => (message.at, step(message.event)))
+  timeline
+}

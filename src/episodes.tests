@@ -1,0 +1,78 @@
+import ./stories { handed_over, story, transferred }
+import ./windows
+
+fn episodes_of(text: Str) -> List<Episode> { build(Evidence(story(text), windows.defaults)) }
+
+fn judged(text: Str) -> Text {
+  episodes_of(text).map(e => "{e.from else "?"}>{e.to else "?"} {e.outcome}").join("; ")
+}
+
+test "a handover succeeds if the phone stays, hangs up or moves on" {
+  expect judged("{handed_over}; {each("4000 B/7 connect", "1100 B/2 release")}") == "A>B succeeded"
+  expect judged("{handed_over}; 1100 B/2 transfer C/3; 1200 C/3 complete; 1300 C/3 release")
+    == "A>B succeeded; B>C succeeded"
+}
+
+test "a drop just after a handover is that attempt's outcome, and a later one is its own episode" {
+  dropped = "{handed_over}; 1500 B/2 failure"
+  expect judged("{dropped}; 1600 A/3 reconnect B/2") == "A>B too_early"
+  expect judged("{dropped}; 1600 C/3 reconnect B/2") == "A>B wrong_cell"
+  expect judged("{dropped}; 1600 B/3 reconnect B/2") == "A>B same_cell"
+  expect judged("{handed_over}; 8000 B/2 failure; 8100 A/3 reconnect B/2")
+    == "A>B succeeded; B>A too_late"
+}
+
+test "a failed transfer doesn't spoil the handover before it" {
+  onward = "{handed_over}; 1100 B/2 transfer C/3; 1200 B/2 failure"
+  expect judged("{onward}; 1300 C/4 reconnect B/2") == "A>B succeeded; B>C too_late"
+  expect judged(onward) == "A>B unknown(no_reconnection); B>C unknown(no_reconnection)"
+}
+
+test "an attempt may be rejected, canceled or interrupted" {
+  prepared = "0 A/1 connect; 10 A/1 prepare B"
+  expect judged("{prepared}; 20 A/1 reject B") == "A>B rejected"
+  expect judged("{prepared}; 20 A/1 cancel B") == "A>B canceled"
+  expect judged("{prepared}; 20 A/1 failure; 21 A/1 cancel B; 300 C/2 reconnect A/1")
+    == "A>B interrupted; A>C too_late"
+}
+
+test "a completion outweighs a cancel that crossed it" {
+  expect judged("{handed_over}; 990 A/1 cancel B; 9000 B/2 release") == "A>B succeeded"
+}
+
+test "missing evidence is unknown, and says what's missing" {
+  expect judged("0 A/1 prepare B") == "A>B unknown(no_transfer)"
+  expect judged(transferred) == "A>B unknown(no_completion)"
+  expect judged("{handed_over}; 3999 B/7 connect") == "A>B unknown(log_ends)"
+  expect judged("{handed_over}; 1500 B/2 failure") == "A>B unknown(no_reconnection)"
+  expect judged("0 B/2 complete; 9000 B/2 release") == "?>B unknown(no_source)"
+  expect judged("0 A/1 failure") == "A>? unknown(no_reconnection)"
+  expect judged("0 A/1 failure; 100 B/2 reconnect A/1") == "A>B unknown(no_history)"
+  expect judged("100 B/2 reconnect A/1") == "A>B unknown(no_connection)"
+  expect judged("{handed_over}; 6000 A/3 reconnect B/2; 6010 B/2 release")
+    == "A>B unknown(no_failure); B>A unknown(no_failure)"
+}
+
+test "the next holder's drop isn't blamed on the last holder's handover" {
+  expect judged("""
+    {handed_over}; 1100 B/2 release
+    1200 B/2 connect; 1300 B/2 failure; 1400 A/3 reconnect B/2
+    """)
+    == "A>B succeeded; B>A too_late"
+  expect judged("{handed_over}; 1100 B/2 release; 1400 A/3 reconnect B/2")
+    == "A>B unknown(unclear_number); B>A unknown(unclear_number)"
+}
+
+test "drops on both sides of a handover aren't both blamed on it" {
+  expect judged("""
+    {transferred}; 1000 B/2 complete; 1100 A/1 transfer B/2; 1200 A/1 failure
+    1500 B/2 failure; 1600 A/3 reconnect B/2
+    """)
+    == "A>B too_early; A>? unknown(no_reconnection)"
+}
+
+test "a timeline has both cells' messages, in order" {
+  [episode] = episodes_of("{handed_over}; 1500 B/2 failure; 1600 A/3 reconnect B/2")
+    else panic("there's one episode")
+  expect episode.timeline.map(message => message.at.ms()) == [900, 910, 920, 1000, 1500, 1600]
+}
