@@ -1,5 +1,6 @@
 // An episode is a handover attempt with the drop that's blamed on it, if any, or else a drop that's
 // blamed on no attempt.
+import ./attempts { Attempt }
 import ./evidence { AttemptId, Evidence, Incident }
 import ./legs { LegId }
 import ./messages { Cell, Event, Message }
@@ -46,32 +47,18 @@ fn of_attempt(facts: Evidence, incidents: Incidents, id: AttemptId) -> Episode {
   claim result.attempt == id
 
   attempt = facts.attempts[id]
-  var timeline = List<Message>(), sides = List<LegId>()
-  if attempt.request is some(request) {
-    timeline.extend(request.messages)
-    sides.push(request.leg)
-  }
-
-  if attempt.arrival is some(leg) {
-    timeline.append(facts.leg(leg).messages.filter(message => {
-      message.event is :admit(_) | :complete
-        or (message.event is :failure and not incidents.has(leg))
-    }))
-
-    sides.push_unique(leg)
-  }
-
+  var timeline = steps_of(facts, incidents, attempt), reconnected_in: Cell? = none
   at = timeline.map(message => message.at).min() else panic("an attempt has a message")
-  blaming = sides.filter(leg => incidents.get(leg) is some(incident) and incident.blamed == id)
-  if blaming.size > 1 {
-    panic("a phone can't drop both before and after it reaches the target")
-  }
 
-  var outcome = outcome_without_drop(facts, incidents, id), reconnected_in: Cell? = none
-  if blaming.first() is some(leg) and incidents.get(leg) is some(incident) {
-    outcome = incident.outcome
+  outcome: Outcome = if blaming(incidents, id, attempt) is some(incident) {
     reconnected_in = incident.drop.reconnected_in
     timeline.extend(incident.messages)
+    incident.outcome
+  } else if facts.quick_return(attempt) is some(back) {
+    timeline.append(steps_of(facts, incidents, facts.attempts[back]))
+    :ping_pong
+  } else {
+    outcome_without_drop(facts, incidents, id)
   }
 
   Episode {
@@ -83,6 +70,33 @@ fn of_attempt(facts: Evidence, incidents: Incidents, id: AttemptId) -> Episode {
     at,
     timeline: in_order(timeline),
   }
+}
+
+// What the source and the target logged about the handover itself.
+fn steps_of(facts: Evidence, incidents: Incidents, attempt: Attempt) -> List<Message> {
+  var steps = List<Message>()
+  if attempt.request is some(request) { steps.extend(request.messages) }
+  if attempt.arrival is some(id) {
+    leg = facts.leg(id)
+    steps.append(leg.messages.filter(message => message.event is :admit(_) | :complete))
+
+    // A failure that isn't a drop means that the target gave up waiting for the phone.
+    if leg.failure() is some(failure) and not incidents.has(id) { steps.push(failure) }
+  }
+
+  steps
+}
+
+// Returns the drop that's blamed on this attempt.
+fn blaming(incidents: Incidents, id: AttemptId, attempt: Attempt) -> read Incident? {
+  sides = [attempt.request?.leg, attempt.arrival]
+    .filter_map(side => side)
+    .filter(leg => incidents.get(leg) is some(incident) and incident.blamed == id)
+  if sides.size > 1 {
+    panic("a phone can't drop both before and after it reaches the target")
+  }
+
+  incidents.get(try sides.first())
 }
 
 fn outcome_without_drop(facts: Evidence, incidents: Incidents, id: AttemptId) -> Outcome {

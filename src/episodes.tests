@@ -76,3 +76,35 @@ test "a timeline has both cells' messages, in order" {
     else panic("there's one episode")
   expect episode.timeline.map(message => message.at.ms()) == [900, 910, 920, 1000, 1500, 1600]
 }
+
+// A handover that completes at this time.
+fn hop(at: Int, from: Str, to: Str) -> Text {
+  "{at - 30} {to} admit {from}; {at - 20} {from} transfer {to}; {at} {to} complete"
+    + "; {at + 10} {from} release"
+}
+
+test "a handover that's soon undone is a ping-pong" {
+  expect judged("{handed_over}; {hop(6000, "B/2", "A/1")}; 9000 A/1 release")
+    == "A>B ping_pong; B>A succeeded"
+  expect judged("{handed_over}; {hop(6001, "B/2", "A/1")}; 9000 A/1 release")
+    == "A>B succeeded; B>A succeeded"
+}
+
+test "in a run of bounces, each handover but the last is a ping-pong" {
+  expect judged("""
+    {handed_over}; {hop(2000, "B/2", "A/1")}; {hop(3000, "A/1", "B/2")}; 9000 B/2 release
+    """)
+    == "A>B ping_pong; B>A ping_pong; A>B succeeded"
+}
+
+test "another phone that goes the other way isn't a bounce, even with the same number" {
+  expect judged("""
+    {handed_over}; 1100 B/2 release; 1200 B/2 connect; {hop(2000, "B/2", "A/1")}; 9000 A/1 release
+    """)
+    == "A>B succeeded; B>A succeeded"
+}
+
+test "a ping-pong's timeline shows the way back" {
+  episode = episodes_of("{handed_over}; {hop(2000, "B/2", "A/1")}")[0]
+  expect episode.timeline.map(message => message.at.ms()) == [900, 910, 920, 1000, 1970, 1980, 2000]
+}

@@ -72,6 +72,17 @@ pub fn Evidence.has_left(self, id: LegId) -> Bool {
   })
 }
 
+// Returns the handover that soon took the same phone back to this attempt's source.
+pub fn Evidence.quick_return(self, attempt: Attempt) -> AttemptId? {
+  arrived = try @completion(attempt)
+  source = try @source(attempt)
+  @departures(try attempt.arrival).first_where(departure => {
+    back = @attempts[departure]
+    returned = @completion(back) else return false
+    @target(back) == source and returned.at - arrived.at <= @limits.bounce
+  })
+}
+
 // A drop that has been judged.
 pub data Incident {
   drop: Drop,
