@@ -1,0 +1,69 @@
+// Says which way to move each switching threshold. A route's threshold is how much better the
+// target has to be before the source hands a phone over, so raising it makes handovers later.
+import ./episodes { Episode }
+import ./messages { Cell }
+
+pub data Route { from: Cell, to: Cell }
+
+// How many episodes speak for each direction.
+pub data Votes { later: Size = 0, earlier: Size = 0 }
+
+pub type Advice = raise | lower | mixed | too_few | keep
+
+// The route on which this episode's phone should have been moved later, or not at all.
+fn too_eager(episode: Episode) -> Route? {
+  if episode.outcome is not :too_early | :ping_pong | :wrong_cell { return none }
+  Route { from: try episode.from, to: try episode.to }
+}
+
+// The route on which it should have been moved sooner.
+fn too_slow(episode: Episode) -> Route? {
+  if episode.outcome is not :too_late | :wrong_cell { return none }
+  Route { from: try episode.from, to: try episode.reconnected_in }
+}
+
+spec fn asks_for_later(episode: Episode, route: Route) -> Bool {
+  episode.outcome is :too_early | :ping_pong | :wrong_cell
+    and episode.from == route.from
+    and episode.to == route.to
+}
+
+spec fn asks_for_earlier(episode: Episode, route: Route) -> Bool {
+  episode.outcome is :too_late | :wrong_cell
+    and episode.from == route.from
+    and episode.reconnected_in == route.to
+}
+
+pub fn count_votes(judged: [Episode]) -> Map<Route, Votes> {
+  // Only episodes that were judged to have gone wrong have a vote, so an unknown one has none.
+  claim every route: Route {
+    (result.get(route)?.later else 0) == judged.count(episode => asks_for_later(episode, route))
+  }
+
+  claim every route: Route {
+    (result.get(route)?.earlier else 0) == judged.count(episode => asks_for_earlier(episode, route))
+  }
+
+  var votes = Map<Route, Votes>()
+  for episode in judged {
+    if too_eager(episode) is some(route) { votes.get_or_insert(route, Votes {}).later += 1 }
+    if too_slow(episode) is some(route) { votes.get_or_insert(route, Votes {}).earlier += 1 }
+  }
+
+  votes
+}
+
+// A direction needs `min_votes`, and at least twice as many as the other direction.
+pub fn advise(votes: Votes, min_votes: Int) -> Advice {
+  // The advice never goes against most of the evidence, and evidence that all agrees is followed.
+  claim if result is :raise { votes.later > votes.earlier and votes.later >= min_votes }
+  claim if result is :lower { votes.earlier > votes.later and votes.earlier >= min_votes }
+  claim if votes.earlier == 0 and votes.later >= max(min_votes, 1) { result is :raise }
+  claim if votes.later == 0 and votes.earlier >= max(min_votes, 1) { result is :lower }
+
+  most = max(votes.later, votes.earlier)
+  if most == 0 { return :keep }
+  if most < min_votes { return :too_few }
+  if most < 2 * min(votes.later, votes.earlier) { return :mixed }
+  if votes.later > votes.earlier { :raise } else { :lower }
+}
