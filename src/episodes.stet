@@ -18,6 +18,8 @@ pub data Episode {
   timeline: List<Message>,
 }
 
+pub fn Episode.is_attempt(self) -> Bool { @attempt is not none }
+
 type Incidents = Map<LegId, Incident>
 
 // Returns the episodes, from the earliest.

@@ -2,14 +2,24 @@
 import cli
 import io
 import system
+import ./episodes
+import ./evidence { Evidence }
 import ./logs
 import ./messages { Message }
+import ./report
+import ./windows { Window, Windows }
 
 type LogFiles = List<cli.FileOrDash> where it.size > 0
+type MinVotes = Int where it >= 1
 
 // Joins cell logs into handover episodes, and says which went wrong and why.
 data Options {
   files: LogFiles,  // CSV with the columns time, cell, number, event, peer_cell and peer_number
+  early: Window = windows.defaults.early,  // a drop this soon after a handover is blamed on it
+  bounce: Window = windows.defaults.bounce,  // a handover back this soon is a ping-pong
+  link: Window = windows.defaults.link,  // the longest wait within a handover or a recovery
+  skew: Window = windows.defaults.skew,  // how far the cells' clocks may differ
+  min_votes: MinVotes = 1,  // episodes needed before a change is advised
 }
 
 Options is cli.Cli { files as "LOG" }
@@ -35,7 +45,15 @@ fn read_logs(files: [cli.FileOrDash]) -> List<Message> {
 }
 
 fn run(options: Options) {
-  output = "{read_logs(options.files).size.with_noun("message", "messages")}\n"
+  limits = Windows {
+    early: options.early,
+    bounce: options.bounce,
+    link: options.link,
+    skew: options.skew,
+  }
+
+  judged = episodes.build(Evidence(read_logs(options.files), limits))
+  output = report.write(judged, report.Style { min_votes: options.min_votes })
   io.with_stdout(printer => printer(output)) catch e {
     fail Failure.write_failed("the output is incomplete: {e.text()}")
   }

@@ -23,7 +23,33 @@ fn with_tool(scene: fn()) {
 
 test "logs come from files and standard input" with scenarios {
   with_tool(() => {
-    expect run_command("a.csv -", input: log_b) == CommandResult { stdout: "8 messages\n" }
+    from_files = run_command("a.csv b.csv")
+    expect from_files.exit_code == 0 and from_files.stdout.contains("too early")
+    expect run_command("a.csv -", input: log_b).stdout == from_files.stdout
+  })
+}
+
+test "the logs may be named in any order, or twice" with scenarios {
+  with_tool(() => {
+    expect run_command("b.csv a.csv b.csv") == run_command("a.csv b.csv")
+  })
+}
+
+test "the options change the verdict" with scenarios {
+  with_tool(() => {
+    expect run_command("a.csv b.csv --early 500ms").stdout.contains("B -> A: lower")
+    expect run_command("a.csv b.csv --link 200ms").stdout.contains("1 unknown for A -> B")
+    expect run_command("a.csv b.csv --min-votes 2").stdout.contains("too little evidence")
+    expect run_command("a.csv --early=-1s").exit_code == 2
+    expect run_command("a.csv --min-votes 0").exit_code == 2
+
+    late_clock = log_b.replace("10.010Z", "10.030Z")
+    expect run_command("a.csv -", input: late_clock).stdout.starts_with("1 handover attempt,")
+    expect run_command("a.csv - --skew 0s", input: late_clock).stdout.starts_with("2 handover")
+
+    back = log_b.replace("failure,,", "transfer,A,5\n2027-01-07T09:00:11.000Z,A,5,complete,,")
+    expect run_command("a.csv -", input: back).stdout.contains("ping-pong")
+    expect not run_command("a.csv - --bounce 900ms", input: back).stdout.contains("ping-pong")
   })
 }
 

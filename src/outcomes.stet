@@ -25,3 +25,32 @@ pub type Outcome =
   | canceled
   | interrupted  // It was overtaken by a drop that's counted in another episode.
   | unknown(Gap)
+
+// Outcomes as they're counted, where all gaps count as one kind.
+pub table Kind | title: Str {
+  succeeded    | "succeeded"
+  ping_pong    | "ping-pong"
+  too_early    | "too early"
+  too_late     | "too late"
+  wrong_cell   | "wrong cell"
+  same_cell    | "same-cell drop"
+  rejected     | "rejected"
+  canceled     | "canceled"
+  interrupted  | "interrupted"
+  unknown      | "unknown"
+}
+
+pub fn Outcome.kind(self) -> Kind {
+  match self {
+    :succeeded => :succeeded
+    :ping_pong => :ping_pong
+    :too_early => :too_early
+    :too_late => :too_late
+    :wrong_cell => :wrong_cell
+    :same_cell => :same_cell
+    :rejected => :rejected
+    :canceled => :canceled
+    :interrupted => :interrupted
+    :unknown(_) => :unknown
+  }
+}

@@ -25,7 +25,7 @@ time,cell,number,event,peer_cell,peer_number
 2027-01-07T09:00:31Z,B,40,reconnect,A,17
 END
 expect_exit 0 "$PROGRAM" in
-expect_text out '3 messages'
+expect_text out 'Threshold for A -> B: lower'
 
 echo 'not a log' > bad
 expect_exit 1 "$PROGRAM" bad

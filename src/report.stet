@@ -1,0 +1,155 @@
+// The report for people: an overview, and then a section for each pair of cells.
+import unicode
+import ./advice { Advice, Route, Votes }
+import ./episodes { Episode }
+import ./messages { Cell }
+import ./outcomes { Gap, Kind }
+
+pub data Style { min_votes: Int }
+
+// The episodes that have the same two ends. An end is none if it isn't known.
+data Column { from: Cell?, to: Cell?, episodes: List<Episode> = [], votes: Votes = Votes {} }
+
+fn Column.title(self) -> Text { "{@from else "?"} -> {@to else "?"}" }
+
+// The known cells, sorted, so that both directions between a pair have the same ones.
+fn Column.cells(self) -> List<Cell> {
+  var known = [@from, @to].filter_map(end => end).sorted()
+  known.dedup()
+  known
+}
+
+fn Column.is_route(self) -> Bool { @cells().size == 2 }
+
+pub fn write(take judged: List<Episode>, style: Style) -> Text {
+  attempts = judged.count(episode => episode.is_attempt())
+  var output = "{attempts.with_noun("handover attempt", "handover attempts")}, and "
+  output.add("{(judged.size - attempts).with_noun("drop", "drops")} with no attempt\n")
+
+  columns = columns_of(judged)
+  output.add(overview(columns, style))
+  for section in columns.chunks_by(column => column.cells()) {
+    cells = section[0].cells().join(" and ")
+    output.add("\n== {cells}{if section[0].is_route() { "" } else { " alone" }} ==\n")
+    if section.any(column => not column.episodes.is_empty()) {
+      output.add("\n{counts_table(section)}")
+    }
+
+    remarks = section.map(column => remarks_on(column, style)).join("")
+    if not remarks.is_empty() { output.add("\n{remarks}") }
+  }
+
+  output
+}
+
+// A route that nobody tried gets a column too, if phones should have taken it.
+fn columns_of(take judged: List<Episode>) -> List<Column> {
+  var by_ends = Map<(Cell?, Cell?), Column>()
+  for route, votes in advice.count_votes(judged) {
+    by_ends[(route.from, route.to)] = Column { from: route.from, to: route.to, votes }
+  }
+
+  for episode in take judged {
+    empty = Column { from: episode.from, to: episode.to }
+    by_ends.get_or_insert((episode.from, episode.to), empty).episodes.push(episode)
+  }
+
+  var columns = List<Column>()
+  for _, column in take by_ends { columns.push(column) }
+  columns.sort_by(column => (not column.is_route(), column.cells(), column.title()))
+  columns
+}
+
+table advice_text(direction: Advice) -> Str {
+  :raise   => "raise (hand over later)"
+  :lower   => "lower (hand over earlier)"
+  :mixed   => "keep (the evidence points both ways)"
+  :too_few => "keep (too little evidence)"
+  :keep    => "keep"
+}
+
+// One row for each route, with the most troubled first.
+fn overview(columns: [Column], style: Style) -> Text {
+  var rows = List<(Int, List<Text>)>()
+  for column in columns {
+    if not column.is_route() { continue }
+    rows.push(
+      (
+        column.votes.later + column.votes.earlier,
+        [
+          column.title(),
+          "{column.episodes.count(episode => episode.is_attempt())}",
+          "{column.votes.later}",
+          "{column.votes.earlier}",
+          "{column.episodes.count(episode => episode.outcome is :unknown(_))}",
+          advice_text(advice.advise(column.votes, style.min_votes)),
+        ],
+      )
+    )
+  }
+
+  if rows.is_empty() { return "" }
+
+  rows.sort_by(row => -row.0)
+  header: List<List<Text>> = [
+    ["route", "attempts", "for later", "for earlier", "unknown", "threshold"],
+  ]
+  "\n"
+    + unicode.format_table(header + rows.map(row => row.1), [:left, :right, :right, :right, :right])
+}
+
+// The outcomes under each total add up to it.
+fn counts_table(section: [Column]) -> Text {
+  var rows: List<List<Text>> = [[""]]
+  rows[0].append(section.map(column => column.title()))
+  for (title, is_attempt) in [("attempts", true), ("drops with no attempt", false)] {
+    add_counts(edit rows, title, section, episode => episode.is_attempt() == is_attempt)
+    for kind in Kind.all {
+      add_counts(edit rows, "  {kind.title}", section, episode => {
+        episode.is_attempt() == is_attempt and episode.outcome.kind() == kind
+      })
+    }
+  }
+
+  unicode.format_table(rows, [:left, :right, :right, :right])
+}
+
+// Adds no row if it would have only zeros.
+fn add_counts(
+  edit rows: List<List<Text>>,
+  title: Str,
+  section: [Column],
+  counts: fn(Episode) -> Bool,
+) {
+  totals = section.map(column => column.episodes.count(counts))
+  if totals.all(total => total == 0) { return }
+
+  var row: List<Text> = [title]
+  row.append(totals.map(total => "{total}"))
+  rows.push(row)
+}
+
+fn remarks_on(column: Column, style: Style) -> Text {
+  var remarks = ""
+  if column.is_route() {
+    direction = advice.advise(column.votes, style.min_votes)
+    remarks.add("Threshold for {column.title()}: {advice_text(direction)}\n")
+  }
+
+  // These votes come from episodes in another pair's table.
+  misdirected =
+    column.votes.earlier - column.episodes.count(episode => episode.outcome is :too_late)
+  if misdirected > 0 and column.from is some(from) and column.to is some(to) {
+    phones = misdirected.with_noun("phone was", "phones were")
+    remarks.add("{phones} sent from {from} to a wrong cell, and reconnected in {to}\n")
+  }
+
+  for gap in Gap.all {
+    count = column.episodes.count(episode => episode.outcome == :unknown(gap))
+    if count > 0 {
+      remarks.add("{count} unknown for {column.title()}: {gap.text}\n")
+    }
+  }
+
+  remarks
+}
