@@ -20,6 +20,7 @@ data Options {
   link: Window = windows.defaults.link,  // the longest wait within a handover or a recovery
   skew: Window = windows.defaults.skew,  // how far the cells' clocks may differ
   min_votes: MinVotes = 1,  // episodes needed before a change is advised
+  examples: Size = 1,  // timelines to show for each outcome of a route
 }
 
 Options is cli.Cli { files as "LOG" }
@@ -53,7 +54,9 @@ fn run(options: Options) {
   }
 
   judged = episodes.build(Evidence(read_logs(options.files), limits))
-  output = report.write(judged, report.Style { min_votes: options.min_votes })
+  file_names = options.files.map(file => "{file.text()}")
+  style = report.Style { min_votes: options.min_votes, examples: options.examples, file_names }
+  output = report.write(judged, style)
   io.with_stdout(printer => printer(output)) catch e {
     fail Failure.write_failed("the output is incomplete: {e.text()}")
   }

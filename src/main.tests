@@ -21,11 +21,40 @@ fn with_tool(scene: fn()) {
   scenarios.run(main, autostart: false, files: [("a.csv", log_a), ("b.csv", log_b)], scene)
 }
 
+test "a quick return is reported as too early, with its timeline" with scenarios {
+  expected = """
+    1 handover attempt, and 0 drops with no attempt
+
+    route   attempts  for later  for earlier  unknown  threshold
+    A -> B         1          1            0        0  raise (hand over later)
+
+    == A and B ==
+
+                 A -> B
+    attempts          1
+      too early       1
+
+    Threshold for A -> B: raise (hand over later)
+
+    Example of too early, A -> B, at 2027-01-07T09:00:10.000Z
+      +0.000s  A/17  prepare B            a.csv:3
+      +0.010s  B/40  admit from A/17      b.csv:2
+      +0.020s  A/17  transfer to B/40     a.csv:4
+      +0.060s  B/40  complete             b.csv:3
+      +0.900s  B/40  failure              b.csv:4
+      +1.200s  A/18  reconnect from B/40  a.csv:6
+
+    """
+  with_tool(() => {
+    expect run_command("a.csv b.csv") == CommandResult { stdout: expected }
+  })
+}
+
 test "logs come from files and standard input" with scenarios {
   with_tool(() => {
     from_files = run_command("a.csv b.csv")
     expect from_files.exit_code == 0 and from_files.stdout.contains("too early")
-    expect run_command("a.csv -", input: log_b).stdout == from_files.stdout
+    expect run_command("a.csv -", input: log_b).stdout == from_files.stdout.replace("b.csv", "-")
   })
 }
 

@@ -5,6 +5,8 @@ pub type Cell = Text
 // A temporary number in one cell. Over time, many connections have the same address.
 pub data Address { cell: Cell, number: Int }
 
+pub fn Address.label(self) -> Text { "{@cell}/{@number}" }
+
 pub type Event =
   | connect                       // A new connection got this number.
   | prepare(target: Cell)         // The source asked a target to take the phone.
@@ -19,6 +21,8 @@ pub type Event =
 
 // Where a message was read. `file` is a position in the list of logs.
 pub data Origin { file: Int, line: Int }
+
+pub fn Origin.label(self, file_names: [Text]) -> Text { "{file_names[@file]}:{@line}" }
 
 pub data Message { at: Moment, address: Address, event: Event, origin: Origin }
 

@@ -1,11 +1,17 @@
 // The report for people: an overview, and then a section for each pair of cells.
+import time
 import unicode
 import ./advice { Advice, Route, Votes }
 import ./episodes { Episode }
 import ./messages { Cell }
-import ./outcomes { Gap, Kind }
+import ./outcomes { Gap, Kind, Outcome }
+import ./timelines
 
-pub data Style { min_votes: Int }
+pub data Style {
+  min_votes: Int,
+  examples: Int,  // How many timelines to show for each outcome of a route.
+  file_names: List<Text>,
+}
 
 // The episodes that have the same two ends. An end is none if it isn't known.
 data Column { from: Cell?, to: Cell?, episodes: List<Episode> = [], votes: Votes = Votes {} }
@@ -37,6 +43,7 @@ pub fn write(take judged: List<Episode>, style: Style) -> Text {
 
     remarks = section.map(column => remarks_on(column, style)).join("")
     if not remarks.is_empty() { output.add("\n{remarks}") }
+    for column in section { output.add(examples_of(column, style)) }
   }
 
   output
@@ -152,4 +159,22 @@ fn remarks_on(column: Column, style: Style) -> Text {
   }
 
   remarks
+}
+
+// The earliest episodes with each outcome that an engineer would want to look into.
+fn examples_of(column: Column, style: Style) -> Text {
+  var output = "", seen = Map<Outcome, Int>()
+  for episode in column.episodes {
+    if episode.outcome is :succeeded | :rejected | :canceled | :interrupted { continue }
+    edit count = seen.get_or_insert(episode.outcome, 0)
+    count += 1
+    if count > style.examples { continue }
+
+    kind = episode.outcome.kind()
+    output.add("\nExample of {kind.title}, {column.title()}, at {time.format(episode.at)}\n")
+    output.add(timelines.write(episode, style.file_names))
+    if episode.outcome is :unknown(gap) { output.add("  ({gap.text})\n") }
+  }
+
+  output
 }

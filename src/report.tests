@@ -2,8 +2,9 @@ import ./evidence { Evidence }
 import ./stories { handed_over, story }
 import ./windows
 
-fn report_of(text: Str) -> Text {
-  write(episodes.build(Evidence(story(text), windows.defaults)), Style { min_votes: 1 })
+fn report_of(text: Str, examples: Int = 0) -> Text {
+  style = Style { min_votes: 1, examples, file_names: ["log"] }
+  write(episodes.build(Evidence(story(text), windows.defaults)), style)
 }
 
 test "logs with no episodes give one line" {
@@ -52,4 +53,19 @@ test "each pair has a table with both directions, and a drop with no pair isn't 
       1 unknown for A -> ?: the link failed, and no reconnection is known to be this phone's
 
       """
+}
+
+test "examples are limited for each outcome, and the earliest come first" {
+  lines = report_of(
+    """
+      3000 A/1 prepare B; 2000 A/2 prepare B; 1000 A/3 prepare B
+      4000 A/4 transfer B/1; 5000 A/5 reject B
+      """,
+    examples: 2,
+  )
+  expect lines.lines().filter(line => line.starts_with("Example")) == [
+    "Example of unknown, A -> B, at 1970-01-01T00:00:01.000Z",
+    "Example of unknown, A -> B, at 1970-01-01T00:00:02.000Z",
+    "Example of unknown, A -> B, at 1970-01-01T00:00:04.000Z",
+  ]
 }
