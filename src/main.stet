@@ -4,6 +4,7 @@ import io
 import system
 import ./episodes
 import ./evidence { Evidence }
+import ./listing
 import ./logs
 import ./messages { Message }
 import ./report
@@ -21,6 +22,7 @@ data Options {
   skew: Window = windows.defaults.skew,  // how far the cells' clocks may differ
   min_votes: MinVotes = 1,  // episodes needed before a change is advised
   examples: Size = 1,  // timelines to show for each outcome of a route
+  episodes: Bool,  // list every episode as CSV, in place of the report
 }
 
 Options is cli.Cli { files as "LOG" }
@@ -56,7 +58,12 @@ fn run(options: Options) {
   judged = episodes.build(Evidence(read_logs(options.files), limits))
   file_names = options.files.map(file => "{file.text()}")
   style = report.Style { min_votes: options.min_votes, examples: options.examples, file_names }
-  output = report.write(judged, style)
+  output = if options.episodes {
+    listing.write(judged, file_names)
+  } else {
+    report.write(judged, style)
+  }
+
   io.with_stdout(printer => printer(output)) catch e {
     fail Failure.write_failed("the output is incomplete: {e.text()}")
   }

@@ -50,6 +50,18 @@ test "a quick return is reported as too early, with its timeline" with scenarios
   })
 }
 
+test "--episodes lists each episode with its lines" with scenarios {
+  expected = """
+    time,kind,from,to,outcome,missing,reconnected_in,lines
+    2027-01-07T09:00:10.000Z,attempt,A,B,unknown,no_completion,,a.csv:3 a.csv:4
+    2027-01-07T09:00:11.200Z,drop,B,A,unknown,no_connection,A,a.csv:6
+
+    """
+  with_tool(() => {
+    expect run_command("--episodes a.csv") == CommandResult { stdout: expected }
+  })
+}
+
 test "logs come from files and standard input" with scenarios {
   with_tool(() => {
     from_files = run_command("a.csv b.csv")
