@@ -2,7 +2,7 @@ import ./stories { story }
 
 // Each attempt, as the times of the source's messages and the time at which the target's leg began.
 fn times(text: Str) -> Text {
-  all_legs = Legs(story(text))
+  all_legs = Legs(story(text), windows.defaults.link)
   find(all_legs, windows.defaults)
     .map(attempt => {
       sent = if attempt.request is some(request) {

@@ -19,7 +19,7 @@ pub type Evidence {
 }
 
 pub fn Evidence.new(take logged: List<Message>, limits: Windows) -> Evidence {
-  cut = Legs(logged)
+  cut = Legs(logged, limits.link)
   tried = attempts.find(cut, limits)
   linked = reconnections.link(cut, tried, limits)
   var evidence = Evidence { limits, legs: cut, attempts: tried, reconnections: linked }

@@ -35,21 +35,26 @@ pub fn Leg.last_seen(self) -> read Message? {
 
 pub fn Leg.has_ended(self) -> Bool { @is_released() or @failure() is not none }
 
-// Whether `next` can belong to the same connection as the event before it.
-fn continues(previous: Event, next: Event, has_failed: Bool) -> Bool {
+// Whether `next` can belong to the same connection as the event before it. `is_prompt` says that
+// they're within the link window.
+fn continues(previous: Event, next: Event, has_failed: Bool, is_prompt: Bool) -> Bool {
   if previous is :release or next.is_opening() { return false }
+  if next is :release { return true }
+
+  // A phone that's admitted comes soon or never, and a link that has failed stays failed.
+  if (previous is :admit(_) or has_failed) and not is_prompt { return false }
   if next is :complete { return previous is :admit(_) }
   not (has_failed and next.shows_phone())
 }
 
 // `ordered` has each address's messages together, from the earliest.
-fn cut(ordered: [Message]) -> List<Leg> {
+fn cut(ordered: [Message], link: Duration) -> List<Leg> {
   // Each message is in exactly one leg.
   claim result.flat_map(leg => leg.messages) == ordered
 
   var legs = List<Leg>(), start = 0
   while start < ordered.size {
-    leg = first_leg(ordered[start..])
+    leg = first_leg(ordered[start..], link)
     start += leg.messages.size
     legs.push(leg)
   }
@@ -57,14 +62,15 @@ fn cut(ordered: [Message]) -> List<Leg> {
   legs
 }
 
-fn first_leg(ordered: [Message]) -> Leg {
+fn first_leg(ordered: [Message], link: Duration) -> Leg {
   require ordered.size > 0
   claim result.messages.size <= ordered.size and result.messages == ordered[..result.messages.size]
 
   var end = 1, has_failed = false
   while end < ordered.size and ordered[end].address == ordered[0].address {
     if ordered[end - 1].event is :failure { has_failed = true }
-    if not continues(ordered[end - 1].event, ordered[end].event, has_failed) { break }
+    is_prompt = ordered[end].at - ordered[end - 1].at <= link
+    if not continues(ordered[end - 1].event, ordered[end].event, has_failed, is_prompt) { break }
     end += 1
   }
 
@@ -101,11 +107,11 @@ pub type Legs {
 }
 
 // Messages with the same address and time keep the order that they're given in.
-pub fn Legs.new(take logged: List<Message>) -> Legs {
+pub fn Legs.new(take logged: List<Message>, link: Duration) -> Legs {
   logged.sort_by(message => (message.address.cell[..], message.address.number, message.at))
   var legs = Legs {}
   for history in logged.chunks_by(message => message.address) {
-    for leg in take cut(without_repeats(history)) { legs.add(leg) }
+    for leg in take cut(without_repeats(history), link) { legs.add(leg) }
   }
 
   legs

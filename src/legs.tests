@@ -2,7 +2,7 @@ import ./stories { story }
 
 // Each leg, as the times of its messages.
 fn times(logged: [Message]) -> Text {
-  "{Legs(logged).all.map(leg => leg.messages.map(message => message.at.ms()))}"
+  "{Legs(logged, 10s).all.map(leg => leg.messages.map(message => message.at.ms()))}"
 }
 
 test "a number that's used after its release starts a new leg" {
@@ -14,6 +14,14 @@ test "reuse is noticed even if the release wasn't logged" {
   next = each("connect", "admit B/1", "reconnect B/1", "complete")
   expect times(story("1 A/1 connect; 2 A/1 {next}")) == "[[1], [2]]"
   expect times(story("1 A/1 failure; 2 A/1 cancel B; 3 A/1 prepare B")) == "[[1, 2], [3]]"
+}
+
+test "what's logged long after an admit or a failure is another connection's, unless it's a release" {
+  (first, next) =
+    each(("admit B/1", "complete"), ("admit B/1", "prepare B"), ("failure", "failure"))
+  expect times(story("0 A/1 {first}; 10000 A/1 {next}")) == "[[0, 10000]]"
+  expect times(story("0 A/1 {first}; 10001 A/1 {next}")) == "[[0], [10001]]"
+  expect times(story("0 A/1 {first}; 10001 A/1 release")) == "[[0, 10001]]"
 }
 
 test "cells have their own numbers, and a log needn't be sorted" {
@@ -31,7 +39,7 @@ test "a repeated line and an overlapping file add nothing" {
 }
 
 test "a number's holders are found by time, and a gap in the log leaves both neighbors" {
-  legs = Legs(story("10 A/1 connect; 20 A/1 release; 30 A/1 connect; 50 A/1 complete"))
+  legs = Legs(story("10 A/1 connect; 20 A/1 release; 30 A/1 connect; 50 A/1 complete"), 10s)
   (from, until, expected) = each(
     (0, 9, "[]"),
     (10, 10, "[0]"),
@@ -46,7 +54,7 @@ test "a number's holders are found by time, and a gap in the log leaves both nei
 }
 
 test "a cell's log lasts until its last message under any number" {
-  legs = Legs(story("30 A/1 connect; 10 A/2 connect; 99 B/1 connect"))
+  legs = Legs(story("30 A/1 connect; 10 A/2 connect; 99 B/1 connect"), 10s)
   expect legs.is_logged_until("A", Moment.from_ms(30))
   expect not legs.is_logged_until(each("A", "C"), Moment.from_ms(31))
 }

@@ -3,7 +3,7 @@ import ./stories { story }
 // A phone reconnects at 5000 and gives A/1. Returns when the leg that it's linked to began, or else
 // why it isn't linked.
 fn linked_to(text: Str) -> Text {
-  all_legs = Legs(story("{text}; 5000 C/9 reconnect A/1"))
+  all_legs = Legs(story("{text}; 5000 C/9 reconnect A/1"), windows.defaults.link)
   found = link(all_legs, attempts.find(all_legs, windows.defaults), windows.defaults)
   starts = found.next_leg.keys().map(id => "{all_legs.all[id].first().at.ms()}")
   (starts + found.strays.map(stray => "{stray.gap.name}")).join(" ")
