@@ -89,7 +89,8 @@ fn requests_of(id: LegId, leg: Leg) -> List<Request> {
 fn links_by_transfer(legs: Legs, requests: [Request], limits: Windows) -> List<(Int, LegId)> {
   var links = List<(Int, LegId)>()
   for index, request in requests {
-    transfer = request.transfer() else continue
+    // A transfer may be repeated after the phone has arrived, so this takes the first.
+    transfer = request.messages.first_where(message => message.event is :transfer(_)) else continue
     :transfer(target) = transfer.event else panic("it's a transfer")
     earliest = transfer.at - limits.skew
     latest = transfer.at + limits.link
@@ -99,6 +100,7 @@ fn links_by_transfer(legs: Legs, requests: [Request], limits: Windows) -> List<(
         :admit(source) => {
           legs.holders_around(source, first.at, limits.skew).has(request.leg)
             and legs.holders_around(target, transfer.at, limits.skew).has(id)
+            and not (legs.all[id].first_seen() is some(seen) and seen.at < earliest)
         }
         // With no admit to name the source, nobody else may have had the number in between.
         :complete => {
@@ -107,7 +109,7 @@ fn links_by_transfer(legs: Legs, requests: [Request], limits: Windows) -> List<(
         else => false
       }
 
-      if fits { links.push((index, id)) }
+      if fits and id != request.leg { links.push((index, id)) }
     }
   }
 
@@ -132,6 +134,7 @@ fn links_by_admit(
     admit = legs.all[id].first()
     :admit(source) = admit.event else continue
     [holder] = legs.holders_around(source, admit.at, limits.skew) else continue
+    if holder == id { continue }
     sent = waiting.get((holder, admit.address.cell)) else continue
     start = sent.partition_point(index => requests[index].first().at < admit.at - limits.link)
     end = sent.partition_point(index => requests[index].first().at <= admit.at + limits.skew)

@@ -60,3 +60,12 @@ test "a transfer isn't joined to the number's next holder, or to another source'
   expect times("0 A/1 transfer B/2; 10001 B/2 complete") == "[0] to ?; ? to 10001"
   expect times("10 B/2 admit A/9; 20 A/1 transfer B/2") == "[20] to ?; ? to 10"
 }
+
+test "a leg isn't handed over to itself" {
+  expect times("0 A/1 complete; 9 A/1 transfer A/1") == "[9] to ?; ? to 0"
+  expect times("0 A/1 admit A/1; 9 A/1 prepare A") == "[9] to ?; ? to 0"
+}
+
+test "a transfer isn't joined to a phone that had already arrived" {
+  expect times("0 B/2 admit A/1; 10 B/2 complete; 61 A/1 transfer B/2") == "[61] to ?; ? to 0"
+}

@@ -105,6 +105,10 @@ fn outcome_without_drop(facts: Evidence, incidents: Incidents, id: AttemptId) ->
   attempt = facts.attempts[id]
   if attempt.arrival is some(leg) and facts.completion(attempt) is some(completion) {
     if facts.source(attempt) is none { return :unknown(:no_source) }
+    if not incidents.has(leg) and facts.has_open_return(attempt) {
+      return :unknown(:unclear_return)
+    }
+
     gap = doubt_about_stay(facts, incidents, leg, completion.at) else return :succeeded
     return :unknown(gap)
   }

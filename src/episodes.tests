@@ -108,3 +108,9 @@ test "a ping-pong's timeline shows the way back" {
   episode = episodes_of("{handed_over}; {hop(2000, "B/2", "A/1")}")[0]
   expect episode.timeline.map(message => message.at.ms()) == [900, 910, 920, 1000, 1970, 1980, 2000]
 }
+
+test "a quick transfer back that may have worked leaves the handover unknown" {
+  told_back = "{handed_over}; 2000 B/2 transfer A/1; 9000 B/2 release"
+  expect judged(told_back) == "A>B unknown(unclear_return); B>A unknown(no_completion)"
+  expect judged("{told_back}; 2100 B/2 cancel A") == "A>B succeeded; B>A canceled"
+}

@@ -83,6 +83,17 @@ pub fn Evidence.quick_return(self, attempt: Attempt) -> AttemptId? {
   })
 }
 
+// Whether the phone was soon told to go back to the source, with no completion or cancel to follow.
+pub fn Evidence.has_open_return(self, attempt: Attempt) -> Bool {
+  (some(id), some(arrived)) = (attempt.arrival, @completion(attempt)?.at) else return false
+  @departures(id).any(departure => {
+    back = @request(departure)
+    sent = back.transfer() else return false
+    is_open = back.ending() is none and @completion(@attempts[departure]) is none
+    is_open and @source(attempt) == back.target and sent.at - arrived <= @limits.bounce
+  })
+}
+
 // A drop that has been judged.
 pub data Incident {
   drop: Drop,

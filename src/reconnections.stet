@@ -47,7 +47,10 @@ fn choose(holders: [Standing]) -> Int? {
 fn standing(leg: Leg, at: Moment, limits: Windows) -> Standing? {
   if leg.last_seen() is some(seen) and seen.at > at + limits.skew { return none }
   if leg.failure() is some(failure) {
-    return if (failure.at - at).abs() <= limits.link { :failed } else { none }
+    if (failure.at - at).abs() > limits.link { return none }
+
+    // If all that's left of a leg is later, it may not even have begun by then.
+    return if leg.first().at > at + limits.skew { :silent } else { :failed }
   }
 
   // A source may release a phone that it has told to move, and never learn that it was lost.

@@ -38,6 +38,10 @@ test "neither of two holders that could have dropped is linked" {
     == "unclear_number"
 }
 
+test "a later failure isn't linked across a release" {
+  expect linked_to("7 A/1 connect; 4000 A/1 release; 9000 A/1 failure") == "unclear_number"
+}
+
 test "two reconnections can't both continue one leg" {
   expect linked_to("7 A/1 connect; 8 A/1 failure; 4000 B/3 reconnect A/1")
     == "unclear_number unclear_number"

@@ -1,0 +1,185 @@
+// Simulates test phones that drive among three cells. It decides what happens to each phone first,
+// and then writes the logs, so it knows the right answers without using the program's rules.
+import random
+import ./messages { Address, Event, Message, Origin }
+import ./outcomes { Outcome }
+
+const names: List<Text> = ["A", "B", "C"]
+const clock_errors_ms = [0, 25, -20]
+
+// One phone's use of one number. `phone` is the truth that the logs don't give.
+data Visit { phone: Int, cell: Int, start: Int, end: Int = 0, number: Int = 0 }
+
+type Verb =
+  | connect
+  | prepare
+  | admit
+  | reject
+  | cancel
+  | transfer
+  | complete
+  | failure
+  | reconnect
+  | release
+
+// `peer` is a visit for an admit, a transfer or a reconnect, and otherwise a cell.
+data Entry { at: Int, visit: Int, verb: Verb, peer: Int }
+
+type Plot = stay | bounce | refuse | call_off | drop_first | drop_during | drop_after
+
+pub type Drive {
+  rng: random.Rng,
+  now: Int = 0,
+  phone: Int = 0,
+  visits: List<Visit> = [],
+  entries: List<Entry> = [],
+  pub truth: List<Text> = [],  // A line such as "3 A>B too_early" for each episode of each phone.
+}
+
+pub fn Drive.new(seed: u64) -> Drive {
+  var drive = Drive { rng: random.new(seed) }
+  for phone in 0..5 {
+    drive.phone = phone
+    drive.now = drive.rng.below(5000)
+    var here = drive.open(drive.rng.below(3), :connect, 0)
+    for _ in 0..5 {
+      drive.now += 5100 + drive.rng.below(4000)  // It settles for longer than any window.
+      here = drive.play(Plot.all[drive.rng.below(Plot.all.size)], here)
+    }
+
+    drive.log(here, :release)
+  }
+
+  drive
+}
+
+// Returns the visit in which the phone ends up.
+fn Drive.play(edit self, plot: Plot, here: Int) -> Int {
+  source = @visits[here].cell
+  target = (source + 1 + @rng.below(2)) % 3
+  third = 3 - source - target
+  match plot {
+    :stay => {
+      @record(source, target, :succeeded)
+      @hand_over(here, target)
+    }
+    :bounce => {
+      @record(source, target, :ping_pong)
+      @record(target, source, :succeeded)
+      there = @hand_over(here, target)
+      @now += @rng.below(4800)
+      @hand_over(there, source)
+    }
+    :refuse => {
+      @record(source, target, :rejected)
+      @log(here, :prepare, target)
+      @log(here, :reject, target)
+      here
+    }
+    :call_off => {
+      @record(source, target, :canceled)
+      there = @prepare(here, target)
+      @log(here, :cancel, target)
+      @log(there, :release)
+      here
+    }
+    :drop_first => {
+      (cell, outcome) = [(source, Outcome.same_cell), (target, Outcome.too_late)][@rng.below(2)]
+      @record(source, cell, outcome)
+      @lose(here, cell)
+    }
+    :drop_during => {
+      choice = @rng.below(3)
+      @record(source, target, [Outcome.too_early, :too_late, :wrong_cell][choice])
+      there = @prepare(here, target)
+      @log(here, :transfer, there)
+      next = @lose(here, [source, target, third][choice])
+      @log(there, :release)
+      next
+    }
+    :drop_after => {
+      choice = @rng.below(3)
+      @record(source, target, [Outcome.too_early, :same_cell, :wrong_cell][choice])
+      there = @hand_over(here, target)
+      @now += @rng.below(2800)
+      @lose(there, [source, target, third][choice])
+    }
+  }
+}
+
+fn Drive.prepare(edit self, here: Int, target: Int) -> Int {
+  @log(here, :prepare, target)
+  @open(target, :admit, here)
+}
+
+fn Drive.hand_over(edit self, here: Int, target: Int) -> Int {
+  there = @prepare(here, target)
+  @log(here, :transfer, there)
+  @log(there, :complete)
+  @log(here, :release)
+  there
+}
+
+fn Drive.lose(edit self, here: Int, reconnected_in: Int) -> Int {
+  @log(here, :failure)
+  @log(here, :release)
+  @now += @rng.below(3000)
+  @open(reconnected_in, :reconnect, here)
+}
+
+fn Drive.open(edit self, cell: Int, verb: Verb, peer: Int) -> Int {
+  visit = @visits.size
+  @visits.push(Visit { phone: @phone, cell, start: @now })
+  @log(visit, verb, peer)
+  visit
+}
+
+fn Drive.log(edit self, visit: Int, verb: Verb, peer: Int = 0) {
+  @now += @rng.below(30)
+  @visits[visit].end = @now
+  @entries.push(Entry { at: @now, visit, verb, peer })
+}
+
+fn Drive.record(edit self, from: Int, to: Int, outcome: Outcome) {
+  @truth.push("{@phone} {names[from]}>{names[to]} {outcome}")
+}
+
+// Each cell gives out its lowest number that has been free for more than `rest_ms`. A message's
+// line number is its phone.
+pub fn Drive.logs(edit self, rest_ms: Int) -> List<Message> {
+  var busy_until = Map<(Int, Int), Int>()
+  for index in List.filled_by(@visits.size, i => i).sorted_by(i => @visits[i].start) {
+    edit visit = @visits[index]
+    while busy_until.get((visit.cell, visit.number)) is some(until) and until >= visit.start {
+      visit.number += 1
+    }
+
+    busy_until[(visit.cell, visit.number)] = visit.end + rest_ms
+  }
+
+  @entries.map(entry => Message {
+    at: Moment.from_ms(entry.at + clock_errors_ms[@visits[entry.visit].cell]),
+    address: @address(entry.visit),
+    event: @event(entry),
+    origin: Origin { file: 0, line: @visits[entry.visit].phone },
+  })
+}
+
+fn Drive.address(self, visit: Int) -> Address {
+  Address { cell: names[@visits[visit].cell], number: @visits[visit].number }
+}
+
+fn Drive.event(self, entry: Entry) -> Event {
+  match entry.verb {
+    :connect => :connect
+    :prepare => :prepare(names[entry.peer])
+    :admit => :admit(@address(entry.peer))
+    :reject => :reject(names[entry.peer])
+    :cancel => :cancel(names[entry.peer])
+    :transfer => :transfer(@address(entry.peer))
+    :complete => :complete
+    :failure => :failure
+    :reconnect => :reconnect(@address(entry.peer))
+    :release => :release
+  }
+}

@@ -1,0 +1,128 @@
+// Checks the whole analysis against simulated drives, and on logs that make no sense.
+import random
+import ./advice
+import ./drives { Drive }
+import ./episodes { Episode }
+import ./evidence { Evidence }
+import ./messages { Address, Event, Message, Origin }
+import ./report
+import ./windows
+
+fn analyze(logged: [Message]) -> List<Episode> {
+  episodes.build(Evidence(logged, windows.defaults))
+}
+
+// Describes an episode as a Drive does, and checks that all its messages are about one phone.
+fn summary(episode: Episode) -> Text {
+  phone = episode.timeline[0].origin.line
+  expect episode.timeline.all(message => message.origin.line == phone)
+  "{phone} {episode.from else "?"}>{episode.to else "?"} {episode.outcome}"
+}
+
+fn expect_no_false_evidence(damaged: [Message], whole: [Message]) {
+  judged = analyze(damaged)
+  for episode in judged { _ = summary(episode) }
+
+  true_votes = advice.count_votes(analyze(whole))
+  for route, votes in advice.count_votes(judged) {
+    most = true_votes.get(route) else advice.Votes {}
+    expect votes.later <= most.later and votes.earlier <= most.earlier
+  }
+}
+
+// A number that rests for longer than the link window can't be mistaken.
+const long_rest_ms = 10_100
+
+test "whole logs give exactly what happened" (seed: u64) {
+  var drive = Drive(seed)
+  expect analyze(drive.logs(long_rest_ms)).map(summary).sorted() == drive.truth.sorted()
+}
+
+fn check_quick_reuse(seed: u64) {
+  var drive = Drive(seed)
+  for episode in analyze(drive.logs(0)) {
+    expect drive.truth.has(summary(episode)) or episode.outcome is :unknown(_)
+  }
+}
+
+test "when numbers are reused at once, each verdict is right or unknown" (seed: u64) {
+  check_quick_reuse(seed)
+}
+
+test "the reuse that once gave a wrong verdict" {
+  check_quick_reuse(1474989450252488350)
+  check_quick_reuse(5869245689204465788)
+}
+
+// If a release and the number's next opening are both lost, the log can be just like one
+// connection's, and no program could tell. So each number keeps one of the two.
+fn check_lost_lines(seed: u64) {
+  var drive = Drive(seed), rng = random.new(seed)
+  whole = drive.logs(long_rest_ms)
+  percent = rng.below(60)
+  parity = rng.below(2)
+  damaged = whole.filter(message => {
+    keeps_releases = message.address.number % 2 == parity
+    is_kept = if keeps_releases { message.event is :release } else { message.event.is_opening() }
+    is_kept or rng.below(100) >= percent
+  })
+
+  expect_no_false_evidence(damaged, whole)
+}
+
+test "lost lines never join two phones or add a vote" (seed: u64) { check_lost_lines(seed) }
+test "the losses that once joined two phones" { check_lost_lines(8248861250101272943) }
+
+test "nor does a missing log, or lost handover lines, when numbers are reused at once" (seed: u64) {
+  var drive = Drive(seed), rng = random.new(seed)
+  crowded = drive.logs(0)
+  whole = drive.logs(long_rest_ms)
+  expect_no_false_evidence(crowded.filter(message => message.address.cell != "B"), whole)
+  damaged = crowded.filter(message => {
+    message.event.is_opening() or message.event is :release | :failure or rng.below(3) > 0
+  })
+
+  expect_no_false_evidence(damaged, whole)
+}
+
+// Any events at all, with so few addresses and times that they often collide.
+fn nonsense(seed: u64) -> List<Message> {
+  var rng = random.new(seed)
+  tick = [1, 40, 900][rng.below(3)]
+  List.filled_by(rng.below(30), line => {
+    address = Address { cell: ["A", "B"][rng.below(2)], number: rng.below(2) }
+    peer = Address { cell: ["A", "B"][rng.below(2)], number: rng.below(2) }
+    events: List<Event> = [
+      :connect,
+      :prepare(peer.cell),
+      :admit(peer),
+      :reject(peer.cell),
+      :cancel(peer.cell),
+      :transfer(peer),
+      :complete,
+      :failure,
+      :reconnect(peer),
+      :release,
+    ]
+    at = Moment.from_ms(rng.below(15) * tick)
+    Message { at, address, event: events[rng.below(events.size)], origin: Origin { file: 0, line } }
+  })
+}
+
+test "in any logs, no failure counts twice, and the cells' order doesn't matter" (seed: u64) {
+  logged = nonsense(seed)
+  judged = analyze(logged)
+  expect analyze(logged.sorted_by(message => message.address.cell == "A")) == judged
+
+  // Reconnections aren't counted, as one may be shown again to say when the next leg began.
+  failures = judged
+    .flat_map(episode => episode.timeline)
+    .filter(message => message.event is :failure)
+    .map(message => message.origin.line)
+  expect Set.of(failures).size == failures.size
+  _ = report.write(judged, report.Style { min_votes: 1, examples: 1, file_names: ["log"] })
+}
+
+test "the logs that once linked a leg to itself" {
+  expect analyze(nonsense(12433237996797728861)).size > 0
+}
