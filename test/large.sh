@@ -1,0 +1,34 @@
+#!/bin/sh
+# Runs large logs through the built program, $PROGRAM, in shapes that a slow search would choke on.
+set -eu
+rounds=${ROUNDS:-40000}
+
+awk -v rounds="$rounds" '
+  function put(ms, rest) {
+    printf "2027-01-%02dT%02d:%02d:%02d.%03dZ,%s\n",
+      1 + ms / 86400000, ms / 3600000 % 24, ms / 60000 % 60, ms / 1000 % 60, ms % 1000, rest
+  }
+  BEGIN {
+    print "time,cell,number,event,peer_cell,peer_number"
+    for (i = 0; i < rounds; i++) {
+      t = i * 6000
+      # A handover that is too early, with numbers that are reused over and over.
+      n = i % 2
+      put(t, "A," n ",connect,,");           put(t + 100, "A," n ",prepare,B,")
+      put(t + 110, "B," n ",admit,A," n);    put(t + 120, "A," n ",transfer,B," n)
+      put(t + 160, "B," n ",complete,,");    put(t + 170, "A," n ",release,,")
+      put(t + 500, "B," n ",failure,,");     put(t + 700, "A,9,reconnect,B," n)
+      # One connection whose handovers are all called off.
+      put(t, "C,1,prepare,D,");              put(t + 10, "D,1,admit,C,1")
+      put(t + 20, "C,1,cancel,D,")
+    }
+    put(t + 900, "C,1,failure,,")
+  }' > large.csv
+
+"$PROGRAM" large.csv > out
+tr -d , < out | grep -qx "$((2 * rounds)) handover attempts and 1 drop with no attempt"
+grep -Eqx " +too early +$rounds" out
+grep -Eqx " +canceled +$rounds" out
+
+"$PROGRAM" --episodes large.csv > out
+[ "$(wc -l < out)" -eq $((2 * rounds + 2)) ]
