@@ -3,6 +3,7 @@
 ## Open questions
 - SPEC.md gives no log format, so the CSV in README.md is our own. Can the vendor's logs supply it? In particular, does a reconnection name the cell and number that the phone used last?
 - How long is "just after" a handover, and how quick is "rapid" bouncing? We chose 3 s and 5 s, and both are options.
+- Can the logs lose lines? Two losses can leave a log that looks whole, and then two connections may be taken for one. One is a release together with the number's next connect, admit or reconnect. The other is a failure, an opening or a release of a number that's reused within `--link`. Only a lasting id for each phone would close that gap.
 
 ## Rules that must always hold
 1. Each handover attempt gets exactly one outcome, and no drop is blamed on two attempts.
@@ -11,3 +12,21 @@
 4. A drop just after a handover, followed by a return to the old cell, counts as too early.
 5. I'm never told to move a threshold against most of the evidence.
 6. The verdicts don't depend on the order in which I name the cells' logs.
+
+## Other rules
+- One bad line, such as an unknown event, stops the run, since skipping a release could join two connections. An empty file is an empty log.
+- A line that's repeated at once, or in a second file, counts once.
+- Lines with the same cell, number and time keep their order. If they're in different files, that's the order on the command line, which is the one exception to rule 6.
+- Every window includes its end, so a drop exactly 3 s after a handover is just after it.
+- Two steps of a handover or a recovery are linked only within `--link` (10 s), except that a source's own messages about one target may be any time apart.
+- Clocks may differ by `--skew` (50 ms). Beyond that, or if a link has a rival, a handover's two sides may count as two attempts.
+- A failure and a reconnection that can't be linked are two unknown episodes. A fresh connect is never taken for a reconnection.
+- A reconnection doesn't continue a connection that had been released with no failure or unfinished transfer.
+- A drop's time is the earlier of its failure and its reconnection. With no failure logged, a reconnection elsewhere is judged only during a transfer or just after a handover.
+- Too late with no transfer needs evidence that the phone began in that cell, or had been there longer than `--early`. It counts even if the target had rejected the phone.
+- If a phone drops just after one handover and during the next transfer, the transfer is blamed, unless the phone returns to the cell that it had just left.
+- A completed handover is unknown if the target's log ends within `--early` with the connection still open, or if the phone was soon told to move back and the result is missing.
+- Each prepare is a new attempt. A repeated transfer isn't, and a completion outweighs a cancel.
+- A ping-pong is between two cells, so A, B, C, A isn't one. In a run of bounces, each handover but the last counts.
+- A failure that the source logs after the phone has reached the target is an unknown episode of its own.
+- An episode with only one known cell is listed under that cell alone.
