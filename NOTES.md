@@ -22,7 +22,7 @@
 - Clocks may differ by `--skew` (50 ms). Beyond that, or if a link has a rival, a handover's two sides may count as two attempts.
 - A failure and a reconnection that can't be linked are two unknown episodes. A fresh connect is never taken for a reconnection.
 - A reconnection doesn't continue a connection that had been released with no failure or unfinished transfer.
-- A drop's time is the earlier of its failure and its reconnection. With no failure logged, a reconnection elsewhere is judged only during a transfer or just after a handover.
+- A drop's time is the earlier of its failure and its reconnection. With no failure logged, or none until more than `--link` later, a reconnection elsewhere is judged only during a transfer or just after a handover.
 - Too late with no transfer needs evidence that the phone began in that cell, or had been there longer than `--early`. It counts even if the target had rejected the phone.
 - If a phone drops just after one handover and during the next transfer, the transfer is blamed, unless the phone returns to the cell that it had just left.
 - A completed handover is unknown if the target's log ends within `--early` with the connection still open, or if the phone was soon told to move back and the result is missing.

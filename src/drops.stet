@@ -6,11 +6,17 @@ import ./outcomes { Outcome }
 // phone was admitted, which is the earliest that it can have come.
 pub data Arrival { from: Cell?, at: Moment }
 
+// When the cell logged the failure.
+pub type FailureLine =
+  | in_time     // Before the phone reconnected, or within the link window after that.
+  | long_after  // Too long after the reconnection to be evidence about it.
+  | missing
+
 // What the logs say about a drop.
 pub data Drop {
   cell: Cell,
-  at: Moment,               // The earlier of the failure and the reconnection.
-  is_failure_logged: Bool,  // If not, the drop may have been well before `at`.
+  at: Moment,            // The earlier of the failure and the reconnection.
+  failure: FailureLine,  // Unless it's in time, the drop may have been well before `at`.
   reconnected_in: Cell?,
   arrival: Arrival?,
   began_here: Bool,     // The phone connected or reconnected in this cell.
@@ -78,7 +84,8 @@ fn during_handover(drop: Drop, target: Cell) -> Outcome {
 fn without_handover(drop: Drop, early: Duration) -> Outcome {
   cell = drop.reconnected_in else return :unknown(:no_reconnection)
   if cell == drop.cell { return :same_cell }
-  if not drop.is_failure_logged { return :unknown(:no_failure) }
+  if drop.failure is :missing { return :unknown(:no_failure) }
+  if drop.failure is :long_after { return :unknown(:late_failure) }
 
   // Unless the phone had settled here, a handover that wasn't logged could be to blame.
   had_settled = drop.began_here or (drop.first_seen is some(seen) and drop.at - seen > early)

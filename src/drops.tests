@@ -3,7 +3,7 @@ fn drop_after(stay: Duration, reconnected_in: Cell?) -> Drop {
   Drop {
     cell: "B",
     at: Moment.epoch() + stay,
-    is_failure_logged: true,
+    failure: :in_time,
     reconnected_in,
     arrival: Arrival { from: "A", at: Moment.epoch() },
     began_here: false,
@@ -43,7 +43,7 @@ test "a quick return to the old cell is too early, whatever transfer had begun s
 }
 
 test "too late needs the time of the failure, and evidence that no handover came just before" {
-  expect verdict(Drop { ..drop_after(4s, "A"), is_failure_logged: false })
+  expect verdict(Drop { ..drop_after(4s, "A"), failure: :missing })
     == (:neither, :unknown(:no_failure))
 
   unexplained = Drop { ..drop_after(3s, "A"), arrival: none }

@@ -114,3 +114,17 @@ test "a quick transfer back that may have worked leaves the handover unknown" {
   expect judged(told_back) == "A>B unknown(unclear_return); B>A unknown(no_completion)"
   expect judged("{told_back}; 2100 B/2 cancel A") == "A>B succeeded; B>A canceled"
 }
+
+test "a quick return is too early, however long the cell takes to log the failure" {
+  noticed = each(1801, 11800, 11801, 16000, 9000000)
+  expect judged("""
+    {handed_over}; 1800 A/3 reconnect B/2; {noticed} B/2 failure; {noticed} B/2 release
+    """)
+    == "A>B too_early"
+}
+
+test "a failure that's logged long after the reconnection isn't evidence of too late" {
+  moved = "0 A/1 connect; 20000 B/2 reconnect A/1"
+  expect judged("{moved}; 30000 A/1 failure") == "A>B too_late"
+  expect judged("{moved}; 30001 A/1 failure") == "A>B unknown(late_failure)"
+}

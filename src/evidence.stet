@@ -1,6 +1,6 @@
 // The linked legs, and what they say about each drop.
 import ./attempts { Attempt, Request }
-import ./drops { Arrival, Drop, Verdict }
+import ./drops { Arrival, Drop, FailureLine, Verdict }
 import ./legs { Leg, LegId, Legs }
 import ./messages { Cell, Message }
 import ./outcomes { Outcome }
@@ -128,7 +128,7 @@ pub fn Evidence.incident(self, id: LegId) -> Incident? {
   drop = Drop {
     cell: leg.address().cell,
     at,
-    is_failure_logged: leg.failure() is not none,
+    failure: failure_line(leg, at, @limits),
     reconnected_in: reconnection?.address.cell,
     arrival: @arrival(id),
     began_here: leg.first().event is :connect | :reconnect(_),
@@ -152,6 +152,12 @@ pub fn Evidence.incident(self, id: LegId) -> Incident? {
   }
 
   Incident { drop, outcome: verdict.outcome, blamed, under_way, messages: signs }
+}
+
+// How the leg's failure was logged, for a phone that had dropped by `at`.
+fn failure_line(leg: Leg, at: Moment, limits: Windows) -> FailureLine {
+  failure = leg.failure() else return :missing
+  if failure.at - at > limits.link { :long_after } else { :in_time }
 }
 
 fn Evidence.request(self, departure: AttemptId) -> read Request {

@@ -9,6 +9,7 @@ pub table Gap     | text: Str {
   unclear_return  | "the phone was soon told to move back, and nothing says whether it did"
   no_reconnection | "the link failed, and no reconnection is known to be this phone's"
   no_failure      | "a phone reconnected, and no failure was logged"
+  late_failure    | "the failure was logged too late to say when the phone dropped"
   no_history      | "nothing says how long the phone had been in the cell"
   no_connection   | "the connection that the phone had lost wasn't logged"
   unclear_number  | "the number that the phone gave can't be tied to one connection"

@@ -47,10 +47,16 @@ fn choose(holders: [Standing]) -> Int? {
 fn standing(leg: Leg, at: Moment, limits: Windows) -> Standing? {
   if leg.last_seen() is some(seen) and seen.at > at + limits.skew { return none }
   if leg.failure() is some(failure) {
-    if (failure.at - at).abs() > limits.link { return none }
+    if at - failure.at > limits.link { return none }
+    is_near = failure.at - at <= limits.link
 
     // If all that's left of a leg is later, it may not even have begun by then.
-    return if leg.first().at > at + limits.skew { :silent } else { :failed }
+    if leg.first().at > at + limits.skew {
+      return if is_near { :silent } else { none }
+    }
+
+    // A much later failure clears nobody, since the cell may have been slow to notice this drop.
+    if is_near { return :failed }
   }
 
   // A source may release a phone that it has told to move, and never learn that it was lost.
