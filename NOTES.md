@@ -26,6 +26,7 @@
 - Too late with no transfer needs evidence that the phone began in that cell, or had been there longer than `--early`. It counts even if the target had rejected the phone.
 - If a phone drops just after one handover and during the next transfer, the transfer is blamed, unless the phone returns to the cell that it had just left.
 - A completed handover is unknown if the target's log ends within `--early` with the connection still open, or if the phone was soon told to move back and the result is missing.
+- Nor does a handover succeed if a reconnection within `--early` names its number and can't be linked, even if the cell went on serving that number or handed it on.
 - Each prepare is a new attempt. A repeated transfer isn't, and a completion outweighs a cancel.
 - A ping-pong is between two cells, so A, B, C, A isn't one. In a run of bounces, each handover but the last counts.
 - A failure that the source logs after the phone has reached the target is an unknown episode of its own.

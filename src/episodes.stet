@@ -5,7 +5,7 @@ import ./evidence { AttemptId, Evidence, Incident }
 import ./legs { LegId }
 import ./messages { Cell, Event, Message }
 import ./outcomes { Gap, Outcome }
-import ./reconnections { Stray }
+import ./strays { Stray }
 
 // For a drop with no attempt, `from` is where the phone dropped and `to` is where it reconnected.
 pub data Episode {
@@ -40,7 +40,7 @@ pub fn build(facts: Evidence) -> List<Episode> {
     if incident.blamed is none { built.push(of_drop(facts, id, incident)) }
   }
 
-  for stray in facts.reconnections.strays { built.push(of_stray(facts, stray)) }
+  for stray in facts.reconnections.strays.all { built.push(of_stray(facts, stray)) }
   built.sort_by(episode => episode.at)
   built
 }
@@ -109,8 +109,9 @@ fn outcome_without_drop(facts: Evidence, incidents: Incidents, id: AttemptId) ->
       return :unknown(:unclear_return)
     }
 
-    gap = doubt_about_stay(facts, incidents, leg, completion.at) else return :succeeded
-    return :unknown(gap)
+    if doubt_about_stay(facts, incidents, leg, completion.at) is some(gap) { return :unknown(gap) }
+    if is_named_by_stray(facts, leg, completion.at) { return :unknown(:unclear_number) }
+    return :succeeded
   }
 
   if facts.reached(attempt) is not none { return :unknown(:no_completion) }
@@ -150,6 +151,13 @@ fn doubt_about_stay(facts: Evidence, incidents: Incidents, id: LegId, arrived: M
   :log_ends
 }
 
+// Whether a phone gave this leg's number just after the handover, and no leg is known to be its.
+// That counts even if the cell went on serving the leg, as it may not have noticed the drop.
+fn is_named_by_stray(facts: Evidence, id: LegId, arrived: Moment) -> Bool {
+  (from, until) = (arrived - facts.limits.skew, arrived + facts.limits.early)
+  facts.reconnections.strays.any_names(facts.leg(id).address(), from, until)
+}
+
 fn of_drop(facts: Evidence, id: LegId, incident: Incident) -> Episode {
   var timeline = incident.messages
   if facts.leg(id).first_seen() is some(seen) { timeline.push(seen) }
@@ -166,10 +174,9 @@ fn of_drop(facts: Evidence, id: LegId, incident: Incident) -> Episode {
 
 fn of_stray(facts: Evidence, stray: Stray) -> Episode {
   message = facts.leg(stray.leg).first()
-  :reconnect(previous) = message.event else panic("a stray is a reconnection")
   Episode {
     attempt: none,
-    from: previous.cell,
+    from: stray.previous.cell,
     to: message.address.cell,
     reconnected_in: message.address.cell,
     outcome: :unknown(stray.gap),

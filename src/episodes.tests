@@ -128,3 +128,25 @@ test "a failure that's logged long after the reconnection isn't evidence of too 
   expect judged("{moved}; 30000 A/1 failure") == "A>B too_late"
   expect judged("{moved}; 30001 A/1 failure") == "A>B unknown(late_failure)"
 }
+
+test "a reconnection that can't be linked still keeps the handover from succeeding" {
+  returned = "{handed_over}; 1800 A/3 reconnect B/2; 9000 B/2 release"
+  expect judged("{returned}; 2000 B/2 prepare C; 2010 B/2 reject C")
+    == "A>B unknown(unclear_number); B>A unknown(unclear_number); B>C rejected"
+  expect judged("{returned}; 1100 B/2 transfer C/3; 1200 C/3 complete; 9000 C/3 release")
+    == "A>B unknown(unclear_number); B>C succeeded; B>A unknown(unclear_number)"
+}
+
+test "but only if it names that number, just after the handover" {
+  (line, outcome) = each(
+    ("949 A/3 reconnect B/2", Outcome.succeeded),
+    ("950 A/3 reconnect B/2", Outcome.unknown(:unclear_number)),
+    ("4000 A/3 reconnect B/2", Outcome.unknown(:unclear_number)),
+    ("4001 A/3 reconnect B/2", Outcome.succeeded),
+    ("1800 A/3 reconnect B/3", Outcome.succeeded),
+    ("1800 A/3 reconnect C/2", Outcome.succeeded),
+  )
+  others = "8000 A/2 reconnect B/2; 100 C/1 reconnect B/2"
+  found = episodes_of("{handed_over}; {others}; {line}; 9000 B/2 prepare C")
+  expect found.first_where(episode => episode.to == "B")?.outcome == outcome
+}

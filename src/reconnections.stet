@@ -3,15 +3,12 @@
 import ./attempts { Attempt }
 import ./legs { Leg, LegId, Legs }
 import ./matching
-import ./outcomes { Gap }
+import ./strays { Stray, Strays }
 import ./windows { Windows }
-
-// A reconnection that can't be linked. `leg` is the one that it opened.
-pub data Stray { leg: LegId, gap: Gap }
 
 pub data Reconnections {
   next_leg: Map<LegId, LegId>,  // By the leg that dropped.
-  strays: List<Stray>,
+  strays: Strays,
   // For each leg, the earliest reconnection that may be its phone's, whether or not it's linked.
   suspected: Map<LegId, Moment>,
 }
@@ -74,7 +71,7 @@ pub fn link(legs: Legs, tried: [Attempt], limits: Windows) -> Reconnections {
     attempt.vacated_leg(legs, seen.at, limits.skew)
   }))
 
-  var links = List<(LegId, LegId)>(), strays = List<Stray>(), suspected = Map<LegId, Moment>()
+  var links = List<(LegId, LegId)>(), unlinked = List<Stray>(), suspected = Map<LegId, Moment>()
   for id: LegId, leg in legs.all {
     :reconnect(previous) = leg.first().event else continue
     at = leg.first().at
@@ -89,8 +86,10 @@ pub fn link(legs: Legs, tried: [Attempt], limits: Windows) -> Reconnections {
     }
 
     for (holder, _) in suspects { suspected[holder] = min(at, suspected.get(holder) else at) }
-    strays.push(Stray {
+    unlinked.push(Stray {
       leg: id,
+      previous,
+      at,
       gap: if holders.is_empty() { :no_connection } else { :unclear_number },
     })
   }
@@ -98,6 +97,6 @@ pub fn link(legs: Legs, tried: [Attempt], limits: Windows) -> Reconnections {
   // Each reconnection is a stray until its link is known to have no rival.
   next_leg = Map.of_pairs(matching.one_to_one(links))
   linked = Set.of(next_leg.values())
-  strays.retain(stray => not linked.has(stray.leg))
-  Reconnections { next_leg, strays, suspected }
+  unlinked.retain(stray => not linked.has(stray.leg))
+  Reconnections { next_leg, strays: Strays(unlinked), suspected }
 }

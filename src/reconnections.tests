@@ -6,7 +6,7 @@ fn linked_to(text: Str) -> Text {
   all_legs = Legs(story("{text}; 5000 C/9 reconnect A/1"), windows.defaults.link)
   found = link(all_legs, attempts.find(all_legs, windows.defaults), windows.defaults)
   starts = found.next_leg.keys().map(id => "{all_legs.all[id].first().at.ms()}")
-  (starts + found.strays.map(stray => "{stray.gap.name}")).join(" ")
+  (starts + found.strays.all.map(stray => "{stray.gap.name}")).join(" ")
 }
 
 test "the number's only holder is linked, whenever its cell notices the failure" {

@@ -6,6 +6,7 @@ import ./episodes { Episode }
 import ./evidence { Evidence }
 import ./messages { Address, Event, Message, Origin }
 import ./report
+import ./stories { handed_over, story }
 import ./windows
 
 fn analyze(logged: [Message]) -> List<Episode> {
@@ -125,4 +126,34 @@ test "in any logs, no failure counts twice, and the cells' order doesn't matter"
 
 test "the logs that once linked a leg to itself" {
   expect analyze(nonsense(12433237996797728861)).size > 0
+}
+
+test "a handover never succeeds if the phone comes straight back, whatever else is logged" (
+  seed: u64,
+) {
+  // Before the reconnection, a line that ended B/2's leg would leave room for another phone.
+  at_any_time = [
+    "B/2 prepare C",
+    "B/2 transfer C/3",
+    "B/2 cancel C",
+    "B/2 reject C",
+    "C/3 admit B/2",
+    "C/3 complete",
+    "C/3 release",
+    "C/4 reconnect B/2",
+  ]
+  afterward = ["B/2 failure", "B/2 release", "B/2 connect", "B/2 complete", "B/2 admit C/3"]
+  var rng = random.new(seed)
+  returned = 1000 + rng.below(3001)
+  var text = "{handed_over}; {returned} A/3 reconnect B/2; 90000 B/7 connect"
+  for _ in 0..rng.below(7) {
+    delay = rng.below([100, 3000, 30000][rng.below(3)])
+    if rng.below(3) > 0 {
+      text.add("; {1000 + delay} {at_any_time[rng.below(at_any_time.size)]}")
+    } else {
+      text.add("; {returned + 51 + delay} {afterward[rng.below(afterward.size)]}")
+    }
+  }
+
+  expect analyze(story(text))[0].outcome is :too_early | :unknown(_)
 }
