@@ -3,6 +3,7 @@
 ## Open questions
 - SPEC.md gives no log format, so the CSV in README.md is our own. Can the vendor's logs supply it? In particular, does a reconnection name the cell and number that the phone used last?
 - How long is "just after" a handover, and how quick is "rapid" bouncing? We chose 3 s and 5 s, and both are options.
+- How late can a cell repeat a line? We chose 1 s. A second complete after that is taken for another phone whose admit was lost, and so for another attempt.
 - Can the logs lose lines? Two losses can leave a log that looks whole, and then two connections may be taken for one. One is a release together with the number's next connect, admit or reconnect. The other is a failure, an opening or a release of a number that's reused within `--link`. Only a lasting id for each phone would close that gap.
 
 ## Rules that must always hold
@@ -15,7 +16,7 @@
 
 ## Other rules
 - One bad line, such as an unknown event, stops the run, since skipping a release could join two connections. An empty file is an empty log.
-- A line that's repeated at once, or in a second file, counts once.
+- A line that's repeated at once, or in a second file, counts once. For a connect or a prepare, "at once" means at the same time. For an admit, complete, reconnect, reject, cancel or release, it means within 1 s, or `--link` if that's shorter. Prepares, rejects and cancels may come between a complete or a reconnect and its repeat.
 - Lines with the same cell, number and time keep their order. If they're in different files, that's the order on the command line, which is the one exception to rule 6.
 - Every window includes its end, so a drop exactly 3 s after a handover is just after it.
 - Two steps of a handover or a recovery are linked only within `--link` (10 s), except that a source's own messages about one target may be any time apart.

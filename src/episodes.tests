@@ -150,3 +150,10 @@ test "but only if it names that number, just after the handover" {
   found = episodes_of("{handed_over}; {others}; {line}; 9000 B/2 prepare C")
   expect found.first_where(episode => episode.to == "B")?.outcome == outcome
 }
+
+test "a completion that's logged twice is one handover" {
+  returned = "{handed_over}; 1540 B/2 failure; 1740 A/3 reconnect B/2"
+  expect judged("{returned}; 1005 B/2 complete") == "A>B too_early"
+  expect judged("{returned}; 1002 B/2 prepare C; 1003 B/2 reject C; 1005 B/2 complete")
+    == "A>B too_early; B>C rejected"
+}

@@ -77,9 +77,28 @@ fn first_leg(ordered: [Message], link: Duration) -> Leg {
   Leg { messages: copy ordered[..end] }
 }
 
+// This is short, since the same line after a longer time may be from the number's next holder, if
+// the lines between them were lost.
+const repeat_window = 1s
+
+// Whether `next` only says again what the end of `kept` has just said.
+fn is_repeat(kept: [Message], next: Message, link: Duration) -> Bool {
+  earlier = match next.event {
+    // The cell may already be preparing to move the phone on.
+    :complete | :reconnect(_) =>
+      kept.last_where(message => message.event is not :prepare(_) | :reject(_) | :cancel(_))
+    :admit(_) | :reject(_) | :cancel(_) | :release => kept.last()
+    // The first two always begin something new, and the others do no harm if they're repeated.
+    :connect | :prepare(_) | :transfer(_) | :failure => return false
+  }
+
+  first = earlier else return false
+  first.event == next.event and next.at - first.at <= min(repeat_window, link)
+}
+
 // Leaves out a line that's logged twice in a row, or that's in two files which overlap. `ordered`
 // is one address's messages, from the earliest.
-fn without_repeats(ordered: [Message]) -> List<Message> {
+fn without_repeats(ordered: [Message], link: Duration) -> List<Message> {
   var kept = List<Message>()
   for instant in ordered.chunks_by(message => message.at) {
     var first_file = Map<Event, Int>()
@@ -87,7 +106,7 @@ fn without_repeats(ordered: [Message]) -> List<Message> {
       is_overlap =
         first_file.get_or_insert(message.event, message.origin.file) != message.origin.file
       is_echo = index > 0 and instant[index - 1].event == message.event
-      if not is_overlap and not is_echo { kept.push(message) }
+      if not (is_overlap or is_echo or is_repeat(kept, message, link)) { kept.push(message) }
     }
   }
 
@@ -111,7 +130,7 @@ pub fn Legs.new(take logged: List<Message>, link: Duration) -> Legs {
   logged.sort_by(message => (message.address.cell[..], message.address.number, message.at))
   var legs = Legs {}
   for history in logged.chunks_by(message => message.address) {
-    for leg in take cut(without_repeats(history), link) { legs.add(leg) }
+    for leg in take cut(without_repeats(history, link), link) { legs.add(leg) }
   }
 
   legs

@@ -38,6 +38,23 @@ test "a repeated line and an overlapping file add nothing" {
   expect times(first + second) == "[[1, 1], [1, 2]]"
 }
 
+test "a line that's logged again within a second, and within the link window, counts once" {
+  line = "A/1 {each("admit B/1", "complete", "reconnect B/1", "reject B", "cancel B", "release")}"
+  expect times(story("0 {line}; 5 {line}; 1000 {line}")) == "[[0]]"
+  expect times(story("0 {line}; 900 {line}; 1001 {line}")) == times(story("0 {line}; 1001 {line}"))
+  expect times(story("0 {line}; 1001 {line}")).contains("1001")
+  expect Legs(story("0 {line}; 201 {line}"), 200ms).all.sum(leg => leg.messages.size) == 2
+}
+
+test "a line isn't a repeat if the connection may have ended in between, or it has another peer" {
+  ending = each("release", "failure", "transfer B/1")
+  expect times(story("1 A/1 complete; 2 A/1 {ending}; 3 A/1 complete")) == "[[1, 2], [3]]"
+  expect times(story("1 A/1 release; 2 A/1 prepare B; 3 A/1 release")) == "[[1], [2, 3]]"
+  expect times(story("1 A/1 admit B/1; 2 A/1 admit B/2")) == "[[1], [2]]"
+  expect times(story("1 A/1 reject B; 2 A/1 prepare B; 3 A/1 prepare B; 4 A/1 reject B"))
+    == "[[1, 2, 3, 4]]"
+}
+
 test "a number's holders are found by time, and a gap in the log leaves both neighbors" {
   legs = Legs(story("10 A/1 connect; 20 A/1 release; 30 A/1 connect; 50 A/1 complete"), 10s)
   (from, until, expected) = each(

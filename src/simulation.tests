@@ -39,6 +39,26 @@ test "whole logs give exactly what happened" (seed: u64) {
   expect analyze(drive.logs(long_rest_ms)).map(summary).sorted() == drive.truth.sorted()
 }
 
+// Each prepare is a new attempt, and each connect is a new connection.
+test "lines that are logged twice change nothing" (seed: u64) {
+  var drive = Drive(seed), rng = random.new(seed), logged = List<Message>()
+  whole = drive.logs(long_rest_ms)
+  for index, message in whole {
+    logged.push(message)
+    if message.event is :prepare(_) | :connect or rng.below(2) == 0 { continue }
+
+    // The repeat comes before the same phone's next line under that number.
+    next = whole[index + 1..].first_where(
+      later => (later.address, later.origin) == (message.address, message.origin)
+    )
+    delayed = message.at + Duration.from_ms(rng.below(1000))
+    at = min(delayed, next?.at else delayed)
+    logged.push(Message { ..message, at })
+  }
+
+  expect analyze(logged).map(summary).sorted() == drive.truth.sorted()
+}
+
 fn check_quick_reuse(seed: u64) {
   var drive = Drive(seed)
   for episode in analyze(drive.logs(0)) {
