@@ -3,8 +3,12 @@
 ## Open questions
 - SPEC.md gives no log format, so the CSV in README.md is our own. Can the vendor's logs supply it? In particular, does a reconnection name the cell and number that the phone used last?
 - How long is "just after" a handover, and how quick is "rapid" bouncing? We chose 3 s and 5 s, and both are options.
+- How long does a cell take to notice a drop? A failure that's logged before the reconnection is taken as the time of the drop, so a slow cell needs a longer `--early`.
 - How late can a cell repeat a line? We chose 1 s. A second complete after that is taken for another phone whose admit was lost, and so for another attempt.
-- Can the logs lose lines? Two losses can leave a log that looks whole, and then two connections may be taken for one. One is a release together with the number's next connect, admit or reconnect. The other is a failure, an opening or a release of a number that's reused within `--link`. Only a lasting id for each phone would close that gap.
+- Can the logs lose lines? Some losses leave a log that looks whole. After these, two connections may be taken for one, and only a lasting id for each phone would prevent that:
+  - a release together with the number's next connect, admit or reconnect
+  - a failure, an opening or a release of a number that's reused within `--link`
+  - a reconnection, if the number's next holder drops within `--link` too, and its failure is logged more than `--link` late
 
 ## Rules that must always hold
 1. Each handover attempt gets exactly one outcome, and no drop is blamed on two attempts.
@@ -22,8 +26,10 @@
 - Two steps of a handover or a recovery are linked only within `--link` (10 s), except that a source's own messages about one target may be any time apart.
 - Clocks may differ by `--skew` (50 ms). Beyond that, or if a link has a rival, a handover's two sides may count as two attempts.
 - A failure and a reconnection that can't be linked are two unknown episodes. A fresh connect is never taken for a reconnection.
+- A number's holder that failed is preferred to one that was only quiet, unless a reconnection that can't be linked could account for that failure.
 - A reconnection doesn't continue a connection that had been released with no failure or unfinished transfer.
 - A drop's time is the earlier of its failure and its reconnection. With no failure logged, or none until more than `--link` later, a reconnection elsewhere is judged only during a transfer or just after a handover.
+- If the failure is logged more than `--skew` after the reconnection, or never, the drop may have been up to `--link` earlier, though not before the cell last served the phone. Where that leaves open whether it was just after a handover, the handover is unknown, and so is a drop that ended in another cell.
 - Too late with no transfer needs evidence that the phone began in that cell, or had been there longer than `--early`. It counts even if the target had rejected the phone.
 - If a phone drops just after one handover and during the next transfer, the transfer is blamed, unless the phone returns to the cell that it had just left.
 - A completed handover is unknown if the target's log ends within `--early` with the connection still open, or if the phone was soon told to move back and the result is missing.

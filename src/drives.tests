@@ -1,6 +1,7 @@
 // Simulates test phones that drive among three cells. It decides what happens to each phone first,
 // and then writes the logs, so it knows the right answers without using the program's rules.
 import random
+import ./advice { Route, Votes }
 import ./messages { Address, Event, Message, Origin }
 import ./outcomes { Outcome }
 
@@ -27,24 +28,39 @@ data Entry { at: Int, visit: Int, verb: Verb, peer: Int }
 
 type Plot = stay | bounce | refuse | call_off | drop_first | drop_during | drop_after
 
+// Drops that are harder to judge. Only a rough drive has them.
+type Twist =
+  | unnoticed_first  // In these four, the failure is logged after the reconnection.
+  | unnoticed_during
+  | unnoticed_after
+  | slow_return  // It drops just after a handover, but the logs can't show that.
+
 pub type Drive {
   rng: random.Rng,
+  notice_ms: Int,  // How long after a reconnection a cell may log the failure.
   now: Int = 0,
   phone: Int = 0,
   visits: List<Visit> = [],
   entries: List<Entry> = [],
   pub truth: List<Text> = [],  // A line such as "3 A>B too_early" for each episode of each phone.
+  pub shown: List<Text> = [],  // The same, as far as whole logs can show it.
+  pub votes: Map<Route, Votes> = Map(),  // What the truth asks for.
 }
 
-pub fn Drive.new(seed: u64) -> Drive {
-  var drive = Drive { rng: random.new(seed) }
+// Some tests keep a seed that once failed, so a drive that isn't rough has to stay as it is.
+pub fn Drive.new(seed: u64, is_rough: Bool = false, notice_ms: Int = 20_000) -> Drive {
+  var drive = Drive { rng: random.new(seed), notice_ms }
   for phone in 0..5 {
     drive.phone = phone
     drive.now = drive.rng.below(5000)
     var here = drive.open(drive.rng.below(3), :connect, 0)
     for _ in 0..5 {
       drive.now += 5100 + drive.rng.below(4000)  // It settles for longer than any window.
-      here = drive.play(Plot.all[drive.rng.below(Plot.all.size)], here)
+      here = if is_rough and drive.rng.below(2) == 0 {
+        drive.twist(Twist.all[drive.rng.below(Twist.all.size)], here)
+      } else {
+        drive.play(Plot.all[drive.rng.below(Plot.all.size)], here)
+      }
     }
 
     drive.log(here, :release)
@@ -107,6 +123,45 @@ fn Drive.play(edit self, plot: Plot, here: Int) -> Int {
   }
 }
 
+// Returns the visit in which the phone ends up.
+fn Drive.twist(edit self, twist: Twist, here: Int) -> Int {
+  source = @visits[here].cell
+  target = (source + 1 + @rng.below(2)) % 3
+  third = 3 - source - target
+  choice = @rng.below(3)
+  cell = [source, target, third][choice]  // Where the phone reconnects.
+  match twist {
+    :unnoticed_first => {
+      @record(source, cell, [Outcome.same_cell, :too_late, :too_late][choice])
+      @now += 8000  // No reconnection is so slow that the last handover could be to blame.
+      @lose_unnoticed(here, cell, 9000)
+    }
+    :unnoticed_during => {
+      @record(source, target, [Outcome.too_early, :too_late, :wrong_cell][choice])
+      there = @prepare(here, target)
+      @log(here, :transfer, there)
+      @now += @rng.below(9000)
+      next = @lose_unnoticed(here, cell, @notice_ms)
+      @log(there, :release)
+      next
+    }
+    :unnoticed_after => {
+      @record(source, target, [Outcome.too_early, :same_cell, :wrong_cell][choice])
+      there = @hand_over(here, target)
+      @now += @rng.below(2800)
+      @lose_unnoticed(there, cell, @notice_ms)
+    }
+    :slow_return => {
+      unknown = Outcome.unknown(:late_failure)
+      @record(source, target, [Outcome.too_early, :same_cell, :wrong_cell][choice], unknown)
+      @shown.push(@line(target, cell, [unknown, :same_cell, unknown][choice]))
+      there = @hand_over(here, target)
+      @now += 3100 + @rng.below(9000)
+      @lose_unnoticed(there, cell, @notice_ms)
+    }
+  }
+}
+
 fn Drive.prepare(edit self, here: Int, target: Int) -> Int {
   @log(here, :prepare, target)
   @open(target, :admit, here)
@@ -127,6 +182,17 @@ fn Drive.lose(edit self, here: Int, reconnected_in: Int) -> Int {
   @open(reconnected_in, :reconnect, here)
 }
 
+// The phone reconnects now, and drives on while its old cell takes up to `delay_ms` to notice.
+fn Drive.lose_unnoticed(edit self, here: Int, reconnected_in: Int, delay_ms: Int) -> Int {
+  next = @open(reconnected_in, :reconnect, here)
+  reconnected = @now
+  @now += 100 + @rng.below(delay_ms - 100)  // The clocks' errors can't hide 100 ms.
+  @log(here, :failure)
+  @log(here, :release)
+  @now = reconnected
+  next
+}
+
 fn Drive.open(edit self, cell: Int, verb: Verb, peer: Int) -> Int {
   visit = @visits.size
   @visits.push(Visit { phone: @phone, cell, start: @now })
@@ -140,8 +206,21 @@ fn Drive.log(edit self, visit: Int, verb: Verb, peer: Int = 0) {
   @entries.push(Entry { at: @now, visit, verb, peer })
 }
 
-fn Drive.record(edit self, from: Int, to: Int, outcome: Outcome) {
-  @truth.push("{@phone} {names[from]}>{names[to]} {outcome}")
+fn Drive.record(edit self, from: Int, to: Int, outcome: Outcome, shown_as: Outcome? = none) {
+  @truth.push(@line(from, to, outcome))
+  @shown.push(@line(from, to, shown_as else outcome))
+  if outcome is :too_early | :ping_pong | :wrong_cell {
+    @votes.get_or_insert(Route { from: names[from], to: names[to] }, Votes {}).later += 1
+  }
+
+  if outcome is :too_late | :wrong_cell {
+    best = if outcome is :too_late { to } else { 3 - from - to }
+    @votes.get_or_insert(Route { from: names[from], to: names[best] }, Votes {}).earlier += 1
+  }
+}
+
+fn Drive.line(self, from: Int, to: Int, outcome: Outcome) -> Text {
+  "{@phone} {names[from]}>{names[to]} {outcome}"
 }
 
 // Each cell gives out its lowest number that has been free for more than `rest_ms`. A message's

@@ -1,6 +1,6 @@
 // Judges a dropped connection by its timing and by where the phone reconnected.
 import ./messages { Cell }
-import ./outcomes { Outcome }
+import ./outcomes { Gap, Outcome }
 
 // The handover that brought the phone to a cell. If its completion wasn't logged, `at` is when the
 // phone was admitted, which is the earliest that it can have come.
@@ -15,8 +15,9 @@ pub type FailureLine =
 // What the logs say about a drop.
 pub data Drop {
   cell: Cell,
-  at: Moment,            // The earlier of the failure and the reconnection.
-  failure: FailureLine,  // Unless it's in time, the drop may have been well before `at`.
+  at: Moment,        // The earlier of the failure and the reconnection.
+  earliest: Moment,  // How early it may really have been, if the reconnection came first.
+  failure: FailureLine,
   reconnected_in: Cell?,
   arrival: Arrival?,
   began_here: Bool,     // The phone connected or reconnected in this cell.
@@ -87,7 +88,15 @@ fn without_handover(drop: Drop, early: Duration) -> Outcome {
   if drop.failure is :missing { return :unknown(:no_failure) }
   if drop.failure is :long_after { return :unknown(:late_failure) }
 
-  // Unless the phone had settled here, a handover that wasn't logged could be to blame.
-  had_settled = drop.began_here or (drop.first_seen is some(seen) and drop.at - seen > early)
-  if had_settled { :too_late } else { :unknown(:no_history) }
+  gap = doubt_about_settling(drop, early) else return :too_late
+  :unknown(gap)
+}
+
+// Returns what keeps us from ruling out a handover just before the drop.
+fn doubt_about_settling(drop: Drop, early: Duration) -> Gap? {
+  if drop.began_here { return none }
+  seen = drop.first_seen else return :no_history
+  if drop.earliest - seen > early { return none }
+  if drop.at - seen <= early { return :no_history }
+  if drop.failure is :missing { :no_failure } else { :late_failure }
 }

@@ -3,6 +3,7 @@ fn drop_after(stay: Duration, reconnected_in: Cell?) -> Drop {
   Drop {
     cell: "B",
     at: Moment.epoch() + stay,
+    earliest: Moment.epoch() + stay,
     failure: :in_time,
     reconnected_in,
     arrival: Arrival { from: "A", at: Moment.epoch() },

@@ -132,7 +132,7 @@ fn outcome_without_drop(facts: Evidence, incidents: Incidents, id: AttemptId) ->
 fn doubt_about_stay(facts: Evidence, incidents: Incidents, id: LegId, arrived: Moment) -> Gap? {
   leg = facts.leg(id)
   safe_after = arrived + facts.limits.early
-  if facts.has_left(id) or (leg.last_seen() is some(seen) and seen.at > safe_after) { return none }
+  if facts.has_left(id) or (leg.last_heard() is some(heard) and heard > safe_after) { return none }
 
   if incidents.get(id) is some(incident) and incident.drop.at <= safe_after {
     // This drop is blamed on a newer transfer, which is only certain if it could be judged.
@@ -142,8 +142,9 @@ fn doubt_about_stay(facts: Evidence, incidents: Incidents, id: LegId, arrived: M
 
   if facts.reconnections.suspected.get(id) is some(reconnected) {
     if reconnected <= safe_after { return :unclear_number }
-    if leg.failure() is none and reconnected <= safe_after + facts.limits.link {
-      return :no_failure
+    if reconnected <= safe_after + facts.limits.link {
+      failure = leg.failure() else return :no_failure
+      if failure.at > reconnected + facts.limits.skew { return :late_failure }
     }
   }
 

@@ -157,3 +157,18 @@ test "a completion that's logged twice is one handover" {
   expect judged("{returned}; 1002 B/2 prepare C; 1003 B/2 reject C; 1005 B/2 complete")
     == "A>B too_early; B>C rejected"
 }
+
+test "a failure that's logged after a slow reconnection doesn't say when the phone dropped" {
+  expect judged("{handed_over}; 6000 A/3 reconnect B/2; 6050 B/2 failure")
+    == "A>B succeeded; B>A too_late"
+  expect judged("{handed_over}; 6000 A/3 reconnect B/2; 6051 B/2 failure")
+    == "A>B unknown(late_failure); B>A unknown(late_failure)"
+
+  // But the drop was within the link window of the reconnection, and after the phone was last seen.
+  noticed = "{handed_over}; 15000 B/2 failure"
+  expect judged("{noticed}; 14000 A/3 reconnect B/2")
+    == "A>B unknown(late_failure); B>A unknown(late_failure)"
+  expect judged("{noticed}; 14001 A/3 reconnect B/2") == "A>B succeeded; B>A too_late"
+  expect judged("{noticed}; 4001 B/2 prepare A; 6000 A/3 reconnect B/2")
+    == "A>B succeeded; B>A too_late"
+}

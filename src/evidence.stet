@@ -128,6 +128,7 @@ pub fn Evidence.incident(self, id: LegId) -> Incident? {
   drop = Drop {
     cell: leg.address().cell,
     at,
+    earliest: earliest_drop(leg, at, @limits),
     failure: failure_line(leg, at, @limits),
     reconnected_in: reconnection?.address.cell,
     arrival: @arrival(id),
@@ -152,6 +153,14 @@ pub fn Evidence.incident(self, id: LegId) -> Incident? {
   }
 
   Incident { drop, outcome: verdict.outcome, blamed, under_way, messages: signs }
+}
+
+// How early a phone that had dropped by `at` may have done so. Only a failure that was logged by
+// then gives the time.
+fn earliest_drop(leg: Leg, at: Moment, limits: Windows) -> Moment {
+  if leg.failure() is some(failure) and failure.at <= at + limits.skew { return at }
+  slowest = at - limits.link
+  min(max(leg.last_heard() else slowest, slowest), at)
 }
 
 // How the leg's failure was logged, for a phone that had dropped by `at`.

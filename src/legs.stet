@@ -33,6 +33,17 @@ pub fn Leg.last_seen(self) -> read Message? {
   @messages.last_where(message => message.event.shows_phone())
 }
 
+// The last time that the phone is known to have been there. A cell may go on repeating a transfer
+// to a phone that has dropped, so only the first of those counts.
+pub fn Leg.last_heard(self) -> Moment? {
+  seen = try @last_seen()
+  if seen.event is not :transfer(_) { return seen.at }
+
+  before =
+    @messages.find_last_where(other => other.event.shows_phone() and other.event != seen.event)
+  @messages[(before else 0)..].first_where(message => message.event == seen.event)?.at
+}
+
 pub fn Leg.has_ended(self) -> Bool { @is_released() or @failure() is not none }
 
 // Whether `next` can belong to the same connection as the event before it. `is_prompt` says that

@@ -51,3 +51,26 @@ test "a phone may be given its old number again" {
   expect linked_to("-9000 A/1 connect; -8000 A/1 failure; -7000 A/1 reconnect A/1; 8 A/1 failure")
     == "-9000 -7000"
 }
+
+test "a transfer that's repeated after the reconnection doesn't clear the holder" {
+  expect linked_to("7 A/1 connect; 4000 A/1 transfer B/2; 6000 A/1 transfer B/2") == "7"
+  news = each("6000 A/1 transfer B/3", "5900 A/1 prepare B; 6000 A/1 transfer B/2")
+  expect linked_to("7 A/1 connect; 4000 A/1 transfer B/2; {news}") == "unclear_number"
+}
+
+test "a failure that may be a stray's doesn't outweigh a later holder that was quiet" {
+  expect linked_to("""
+    -9000 A/1 failure; -8000 A/1 connect; 0 A/1 failure; 100 B/3 reconnect A/1
+    1000 A/1 connect; 60000 A/1 failure
+    """)
+    == "unclear_number unclear_number"
+}
+
+test "nor does one whose reconnection became a stray for that reason" {
+  expect linked_to("""
+    -29000 A/1 failure; -28000 A/1 connect; -20000 A/1 failure; -19900 B/3 reconnect A/1
+    -19000 A/1 connect; -15000 B/4 reconnect A/1; 0 A/1 failure
+    1000 A/1 connect; 60000 A/1 failure
+    """)
+    == "unclear_number unclear_number unclear_number"
+}

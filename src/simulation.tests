@@ -20,13 +20,12 @@ fn summary(episode: Episode) -> Text {
   "{phone} {episode.from else "?"}>{episode.to else "?"} {episode.outcome}"
 }
 
-fn expect_no_false_evidence(damaged: [Message], whole: [Message]) {
+fn expect_no_false_evidence(damaged: [Message], drive: Drive) {
   judged = analyze(damaged)
   for episode in judged { _ = summary(episode) }
 
-  true_votes = advice.count_votes(analyze(whole))
   for route, votes in advice.count_votes(judged) {
-    most = true_votes.get(route) else advice.Votes {}
+    most = drive.votes.get(route) else advice.Votes {}
     expect votes.later <= most.later and votes.earlier <= most.earlier
   }
 }
@@ -34,14 +33,14 @@ fn expect_no_false_evidence(damaged: [Message], whole: [Message]) {
 // A number that rests for longer than the link window can't be mistaken.
 const long_rest_ms = 10_100
 
-test "whole logs give exactly what happened" (seed: u64) {
-  var drive = Drive(seed)
-  expect analyze(drive.logs(long_rest_ms)).map(summary).sorted() == drive.truth.sorted()
+test "whole logs give exactly what happened" (seed: u64, is_rough: Bool) {
+  var drive = Drive(seed, is_rough)
+  expect analyze(drive.logs(long_rest_ms)).map(summary).sorted() == drive.shown.sorted()
 }
 
 // Each prepare is a new attempt, and each connect is a new connection.
-test "lines that are logged twice change nothing" (seed: u64) {
-  var drive = Drive(seed), rng = random.new(seed), logged = List<Message>()
+test "lines that are logged twice change nothing" (seed: u64, is_rough: Bool) {
+  var drive = Drive(seed, is_rough), rng = random.new(seed), logged = List<Message>()
   whole = drive.logs(long_rest_ms)
   for index, message in whole {
     logged.push(message)
@@ -56,18 +55,21 @@ test "lines that are logged twice change nothing" (seed: u64) {
     logged.push(Message { ..message, at })
   }
 
-  expect analyze(logged).map(summary).sorted() == drive.truth.sorted()
+  expect analyze(logged).map(summary).sorted() == drive.shown.sorted()
 }
 
-fn check_quick_reuse(seed: u64) {
-  var drive = Drive(seed)
+fn check_quick_reuse(seed: u64, is_rough: Bool = false) {
+  var drive = Drive(seed, is_rough)
   for episode in analyze(drive.logs(0)) {
-    expect drive.truth.has(summary(episode)) or episode.outcome is :unknown(_)
+    expect (drive.truth + drive.shown).has(summary(episode)) or episode.outcome is :unknown(_)
   }
 }
 
-test "when numbers are reused at once, each verdict is right or unknown" (seed: u64) {
-  check_quick_reuse(seed)
+test "when numbers are reused at once, each verdict is right or unknown" (
+  seed: u64,
+  is_rough: Bool,
+) {
+  check_quick_reuse(seed, is_rough)
 }
 
 test "the reuse that once gave a wrong verdict" {
@@ -77,8 +79,8 @@ test "the reuse that once gave a wrong verdict" {
 
 // If a release and the number's next opening are both lost, the log can be just like one
 // connection's, and no program could tell. So each number keeps one of the two.
-fn check_lost_lines(seed: u64) {
-  var drive = Drive(seed), rng = random.new(seed)
+fn check_lost_lines(seed: u64, is_rough: Bool = false) {
+  var drive = Drive(seed, is_rough), rng = random.new(seed)
   whole = drive.logs(long_rest_ms)
   percent = rng.below(60)
   parity = rng.below(2)
@@ -88,22 +90,33 @@ fn check_lost_lines(seed: u64) {
     is_kept or rng.below(100) >= percent
   })
 
-  expect_no_false_evidence(damaged, whole)
+  expect_no_false_evidence(damaged, drive)
 }
 
-test "lost lines never join two phones or add a vote" (seed: u64) { check_lost_lines(seed) }
+test "lost lines never join two phones or add a vote" (seed: u64, is_rough: Bool) {
+  check_lost_lines(seed, is_rough)
+}
+
 test "the losses that once joined two phones" { check_lost_lines(8248861250101272943) }
 
-test "nor does a missing log, or lost handover lines, when numbers are reused at once" (seed: u64) {
-  var drive = Drive(seed), rng = random.new(seed)
+test "nor do lost handover lines, when numbers are reused at once" (seed: u64, is_rough: Bool) {
+  var drive = Drive(seed, is_rough), rng = random.new(seed)
   crowded = drive.logs(0)
-  whole = drive.logs(long_rest_ms)
-  expect_no_false_evidence(crowded.filter(message => message.address.cell != "B"), whole)
   damaged = crowded.filter(message => {
     message.event.is_opening() or message.event is :release | :failure or rng.below(3) > 0
   })
 
-  expect_no_false_evidence(damaged, whole)
+  expect_no_false_evidence(damaged, drive)
+}
+
+// Where numbers are reused at once, each failure is logged within the link window. Otherwise, if
+// the last holder reconnected in the missing cell, the logs of two drops are just like those of
+// one.
+test "nor does a missing log" (seed: u64, is_rough: Bool) {
+  (rest_ms, notice_ms) = each((0, 9900), (long_rest_ms, 20_000))
+  var drive = Drive(seed, is_rough, notice_ms)
+  damaged = drive.logs(rest_ms).filter(message => message.address.cell != "B")
+  expect_no_false_evidence(damaged, drive)
 }
 
 // Any events at all, with so few addresses and times that they often collide.
@@ -175,5 +188,8 @@ test "a handover never succeeds if the phone comes straight back, whatever else 
     }
   }
 
-  expect analyze(story(text))[0].outcome is :too_early | :unknown(_)
+  // The reconnection in C may turn out to be the one that's this phone's.
+  episode = analyze(story(text))[0]
+  expect episode.outcome is :too_early | :unknown(_)
+    or (episode.outcome is :wrong_cell and episode.reconnected_in == "C")
 }
