@@ -9,6 +9,7 @@
   - a release together with the number's next connect, admit or reconnect
   - a failure, an opening or a release of a number that's reused within `--link`
   - a reconnection, if the number's next holder drops within `--link` too, and its failure is logged more than `--link` late
+- Two more losses can't be noticed, and can move a vote. One is the prepare, the admit and the transfer of a handover that comes just after another, so that a drop during it is blamed on the first. The other is the cancel of a transfer, so that a drop within `--link` is blamed on that transfer.
 
 ## Rules that must always hold
 1. Each handover attempt gets exactly one outcome, and no drop is blamed on two attempts.
@@ -31,7 +32,8 @@
 - A drop's time is the earlier of its failure and its reconnection. With no failure logged, or none until more than `--link` later, a reconnection elsewhere is judged only during a transfer or just after a handover.
 - If the failure is logged more than `--skew` after the reconnection, or never, the drop may have been up to `--link` earlier, though not before the cell last served the phone. Where that leaves open whether it was just after a handover, the handover is unknown, and so is a drop that ended in another cell.
 - Too late with no transfer needs evidence that the phone began in that cell, or had been there longer than `--early`. It counts even if the target had rejected the phone.
-- If a phone drops just after one handover and during the next transfer, the transfer is blamed, unless the phone returns to the cell that it had just left.
+- If a phone drops just after one handover and during the next transfer, the transfer is blamed, unless the phone returns to the cell that it had just left. If the logs can't rule out such a return, as when they don't say how long the phone had been in the cell, the transfer is unknown.
+- A handover is unknown, and not a wrong cell, if the next one may still have been prepared or admitted at the drop. That one's transfer could have been lost.
 - A completed handover is unknown if the target's log ends within `--early` with the connection still open, or if the phone was soon told to move back and the result is missing.
 - Nor does a handover succeed if a reconnection within `--early` names its number and can't be linked, even if the cell went on serving that number or handed it on.
 - Each prepare is a new attempt. A repeated transfer isn't, and a completion outweighs a cancel.

@@ -33,7 +33,10 @@ type Twist =
   | unnoticed_first  // In these four, the failure is logged after the reconnection.
   | unnoticed_during
   | unnoticed_after
-  | slow_return  // It drops just after a handover, but the logs can't show that.
+  | slow_return      // It drops just after a handover, but the logs can't show that.
+  | prepared         // It drops before the transfer.
+  | prepared_onward  // The same, just after another handover.
+  | sent_onward      // It drops during a transfer that comes just after another handover.
 
 pub type Drive {
   rng: random.Rng,
@@ -45,6 +48,8 @@ pub type Drive {
   pub truth: List<Text> = [],  // A line such as "3 A>B too_early" for each episode of each phone.
   pub shown: List<Text> = [],  // The same, as far as whole logs can show it.
   pub votes: Map<Route, Votes> = Map(),  // What the truth asks for.
+  // Where the prepare, the admit and the transfer of each `sent_onward` begin in the logs.
+  pub onward_transfers: List<Int> = [],
 }
 
 // Some tests keep a seed that once failed, so a drive that isn't rough has to stay as it is.
@@ -159,7 +164,55 @@ fn Drive.twist(edit self, twist: Twist, here: Int) -> Int {
       @now += 3100 + @rng.below(9000)
       @lose_unnoticed(there, cell, @notice_ms)
     }
+    :prepared => {
+      if cell != target { @record(source, target, :interrupted) }
+      @record(source, cell, [Outcome.same_cell, :too_late, :too_late][choice])
+      @lose_leaving(here, target, cell, is_sent: false)
+    }
+    :prepared_onward => {
+      onward = [source, third][@rng.below(2)]
+      @record(target, onward, :interrupted)
+      if cell == third {
+        @record(source, target, :wrong_cell, Outcome.unknown(:unclear_onward))
+      } else {
+        @record(source, target, [Outcome.too_early, :same_cell][choice])
+      }
+
+      there = @hand_over(here, target)
+      @now += @rng.below(2800)
+      @lose_leaving(there, onward, cell, is_sent: false)
+    }
+    :sent_onward => {
+      onward = [source, third][@rng.below(2)]
+      in_third: Outcome = if onward == third { :too_late } else { :wrong_cell }
+      @record(source, target, [Outcome.too_early, :succeeded, :succeeded][choice])
+      @record(target, onward, [Outcome.interrupted, :too_early, in_third][choice])
+      there = @hand_over(here, target)
+      @now += @rng.below(2800)
+      @onward_transfers.push(@entries.size)
+      @lose_leaving(there, onward, cell, is_sent: true)
+    }
   }
+}
+
+// The phone drops while a handover to `target` is prepared, or after it's been sent there.
+fn Drive.lose_leaving(
+  edit self,
+  here: Int,
+  target: Int,
+  reconnected_in: Int,
+  is_sent: Bool,
+) -> Int {
+  there = @prepare(here, target)
+  if is_sent { @log(here, :transfer, there) }
+  next = match @rng.below(3) {
+    0 => @lose(here, reconnected_in)
+    1 => @lose(here, reconnected_in, canceled: target)
+    else => @lose_unnoticed(here, reconnected_in, 9000)
+  }
+
+  @log(there, :release)
+  next
 }
 
 fn Drive.prepare(edit self, here: Int, target: Int) -> Int {
@@ -175,8 +228,10 @@ fn Drive.hand_over(edit self, here: Int, target: Int) -> Int {
   there
 }
 
-fn Drive.lose(edit self, here: Int, reconnected_in: Int) -> Int {
+// The cell may call off a handover to `canceled` once it sees the failure.
+fn Drive.lose(edit self, here: Int, reconnected_in: Int, canceled: Int? = none) -> Int {
   @log(here, :failure)
+  if canceled is some(target) { @log(here, :cancel, target) }
   @log(here, :release)
   @now += @rng.below(3000)
   @open(reconnected_in, :reconnect, here)

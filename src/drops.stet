@@ -20,9 +20,10 @@ pub data Drop {
   failure: FailureLine,
   reconnected_in: Cell?,
   arrival: Arrival?,
-  began_here: Bool,     // The phone connected or reconnected in this cell.
-  first_seen: Moment?,  // When the cell is first known to have served the phone.
-  leaving_for: Cell?,   // The target of a transfer that was under way.
+  began_here: Bool,      // The phone connected or reconnected in this cell.
+  first_seen: Moment?,   // When the cell is first known to have served the phone.
+  leaving_for: Cell?,    // The target of a transfer that was under way.
+  may_be_leaving: Bool,  // A handover was open, so a lost line could hide such a transfer.
 }
 
 // Which handover a drop counts against: the one into the cell, the one out of it, or neither.
@@ -65,7 +66,7 @@ pub fn judge(drop: Drop, early: Duration) -> Verdict {
   }
 
   if drop.leaving_for is some(target) {
-    return Verdict { blame: :transfer, outcome: during_handover(drop, target) }
+    return Verdict { blame: :transfer, outcome: during_handover(drop, target, early) }
   }
 
   Verdict { blame: :neither, outcome: without_handover(drop, early) }
@@ -74,12 +75,19 @@ pub fn judge(drop: Drop, early: Duration) -> Verdict {
 fn after_handover(drop: Drop, arrival: Arrival) -> Outcome {
   cell = drop.reconnected_in else return :unknown(:no_reconnection)
   source = arrival.from else return :unknown(:no_source)
-  if cell == source { :too_early } else if cell == drop.cell { :same_cell } else { :wrong_cell }
+  if cell == source { return :too_early }
+  if cell == drop.cell { return :same_cell }
+  if drop.may_be_leaving { :unknown(:unclear_onward) } else { :wrong_cell }
 }
 
-fn during_handover(drop: Drop, target: Cell) -> Outcome {
+fn during_handover(drop: Drop, target: Cell, early: Duration) -> Outcome {
   cell = drop.reconnected_in else return :unknown(:no_reconnection)
-  if cell == drop.cell { :too_early } else if cell == target { :too_late } else { :wrong_cell }
+  if cell == drop.cell { return :too_early }
+
+  // If the phone had only just come from that cell, the earlier handover would be to blame.
+  may_have_returned = not (drop.arrival?.from is some(source) and source != cell)
+  if may_have_returned and doubt_about_settling(drop, early) is some(gap) { return :unknown(gap) }
+  if cell == target { :too_late } else { :wrong_cell }
 }
 
 fn without_handover(drop: Drop, early: Duration) -> Outcome {

@@ -10,6 +10,7 @@ fn drop_after(stay: Duration, reconnected_in: Cell?) -> Drop {
     began_here: false,
     first_seen: Moment.epoch(),
     leaving_for: none,
+    may_be_leaving: false,
   }
 }
 

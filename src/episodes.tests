@@ -172,3 +172,41 @@ test "a failure that's logged after a slow reconnection doesn't say when the pho
   expect judged("{noticed}; 4001 B/2 prepare A; 6000 A/3 reconnect B/2")
     == "A>B succeeded; B>A too_late"
 }
+
+// The phone has come from A, and B has C ready to take it.
+const prepared_onward: Text = "{handed_over}; 1100 B/2 prepare C; 1110 C/3 admit B/2"
+
+test "a lost transfer doesn't move the blame to the handover before it" {
+  dropped = "1200 B/2 failure; 1300 C/4 reconnect B/2"
+  expect judged("{prepared_onward}; 1120 B/2 transfer C/3; {dropped}")
+    == "A>B succeeded; B>C too_late"
+  expect judged("{prepared_onward}; {dropped}") == "A>B unknown(unclear_onward); B>C interrupted"
+  expect judged("{handed_over}; 1100 B/2 prepare C; {dropped}")
+    == "A>B unknown(unclear_onward); B>C interrupted"
+  expect judged("{handed_over}; 1110 C/3 admit B/2; {dropped}")
+    == "A>B unknown(unclear_onward); B>C unknown(no_transfer)"
+}
+
+test "a preparation that had ended leaves no doubt, and nor does a return to the old cell" {
+  dropped = "1200 B/2 failure; 1300 C/4 reconnect B/2"
+  expect judged("{prepared_onward}; 1120 B/2 cancel C; {dropped}") == "A>B wrong_cell; B>C canceled"
+  expect judged("{handed_over}; 1100 B/2 prepare C; 1110 B/2 reject C; {dropped}")
+    == "A>B wrong_cell; B>C rejected"
+  expect judged("{prepared_onward}; 1200 B/2 failure; 1300 A/4 reconnect B/2")
+    == "A>B too_early; B>C interrupted"
+}
+
+test "a lost failure doesn't move the blame between a handover and the next transfer" {
+  sent = "{prepared_onward}; 1120 B/2 transfer C/3"
+  expect judged("{sent}; 1210 B/2 cancel C; 2000 C/4 reconnect B/2")
+    == "A>B unknown(unclear_onward); B>C canceled"
+  expect judged("{sent}; 5000 A/4 reconnect B/2")
+    == "A>B unknown(no_failure); B>C unknown(no_failure)"
+}
+
+test "a lost arrival doesn't move the blame to the next transfer" {
+  dropped = "920 A/1 transfer B/2; 1120 B/2 transfer C/3; 1200 B/2 failure"
+  expect judged("{dropped}; 1300 A/4 reconnect B/2")
+    == "A>B unknown(no_completion); B>C unknown(no_history)"
+  expect judged("{dropped}; 1300 B/4 reconnect B/2") == "A>B unknown(no_completion); B>C too_early"
+}

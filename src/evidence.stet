@@ -16,6 +16,7 @@ pub type Evidence {
   pub readonly reconnections: Reconnections,
   attempt_into: Map<LegId, AttemptId> = Map(),
   attempts_from: Map<LegId, List<AttemptId>> = Map(),
+  admitted_elsewhere: Set<LegId> = Set(),  // The legs that an admit with no request may mean.
 }
 
 pub fn Evidence.new(take logged: List<Message>, limits: Windows) -> Evidence {
@@ -27,6 +28,12 @@ pub fn Evidence.new(take logged: List<Message>, limits: Windows) -> Evidence {
     if attempt.arrival is some(leg) { evidence.attempt_into[leg] = id }
     if attempt.request is some(request) {
       evidence.attempts_from.get_or_insert(request.leg, []).push(id)
+    } else if attempt.arrival is some(leg) {
+      first = evidence.legs.all[leg].first()
+      :admit(source) = first.event else continue
+      evidence.admitted_elsewhere.extend(
+        evidence.legs.holders_around(source, first.at, limits.skew)
+      )
     }
   }
 
@@ -117,24 +124,23 @@ pub fn Evidence.incident(self, id: LegId) -> Incident? {
   if reconnection is some(message) { signs.push(message) }
   at = try signs.map(message => message.at).min()
 
-  under_way = @departures(id).filter(departure => {
-    @reached(@attempts[departure]) is none and is_under_way(@request(departure), at, @limits)
-  })
-
+  under_way = @under_way(id, at)
   transferring = under_way.last_where(departure => {
     @request(departure).transfer() is some(transfer) and leg.last_seen() == transfer
   })
 
+  earliest = earliest_drop(leg, at, @limits)
   drop = Drop {
     cell: leg.address().cell,
     at,
-    earliest: earliest_drop(leg, at, @limits),
+    earliest,
     failure: failure_line(leg, at, @limits),
     reconnected_in: reconnection?.address.cell,
     arrival: @arrival(id),
     began_here: leg.first().event is :connect | :reconnect(_),
     first_seen: leg.first_seen()?.at,
     leaving_for: transferring.map(departure => @target(@attempts[departure])),
+    may_be_leaving: @admitted_elsewhere.has(id) or not @under_way(id, earliest).is_empty(),
   }
 
   verdict = if @has_left(id) {
@@ -153,6 +159,13 @@ pub fn Evidence.incident(self, id: LegId) -> Incident? {
   }
 
   Incident { drop, outcome: verdict.outcome, blamed, under_way, messages: signs }
+}
+
+// The attempts to move the phone out of this leg that hadn't ended at that time.
+fn Evidence.under_way(self, id: LegId, at: Moment) -> List<AttemptId> {
+  @departures(id).filter(departure => {
+    @reached(@attempts[departure]) is none and is_under_way(@request(departure), at, @limits)
+  })
 }
 
 // How early a phone that had dropped by `at` may have done so. Only a failure that was logged by

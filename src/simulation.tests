@@ -61,7 +61,14 @@ test "lines that are logged twice change nothing" (seed: u64, is_rough: Bool) {
 fn check_quick_reuse(seed: u64, is_rough: Bool = false) {
   var drive = Drive(seed, is_rough)
   for episode in analyze(drive.logs(0)) {
-    expect (drive.truth + drive.shown).has(summary(episode)) or episode.outcome is :unknown(_)
+    if (drive.truth + drive.shown).has(summary(episode)) or episode.outcome is :unknown(_) {
+      continue
+    }
+
+    // A preparation is only too late if the reconnection is linked. Until then it's interrupted.
+    expect episode.outcome is :interrupted
+    expect episode.timeline.all(message => message.event is not :transfer(_))
+    expect drive.truth.has(summary(Episode { ..episode, outcome: :too_late }))
   }
 }
 
@@ -78,16 +85,18 @@ test "the reuse that once gave a wrong verdict" {
 }
 
 // If a release and the number's next opening are both lost, the log can be just like one
-// connection's, and no program could tell. So each number keeps one of the two.
+// connection's, and no program could tell. So each number keeps one of the two. For the same
+// reason, a transfer just after a handover keeps one of its three lines.
 fn check_lost_lines(seed: u64, is_rough: Bool = false) {
   var drive = Drive(seed, is_rough), rng = random.new(seed)
   whole = drive.logs(long_rest_ms)
   percent = rng.below(60)
   parity = rng.below(2)
+  traces = drive.onward_transfers.map(start => whole[start + rng.below(3)])
   damaged = whole.filter(message => {
     keeps_releases = message.address.number % 2 == parity
     is_kept = if keeps_releases { message.event is :release } else { message.event.is_opening() }
-    is_kept or rng.below(100) >= percent
+    is_kept or traces.has(message) or rng.below(100) >= percent
   })
 
   expect_no_false_evidence(damaged, drive)
@@ -98,6 +107,15 @@ test "lost lines never join two phones or add a vote" (seed: u64, is_rough: Bool
 }
 
 test "the losses that once joined two phones" { check_lost_lines(8248861250101272943) }
+
+test "nor does any one lost line" (seed: u64) {
+  var drive = Drive(seed, is_rough: true)
+  whole = drive.logs(long_rest_ms)
+  for index, message in whole {
+    if message.origin.line != 0 { break }  // One phone's lines are enough for each drive.
+    expect_no_false_evidence(whole[..index] + whole[index + 1..], drive)
+  }
+}
 
 test "nor do lost handover lines, when numbers are reused at once" (seed: u64, is_rough: Bool) {
   var drive = Drive(seed, is_rough), rng = random.new(seed)
