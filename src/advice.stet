@@ -53,8 +53,13 @@ pub fn count_votes(judged: [Episode]) -> Map<Route, Votes> {
   votes
 }
 
-// A direction needs `min_votes`, and at least twice as many as the other direction.
 pub fn advise(votes: Votes, min_votes: Int) -> Advice {
+  // A direction needs `min_votes`, and at least twice as many as the other direction.
+  claim (result is :raise)
+    == (votes.later >= max(min_votes, 1) and votes.later >= 2 * votes.earlier)
+  claim (result is :lower)
+    == (votes.earlier >= max(min_votes, 1) and votes.earlier >= 2 * votes.later)
+
   // The advice never goes against most of the evidence, and evidence that all agrees is followed.
   claim if result is :raise { votes.later > votes.earlier and votes.later >= min_votes }
   claim if result is :lower { votes.earlier > votes.later and votes.earlier >= min_votes }

@@ -39,6 +39,21 @@ spec fn returned_to_old_cell(drop: Drop) -> Bool {
   drop.arrival is some(arrival) and arrival.from is not none and drop.reconnected_in == arrival.from
 }
 
+spec fn went_elsewhere(drop: Drop) -> Bool {
+  drop.reconnected_in is some(cell) and cell != drop.cell
+}
+
+// The phone's old cell is known, and it didn't go back there.
+spec fn avoided_old_cell(drop: Drop) -> Bool {
+  drop.arrival is some(arrival) and arrival.from is not none and drop.reconnected_in != arrival.from
+}
+
+// No handover can have come just before the drop, even one that wasn't logged.
+spec fn had_settled(drop: Drop, early: Duration) -> Bool {
+  drop.began_here
+    or (drop.first_seen is some(seen) and drop.earliest.micros() - seen.micros() > early.micros())
+}
+
 pub fn judge(drop: Drop, early: Duration) -> Verdict {
   // A drop just after a handover, followed by a return to the old cell, counts as too early, and
   // nothing else makes a completed handover too early.
@@ -56,6 +71,21 @@ pub fn judge(drop: Drop, early: Duration) -> Verdict {
   // A phone that came back to the same cell never counts as moved too late.
   claim if result.outcome is :too_late { drop.reconnected_in != drop.cell }
 
+  // A cell is never called wrong when the phone reconnected at either end of that handover.
+  claim if result.outcome is :wrong_cell {
+    went_elsewhere(drop)
+      and if result.blame is :arrival {
+        avoided_old_cell(drop)
+      } else {
+        drop.reconnected_in != drop.leaving_for
+      }
+  }
+
+  // Nothing is too late or a wrong cell while it could have been a quick return to the old cell.
+  claim if result.outcome is :too_late | :wrong_cell {
+    had_settled(drop, early) or avoided_old_cell(drop)
+  }
+
   if drop.arrival is some(arrival) and drop.at - arrival.at <= early {
     outcome = after_handover(drop, arrival)
 
@@ -70,6 +100,47 @@ pub fn judge(drop: Drop, early: Duration) -> Verdict {
   }
 
   Verdict { blame: :neither, outcome: without_handover(drop, early) }
+}
+
+// Unless it's a quick return, a drop during a transfer is blamed on that transfer. It's too early
+// if the phone stayed, too late if it chose the target, and a wrong cell if it chose a third.
+pub proof fn verdict_during_a_transfer(drop: Drop, early: Duration) {
+  require drop.leaving_for is not none
+  require not (is_just_after_handover(drop, early) and returned_to_old_cell(drop))
+
+  spec verdict = judge(drop, early)
+  spec is_clear = went_elsewhere(drop) and (had_settled(drop, early) or avoided_old_cell(drop))
+  claim verdict.blame is :transfer
+  claim (verdict.outcome is :too_early) == (drop.reconnected_in == drop.cell)
+  claim (verdict.outcome is :too_late) == (is_clear and drop.reconnected_in == drop.leaving_for)
+  claim (verdict.outcome is :wrong_cell) == (is_clear and drop.reconnected_in != drop.leaving_for)
+  claim verdict.outcome is :too_early | :too_late | :wrong_cell | :unknown(_)
+}
+
+// With no transfer, a drop just after a handover is blamed on it. It's a wrong cell if the phone
+// chose a third cell, and no other handover was open.
+pub proof fn verdict_just_after_a_handover(drop: Drop, early: Duration) {
+  require drop.leaving_for is none and is_just_after_handover(drop, early)
+
+  spec verdict = judge(drop, early)
+  claim verdict.blame is :arrival
+  claim (verdict.outcome is :wrong_cell)
+    == (avoided_old_cell(drop) and went_elsewhere(drop) and not drop.may_be_leaving)
+  claim (verdict.outcome is :same_cell)
+    == (avoided_old_cell(drop) and drop.reconnected_in == drop.cell)
+  claim verdict.outcome is :too_early | :wrong_cell | :same_cell | :unknown(_)
+}
+
+// Any other drop is too late if the phone had settled, and chose another cell after a failure.
+pub proof fn verdict_with_no_handover(drop: Drop, early: Duration) {
+  require drop.leaving_for is none and not is_just_after_handover(drop, early)
+
+  spec verdict = judge(drop, early)
+  claim verdict.blame is :neither
+  claim (verdict.outcome is :too_late)
+    == (had_settled(drop, early) and went_elsewhere(drop) and drop.failure is :in_time)
+  claim (verdict.outcome is :same_cell) == (drop.reconnected_in == drop.cell)
+  claim verdict.outcome is :too_late | :same_cell | :unknown(_)
 }
 
 fn after_handover(drop: Drop, arrival: Arrival) -> Outcome {
