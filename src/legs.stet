@@ -10,6 +10,10 @@ pub type Leg { pub readonly messages: List<Message> } where messages.size > 0
   claim every i in 1..@messages.size {
     @messages[i].event is not :connect | :admit(_) | :reconnect(_)
   }
+  // A phone arrives in a leg only once, at its start.
+  claim every i in 1..@messages.size {
+    if @messages[i].event is :complete { i == 1 and @messages[0].event is :admit(_) }
+  }
 
 pub fn Leg.first(self) -> read Message { @messages[0] }
 pub fn Leg.last(self) -> read Message { @messages[@messages.size - 1] }

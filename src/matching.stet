@@ -5,6 +5,11 @@ pub fn one_to_one<A: Key + Plain, B: Key + Plain>(links: [(A, B)]) -> List<(A, B
     links.count(other => other.0 == link.0) == 1 and links.count(other => other.1 == link.1) == 1
   })
 
+  claim every link in result { links.has(link) }
+  claim every link in result {
+    every other in result { (link.0 == other.0) == (link.1 == other.1) }
+  }
+
   var lefts = Map<A, Int>(), rights = Map<B, Int>()
   for at, link in links {
     invariant every left: A {
