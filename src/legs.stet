@@ -98,6 +98,10 @@ const repeat_window = 1s
 
 // Whether `next` only says again what the end of `kept` has just said.
 fn is_repeat(kept: [Message], next: Message, link: Duration) -> Bool {
+  claim if result and every other in kept { other.address == next.address } {
+    any first in kept { stands_for(first, next) }
+  }
+
   earlier = match next.event {
     // The cell may already be preparing to move the phone on.
     :complete | :reconnect(_) =>
@@ -108,19 +112,62 @@ fn is_repeat(kept: [Message], next: Message, link: Duration) -> Bool {
   }
 
   first = earlier else return false
-  first.event == next.event and next.at - first.at <= min(repeat_window, link)
+  first.event == next.event and 0s <= next.at - first.at <= min(repeat_window, link)
+}
+
+// Whether `message` is `first`, or a repeat of it.
+pub spec fn stands_for(first: Message, message: Message) -> Bool {
+  delay = message.at.micros() - first.at.micros()
+  is_exact = message.event is :connect | :prepare(_) | :transfer(_) | :failure
+  first.address == message.address
+    and first.event == message.event
+    and 0 <= delay <= if is_exact { 0 } else { 1_000_000 }
+}
+
+// Whether only repeats were left out, and no line was put in twice.
+pub spec fn is_thinned(kept: [Message], logged: [Message]) -> Bool {
+  (every message in logged {
+    any first in kept { stands_for(first, message) }
+  }) and every message: Message { kept.count_of(message) <= logged.count_of(message) }
 }
 
 // Leaves out a line that's logged twice in a row, or that's in two files which overlap. `ordered`
 // is one address's messages, from the earliest.
 fn without_repeats(ordered: [Message], link: Duration) -> List<Message> {
+  proved require every message in ordered { message.address == ordered[0].address }
+  claim is_thinned(result, ordered)
+
   var kept = List<Message>()
-  for instant in ordered.chunks_by(message => message.at) {
+  instants = ordered.chunks_by(message => message.at)
+  for done, instant in instants {
+    invariant every first in kept { first.address == ordered[0].address }
+    invariant is_thinned(kept, instants[..done].flat_map(run => run))
+
+    spec before = instants[..done].flat_map(run => run)
     var first_file = Map<Event, Int>()
     for index, message in instant {
+      invariant every first in kept { first.address == ordered[0].address }
+      invariant is_thinned(kept, before + instant[..index])
+      invariant every event, _ in first_file {
+        any earlier in instant[..index] { earlier.event == event }
+      }
+
       is_overlap =
         first_file.get_or_insert(message.event, message.origin.file) != message.origin.file
       is_echo = index > 0 and instant[index - 1].event == message.event
+      prove every other in instant { other.at == message.at and other.address == message.address }
+      prove if is_overlap or is_echo {
+        any other in instant[..index] { other.event == message.event }
+      }
+
+      prove every other in instant[..index] {
+        any first in kept { stands_for(first, other) }
+      }
+
+      prove if is_overlap or is_echo {
+        any first in kept { stands_for(first, message) }
+      }
+
       if not (is_overlap or is_echo or is_repeat(kept, message, link)) { kept.push(message) }
     }
   }
@@ -140,18 +187,33 @@ pub type Legs {
   log_ends: Map<Cell, Moment> = Map(),
 }
 
+pub spec fn messages_of(legs: [Leg]) -> [Message] { legs.flat_map(leg => leg.messages) }
+
 // Messages with the same address and time keep the order that they're given in.
 pub fn Legs.new(take logged: List<Message>, link: Duration) -> Legs {
+  claim is_thinned(messages_of(result.all), old logged)
+
   logged.sort_by(message => (message.address.cell[..], message.address.number, message.at))
   var legs = Legs {}
-  for history in logged.chunks_by(message => message.address) {
-    for leg in take cut(without_repeats(history, link), link) { legs.add(leg) }
+  histories = logged.chunks_by(message => message.address)
+  for done, history in histories {
+    invariant is_thinned(messages_of(legs.all), histories[..done].flat_map(run => run))
+
+    legs.add_history(without_repeats(history, link), link)
   }
 
   legs
 }
 
+fn Legs.add_history(edit self, history: [Message], link: Duration) {
+  claim messages_of(@all) == messages_of(old @all) + history
+
+  for leg in take cut(history, link) { @add(leg) }
+}
+
 fn Legs.add(edit self, take leg: Leg) {
+  claim @all == old @all + [old leg]
+
   start = leg.first().at
   end = leg.last().at
   edit log_end = @log_ends.get_or_insert(leg.address().cell, end)
