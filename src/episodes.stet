@@ -10,6 +10,7 @@ import ./strays { Stray }
 // For a drop with no attempt, `from` is where the phone dropped and `to` is where it reconnected.
 pub data Episode {
   attempt: AttemptId?,
+  dropped: LegId?,  // The leg whose drop is counted here.
   from: Cell?,
   to: Cell?,
   reconnected_in: Cell?,
@@ -20,6 +21,12 @@ pub data Episode {
 
 pub fn Episode.is_attempt(self) -> Bool { @attempt is not none }
 
+pub spec fn Episode.reports(self, incident: Incident) -> Bool {
+  @attempt == incident.blamed
+    and @outcome == incident.outcome
+    and @reconnected_in == incident.drop.reconnected_in
+}
+
 type Incidents = Map<LegId, Incident>
 
 // Returns the episodes, from the earliest.
@@ -29,30 +36,121 @@ pub fn build(facts: Evidence) -> List<Episode> {
     if Int(id) < facts.attempts.size { result.count(episode => episode.attempt == id) == 1 }
   }
 
+  // Each drop is in exactly one episode, and so is never blamed on two attempts.
+  claim every id: LegId {
+    result.count(episode => episode.dropped == id) == Int(facts.has_dropped(id))
+  }
+
+  // That episode is the attempt that the drop is blamed on, and its outcome is the drop's verdict.
+  claim every episode in result {
+    if episode.dropped is some(id) {
+      facts.incident(id) is some(incident) and episode.reports(incident)
+    }
+  }
+
+  incidents = judge_drops(facts)
+  var built = of_attempts(facts, incidents)
+  built.append(of_unblamed_drops(facts, incidents))
+  built.append(of_strays(facts))
+  built.sort_by(episode => episode.at)
+  built
+}
+
+// Whether the episode says just what the verdict on its drop does, if it has a drop.
+spec fn agrees_with(episode: Episode, incidents: Incidents) -> Bool {
+  id = episode.dropped else return true
+  incidents.get(id) is some(incident) and episode.reports(incident)
+}
+
+fn of_attempts(facts: Evidence, incidents: Incidents) -> List<Episode> {
+  proved require every leg, incident in incidents {
+    facts.has_dropped(leg) and if incident.blamed is some(blamed) { facts.may_blame(leg, blamed) }
+  }
+
+  claim every id: AttemptId {
+    result.count(episode => episode.attempt == id) == Int(Int(id) < facts.attempts.size)
+  }
+
+  claim every leg: LegId {
+    result.count(episode => episode.dropped == leg) == Int(incidents.get(leg)?.blamed is not none)
+  }
+
+  claim every episode in result { agrees_with(episode, incidents) }
+
+  var built = List<Episode>()
+  for id: AttemptId, _ in facts.attempts {
+    invariant every other: AttemptId {
+      built.count(episode => episode.attempt == other) == Int(Int(other) < Int(id))
+    }
+
+    invariant every leg: LegId {
+      built.count(episode => episode.dropped == leg)
+        == Int(incidents.get(leg)?.blamed is some(blamed) and Int(blamed) < Int(id))
+    }
+
+    built.push(of_attempt(facts, incidents, id))
+  }
+
+  built
+}
+
+fn of_unblamed_drops(facts: Evidence, incidents: Incidents) -> List<Episode> {
+  claim every leg: LegId {
+    result.count(episode => episode.dropped == leg)
+      == Int(incidents.get(leg) is some(incident) and incident.blamed is none)
+  }
+
+  claim every episode in result { episode.attempt is none and agrees_with(episode, incidents) }
+
+  var built = List<Episode>()
+  for id, incident in incidents {
+    invariant every leg: LegId {
+      built.count(episode => episode.dropped == leg)
+        == Int(incidents.get(leg) is some(its) and its.blamed is none and not _rest.has(leg))
+    }
+
+    if incident.blamed is none { built.push(of_drop(facts, id, incident)) }
+  }
+
+  built
+}
+
+fn of_strays(facts: Evidence) -> List<Episode> {
+  claim every episode in result {
+    episode.attempt is none and episode.dropped is none and episode.outcome is :unknown(_)
+  }
+
+  facts.reconnections.strays.all.map(stray => of_stray(facts, stray))
+}
+
+fn judge_drops(facts: Evidence) -> Incidents {
+  claim every id: LegId { result.has(id) == facts.has_dropped(id) }
+  claim every id, incident in result { facts.incident(id) == incident }
+  claim every id, incident in result {
+    if incident.blamed is some(blamed) { facts.may_blame(id, blamed) }
+  }
+
   var incidents = Incidents()
   for id: LegId, _ in facts.legs.all {
     if facts.incident(id) is some(incident) { incidents[id] = incident }
   }
 
-  var built = List<Episode>()
-  for id: AttemptId, _ in facts.attempts { built.push(of_attempt(facts, incidents, id)) }
-  for id, incident in incidents {
-    if incident.blamed is none { built.push(of_drop(facts, id, incident)) }
-  }
-
-  for stray in facts.reconnections.strays.all { built.push(of_stray(facts, stray)) }
-  built.sort_by(episode => episode.at)
-  built
+  incidents
 }
 
 fn of_attempt(facts: Evidence, incidents: Incidents, id: AttemptId) -> Episode {
   claim result.attempt == id
+  claim result.dropped == blaming(incidents, id, facts.attempts[id])
+  claim if result.dropped is some(leg) {
+    incidents.get(leg) is some(incident) and result.reports(incident)
+  }
 
   attempt = facts.attempts[id]
   var timeline = steps_of(facts, incidents, attempt), reconnected_in: Cell? = none
   at = timeline.map(message => message.at).min() else panic("an attempt has a message")
 
-  outcome: Outcome = if blaming(incidents, id, attempt) is some(incident) {
+  dropped = blaming(incidents, id, attempt)
+  outcome: Outcome = if dropped is some(leg) and incidents.get(leg) is some(incident) {
     reconnected_in = incident.drop.reconnected_in
     timeline.extend(incident.messages)
     incident.outcome
@@ -65,6 +163,7 @@ fn of_attempt(facts: Evidence, incidents: Incidents, id: AttemptId) -> Episode {
 
   Episode {
     attempt: id,
+    dropped,
     from: facts.source(attempt),
     to: facts.target(attempt),
     reconnected_in,
@@ -89,16 +188,11 @@ fn steps_of(facts: Evidence, incidents: Incidents, attempt: Attempt) -> List<Mes
   steps
 }
 
-// Returns the drop that's blamed on this attempt.
-fn blaming(incidents: Incidents, id: AttemptId, attempt: Attempt) -> read Incident? {
-  sides = [attempt.request?.leg, attempt.arrival]
-    .filter_map(side => side)
-    .filter(leg => incidents.get(leg) is some(incident) and incident.blamed == id)
-  if sides.size > 1 {
-    panic("a phone can't drop both before and after it reaches the target")
-  }
-
-  incidents.get(try sides.first())
+// Returns the leg whose drop is blamed on this attempt.
+fn blaming(incidents: Incidents, id: AttemptId, attempt: Attempt) -> LegId? {
+  if attempt.arrival is some(leg) and incidents.get(leg)?.blamed == id { return leg }
+  source = try attempt.request?.leg
+  if incidents.get(source)?.blamed == id { source } else { none }
 }
 
 fn outcome_without_drop(facts: Evidence, incidents: Incidents, id: AttemptId) -> Outcome {
@@ -164,6 +258,7 @@ fn of_drop(facts: Evidence, id: LegId, incident: Incident) -> Episode {
   if facts.leg(id).first_seen() is some(seen) { timeline.push(seen) }
   Episode {
     attempt: none,
+    dropped: id,
     from: incident.drop.cell,
     to: incident.drop.reconnected_in,
     reconnected_in: incident.drop.reconnected_in,
@@ -177,6 +272,7 @@ fn of_stray(facts: Evidence, stray: Stray) -> Episode {
   message = facts.leg(stray.leg).first()
   Episode {
     attempt: none,
+    dropped: none,
     from: stray.previous.cell,
     to: message.address.cell,
     reconnected_in: message.address.cell,

@@ -18,26 +18,75 @@ pub type Evidence {
   attempts_from: Map<LegId, List<AttemptId>> = Map(),
   admitted_elsewhere: Set<LegId> = Set(),  // The legs that an admit with no request may mean.
 }
+  claim every attempt in @attempts { attempt.request?.leg != attempt.arrival }
+  claim every attempt in @attempts {
+    if attempt.arrival is some(leg) { attempts.is_arrival(@legs, leg) }
+  }
+  // The two indexes agree with the attempts.
+  claim every leg, id in @attempt_into { Int(id) < @attempts.size and @attempts[id].arrival == leg }
+  claim every id: AttemptId {
+    if Int(id) < @attempts.size and @attempts[id].arrival is some(leg) {
+      @attempt_into.get(leg) == id
+    }
+  }
+  claim every leg, ids in @attempts_from {
+    every id in ids {
+      Int(id) < @attempts.size and @attempts[id].request?.leg == leg
+    }
+  }
 
 pub fn Evidence.new(take logged: List<Message>, limits: Windows) -> Evidence {
+  claim result.limits == limits
+
+  // Apart from repeats, each prepare, transfer and arrival in the logs is in exactly one attempt.
+  claim legs.is_thinned(legs.messages_of(result.legs.all), old logged)
+  claim every message: Message {
+    result.attempts.sum(attempt => attempt.count_of(message))
+      == attempts.times_sent(result.legs.all, message)
+  }
+
+  claim every id: LegId {
+    result.attempts.count(attempt => attempt.arrival == id)
+      == Int(attempts.is_arrival(result.legs, id))
+  }
+
   cut = Legs(logged, limits.link)
   tried = attempts.find(cut, limits)
+  admitted_elsewhere = sources_of_lone_admits(cut, tried, limits.skew)
   linked = reconnections.link(cut, tried, limits)
-  var evidence = Evidence { limits, legs: cut, attempts: tried, reconnections: linked }
+
+  // It starts with no attempts, since its claims don't allow any that aren't indexed.
+  var evidence = Evidence {
+    limits,
+    legs: cut,
+    attempts: [],
+    reconnections: linked,
+    admitted_elsewhere,
+  }
+
+  evidence.attempts = tried
   for id: AttemptId, attempt in evidence.attempts {
     if attempt.arrival is some(leg) { evidence.attempt_into[leg] = id }
     if attempt.request is some(request) {
       evidence.attempts_from.get_or_insert(request.leg, []).push(id)
-    } else if attempt.arrival is some(leg) {
-      first = evidence.legs.all[leg].first()
-      :admit(source) = first.event else continue
-      evidence.admitted_elsewhere.extend(
-        evidence.legs.holders_around(source, first.at, limits.skew)
-      )
     }
   }
 
   evidence
+}
+
+fn sources_of_lone_admits(cut: Legs, tried: [Attempt], skew: Duration) -> Set<LegId> {
+  var sources = Set<LegId>()
+  for attempt in tried {
+    if attempt.request is none and attempt.arrival is some(id) {
+      first = cut.all[id].first()
+      if first.event is :admit(source) {
+        sources.extend(cut.holders_around(source, first.at, skew))
+      }
+    }
+  }
+
+  sources
 }
 
 pub fn Evidence.leg(self, id: LegId) -> read Leg { @legs.all[id] }
@@ -67,6 +116,12 @@ fn Evidence.reconnection(self, id: LegId) -> read Message? {
 // By when the phone is known to have reached the target. Even if the target never saw it, the phone
 // may have named the target as its last cell when it reconnected.
 pub fn Evidence.reached(self, attempt: Attempt) -> Moment? {
+  claim if attempt.arrival is some(there)
+      and attempts.is_arrival(@legs, there)
+      and @has_dropped(there) {
+    result is not none
+  }
+
   id = try attempt.arrival
   @leg(id).first_seen()?.at else @reconnection(id)?.at
 }
@@ -110,8 +165,38 @@ pub data Incident {
   messages: List<Message>,     // The failure and the reconnection.
 }
 
+pub spec fn Evidence.has_dropped(self, id: LegId) -> Bool {
+  if Int(id) >= @legs.all.size { return false }
+
+  logged = @legs.all[id].messages
+  was_used = logged[0].event is not :admit(_) or logged.any(message => message.event.shows_phone())
+  @reconnections.next_leg.has(id) or (was_used and logged.any(message => message.event is :failure))
+}
+
+pub spec fn Evidence.may_blame(self, dropped: LegId, id: AttemptId) -> Bool {
+  if Int(id) >= @attempts.size { return false }
+
+  attempt = @attempts[id]
+  has_dropped_there = attempt.arrival is some(there) and @has_dropped(there)
+  attempt.arrival == dropped or (attempt.request?.leg == dropped and not has_dropped_there)
+}
+
 // Returns the drop that ended this leg, if one did.
 pub fn Evidence.incident(self, id: LegId) -> Incident? {
+  // Each failure of a leg that was used is a drop, and so is each reconnection that's linked.
+  claim (result is not none) == @has_dropped(id)
+
+  // A drop is only blamed on the handover into its leg, or on one out of it. It can't be
+  // one out of it if the phone dropped in that one's target.
+  claim if result?.blamed is some(blamed) { @may_blame(id, blamed) }
+
+  // Its outcome is the verdict on its facts, unless the phone had already left.
+  claim if result is some(incident) and not @has_left(id) {
+    incident.outcome == drops.judge(incident.drop, @limits.early).outcome
+  }
+
+  claim if result is some(incident) and @has_left(id) { incident.outcome is :unknown(_) }
+
   leg = @leg(id)
   reconnection = @reconnection(id)
 
@@ -163,6 +248,8 @@ pub fn Evidence.incident(self, id: LegId) -> Incident? {
 
 // The attempts to move the phone out of this leg that hadn't ended at that time.
 fn Evidence.under_way(self, id: LegId, at: Moment) -> List<AttemptId> {
+  claim every departure in result { @may_blame(id, departure) }
+
   @departures(id).filter(departure => {
     @reached(@attempts[departure]) is none and is_under_way(@request(departure), at, @limits)
   })
