@@ -22,6 +22,10 @@ pub type Evidence {
   claim every attempt in @attempts {
     if attempt.arrival is some(leg) { attempts.is_arrival(@legs, leg) }
   }
+  claim every id: LegId { @reconnections.accounts_for(@legs, id) }
+  claim every dropped, next in @reconnections.next_leg {
+    reconnections.may_continue(@legs, dropped, next, @limits.skew)
+  }
   // The two indexes agree with the attempts.
   claim every leg, id in @attempt_into { Int(id) < @attempts.size and @attempts[id].arrival == leg }
   claim every id: AttemptId {

@@ -186,6 +186,13 @@ pub type Legs {
   tenures: Map<Address, List<Tenure>> = Map(),
   log_ends: Map<Cell, Moment> = Map(),
 }
+  claim every address, held in @tenures {
+    every tenure in held { has_address(@all, tenure.leg, address) }
+  }
+
+pub spec fn has_address(legs: [Leg], id: LegId, address: Address) -> Bool {
+  Int(id) < legs.size and legs[Int(id)].messages[0].address == address
+}
 
 pub spec fn messages_of(legs: [Leg]) -> [Message] { legs.flat_map(leg => leg.messages) }
 
@@ -233,6 +240,8 @@ fn Legs.add(edit self, take leg: Leg) {
 
 // Returns the legs that may have held the address at some time from `from` to `until`.
 pub fn Legs.holders(self, address: Address, from: Moment, until: Moment) -> List<LegId> {
+  claim every id in result { has_address(@all, id, address) }
+
   tenures = @tenures.get(address) else return []
   later = tenures[tenures.partition_point(tenure => tenure.until is some(end) and end < from)..]
   count = later.partition_point(tenure => not (tenure.from is some(start) and start > until))

@@ -43,6 +43,8 @@ fn choose(holders: [Standing]) -> Int? {
 
 // Returns none if the log shows that the leg's phone can't be the one that reconnected `at`.
 fn standing(leg: Leg, at: Moment, limits: Windows) -> Standing? {
+  claim if had_ended_normally(leg, at, limits.skew) { result is none or result == :released }
+
   if leg.last_heard() is some(heard) and heard > at + limits.skew { return none }
   if leg.failure() is some(failure) {
     if at - failure.at > limits.link { return none }
@@ -70,14 +72,23 @@ fn standing(leg: Leg, at: Moment, limits: Windows) -> Standing? {
 data Inquiry {
   stray: Stray,  // What it's reported as, unless it's linked.
   suspects: List<(LegId, Standing)>,
+  choice: LegId?,
 }
 
 fn Inquiry.suspect_legs(self) -> List<LegId> { @suspects.map(suspect => suspect.0) }
 
-fn Inquiry.choice(self) -> LegId? { @suspects[try choose(@suspects.map(suspect => suspect.1))].0 }
+fn Inquiry.is_linked(self, next_leg: Map<LegId, LegId>) -> Bool {
+  @choice is some(chosen) and next_leg.get(chosen) == @stray.leg
+}
+
+spec fn Inquiry.has_fair_choice(self, legs: Legs, skew: Duration) -> Bool {
+  if @choice is some(chosen) { may_continue(legs, chosen, @stray.leg, skew) } else { true }
+}
 
 // Returns none unless the leg began with a reconnection.
 fn inquire(legs: Legs, id: LegId, vacated: Set<LegId>, limits: Windows) -> Inquiry? {
+  claim if result is some(inquiry) { inquiry.has_fair_choice(legs, limits.skew) }
+
   :reconnect(previous) = legs.all[id].first().event else return none
   at = legs.all[id].first().at
   holders =
@@ -86,13 +97,16 @@ fn inquire(legs: Legs, id: LegId, vacated: Set<LegId>, limits: Windows) -> Inqui
   suspects = holders
     .filter(holder => not vacated.has(holder))
     .filter_map(holder => (holder, try standing(legs.all[holder], at, limits)))
-  Inquiry { stray: Stray { leg: id, previous, at, gap }, suspects }
+  choice = choose(suspects.map(suspect => suspect.1)).map(chosen => suspects[chosen].0)
+  Inquiry { stray: Stray { leg: id, previous, at, gap }, suspects, choice }
 }
 
 // A holder that carried on may have dropped too, if its cell was very slow to notice. So one that
 // failed is only preferred to it if no unlinked reconnection could account for that failure.
 // `inquiries` are from the earliest, since each link that's undone can undo a later one.
 fn undo_guesses(edit next_leg: Map<LegId, LegId>, inquiries: [Inquiry]) {
+  claim every dropped, next in next_leg { (old next_leg).get(dropped) == next }
+
   linked = Set.of(next_leg.values())
   var contested = Set<LegId>()
   for inquiry in inquiries {
@@ -100,7 +114,7 @@ fn undo_guesses(edit next_leg: Map<LegId, LegId>, inquiries: [Inquiry]) {
   }
 
   for inquiry in inquiries {
-    chosen = inquiry.choice() else continue
+    chosen = inquiry.choice else continue
     if contested.has(chosen) and inquiry.suspects.any(suspect => suspect.1 is :carried_on) {
       _ = next_leg.swap_remove(chosen)
       contested.extend(inquiry.suspect_legs())
@@ -108,7 +122,61 @@ fn undo_guesses(edit next_leg: Map<LegId, LegId>, inquiries: [Inquiry]) {
   }
 }
 
+// Whether the leg was released before that time, with no failure or transfer.
+spec fn had_ended_normally(leg: Leg, at: Moment, skew: Duration) -> Bool {
+  last = leg.messages[leg.messages.size - 1]
+  last.event is :release
+    and last.at.micros() < at.micros() - skew.micros()
+    and every message in leg.messages { message.event is not :failure | :transfer(_) }
+}
+
+// Whether `next` begins with a reconnection that names a leg which could still have dropped.
+pub spec fn may_continue(legs: Legs, dropped: LegId, next: LegId, skew: Duration) -> Bool {
+  if dropped == next or Int(dropped) >= legs.all.size or Int(next) >= legs.all.size { return false }
+
+  reconnection = legs.all[next].messages[0]
+  reconnection.event is :reconnect(previous)
+    and previous == legs.all[dropped].messages[0].address
+    and not had_ended_normally(legs.all[dropped], reconnection.at, skew)
+}
+
+// Whether a reconnection that begins this leg is either linked or a stray.
+pub spec fn Reconnections.accounts_for(self, legs: Legs, id: LegId) -> Bool {
+  first = legs.all.get(Int(id))?.messages[0] else return true
+  :reconnect(previous) = first.event else return true
+  (any _, next in @next_leg { next == id }) or any stray in @strays.all {
+    stray.leg == id and stray.previous == previous and stray.at == first.at
+  }
+}
+
 pub fn link(legs: Legs, tried: [Attempt], limits: Windows) -> Reconnections {
+  // A reconnection never continues a connection that had ended normally, or one with another
+  // number.
+  claim every dropped, next in result.next_leg { may_continue(legs, dropped, next, limits.skew) }
+
+  // No reconnection is overlooked.
+  claim every id: LegId { result.accounts_for(legs, id) }
+
+  var inquiries = all_inquiries(legs, tried, limits)
+  inquiries.sort_by(inquiry => inquiry.stray.at)
+  next_leg = settle(inquiries)
+  unlinked =
+    inquiries.filter_map(inquiry => if inquiry.is_linked(next_leg) { none } else { inquiry.stray })
+  Reconnections { next_leg, strays: Strays(unlinked), suspected: suspicions(inquiries, next_leg) }
+}
+
+fn all_inquiries(legs: Legs, tried: [Attempt], limits: Windows) -> List<Inquiry> {
+  claim every inquiry in result { inquiry.has_fair_choice(legs, limits.skew) }
+  claim every id: LegId {
+    if legs.all.get(Int(id))?.messages[0] is some(first) and first.event is :reconnect(previous) {
+      any inquiry in result {
+        inquiry.stray.leg == id
+          and inquiry.stray.previous == previous
+          and inquiry.stray.at == first.at
+      }
+    }
+  }
+
   vacated = Set.of(tried.filter_map(attempt => {
     seen = try legs.all[try attempt.arrival].first_seen()
     attempt.vacated_leg(legs, seen.at, limits.skew)
@@ -119,20 +187,31 @@ pub fn link(legs: Legs, tried: [Attempt], limits: Windows) -> Reconnections {
     if inquire(legs, id, vacated, limits) is some(inquiry) { inquiries.push(inquiry) }
   }
 
-  links = inquiries.filter_map(inquiry => (try inquiry.choice(), inquiry.stray.leg))
-  var next_leg = Map.of_pairs(matching.one_to_one(links))
-  inquiries.sort_by(inquiry => inquiry.stray.at)
-  undo_guesses(edit next_leg, inquiries)
+  inquiries
+}
 
-  var unlinked = List<Stray>(), suspected = Map<LegId, Moment>()
+// Returns the next leg of each one that dropped. `inquiries` are from the earliest.
+fn settle(inquiries: [Inquiry]) -> Map<LegId, LegId> {
+  claim every dropped, next in result {
+    any inquiry in inquiries { inquiry.choice == dropped and inquiry.stray.leg == next }
+  }
+
+  links = inquiries.filter_map(inquiry => (try inquiry.choice, inquiry.stray.leg))
+  var next_leg = Map.of_pairs(matching.one_to_one(links))
+  undo_guesses(edit next_leg, inquiries)
+  next_leg
+}
+
+// `inquiries` are from the earliest.
+fn suspicions(inquiries: [Inquiry], next_leg: Map<LegId, LegId>) -> Map<LegId, Moment> {
+  var suspected = Map<LegId, Moment>()
   for inquiry in inquiries {
-    if inquiry.choice() is some(chosen) and next_leg.get(chosen) == inquiry.stray.leg {
-      _ = suspected.get_or_insert(chosen, inquiry.stray.at)
-    } else {
-      for (holder, _) in inquiry.suspects { _ = suspected.get_or_insert(holder, inquiry.stray.at) }
-      unlinked.push(inquiry.stray)
+    for (holder, _) in inquiry.suspects {
+      if holder == inquiry.choice or not inquiry.is_linked(next_leg) {
+        _ = suspected.get_or_insert(holder, inquiry.stray.at)
+      }
     }
   }
 
-  Reconnections { next_leg, strays: Strays(unlinked), suspected }
+  suspected
 }

@@ -6,18 +6,46 @@ import ./outcomes { Gap }
 // `leg` is the one that the reconnection opened.
 pub data Stray { leg: LegId, previous: Address, at: Moment, gap: Gap }
 
-pub type Strays {
-  pub readonly all: List<Stray>,
-  by_previous: Map<Address, List<Stray>>,  // Each list is from the earliest.
+pub type Strays { pub readonly all: List<Stray>, by_previous: Map<Address, List<Stray>> }
+  claim every stray in @all {
+    @by_previous.get(stray.previous) is some(naming) and naming.has(stray)
+  }
+  claim every address, naming in @by_previous {
+    every stray in naming { stray.previous == address and @all.has(stray) }
+  }
+  claim every _, naming in @by_previous { is_in_order(naming) }
+
+spec fn is_in_order(strays: [Stray]) -> Bool {
+  every j in 0..strays.size {
+    every i in 0..j { strays[i].at <= strays[j].at }
+  }
 }
 
 pub fn Strays.new(take all: List<Stray>) -> Strays {
-  by_previous = all.sorted_by(stray => stray.at).group_by(stray => stray.previous)
+  claim result.all == old all
+
+  ordered = all.sorted_by(stray => stray.at)
+  var by_previous = Map<Address, List<Stray>>()
+  for index, stray in ordered {
+    invariant every done in ordered[..index] {
+      by_previous.get(done.previous) is some(naming) and naming.has(done)
+    }
+
+    invariant every address, naming in by_previous {
+      is_in_order(naming)
+        and every done in naming { done.previous == address and ordered[..index].has(done) }
+    }
+
+    by_previous.get_or_insert(stray.previous, []).push(stray)
+  }
+
   Strays { all, by_previous }
 }
 
 // Whether a phone gave this number at some time from `from` to `until`.
 pub fn Strays.any_names(self, address: Address, from: Moment, until: Moment) -> Bool {
+  claim result == any stray in @all { stray.previous == address and from <= stray.at <= until }
+
   naming = @by_previous.get(address) else return false
   naming.get(naming.partition_point(stray => stray.at < from)) is some(next) and next.at <= until
 }
