@@ -38,5 +38,5 @@
 - Nor does a handover succeed if a reconnection within `--early` names its number and can't be linked, even if the cell went on serving that number or handed it on.
 - Each prepare is a new attempt. A repeated transfer isn't, and a completion outweighs a cancel.
 - A ping-pong is between two cells, so A, B, C, A isn't one. In a run of bounces, each handover but the last counts.
-- A failure that the source logs after the phone has reached the target is an unknown episode of its own.
+- A failure that the source logs after the phone has reached the target is an unknown episode of its own. So is a reconnection that names the source, and if that's just after the handover into the source, that handover is unknown too.
 - An episode with only one known cell is listed under that cell alone.

@@ -5,6 +5,7 @@ import ./evidence { AttemptId, Evidence, Incident }
 import ./legs { LegId }
 import ./messages { Cell, Event, Message }
 import ./outcomes { Gap, Outcome }
+import ./rules
 import ./strays { Stray }
 
 // For a drop with no attempt, `from` is where the phone dropped and `to` is where it reconnected.
@@ -48,6 +49,12 @@ pub fn build(facts: Evidence) -> List<Episode> {
     }
   }
 
+  // Missing evidence is never counted as a failure.
+  claim every episode in result { rules.has_its_evidence(facts, episode) }
+
+  // A quick return to the old cell is too early, and a handover never succeeds in spite of one.
+  claim every episode in result { rules.fits_its_attempt(facts, episode) }
+
   incidents = judge_drops(facts)
   var built = of_attempts(facts, incidents)
   built.append(of_unblamed_drops(facts, incidents))
@@ -63,8 +70,9 @@ spec fn agrees_with(episode: Episode, incidents: Incidents) -> Bool {
 }
 
 fn of_attempts(facts: Evidence, incidents: Incidents) -> List<Episode> {
-  proved require every leg, incident in incidents {
-    facts.has_dropped(leg) and if incident.blamed is some(blamed) { facts.may_blame(leg, blamed) }
+  proved require are_the_drops(incidents, facts)
+  claim every episode in result {
+    rules.has_its_evidence(facts, episode) and rules.fits_its_attempt(facts, episode)
   }
 
   claim every id: AttemptId {
@@ -95,6 +103,8 @@ fn of_attempts(facts: Evidence, incidents: Incidents) -> List<Episode> {
 }
 
 fn of_unblamed_drops(facts: Evidence, incidents: Incidents) -> List<Episode> {
+  proved require are_the_drops(incidents, facts)
+  claim every episode in result { rules.has_its_evidence(facts, episode) }
   claim every leg: LegId {
     result.count(episode => episode.dropped == leg)
       == Int(incidents.get(leg) is some(incident) and incident.blamed is none)
@@ -123,12 +133,18 @@ fn of_strays(facts: Evidence) -> List<Episode> {
   facts.reconnections.strays.all.map(stray => of_stray(facts, stray))
 }
 
+// Whether these are all the drops, each with a verdict that fits the evidence.
+spec fn are_the_drops(incidents: Incidents, facts: Evidence) -> Bool {
+  (every id: LegId { incidents.has(id) == facts.has_dropped(id) })
+    and every id, incident in incidents {
+      facts.fits_logs(id, incident)
+        and if incident.blamed is some(blamed) { facts.may_blame(id, blamed) }
+    }
+}
+
 fn judge_drops(facts: Evidence) -> Incidents {
-  claim every id: LegId { result.has(id) == facts.has_dropped(id) }
+  claim are_the_drops(result, facts)
   claim every id, incident in result { facts.incident(id) == incident }
-  claim every id, incident in result {
-    if incident.blamed is some(blamed) { facts.may_blame(id, blamed) }
-  }
 
   var incidents = Incidents()
   for id: LegId, _ in facts.legs.all {
@@ -139,6 +155,9 @@ fn judge_drops(facts: Evidence) -> Incidents {
 }
 
 fn of_attempt(facts: Evidence, incidents: Incidents, id: AttemptId) -> Episode {
+  proved require are_the_drops(incidents, facts)
+  claim rules.has_its_evidence(facts, result)
+  claim rules.fits_its_attempt(facts, result)
   claim result.attempt == id
   claim result.dropped == blaming(incidents, id, facts.attempts[id])
   claim if result.dropped is some(leg) {
@@ -196,6 +215,12 @@ fn blaming(incidents: Incidents, id: AttemptId, attempt: Attempt) -> LegId? {
 }
 
 fn outcome_without_drop(facts: Evidence, incidents: Incidents, id: AttemptId) -> Outcome {
+  proved require are_the_drops(incidents, facts)
+  claim result is :succeeded | :interrupted | :rejected | :canceled | :unknown(_)
+  claim if result is :succeeded and blaming(incidents, id, facts.attempts[id]) is none {
+    rules.may_succeed(facts, facts.attempts[id])
+  }
+
   attempt = facts.attempts[id]
   if attempt.arrival is some(leg) and facts.completion(attempt) is some(completion) {
     if facts.source(attempt) is none { return :unknown(:no_source) }
@@ -226,6 +251,12 @@ fn outcome_without_drop(facts: Evidence, incidents: Incidents, id: AttemptId) ->
 fn doubt_about_stay(facts: Evidence, incidents: Incidents, id: LegId, arrived: Moment) -> Gap? {
   leg = facts.leg(id)
   safe_after = arrived + facts.limits.early
+
+  // A reconnection outweighs any sign that the phone had stayed or moved on.
+  if incidents.get(id) is some(incident) and incident.drop.at <= safe_after {
+    if incident.drop.reconnected_in is not none and incident.outcome is :unknown(gap) { return gap }
+  }
+
   if facts.has_left(id) or (leg.last_heard() is some(heard) and heard > safe_after) { return none }
 
   if incidents.get(id) is some(incident) and incident.drop.at <= safe_after {

@@ -210,3 +210,10 @@ test "a lost arrival doesn't move the blame to the next transfer" {
     == "A>B unknown(no_completion); B>C unknown(no_history)"
   expect judged("{dropped}; 1300 B/4 reconnect B/2") == "A>B unknown(no_completion); B>C too_early"
 }
+
+test "a quick return isn't a success, even if another line says that the phone had moved on" {
+  expect judged("""
+    {prepared_onward}; 1120 B/2 transfer C/3; 1500 A/4 reconnect B/2; 1600 C/4 reconnect C/3
+    """)
+    == "A>B unknown(already_left); B>C same_cell; B>A unknown(already_left)"
+}

@@ -5,6 +5,7 @@ import ./legs { Leg, LegId, Legs }
 import ./messages { Cell, Message }
 import ./outcomes { Outcome }
 import ./reconnections { Reconnections }
+import ./rules
 import ./windows { Windows }
 
 pub type AttemptId = index of Evidence.attempts
@@ -99,6 +100,8 @@ pub fn Evidence.leg(self, id: LegId) -> read Leg { @legs.all[id] }
 pub fn Evidence.departures(self, id: LegId) -> [AttemptId] { @attempts_from.get(id) else return [] }
 
 pub fn Evidence.source(self, attempt: Attempt) -> Cell? {
+  claim result == rules.old_cell(self, attempt)
+
   if attempt.request is some(request) { return request.first().address.cell }
   :admit(source) = @leg(try attempt.arrival).first().event else return none
   source.cell
@@ -110,6 +113,8 @@ pub fn Evidence.target(self, attempt: Attempt) -> Cell {
 }
 
 pub fn Evidence.completion(self, attempt: Attempt) -> read Message? {
+  claim result?.at == rules.completed_at(self, attempt)
+
   @leg(try attempt.arrival).completion()
 }
 
@@ -132,6 +137,8 @@ pub fn Evidence.reached(self, attempt: Attempt) -> Moment? {
 
 // Whether the phone left this leg by a handover.
 pub fn Evidence.has_left(self, id: LegId) -> Bool {
+  claim if result { rules.was_handed_on(self, id) }
+
   @departures(id).any(departure => {
     attempt = @attempts[departure]
     @reached(attempt) is some(at) and attempt.vacated_leg(@legs, at, @limits.skew) is not none
@@ -185,6 +192,31 @@ pub spec fn Evidence.may_blame(self, dropped: LegId, id: AttemptId) -> Bool {
   attempt.arrival == dropped or (attempt.request?.leg == dropped and not has_dropped_there)
 }
 
+// What the leg's own messages settle about its drop.
+pub spec fn Evidence.fits_logs(self, dropped: LegId, incident: Incident) -> Bool {
+  incident.drop.reconnected_in == rules.reconnection_of(self, dropped)?.address.cell
+    and (incident.drop.reconnected_in is not none or incident.outcome is :unknown(_))
+    and incident.outcome is :too_early | :too_late | :wrong_cell | :same_cell | :unknown(_)
+    and every id: AttemptId {
+      if Int(id) < @attempts.size and @attempts[id].arrival == dropped {
+        @fits_arrival(dropped, id, incident)
+      }
+    }
+}
+
+pub spec fn Evidence.fits_arrival(self, dropped: LegId, id: AttemptId, incident: Incident) -> Bool {
+  attempt = @attempts.get(Int(id)) else return true
+  if rules.cell_after_quick_drop(self, attempt) is none { return true }
+  if rules.must_be_too_early(self, attempt) {
+    return incident.blamed == id and incident.outcome is :too_early
+  }
+
+  is_excused = rules.has_transfer(self, dropped) and not rules.is_quick_return(self, attempt)
+  rules.completed_at(self, attempt) is some(arrived)
+    and rules.is_within(@limits.early, arrived, incident.drop.at)
+    and (incident.blamed == id or incident.outcome is :unknown(_) or is_excused)
+}
+
 // Returns the drop that ended this leg, if one did.
 pub fn Evidence.incident(self, id: LegId) -> Incident? {
   // Each failure of a leg that was used is a drop, and so is each reconnection that's linked.
@@ -200,6 +232,8 @@ pub fn Evidence.incident(self, id: LegId) -> Incident? {
   }
 
   claim if result is some(incident) and @has_left(id) { incident.outcome is :unknown(_) }
+
+  claim if result is some(incident) { @fits_logs(id, incident) }
 
   leg = @leg(id)
   reconnection = @reconnection(id)

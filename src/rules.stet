@@ -1,0 +1,107 @@
+// The terms that the claims about episodes use. They're written from the linked legs' own messages,
+// and mustn't call the code that they check.
+import ./attempts { Attempt }
+import ./episodes { Episode }
+import ./evidence { Evidence }
+import ./legs { LegId }
+import ./messages { Cell, Message }
+
+spec fn logged_in(facts: Evidence, id: LegId) -> [Message] {
+  if Int(id) < facts.legs.all.size { facts.legs.all[id].messages } else { [] }
+}
+
+pub spec fn is_within(window: Duration, start: Moment, end: Moment) -> Bool {
+  end.micros() - start.micros() <= window.micros()
+}
+
+pub spec fn old_cell(facts: Evidence, attempt: Attempt) -> Cell? {
+  if attempt.request is some(request) { return request.messages[0].address.cell }
+  first = try logged_in(facts, try attempt.arrival).first()
+  if first.event is :admit(source) { source.cell } else { none }
+}
+
+pub spec fn completed_at(facts: Evidence, attempt: Attempt) -> Moment? {
+  logged_in(facts, try attempt.arrival).first_where(message => message.event is :complete)?.at
+}
+
+// The reconnection that's linked to this leg.
+pub spec fn reconnection_of(facts: Evidence, id: LegId) -> Message? {
+  logged_in(facts, try facts.reconnections.next_leg.get(id)).first()
+}
+
+// Where the phone reconnected, if it dropped just after this handover completed.
+pub spec fn cell_after_quick_drop(facts: Evidence, attempt: Attempt) -> Cell? {
+  there = try attempt.arrival
+  arrived = try completed_at(facts, attempt)
+  reconnection = try reconnection_of(facts, there)
+  failure = logged_in(facts, there).first_where(message => message.event is :failure)
+  is_quick = is_within(facts.limits.early, arrived, reconnection.at)
+    or (failure is some(line) and is_within(facts.limits.early, arrived, line.at))
+  if is_quick { reconnection.address.cell } else { none }
+}
+
+pub spec fn is_quick_return(facts: Evidence, attempt: Attempt) -> Bool {
+  cell_after_quick_drop(facts, attempt) is some(cell) and old_cell(facts, attempt) == cell
+}
+
+pub spec fn has_transfer(facts: Evidence, id: LegId) -> Bool {
+  logged_in(facts, id).any(message => message.event is :transfer(_))
+}
+
+// Whether the logs show the phone reaching another cell by a handover out of this leg.
+pub spec fn was_handed_on(facts: Evidence, id: LegId) -> Bool {
+  any onward in facts.attempts {
+    onward.request?.leg == id
+      and onward.arrival is some(next)
+      and (facts.reconnections.next_leg.has(next)
+        or logged_in(facts, next).any(message => message.event.shows_phone()))
+  }
+}
+
+pub spec fn must_be_too_early(facts: Evidence, attempt: Attempt) -> Bool {
+  is_quick_return(facts, attempt)
+    and attempt.arrival is some(there)
+    and not was_handed_on(facts, there)
+}
+
+// Whether a reconnection just after the handover names its new number, and is linked to no leg.
+pub spec fn is_named_unexplained(facts: Evidence, attempt: Attempt) -> Bool {
+  there = attempt.arrival else return false
+  arrived = completed_at(facts, attempt) else return false
+  any id: LegId {
+    logged_in(facts, id).first() is some(line)
+      and line.event is :reconnect(previous)
+      and logged_in(facts, there).first()?.address == previous
+      and is_within(facts.limits.skew, line.at, arrived)
+      and is_within(facts.limits.early, arrived, line.at)
+      and every _, next in facts.reconnections.next_leg { next != id }
+  }
+}
+
+// A handover may only succeed if it completed, and no reconnection just after it tells against it.
+// A quick drop is only excused by a newer transfer, and never if the phone went back.
+pub spec fn may_succeed(facts: Evidence, attempt: Attempt) -> Bool {
+  there = attempt.arrival else return false
+  completed_at(facts, attempt) is not none
+    and not is_named_unexplained(facts, attempt)
+    and not is_quick_return(facts, attempt)
+    and (cell_after_quick_drop(facts, attempt) is none or has_transfer(facts, there))
+}
+
+// Whether a verdict on a drop rests on a reconnection that's linked to the leg that dropped.
+pub spec fn has_its_evidence(facts: Evidence, episode: Episode) -> Bool {
+  if episode.outcome is not :too_early | :too_late | :wrong_cell | :same_cell { return true }
+
+  episode.dropped is some(id)
+    and reconnection_of(facts, id) is some(reconnection)
+    and episode.reconnected_in == reconnection.address.cell
+}
+
+// Whether an attempt's episode has its source, and an outcome that the rules above allow.
+pub spec fn fits_its_attempt(facts: Evidence, episode: Episode) -> Bool {
+  id = episode.attempt else return true
+  attempt = facts.attempts.get(Int(id)) else return false
+  episode.from == old_cell(facts, attempt)
+    and (episode.outcome is :too_early or not must_be_too_early(facts, attempt))
+    and (episode.outcome is not :succeeded or may_succeed(facts, attempt))
+}
