@@ -53,6 +53,7 @@ pub fn build(facts: Evidence) -> List<Episode> {
   claim every episode in result { rules.has_its_evidence(facts, episode) }
 
   // A quick return to the old cell is too early, and a handover never succeeds in spite of one.
+  // A handover that's soon undone is a ping-pong, unless a drop is blamed on it.
   claim every episode in result { rules.fits_its_attempt(facts, episode) }
 
   incidents = judge_drops(facts)

@@ -34,11 +34,21 @@ pub type Evidence {
       @attempt_into.get(leg) == id
     }
   }
+  claim every index, attempt in @attempts { is_listed(@attempts_from, index, attempt) }
   claim every leg, ids in @attempts_from {
     every id in ids {
       Int(id) < @attempts.size and @attempts[id].request?.leg == leg
     }
   }
+
+spec fn is_listed(
+  attempts_from: Map<LegId, List<AttemptId>>,
+  index: Int,
+  attempt: Attempt,
+) -> Bool {
+  request = attempt.request else return true
+  attempts_from.get(request.leg) is some(ids) and any id in ids { Int(id) == index }
+}
 
 pub fn Evidence.new(take logged: List<Message>, limits: Windows) -> Evidence {
   claim result.limits == limits
@@ -71,6 +81,10 @@ pub fn Evidence.new(take logged: List<Message>, limits: Windows) -> Evidence {
 
   evidence.attempts = tried
   for id: AttemptId, attempt in evidence.attempts {
+    invariant every index in 0..Int(id) {
+      is_listed(evidence.attempts_from, index, evidence.attempts[index])
+    }
+
     if attempt.arrival is some(leg) { evidence.attempt_into[leg] = id }
     if attempt.request is some(request) {
       evidence.attempts_from.get_or_insert(request.leg, []).push(id)
@@ -108,6 +122,8 @@ pub fn Evidence.source(self, attempt: Attempt) -> Cell? {
 }
 
 pub fn Evidence.target(self, attempt: Attempt) -> Cell {
+  claim rules.new_cell(self, attempt) == result
+
   if attempt.request is some(request) { return request.target }
   @leg(attempt.arrival else panic("an attempt has at least one side")).address().cell
 }
@@ -147,6 +163,8 @@ pub fn Evidence.has_left(self, id: LegId) -> Bool {
 
 // Returns the handover that soon took the same phone back to this attempt's source.
 pub fn Evidence.quick_return(self, attempt: Attempt) -> AttemptId? {
+  claim (result is not none) == rules.was_handed_back(self, attempt)
+
   arrived = try @completion(attempt)
   source = try @source(attempt)
   @departures(try attempt.arrival).first_where(departure => {

@@ -20,6 +20,11 @@ pub spec fn old_cell(facts: Evidence, attempt: Attempt) -> Cell? {
   if first.event is :admit(source) { source.cell } else { none }
 }
 
+pub spec fn new_cell(facts: Evidence, attempt: Attempt) -> Cell? {
+  if attempt.request is some(request) { return request.target }
+  logged_in(facts, try attempt.arrival).first()?.address.cell
+}
+
 pub spec fn completed_at(facts: Evidence, attempt: Attempt) -> Moment? {
   logged_in(facts, try attempt.arrival).first_where(message => message.event is :complete)?.at
 }
@@ -88,6 +93,17 @@ pub spec fn may_succeed(facts: Evidence, attempt: Attempt) -> Bool {
     and (cell_after_quick_drop(facts, attempt) is none or has_transfer(facts, there))
 }
 
+// Whether a handover out of the new leg soon took the phone back to the old cell.
+pub spec fn was_handed_back(facts: Evidence, attempt: Attempt) -> Bool {
+  arrived = completed_at(facts, attempt) else return false
+  any back in facts.attempts {
+    back.request?.leg == attempt.arrival
+      and new_cell(facts, back) == old_cell(facts, attempt)
+      and completed_at(facts, back) is some(returned)
+      and is_within(facts.limits.bounce, arrived, returned)
+  }
+}
+
 // Whether a verdict on a drop rests on a reconnection that's linked to the leg that dropped.
 pub spec fn has_its_evidence(facts: Evidence, episode: Episode) -> Bool {
   if episode.outcome is not :too_early | :too_late | :wrong_cell | :same_cell { return true }
@@ -97,11 +113,14 @@ pub spec fn has_its_evidence(facts: Evidence, episode: Episode) -> Bool {
     and episode.reconnected_in == reconnection.address.cell
 }
 
-// Whether an attempt's episode has its source, and an outcome that the rules above allow.
+// Whether an attempt's episode has its two cells, and an outcome that the rules above allow.
 pub spec fn fits_its_attempt(facts: Evidence, episode: Episode) -> Bool {
   id = episode.attempt else return true
   attempt = facts.attempts.get(Int(id)) else return false
   episode.from == old_cell(facts, attempt)
+    and episode.to == new_cell(facts, attempt)
+    and (episode.outcome is :ping_pong)
+      == (episode.dropped is none and was_handed_back(facts, attempt))
     and (episode.outcome is :too_early or not must_be_too_early(facts, attempt))
     and (episode.outcome is not :succeeded or may_succeed(facts, attempt))
 }
