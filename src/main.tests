@@ -1,5 +1,8 @@
 // These tests run the real main on a simulated machine.
-import server/scenarios { CommandResult, run_command, start_command }
+import time
+import server/scenarios { CommandResult, run_command, start_command, write_file }
+import ./advice { Route, Votes }
+import ./drives { Drive }
 
 const log_a = """
   time,cell,number,event,peer_cell,peer_number
@@ -112,5 +115,55 @@ test "a reader that goes away ends the tool with 141" with scenarios {
     process = start_command("a.csv")
     process.close_output()
     expect process.wait_for_exit(1m) == 141
+  })
+}
+
+fn log_of(cell: Str, logged: [Message]) -> Text {
+  var log = "time,cell,number,event,peer_cell,peer_number\n"
+  for message in logged {
+    if message.address.cell != cell { continue }
+    event: Text = match message.event {
+      :prepare(peer) => "prepare,{peer},"
+      :reject(peer) => "reject,{peer},"
+      :cancel(peer) => "cancel,{peer},"
+      :admit(peer) => "admit,{peer.cell},{peer.number}"
+      :transfer(peer) => "transfer,{peer.cell},{peer.number}"
+      :reconnect(peer) => "reconnect,{peer.cell},{peer.number}"
+      :connect | :complete | :failure | :release => "{message.event},,"
+    }
+
+    log.add("{time.format(message.at)},{cell},{message.address.number},{event}\n")
+  }
+
+  log
+}
+
+fn direction(votes: Votes) -> Str {
+  if votes.later > 0 and votes.later >= 2 * votes.earlier { return "raise" }
+  if votes.earlier > 0 and votes.earlier >= 2 * votes.later { "lower" } else { "keep" }
+}
+
+test "a drive's true votes and their advice are printed, in any order of the logs" (seed: u64)
+    with scenarios {
+  var drive = Drive(seed)
+  logged = drive.logs(rest_ms: 10_100)
+  with_tool(() => {
+    for cell in ["A", "B", "C"] { write_file(cell, log_of(cell, logged)) }
+    printed = run_command("A B C").stdout
+    expect run_command("C A B").stdout == printed and run_command("B A C").stdout == printed
+
+    var voted = Map<Route, Votes>()
+    for line in printed.lines() {
+      words = line.words().list()
+      if line.starts_with("==") { break }  // The overview has ended.
+      [from, "->", to, _, later, earlier, _, advised, ..] = words else continue
+      route = Route { from, to }
+      votes = drive.votes.get(route) else Votes {}
+      expect "{later} {earlier} {advised}" == "{votes.later} {votes.earlier} {direction(votes)}"
+      expect printed.contains("Threshold for {from} -> {to}: {direction(votes)}")
+      if drive.votes.has(route) { voted[route] = votes }
+    }
+
+    expect voted == drive.votes
   })
 }

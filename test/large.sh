@@ -21,14 +21,20 @@ awk -v rounds="$rounds" '
       # One connection whose handovers are all called off.
       put(t, "C,1,prepare,D,");              put(t + 10, "D,1,admit,C,1")
       put(t + 20, "C,1,cancel,D,")
+      # A handover whose number is named by a reconnection that can never be linked.
+      put(t, "F,1,admit,E,1");               put(t + 50, "F,1,complete,,")
+      put(t + 55, "F,1,complete,,");         put(t + 300, "E,2,reconnect,F,1")
+      put(t + 4000, "F,1,prepare,G,");       put(t + 4010, "F,1,reject,G,")
+      put(t + 4020, "F,1,release,,")
     }
     put(t + 900, "C,1,failure,,")
   }' > large.csv
 
 "$PROGRAM" large.csv > out
-tr -d , < out | grep -qx "$((2 * rounds)) handover attempts and 1 drop with no attempt"
+tr -d , < out | grep -qx "$((4 * rounds)) handover attempts and $((rounds + 1)) drops with no attempt"
 grep -Eqx " +too early +$rounds" out
 grep -Eqx " +canceled +$rounds" out
+grep -q "^$rounds unknown for E -> F: the number that the phone gave" out
 
 "$PROGRAM" --episodes large.csv > out
-[ "$(wc -l < out)" -eq $((2 * rounds + 2)) ]
+[ "$(wc -l < out)" -eq $((5 * rounds + 2)) ]
