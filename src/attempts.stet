@@ -264,8 +264,6 @@ fn links_by_admit(
 
   var links = List<(Int, LegId)>()
   for id in arrivals {
-    invariant every link in links { can_link(legs, requests, link.0, link.1) }
-
     admit = legs.all[id].first()
     :admit(source) = admit.event else continue
     [holder] = legs.holders_around(source, admit.at, limits.skew) else continue

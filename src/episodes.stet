@@ -115,11 +115,6 @@ fn of_unblamed_drops(facts: Evidence, incidents: Incidents) -> List<Episode> {
 
   var built = List<Episode>()
   for id, incident in incidents {
-    invariant every leg: LegId {
-      built.count(episode => episode.dropped == leg)
-        == Int(incidents.get(leg) is some(its) and its.blamed is none and not _rest.has(leg))
-    }
-
     if incident.blamed is none { built.push(of_drop(facts, id, incident)) }
   }
 

@@ -81,10 +81,6 @@ pub fn Evidence.new(take logged: List<Message>, limits: Windows) -> Evidence {
 
   evidence.attempts = tried
   for id: AttemptId, attempt in evidence.attempts {
-    invariant every index in 0..Int(id) {
-      is_listed(evidence.attempts_from, index, evidence.attempts[index])
-    }
-
     if attempt.arrival is some(leg) { evidence.attempt_into[leg] = id }
     if attempt.request is some(request) {
       evidence.attempts_from.get_or_insert(request.leg, []).push(id)

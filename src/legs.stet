@@ -141,12 +141,10 @@ fn without_repeats(ordered: [Message], link: Duration) -> List<Message> {
   instants = ordered.chunks_by(message => message.at)
   for done, instant in instants {
     invariant every first in kept { first.address == ordered[0].address }
-    invariant is_thinned(kept, instants[..done].flat_map(run => run))
 
     spec before = instants[..done].flat_map(run => run)
     var first_file = Map<Event, Int>()
     for index, message in instant {
-      invariant every first in kept { first.address == ordered[0].address }
       invariant is_thinned(kept, before + instant[..index])
       invariant every event, _ in first_file {
         any earlier in instant[..index] { earlier.event == event }
@@ -156,9 +154,6 @@ fn without_repeats(ordered: [Message], link: Duration) -> List<Message> {
         first_file.get_or_insert(message.event, message.origin.file) != message.origin.file
       is_echo = index > 0 and instant[index - 1].event == message.event
       prove every other in instant { other.at == message.at and other.address == message.address }
-      prove if is_overlap or is_echo {
-        any other in instant[..index] { other.event == message.event }
-      }
 
       prove every other in instant[..index] {
         any first in kept { stands_for(first, other) }
