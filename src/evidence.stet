@@ -206,6 +206,10 @@ pub spec fn Evidence.may_blame(self, dropped: LegId, id: AttemptId) -> Bool {
   attempt.arrival == dropped or (attempt.request?.leg == dropped and not has_dropped_there)
 }
 
+pub spec fn Evidence.is_request(self, id: AttemptId, from: LegId, to: Cell?) -> Bool {
+  @attempts.get(Int(id))?.request is some(request) and request.leg == from and to == request.target
+}
+
 // What the leg's own messages settle about its drop.
 pub spec fn Evidence.fits_logs(self, dropped: LegId, incident: Incident) -> Bool {
   incident.drop.reconnected_in == rules.reconnection_of(self, dropped)?.address.cell
@@ -243,6 +247,18 @@ pub fn Evidence.incident(self, id: LegId) -> Incident? {
   // Its outcome is the verdict on its facts, unless the phone had already left.
   claim if result is some(incident) and not @has_left(id) {
     incident.outcome == drops.judge(incident.drop, @limits.early).outcome
+  }
+
+  // And it's blamed on the handover that the verdict says.
+  claim if result is some(incident) and not @has_left(id) {
+    match drops.judge(incident.drop, @limits.early).blame {
+      :arrival => incident.blamed is some(into) and @attempts[into].arrival == id
+      :transfer => incident.blamed is some(out) and @is_request(out, id, incident.drop.leaving_for)
+      :neither => incident.blamed is none
+        or (incident.outcome is :too_late
+          and incident.blamed is some(out)
+          and @is_request(out, id, incident.drop.reconnected_in))
+    }
   }
 
   claim if result is some(incident) and @has_left(id) { incident.outcome is :unknown(_) }
@@ -301,6 +317,7 @@ pub fn Evidence.incident(self, id: LegId) -> Incident? {
 // The attempts to move the phone out of this leg that hadn't ended at that time.
 fn Evidence.under_way(self, id: LegId, at: Moment) -> List<AttemptId> {
   claim every departure in result { @may_blame(id, departure) }
+  claim every departure in result { @attempts[departure].request?.leg == id }
 
   @departures(id).filter(departure => {
     @reached(@attempts[departure]) is none and is_under_way(@request(departure), at, @limits)
