@@ -24,7 +24,7 @@
 - A line that's repeated at once, or in a second file, counts once. For a connect or a prepare, "at once" means at the same time. For an admit, complete, reconnect, reject, cancel or release, it means within 1 s, or `--link` if that's shorter. Prepares, rejects and cancels may come between a complete or a reconnect and its repeat.
 - Lines with the same cell, number and time keep their order. If they're in different files, that's the order on the command line, which is the one exception to rule 6.
 - Every window includes its end, so a drop exactly 3 s after a handover is just after it.
-- Two steps of a handover or a recovery are linked only within `--link` (10 s), except that a source's own messages about one target may be any time apart.
+- Two steps of a handover or a recovery are linked only within `--link` (10 s), except that a source's own messages about one target may be any time apart, and that a failure may be logged any time after its reconnection.
 - Clocks may differ by `--skew` (50 ms). Beyond that, or if a link has a rival, a handover's two sides may count as two attempts.
 - A failure and a reconnection that can't be linked are two unknown episodes. A fresh connect is never taken for a reconnection.
 - A number's holder that failed is preferred to one that was only quiet, unless a reconnection that can't be linked could account for that failure.
@@ -36,7 +36,7 @@
 - A handover is unknown, and not a wrong cell, if the next one may still have been prepared or admitted at the drop. That one's transfer could have been lost.
 - A completed handover is unknown if the target's log ends within `--early` with the connection still open, or if the phone was soon told to move back and the result is missing.
 - Nor does a handover succeed if a reconnection within `--early` names its number and can't be linked, even if the cell went on serving that number or handed it on.
-- Each prepare is a new attempt. A repeated transfer isn't, and a completion outweighs a cancel.
+- Each prepare is a new attempt. A repeated transfer isn't, nor does it show that the phone was still there to hear it. A completion outweighs a cancel.
 - A ping-pong is between two cells, so A, B, C, A isn't one. In a run of bounces, each handover but the last counts.
-- A failure that the source logs after the phone has reached the target is an unknown episode of its own. So is a reconnection that names the source, and if that's just after the handover into the source, that handover is unknown too.
+- A failure that the source logs after the phone has reached the target is an unknown episode of its own. So is a reconnection that names the source, and if that's just after the handover into the source, that handover doesn't succeed.
 - An episode with only one known cell is listed under that cell alone.

@@ -66,7 +66,7 @@ Each attempt to move a phone from A to B gets one outcome. So does each drop tha
 | succeeded | It completed, and the phone then stayed, hung up or was moved on | |
 | ping-pong | It completed, and the phone was handed back within `--bounce` (5 s) | A -> B later |
 | too early | The phone dropped during the transfer, or within `--early` (3 s) of completing it, and reconnected in A | A -> B later |
-| wrong cell | The same, but it reconnected in a third cell, C | A -> B later, A -> C earlier |
+| wrong cell | The same, but it reconnected in a third cell, C. After a completion, no other handover may be open | A -> B later, A -> C earlier |
 | too late | It dropped in A, with no handover begun or before one completed, and reconnected in B | A -> B earlier |
 | same-cell drop | It reconnected where it dropped, with no transfer under way | |
 | rejected, canceled | The source logged that | |
@@ -77,10 +77,28 @@ A threshold is how much better B has to be before A hands over, so raising it ma
 
 ## What's proved, and what's only tested
 
-Proved, for every input:
-- Each attempt that's found is in exactly one episode, with one outcome. Finding the attempts is only tested.
-- When a cell's messages are cut into connections, none goes on past a release, or past its number being given out again. The choice among a number's recent holders never gives a reconnection to one that ended normally, or to one of two that could have dropped. Working out which holders those are, and linking a handover's two cells, are only tested.
-- A drop just after a handover, followed by a return to the old cell, is judged too early. A drop with no known reconnection is judged unknown. Gathering a drop's facts from the logs, and carrying its verdict to the report, are only tested.
-- Only too-early, too-late, wrong-cell and ping-pong episodes vote, as in the table above. The advice for a count of votes never goes against most of them.
+These are proved for any logs, from the parsed lines to the episodes and their votes. Each says where its proof stops.
 
-Reading the logs, ping-pongs, the other outcomes and all that's printed are only tested. The tests include simulated drives whose true outcomes are known, with clocks that differ, numbers that are reused at once, and lost lines. NOTES.md says which losses can't be noticed.
+**One outcome for each attempt.**
+- No line is used twice, or left out unless the same line came at most 1 s before it. Which of those count as repeats is only tested.
+- Each remaining prepare, transfer, reject, cancel and arrival is in exactly one attempt, and no attempt has two prepares. That a source's lines are paired with the right arrival is only tested.
+- Each attempt is in exactly one episode, with one outcome and with its own two cells.
+- Each drop is in exactly one episode, so it's never blamed on two attempts, and that episode's outcome is the drop's verdict. That an unlinked reconnection gets an episode of its own is only tested.
+
+**Missing evidence.**
+- An episode is too early, too late, a wrong cell or a same-cell drop only if a reconnection is linked to the connection that dropped. A handover succeeds only if its completion was logged. That a lost line never adds a vote is only tested, and NOTES.md lists the losses that can't be noticed.
+
+**Reused numbers.**
+- When a cell's lines are cut into connections, none goes on past a release, or past its number being given out again. Repeats are taken out before that.
+- A reconnection only continues a connection with the number that it names. It never continues one that had been released, more than `--skew` before, with no failure or transfer. That it's linked to the right one of a number's other holders, or linked at all, is only tested.
+
+**Too early.**
+- If a phone drops within `--early` of a completed handover, and its linked reconnection is in the old cell, that handover's episode is too early. The exception is where the logs also show the phone reaching another cell by a later handover. Even then the first doesn't succeed.
+- A handover never succeeds if a reconnection within `--early` names its number and is linked to nothing. If the reconnection is linked to that connection, the handover can succeed only if a newer transfer was logged and the phone didn't go back. One that's linked to another holder of the number isn't counted against it.
+
+**The other verdicts, and the advice.**
+- Given a drop's facts, exactly when it's too early, too late, a wrong cell or a same-cell drop, and whether the handover into the cell or the transfer out of it is blamed. Gathering those facts, such as whether a transfer was under way or the phone had settled, is only tested, except as above.
+- A handover with no drop blamed on it is a ping-pong exactly when a handover out of its connection completes in the old cell within `--bounce`.
+- Only too-early, too-late, wrong-cell and ping-pong episodes vote, as in the table above. A direction is advised exactly when it has `--min-votes` and at least twice the other's votes, so never against most of them.
+
+Reading the logs, the other outcomes, the reasons for unknown, all that's printed, and that a run never panics are only tested. The tests include simulated drives whose true outcomes and votes are known. They have clocks that differ, numbers that are reused at once, failures that are logged after the reconnection, drops during a preparation or a second handover, and lines that are lost or repeated.

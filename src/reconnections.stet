@@ -28,7 +28,7 @@ fn choose(holders: [Standing]) -> Int? {
     0 <= chosen < holders.size and holders[chosen] is not :released
   }
 
-  // No holder is chosen over another that could have dropped.
+  // No holder is chosen over another that failed, or that fell silent at about that time.
   claim if result is some(chosen) {
     every i in 0..holders.size { i == chosen or holders[i] is :carried_on | :released }
   }
