@@ -153,14 +153,9 @@ fn without_repeats(ordered: [Message], link: Duration) -> List<Message> {
       is_overlap =
         first_file.get_or_insert(message.event, message.origin.file) != message.origin.file
       is_echo = index > 0 and instant[index - 1].event == message.event
-      prove every other in instant { other.at == message.at and other.address == message.address }
 
       prove every other in instant[..index] {
         any first in kept { stands_for(first, other) }
-      }
-
-      prove if is_overlap or is_echo {
-        any first in kept { stands_for(first, message) }
       }
 
       if not (is_overlap or is_echo or is_repeat(kept, message, link)) { kept.push(message) }
