@@ -217,3 +217,13 @@ test "a quick return isn't a success, even if another line says that the phone h
     """)
     == "A>B unknown(already_left); B>C same_cell; B>A unknown(already_left)"
 }
+
+test "a failure under a number that no phone used doesn't take another phone's reconnection" {
+  gave_up = """
+    -900 C/1 prepare B; -890 B/2 admit C/1; -500 C/1 cancel B; -400 B/2 failure; -390 B/2 release
+    """
+  expect judged("{gave_up}; {handed_over}; 1600 A/3 reconnect B/2; 12000 B/2 release")
+    == "C>B canceled; A>B unknown(unclear_number); B>A unknown(unclear_number)"
+  expect judged("{handed_over}; 1500 B/2 release; 1500 B/2 failure; 1600 A/3 reconnect B/2")
+    == "A>B unknown(unclear_number); B>? unknown(no_reconnection); B>A unknown(unclear_number)"
+}
