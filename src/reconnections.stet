@@ -56,7 +56,10 @@ fn standing(leg: Leg, at: Moment, limits: Windows) -> Standing? {
     }
 
     // A much later failure clears nobody, since the cell may have been slow to notice this drop.
-    if is_near { return :failed }
+    // And with no phone seen, the cell may only have given up waiting for one.
+    if is_near {
+      return if leg.first_seen() is none { :silent } else { :failed }
+    }
   }
 
   // A source may release a phone that it has told to move, and never learn that it was lost.
