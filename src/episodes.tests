@@ -227,3 +227,10 @@ test "a failure under a number that no phone used doesn't take another phone's r
   expect judged("{handed_over}; 1500 B/2 release; 1500 B/2 failure; 1600 A/3 reconnect B/2")
     == "A>B unknown(unclear_number); B>? unknown(no_reconnection); B>A unknown(unclear_number)"
 }
+
+test "a phone that never came back doesn't take the next holder's reconnection" {
+  vanished = "-20000 B/2 connect; -1000 B/2 failure; -990 B/2 release"
+  expect judged("{vanished}; {handed_over}; 1500 A/3 reconnect B/2; 12000 B/2 failure")
+    == "B>? unknown(no_reconnection); A>B unknown(unclear_number); B>A unknown(unclear_number)"
+      + "; B>? unknown(no_reconnection)"
+}
