@@ -12,6 +12,7 @@ type Turn =
   | moves_on
   | returns            // It drops, and reconnects where it came from.
   | returns_unnoticed  // The same, but B logs the failure up to 20 s after that.
+  | vanishes           // It drops, and never reconnects.
   | never_comes        // The handover is called off, and B gives up waiting.
   | drops_on_the_way   // It reconnects where it was, and B gives up waiting.
 
@@ -54,6 +55,7 @@ fn Script.play(edit self, turn: Turn, phone: Int, here: Str, slowest_ms: Int) {
       @now += @rng.below(20_000)
       @log("{here} failure")
     }
+    :vanishes => @log("{here} failure")
     :never_comes => {
       @log("{home}/1 cancel B")
       @log("{home}/1 prepare {away}")

@@ -127,11 +127,8 @@ test "nor do lost handover lines, when numbers are reused at once" (seed: u64, i
   expect_no_false_evidence(damaged, drive)
 }
 
-// Where numbers are reused at once, each failure is logged within the link window. Otherwise, if
-// the last holder reconnected in the missing cell, the logs of two drops are just like those of
-// one.
 test "nor does a missing log" (seed: u64, is_rough: Bool) {
-  (rest_ms, notice_ms) = each((0, 9900), (long_rest_ms, 20_000))
+  (rest_ms, notice_ms) = each((0, 9900), (0, 20_000), (long_rest_ms, 20_000))
   var drive = Drive(seed, is_rough, notice_ms)
   damaged = drive.logs(rest_ms).filter(message => message.address.cell != "B")
   expect_no_false_evidence(damaged, drive)
