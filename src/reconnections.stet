@@ -16,10 +16,11 @@ pub data Reconnections {
 
 // What a cell's log says about one recent holder of the number.
 type Standing =
-  | failed      // Its link failed at about that time.
-  | silent      // It could have dropped without the cell logging it.
-  | carried_on  // It kept the number until well after the reconnection.
-  | released    // It had already ended, with no sign of trouble.
+  | failed        // Its link failed at about that time.
+  | silent        // It could have dropped without the cell logging it.
+  | carried_on    // It kept the number until well after the reconnection.
+  | failed_later  // It did that, and then its link failed.
+  | released      // It had already ended, with no sign of trouble.
 
 // Returns the position of the holder that reconnected, unless that would be a guess.
 fn choose(holders: [Standing]) -> Int? {
@@ -30,7 +31,7 @@ fn choose(holders: [Standing]) -> Int? {
 
   // No holder is chosen over another that failed, or that fell silent at about that time.
   claim if result is some(chosen) {
-    every i in 0..holders.size { i == chosen or holders[i] is :carried_on | :released }
+    every i in 0..holders.size { i == chosen or holders[i] is not :failed | :silent }
   }
 
   if holders.size == 1 {
@@ -68,7 +69,8 @@ fn standing(leg: Leg, at: Moment, limits: Windows) -> Standing? {
   }
 
   if leg.is_released() and leg.last().at < at - limits.skew { return :released }
-  if leg.last().at - at > limits.link { :carried_on } else { :silent }
+  if leg.last().at - at <= limits.link { return :silent }
+  if leg.failure() is none { :carried_on } else { :failed_later }
 }
 
 // A reconnection, and the holders of its number that it may continue.
@@ -105,8 +107,9 @@ fn inquire(legs: Legs, id: LegId, vacated: Set<LegId>, limits: Windows) -> Inqui
 }
 
 // A holder that carried on may have dropped too, if its cell was very slow to notice. So one that
-// failed is only preferred to it if no unlinked reconnection could account for that failure.
-// `inquiries` are from the earliest, since each link that's undone can undo a later one.
+// failed is only preferred to it if no unlinked reconnection could account for that failure, and
+// if any later failure has a reconnection of its own. `inquiries` are from the earliest, since each
+// link that's undone can undo its neighbor.
 fn undo_guesses(edit next_leg: Map<LegId, LegId>, inquiries: [Inquiry]) {
   claim every dropped, next in next_leg { (old next_leg).get(dropped) == next }
 
@@ -118,10 +121,20 @@ fn undo_guesses(edit next_leg: Map<LegId, LegId>, inquiries: [Inquiry]) {
 
   for inquiry in inquiries {
     chosen = inquiry.choice else continue
-    if contested.has(chosen) and inquiry.suspects.any(suspect => suspect.1 is :carried_on) {
+    if contested.has(chosen)
+        and inquiry.suspects.any(suspect => suspect.1 is :carried_on | :failed_later) {
       _ = next_leg.swap_remove(chosen)
       contested.extend(inquiry.suspect_legs())
     }
+  }
+
+  for inquiry in reverse inquiries {
+    chosen = inquiry.choice else continue
+    has_rival = inquiry.suspects.any(((holder, stood)) => {
+      stood is :failed_later and not next_leg.has(holder)
+    })
+
+    if has_rival { _ = next_leg.swap_remove(chosen) }
   }
 }
 

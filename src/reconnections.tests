@@ -28,8 +28,14 @@ test "a connection that ended normally, moved on or failed long ago isn't linked
 test "the holder that failed is linked, and not the one before or after it" {
   expect linked_to("7 A/1 connect; 8 A/1 release; 9 A/1 connect; 4000 A/1 failure") == "9"
 
-  later = each("6000 A/1 prepare B", "60000 A/1 release", "60000 A/1 failure")
+  later = each("6000 A/1 prepare B", "60000 A/1 release")
   expect linked_to("7 A/1 connect; 8 A/1 failure; 9 A/1 release; 10 A/1 connect; {later}") == "7"
+}
+
+test "unless the next one fails too, with no reconnection of its own" {
+  both = "7 A/1 connect; 8 A/1 failure; 9 A/1 release; 10 A/1 connect; 60000 A/1 failure"
+  expect linked_to(both) == "unclear_number"
+  expect linked_to("{both}; 60100 B/1 reconnect A/1") == "7 10"
 }
 
 test "neither of two holders that could have dropped is linked" {
