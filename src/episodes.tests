@@ -234,3 +234,15 @@ test "a phone that never came back doesn't take the next holder's reconnection" 
     == "B>? unknown(no_reconnection); A>B unknown(unclear_number); B>A unknown(unclear_number)"
       + "; B>? unknown(no_reconnection)"
 }
+
+test "a quick return is too early, even if the last try had the same number" {
+  again = "{hop(5000, "A/1", "B/2")}; 5500 B/2 failure; 5600 A/1 reconnect B/2"
+  returned = "{handed_over}; 1500 B/2 failure; 1510 B/2 release; 1600 A/1 reconnect B/2"
+  expect judged("{returned}; {again}") == "A>B too_early; A>B too_early"
+
+  gave_up = "{transferred}; 1900 B/2 failure; 1910 B/2 release"
+  expect judged("{gave_up}; 1500 A/1 failure; 1600 A/1 reconnect A/1; {again}")
+    == "A>B too_early; A>B too_early"
+  expect judged("{gave_up}; 1500 A/1 cancel B; 4900 A/1 prepare B; {again}")
+    == "A>B canceled; A>B too_early"
+}
