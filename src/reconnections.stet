@@ -14,12 +14,13 @@ pub data Reconnections {
   suspected: Map<LegId, Moment>,
 }
 
-// What a cell's log says about one recent holder of the number.
+// What the logs say about one recent holder of the number.
 type Standing =
   | failed        // Its link failed at about that time.
   | silent        // It could have dropped without the cell logging it.
   | carried_on    // It kept the number until well after the reconnection.
   | failed_later  // It did that, and then its link failed.
+  | explained     // An earlier reconnection shows where its phone went.
   | released      // It had already ended, with no sign of trouble.
 
 // Returns the position of the holder that reconnected, unless that would be a guess.
@@ -32,6 +33,14 @@ fn choose(holders: [Standing]) -> Int? {
   // No holder is chosen over another that failed, or that fell silent at about that time.
   claim if result is some(chosen) {
     every i in 0..holders.size { i == chosen or holders[i] is not :failed | :silent }
+  }
+
+  // One that failed, and has no such rival, is always chosen.
+  claim every failed in 0..holders.size {
+    if holders[failed] is :failed
+        and every i in 0..holders.size { i == failed or holders[i] is not :failed | :silent } {
+      result == failed
+    }
   }
 
   if holders.size == 1 {
@@ -77,21 +86,39 @@ fn standing(leg: Leg, at: Moment, limits: Windows) -> Standing? {
 data Inquiry {
   stray: Stray,  // What it's reported as, unless it's linked.
   suspects: List<(LegId, Standing)>,
-  choice: LegId?,
+}
+
+fn Inquiry.choice(self) -> LegId? {
+  claim if result is some(chosen) { @allows(chosen) }
+
+  choose(@suspects.map(suspect => suspect.1)).map(chosen => @suspects[chosen].0)
 }
 
 fn Inquiry.suspect_legs(self) -> List<LegId> { @suspects.map(suspect => suspect.0) }
 
 fn Inquiry.is_linked(self, next_leg: Map<LegId, LegId>) -> Bool {
-  @choice is some(chosen) and next_leg.get(chosen) == @stray.leg
+  @choice() is some(chosen) and next_leg.get(chosen) == @stray.leg
+}
+
+// Whether the reconnection could be linked to this holder.
+spec fn Inquiry.allows(self, holder: LegId) -> Bool {
+  any suspect in @suspects { suspect.0 == holder and suspect.1 is not :released }
+}
+
+spec fn Inquiry.narrows(self, wider: Inquiry) -> Bool {
+  @stray == wider.stray and every holder: LegId {
+    if @allows(holder) { wider.allows(holder) }
+  }
 }
 
 spec fn Inquiry.has_fair_choice(self, legs: Legs, skew: Duration) -> Bool {
-  if @choice is some(chosen) { may_continue(legs, chosen, @stray.leg, skew) } else { true }
+  every holder: LegId {
+    if @allows(holder) { may_continue(legs, holder, @stray.leg, skew) }
+  }
 }
 
 // Returns none unless the leg began with a reconnection.
-fn inquire(legs: Legs, id: LegId, vacated: Set<LegId>, limits: Windows) -> Inquiry? {
+fn inquire(legs: Legs, id: LegId, vacant: Set<LegId>, limits: Windows) -> Inquiry? {
   claim if result is some(inquiry) { inquiry.has_fair_choice(legs, limits.skew) }
 
   :reconnect(previous) = legs.all[id].first().event else return none
@@ -100,16 +127,16 @@ fn inquire(legs: Legs, id: LegId, vacated: Set<LegId>, limits: Windows) -> Inqui
     legs.holders(previous, at - limits.link, at + limits.skew).filter(holder => holder != id)
   gap: Gap = if holders.is_empty() { :no_connection } else { :unclear_number }
   suspects = holders
-    .filter(holder => not vacated.has(holder))
+    .filter(holder => not vacant.has(holder))
     .filter_map(holder => (holder, try standing(legs.all[holder], at, limits)))
-  choice = choose(suspects.map(suspect => suspect.1)).map(chosen => suspects[chosen].0)
-  Inquiry { stray: Stray { leg: id, previous, at, gap }, suspects, choice }
+  Inquiry { stray: Stray { leg: id, previous, at, gap }, suspects }
 }
 
-// A holder that carried on may have dropped too, if its cell was very slow to notice. So one that
-// failed is only preferred to it if no unlinked reconnection could account for that failure, and
-// if any later failure has a reconnection of its own. `inquiries` are from the earliest, since each
-// link that's undone can undo its neighbor.
+// A holder that carried on may have dropped too, if its cell was very slow to notice, and one that
+// seems explained may not be, if lines were lost. So one that failed is only preferred to those if
+// no unlinked reconnection could account for its failure, and if any later failure has a
+// reconnection of its own. `inquiries` are from the earliest, since each link that's undone can
+// undo its neighbor.
 fn undo_guesses(edit next_leg: Map<LegId, LegId>, inquiries: [Inquiry]) {
   claim every dropped, next in next_leg { (old next_leg).get(dropped) == next }
 
@@ -120,16 +147,16 @@ fn undo_guesses(edit next_leg: Map<LegId, LegId>, inquiries: [Inquiry]) {
   }
 
   for inquiry in inquiries {
-    chosen = inquiry.choice else continue
+    chosen = inquiry.choice() else continue
     if contested.has(chosen)
-        and inquiry.suspects.any(suspect => suspect.1 is :carried_on | :failed_later) {
+        and inquiry.suspects.any(suspect => suspect.1 is :carried_on | :failed_later | :explained) {
       _ = next_leg.swap_remove(chosen)
       contested.extend(inquiry.suspect_legs())
     }
   }
 
   for inquiry in reverse inquiries {
-    chosen = inquiry.choice else continue
+    chosen = inquiry.choice() else continue
     has_rival = inquiry.suspects.any(((holder, stood)) => {
       stood is :failed_later and not next_leg.has(holder)
     })
@@ -175,6 +202,7 @@ pub fn link(legs: Legs, tried: [Attempt], limits: Windows) -> Reconnections {
 
   var inquiries = all_inquiries(legs, tried, limits)
   inquiries.sort_by(inquiry => inquiry.stray.at)
+  set_aside_explained(edit inquiries, legs, tried)
   next_leg = settle(inquiries)
   unlinked =
     inquiries.filter_map(inquiry => if inquiry.is_linked(next_leg) { none } else { inquiry.stray })
@@ -193,26 +221,76 @@ fn all_inquiries(legs: Legs, tried: [Attempt], limits: Windows) -> List<Inquiry>
     }
   }
 
-  vacated = Set.of(tried.filter_map(attempt => {
-    seen = try legs.all[try attempt.arrival].first_seen()
-    attempt.vacated_leg(legs, seen.at, limits.skew)
-  }))
-
+  vacant = Set.of(tried.filter_map(attempt => vacant_side(attempt, legs, limits.skew)))
   var inquiries = List<Inquiry>()
   for id: LegId, _ in legs.all {
-    if inquire(legs, id, vacated, limits) is some(inquiry) { inquiries.push(inquiry) }
+    if inquire(legs, id, vacant, limits) is some(inquiry) { inquiries.push(inquiry) }
   }
 
   inquiries
 }
 
+// Returns the source's leg if the phone is known to have moved, or the target's if it's known to
+// have stayed.
+fn vacant_side(attempt: Attempt, legs: Legs, skew: Duration) -> LegId? {
+  target = try attempt.arrival
+  if legs.all[target].first_seen() is some(seen) { return attempt.vacated_leg(legs, seen.at, skew) }
+
+  request = try attempt.request
+  called_off = try request.ending()
+  heard = try legs.all[request.leg].last_heard()
+  if heard > called_off.at { target } else { none }
+}
+
+// A reconnection that can only mean one holder explains it, and the numbers that were set aside for
+// its phone and never used. Those don't rival a holder whose failure is still unexplained.
+// `inquiries` are from the earliest.
+fn set_aside_explained(edit inquiries: List<Inquiry>, legs: Legs, tried: [Attempt]) {
+  claim inquiries.size == old inquiries.size
+  claim every i in 0..inquiries.size { inquiries[i].narrows((old inquiries)[i]) }
+
+  unused = unused_targets(legs, tried)
+  var explained = Set<LegId>()
+  for edit inquiry in inquiries {
+    inquiry.set_aside(explained)
+    chosen = inquiry.choice() else continue
+    if inquiry.suspects.count(suspect => suspect.1 is not :explained | :released) == 1 {
+      explained.add(chosen)
+      if unused.get(chosen) is some(targets) { explained.extend(targets) }
+    }
+  }
+}
+
+fn Inquiry.set_aside(edit self, explained: Set<LegId>) {
+  claim @narrows(old self)
+
+  if not @suspects.any(((holder, stood)) => stood is :failed and not explained.has(holder)) {
+    return
+  }
+
+  for edit suspect in @suspects {
+    if explained.has(suspect.0) and suspect.1 is not :released { suspect.1 = :explained }
+  }
+}
+
+// By each source's leg, the legs that were admitted for its phone and never saw it.
+fn unused_targets(legs: Legs, tried: [Attempt]) -> Map<LegId, List<LegId>> {
+  var unused = Map<LegId, List<LegId>>()
+  for attempt in tried {
+    (some(source), some(target)) = (attempt.request?.leg, attempt.arrival) else continue
+    if legs.all[target].first_seen() is none { unused.get_or_insert(source, []).push(target) }
+  }
+
+  unused
+}
+
 // Returns the next leg of each one that dropped. `inquiries` are from the earliest.
 fn settle(inquiries: [Inquiry]) -> Map<LegId, LegId> {
   claim every dropped, next in result {
-    any inquiry in inquiries { inquiry.choice == dropped and inquiry.stray.leg == next }
+    any inquiry in inquiries { inquiry.choice() == dropped and inquiry.stray.leg == next }
   }
 
-  links = inquiries.filter_map(inquiry => (try inquiry.choice, inquiry.stray.leg))
+  links = inquiries.filter_map(inquiry => (try inquiry.choice(), inquiry.stray.leg))
   var next_leg = Map.of_pairs(matching.one_to_one(links))
   undo_guesses(edit next_leg, inquiries)
   next_leg
@@ -222,8 +300,9 @@ fn settle(inquiries: [Inquiry]) -> Map<LegId, LegId> {
 fn suspicions(inquiries: [Inquiry], next_leg: Map<LegId, LegId>) -> Map<LegId, Moment> {
   var suspected = Map<LegId, Moment>()
   for inquiry in inquiries {
+    linked = if inquiry.is_linked(next_leg) { inquiry.choice() } else { none }
     for (holder, _) in inquiry.suspects {
-      if holder == inquiry.choice or not inquiry.is_linked(next_leg) {
+      if linked is none or holder == linked {
         _ = suspected.get_or_insert(holder, inquiry.stray.at)
       }
     }
