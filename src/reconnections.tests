@@ -80,3 +80,11 @@ test "nor does one whose reconnection became a stray for that reason" {
     """)
     == "unclear_number unclear_number unclear_number"
 }
+
+test "a connection that was released after its transfer was called off isn't linked" {
+  ended =
+    "7 A/1 connect; 2000 A/1 transfer B/2; 2100 A/1 {each("cancel", "reject")} B; 2200 A/1 release"
+  expect linked_to(ended) == "unclear_number"
+  expect linked_to("{ended}; 3000 A/1 connect; 4000 A/1 failure") == "3000"
+  expect linked_to(ended.replace("B/2", "D/2")) == "7"
+}
