@@ -165,12 +165,19 @@ fn undo_guesses(edit next_leg: Map<LegId, LegId>, inquiries: [Inquiry]) {
   }
 }
 
-// Whether the leg was released before that time, with no failure or transfer.
+// Whether the leg was released before that time, with no failure or unfinished transfer.
 spec fn had_ended_normally(leg: Leg, at: Moment, skew: Duration) -> Bool {
   last = leg.messages[leg.messages.size - 1]
   last.event is :release
     and last.at.micros() < at.micros() - skew.micros()
-    and every message in leg.messages { message.event is not :failure | :transfer(_) }
+    and every message in leg.messages { message.event is not :failure }
+    and every i in 0..leg.messages.size {
+      if leg.messages[i].event is :transfer(target) {
+        any j in i..leg.messages.size {
+          leg.messages[j].event is :cancel(cell) | :reject(cell) and cell == target.cell
+        }
+      }
+    }
 }
 
 // Whether `next` begins with a reconnection that names a leg which could still have dropped.

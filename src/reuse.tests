@@ -10,6 +10,7 @@ import ./windows
 type Turn =
   | hangs_up
   | moves_on
+  | is_called_back     // It's told to move on, that's canceled, and it hangs up.
   | returns            // It drops, and reconnects where it came from.
   | returns_unnoticed  // The same, but B logs the failure up to 20 s after that.
   | vanishes           // It drops, and never reconnects.
@@ -45,6 +46,10 @@ fn Script.play(edit self, turn: Turn, phone: Int, here: Str, slowest_ms: Int) {
       @log("{here} transfer {away}/1")
       @log("{away}/1 complete")
       @log("{away}/1 release")
+    }
+    :is_called_back => {
+      @log("{here} transfer {away}/1")
+      @log("{here} cancel {away}")
     }
     :returns => {
       @log("{here} failure")
