@@ -48,6 +48,17 @@ pub fn Leg.last_heard(self) -> Moment? {
   @messages[(before else 0)..].first_where(message => message.event == seen.event)?.at
 }
 
+// The transfer that's the cell's last word to the phone, unless it was called off.
+pub fn Leg.unfinished_transfer(self) -> read Message? {
+  index = try @messages.find_last_where(message => message.event.shows_phone())
+  :transfer(target) = @messages[index].event else return none
+  is_off = @messages[index..].any(message => {
+    message.event is :cancel(cell) | :reject(cell) and cell == target.cell
+  })
+
+  if is_off { none } else { @messages[index] }
+}
+
 pub fn Leg.has_ended(self) -> Bool { @is_released() or @failure() is not none }
 
 // Whether `next` can belong to the same connection as the event before it. `is_prompt` says that

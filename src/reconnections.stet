@@ -73,9 +73,7 @@ fn standing(leg: Leg, at: Moment, limits: Windows) -> Standing? {
   }
 
   // A source may release a phone that it has told to move, and never learn that it was lost.
-  if leg.last_seen() is some(seen) and seen.event is :transfer(_) and at - seen.at <= limits.link {
-    return :silent
-  }
+  if leg.unfinished_transfer() is some(sent) and at - sent.at <= limits.link { return :silent }
 
   if leg.is_released() and leg.last().at < at - limits.skew { return :released }
   if leg.last().at - at <= limits.link { return :silent }
