@@ -246,3 +246,11 @@ test "a quick return is too early, even if the last try had the same number" {
   expect judged("{gave_up}; 1500 A/1 cancel B; 4900 A/1 prepare B; {again}")
     == "A>B canceled; A>B too_early"
 }
+
+test "a repeated transfer doesn't show that the phone was still there" {
+  moved_on = "-910 C/1 admit B/2; -900 B/2 transfer C/1; -800 C/1 complete; -700 B/2 transfer C/1"
+  expect judged("{moved_on}; -600 B/2 release; 0 C/1 release; 1600 B/3 reconnect B/2")
+    == "B>C succeeded; B>B unknown(unclear_number)"
+  expect judged("{handed_over}; 5900 B/2 transfer A/1; 6100 B/2 transfer A/1; 9000 B/2 release")
+    == "A>B unknown(unclear_return); B>A unknown(no_completion)"
+}
