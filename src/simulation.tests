@@ -208,3 +208,25 @@ test "a handover never succeeds if the phone comes straight back, whatever else 
   expect episode.outcome is :too_early | :unknown(_)
     or (episode.outcome is :wrong_cell and episode.reconnected_in == "C")
 }
+
+test "repeating a transfer changes no outcome, wherever the phone has got to" (seed: u64) {
+  var rng = random.new(seed)
+  target = ["A/5", "C/5"][rng.below(2)]
+  sent = 1000 + rng.below(7000)
+  ended = sent + 1 + rng.below(9000)
+  var text = "{handed_over}; {sent} B/2 transfer {target}"
+  for line in [
+    "{sent} {target} admit B/2",
+    "{sent + rng.below(200)} {target} complete",
+    "{ended} B/2 failure",
+    "{ended} B/2 release",
+    "{sent + rng.below(10_000)} {["A", "B", "C"][rng.below(3)]}/6 reconnect B/2",
+  ] {
+    if rng.below(2) == 0 { text.add("; {line}") }
+  }
+
+  text.add("; 90000 B/7 connect")
+  once = analyze(story(text))
+  twice = analyze(story("{text}; {sent + rng.below(ended - sent)} B/2 transfer {target}"))
+  expect twice.map(episode => episode.outcome) == once.map(episode => episode.outcome)
+}
