@@ -9,7 +9,12 @@ pub data Request { leg: LegId, target: Cell, messages: List<Message> } where mes
 
 pub fn Request.first(self) -> read Message { @messages[0] }
 
-pub fn Request.transfer(self) -> read Message? {
+// When the phone was told to move. The transfer may be repeated after the phone has gone.
+pub fn Request.first_transfer(self) -> read Message? {
+  @messages.first_where(message => message.event is :transfer(_))
+}
+
+pub fn Request.last_transfer(self) -> read Message? {
   @messages.last_where(message => message.event is :transfer(_))
 }
 
@@ -21,7 +26,8 @@ pub fn Request.ending(self) -> read Message? {
 // Whether an event about the same target belongs to this request, or else starts another.
 fn Request.accepts(self, event: Event) -> Bool {
   match event {
-    :transfer(_) => @ending() is none and not (@transfer() is some(sent) and sent.event != event)
+    :transfer(_) =>
+      @ending() is none and not (@last_transfer() is some(sent) and sent.event != event)
     // A reject and a cancel can cross, so a request may have one of each.
     :reject(_) | :cancel(_) => @messages.all(message => message.event != event)
     else => false
@@ -36,7 +42,7 @@ pub data Attempt { request: Request?, arrival: LegId? }
 // to have reached the target.
 pub fn Attempt.vacated_leg(self, legs: Legs, reached: Moment, skew: Duration) -> LegId? {
   id = try @request?.leg
-  if legs.all[id].last_seen() is some(seen) and seen.at > reached + skew { none } else { id }
+  if legs.all[id].last_heard() is some(heard) and heard > reached + skew { none } else { id }
 }
 
 // Whether the leg began with a handover.
@@ -214,8 +220,7 @@ fn links_by_transfer(legs: Legs, requests: [Request], limits: Windows) -> List<(
 
   var links = List<(Int, LegId)>()
   for index, request in requests {
-    // A transfer may be repeated after the phone has arrived, so this takes the first.
-    transfer = request.messages.first_where(message => message.event is :transfer(_)) else continue
+    transfer = request.first_transfer() else continue
     :transfer(target) = transfer.event else panic("it's a transfer")
     earliest = transfer.at - limits.skew
     latest = transfer.at + limits.link

@@ -240,7 +240,7 @@ fn outcome_without_drop(facts: Evidence, incidents: Incidents, id: AttemptId) ->
     return if ending.event is :reject(_) { :rejected } else { :canceled }
   }
 
-  :unknown(if request.transfer() is none { :no_transfer } else { :no_completion })
+  :unknown(if request.last_transfer() is none { :no_transfer } else { :no_completion })
 }
 
 // Success takes evidence too. Returns what keeps us from ruling out a drop just after the handover.

@@ -64,11 +64,13 @@ test "the next holder's drop isn't blamed on the last holder's handover" {
 }
 
 test "drops on both sides of a handover aren't both blamed on it" {
-  expect judged("""
+  both = """
     {transferred}; 1000 B/2 complete; 1100 A/1 transfer B/2; 1200 A/1 failure
     1500 B/2 failure; 1600 A/3 reconnect B/2
-    """)
-    == "A>B too_early; A>? unknown(no_reconnection)"
+    """
+  expect judged(both) == "A>B too_early; A>? unknown(already_left)"
+  expect judged("{both}; 1060 A/1 prepare C; 1070 A/1 reject C")
+    == "A>B too_early; A>C rejected; A>? unknown(no_reconnection)"
 }
 
 test "a timeline has both cells' messages, in order" {

@@ -175,7 +175,7 @@ pub fn Evidence.has_open_return(self, attempt: Attempt) -> Bool {
   (some(id), some(arrived)) = (attempt.arrival, @completion(attempt)?.at) else return false
   @departures(id).any(departure => {
     back = @request(departure)
-    sent = back.transfer() else return false
+    sent = back.first_transfer() else return false
     is_open = back.ending() is none and @completion(@attempts[departure]) is none
     is_open and @source(attempt) == back.target and sent.at - arrived <= @limits.bounce
   })
@@ -279,7 +279,7 @@ pub fn Evidence.incident(self, id: LegId) -> Incident? {
 
   under_way = @under_way(id, at)
   transferring = under_way.last_where(departure => {
-    @request(departure).transfer() is some(transfer) and leg.last_seen() == transfer
+    @request(departure).last_transfer() is some(transfer) and leg.last_seen() == transfer
   })
 
   earliest = earliest_drop(leg, at, @limits)
@@ -354,5 +354,5 @@ fn is_under_way(request: Request, at: Moment, limits: Windows) -> Bool {
     return false
   }
 
-  at - (request.transfer()?.at else request.first().at) <= limits.link
+  at - (request.last_transfer()?.at else request.first().at) <= limits.link
 }
