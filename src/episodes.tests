@@ -256,3 +256,9 @@ test "a repeated transfer doesn't show that the phone was still there" {
   expect judged("{handed_over}; 5900 B/2 transfer A/1; 6100 B/2 transfer A/1; 9000 B/2 release")
     == "A>B unknown(unclear_return); B>A unknown(no_completion)"
 }
+
+test "a bounce that only the old cell logged isn't a success" {
+  back = "5000 A/5 admit B/2; 5060 A/5 complete; 9000 A/5 release"
+  expect judged("{handed_over}; 4100 B/9 connect; {back}")
+    == "A>B unknown(unclear_return); B>A succeeded"
+}
