@@ -230,3 +230,23 @@ test "repeating a transfer changes no outcome, wherever the phone has got to" (s
   twice = analyze(story("{text}; {sent + rng.below(ended - sent)} B/2 transfer {target}"))
   expect twice.map(episode => episode.outcome) == once.map(episode => episode.outcome)
 }
+
+// A completion names no source, so it can't be tied to the phone without one of the other three.
+test "a bounce is never a success while its prepare, its admit or its transfer is logged" {
+  var text = "{handed_over}; 90000 B/7 connect"
+  start = each(1100, 4500, 5900)
+  for index, line in [
+    "B/2 prepare A",
+    "A/5 admit B/2",
+    "B/2 transfer A/5",
+    "A/5 complete",
+    "A/5 prepare C",
+    "B/2 failure",
+    "B/2 release",
+  ] {
+    if each(true, false) { text.add("; {start + 10 * index} {line}") }
+    if index == 2 and text.ends_with("connect") { return }
+  }
+
+  expect analyze(story(text))[0].outcome is :ping_pong | :unknown(_)
+}
