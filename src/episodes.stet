@@ -220,12 +220,12 @@ fn outcome_without_drop(facts: Evidence, incidents: Incidents, id: AttemptId) ->
   attempt = facts.attempts[id]
   if attempt.arrival is some(leg) and facts.completion(attempt) is some(completion) {
     if facts.source(attempt) is none { return :unknown(:no_source) }
-    if not incidents.has(leg) and facts.has_open_return(attempt) {
+    if doubt_about_stay(facts, incidents, leg, completion.at) is some(gap) { return :unknown(gap) }
+    if is_named_by_stray(facts, leg, completion.at) { return :unknown(:unclear_number) }
+    if incidents.get(leg)?.drop.reconnected_in is none and facts.has_open_return(attempt) {
       return :unknown(:unclear_return)
     }
 
-    if doubt_about_stay(facts, incidents, leg, completion.at) is some(gap) { return :unknown(gap) }
-    if is_named_by_stray(facts, leg, completion.at) { return :unknown(:unclear_number) }
     return :succeeded
   }
 

@@ -117,6 +117,18 @@ test "a quick transfer back that may have worked leaves the handover unknown" {
   expect judged("{told_back}; 2100 B/2 cancel A") == "A>B succeeded; B>A canceled"
 }
 
+test "so does a quick preparation or admit, unless the phone stayed or went elsewhere" {
+  line = each("B/2 prepare A", "A/5 admit B/2")
+  (rest, outcome) = each(
+    ("6000 {line}", Outcome.unknown(:unclear_return)),
+    ("6001 {line}", Outcome.succeeded),
+    ("2000 {line.replace("A", "C")}", Outcome.succeeded),
+    ("2000 {line}; 6001 B/2 prepare C", Outcome.succeeded),
+    ("2000 {line}; 2100 B/2 transfer C/1; 2200 C/1 complete", Outcome.succeeded),
+  )
+  expect episodes_of("{handed_over}; {rest}; 9000 B/2 release")[0].outcome == outcome
+}
+
 test "a quick return is too early, however long the cell takes to log the failure" {
   noticed = each(1801, 11800, 11801, 16000, 9000000)
   expect judged("""

@@ -17,7 +17,8 @@ pub type Evidence {
   pub readonly reconnections: Reconnections,
   attempt_into: Map<LegId, AttemptId> = Map(),
   attempts_from: Map<LegId, List<AttemptId>> = Map(),
-  admitted_elsewhere: Set<LegId> = Set(),  // The legs that an admit with no request may mean.
+  // The admits that have no request, by each leg that they may mean.
+  lone_admits: Map<LegId, List<Message>> = Map(),
 }
   claim every attempt in @attempts { attempt.request?.leg != attempt.arrival }
   claim every attempt in @attempts {
@@ -67,17 +68,11 @@ pub fn Evidence.new(take logged: List<Message>, limits: Windows) -> Evidence {
 
   cut = Legs(logged, limits.link)
   tried = attempts.find(cut, limits)
-  admitted_elsewhere = sources_of_lone_admits(cut, tried, limits.skew)
+  lone_admits = lone_admits_by_source(cut, tried, limits.skew)
   linked = reconnections.link(cut, tried, limits)
 
   // It starts with no attempts, since its claims don't allow any that aren't indexed.
-  var evidence = Evidence {
-    limits,
-    legs: cut,
-    attempts: [],
-    reconnections: linked,
-    admitted_elsewhere,
-  }
+  var evidence = Evidence { limits, legs: cut, attempts: [], reconnections: linked, lone_admits }
 
   evidence.attempts = tried
   for id: AttemptId, attempt in evidence.attempts {
@@ -90,18 +85,19 @@ pub fn Evidence.new(take logged: List<Message>, limits: Windows) -> Evidence {
   evidence
 }
 
-fn sources_of_lone_admits(cut: Legs, tried: [Attempt], skew: Duration) -> Set<LegId> {
-  var sources = Set<LegId>()
+fn lone_admits_by_source(cut: Legs, tried: [Attempt], skew: Duration) -> Map<LegId, List<Message>> {
+  var admits = Map<LegId, List<Message>>()
   for attempt in tried {
     if attempt.request is none and attempt.arrival is some(id) {
       first = cut.all[id].first()
-      if first.event is :admit(source) {
-        sources.extend(cut.holders_around(source, first.at, skew))
+      :admit(source) = first.event else continue
+      for holder in cut.holders_around(source, first.at, skew) {
+        admits.get_or_insert(holder, []).push(first)
       }
     }
   }
 
-  sources
+  admits
 }
 
 pub fn Evidence.leg(self, id: LegId) -> read Leg { @legs.all[id] }
@@ -170,15 +166,31 @@ pub fn Evidence.quick_return(self, attempt: Attempt) -> AttemptId? {
   })
 }
 
-// Whether the phone was soon told to go back to the source, with no completion or cancel to follow.
+// Whether a handover back to the source was soon begun, and may have taken this phone there.
 pub fn Evidence.has_open_return(self, attempt: Attempt) -> Bool {
   (some(id), some(arrived)) = (attempt.arrival, @completion(attempt)?.at) else return false
-  @departures(id).any(departure => {
+  source = @source(attempt) else return false
+  deadline = arrived + @limits.bounce
+
+  // A transfer that wasn't logged may have been lost, unless the phone stayed or went elsewhere.
+  may_have_gone = not (@leg(id).last_heard() is some(heard) and heard > deadline)
+    and @departures(id).all(departure => {
+      @request(departure).target == source or @reached(@attempts[departure]) is none
+    })
+
+  was_requested = @departures(id).any(departure => {
     back = @request(departure)
-    sent = back.first_transfer() else return false
-    is_open = back.ending() is none and @completion(@attempts[departure]) is none
-    is_open and @source(attempt) == back.target and sent.at - arrived <= @limits.bounce
+    if back.target != source or @completion(@attempts[departure]) is not none { return false }
+
+    sent = back.first_transfer()?.at
+    is_open = back.ending() is none and (sent is not none or may_have_gone)
+    (sent else back.first().at) <= deadline
+      and (is_open or @reached(@attempts[departure]) is not none)
   })
+
+  was_admitted = @lone_admits.get(id) is some(admits)
+    and admits.any(admit => admit.address.cell == source and admit.at <= deadline)
+  was_requested or (was_admitted and may_have_gone)
 }
 
 // A drop that has been judged.
@@ -293,7 +305,7 @@ pub fn Evidence.incident(self, id: LegId) -> Incident? {
     began_here: leg.first().event is :connect | :reconnect(_),
     first_seen: leg.first_seen()?.at,
     leaving_for: transferring.map(departure => @target(@attempts[departure])),
-    may_be_leaving: @admitted_elsewhere.has(id) or not @under_way(id, earliest).is_empty(),
+    may_be_leaving: @lone_admits.has(id) or not @under_way(id, earliest).is_empty(),
   }
 
   verdict = if @has_left(id) {

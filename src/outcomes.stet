@@ -6,7 +6,7 @@ pub table Gap     | text: Str {
   no_completion   | "the phone was told to move, and no completion was logged"
   no_source       | "nothing says which cell the phone came from"
   log_ends        | "the target's log ends too soon to rule out a drop"
-  unclear_return  | "the phone was soon told to move back, and nothing says whether it did"
+  unclear_return  | "a handover back was soon begun, and nothing says whether this phone went"
   unclear_onward  | "the next handover had been prepared, and nothing says whether it had begun"
   no_reconnection | "the link failed, and no reconnection is known to be this phone's"
   no_failure      | "a phone reconnected, and no failure was logged"
