@@ -274,3 +274,9 @@ test "a bounce that only the old cell logged isn't a success" {
   expect judged("{handed_over}; 4100 B/9 connect; {back}")
     == "A>B unknown(unclear_return); B>A succeeded"
 }
+
+test "an admit that's repeated after the phone has come is one handover" {
+  dropped = "{handed_over}; 1100 B/2 admit A/1; 1500 B/2 failure; 9000 B/7 connect"
+  expect judged(dropped) == "A>B unknown(no_reconnection)"
+  expect judged("{dropped}; 1600 A/3 reconnect B/2") == "A>B too_early"
+}
