@@ -46,6 +46,13 @@ test "a line that's logged again within a second, and within the link window, co
   expect Legs(story("0 {line}; 201 {line}"), 200ms).all.sum(leg => leg.messages.size) == 2
 }
 
+test "a transfer may be repeated after a failure, and a reconnect after a transfer" {
+  failed = "1 A/1 transfer B/1; 2 A/1 failure"
+  expect times(story("{failed}; 3 A/1 transfer B/1")) == "[[1, 2, 3]]"
+  expect times(story("{failed}; 3 A/1 transfer B/2")) == "[[1, 2], [3]]"
+  expect times(story("1 A/1 reconnect C/1; 2 A/1 transfer B/1; 3 A/1 reconnect C/1")) == "[[1, 2]]"
+}
+
 test "a line isn't a repeat if the connection may have ended in between, or it has another peer" {
   ending = each("release", "failure", "transfer B/1")
   expect times(story("1 A/1 complete; 2 A/1 {ending}; 3 A/1 complete")) == "[[1, 2], [3]]"

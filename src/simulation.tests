@@ -38,6 +38,15 @@ test "whole logs give exactly what happened" (seed: u64, is_rough: Bool) {
   expect analyze(drive.logs(long_rest_ms)).map(summary).sorted() == drive.shown.sorted()
 }
 
+table may_come_between(repeated: Event, other: Event) -> Bool {
+  _             | :release                                => false
+  :admit(_)     | _                                       => true
+  :reconnect(_) | :prepare(_) or :transfer(_) or :reject(_) or :cancel(_) => true
+  :complete     | :prepare(_) or :reject(_) or :cancel(_) => true
+  :transfer(_)  | :failure                                => true
+  _             | _                                       => false
+}
+
 // Each prepare is a new attempt, and each connect is a new connection.
 test "lines that are logged twice change nothing" (seed: u64, is_rough: Bool) {
   var drive = Drive(seed, is_rough), rng = random.new(seed), logged = List<Message>()
@@ -46,10 +55,12 @@ test "lines that are logged twice change nothing" (seed: u64, is_rough: Bool) {
     logged.push(message)
     if message.event is :prepare(_) | :connect or rng.below(2) == 0 { continue }
 
-    // The repeat comes before the same phone's next line under that number.
-    next = whole[index + 1..].first_where(
-      later => (later.address, later.origin) == (message.address, message.origin)
-    )
+    // The repeat comes before the next of the same phone's lines that it may not follow.
+    next = whole[index + 1..].first_where(later => {
+      (later.address, later.origin) == (message.address, message.origin)
+        and not may_come_between(message.event, later.event)
+    })
+
     delayed = message.at + Duration.from_ms(rng.below(1000))
     at = min(delayed, next?.at else delayed)
     logged.push(Message { ..message, at })
