@@ -62,14 +62,21 @@ pub fn Leg.unfinished_transfer(self) -> read Message? {
 pub fn Leg.has_ended(self) -> Bool { @is_released() or @failure() is not none }
 
 // Whether `next` can belong to the same connection as the event before it. `is_prompt` says that
-// they're within the link window.
-fn continues(previous: Event, next: Event, has_failed: Bool, is_prompt: Bool) -> Bool {
+// they're within the link window, and `seen` is the last event that showed the phone.
+fn continues(
+  previous: Event,
+  next: Event,
+  seen: read Event?,
+  has_failed: Bool,
+  is_prompt: Bool,
+) -> Bool {
   if previous is :release or next.is_opening() { return false }
   if next is :release { return true }
 
   // A phone that's admitted comes soon or never, and a link that has failed stays failed.
   if (previous is :admit(_) or has_failed) and not is_prompt { return false }
   if next is :complete { return previous is :admit(_) }
+  if next is :transfer(_) and seen == next { return true }
   not (has_failed and next.shows_phone())
 }
 
@@ -92,11 +99,15 @@ fn first_leg(ordered: [Message], link: Duration) -> Leg {
   require ordered.size > 0
   claim result.messages.size <= ordered.size and result.messages == ordered[..result.messages.size]
 
-  var end = 1, has_failed = false
+  var end = 1, has_failed = false, seen: read Event? = none
   while end < ordered.size and ordered[end].address == ordered[0].address {
     if ordered[end - 1].event is :failure { has_failed = true }
+    if ordered[end - 1].event.shows_phone() { seen = ordered[end - 1].event }
     is_prompt = ordered[end].at - ordered[end - 1].at <= link
-    if not continues(ordered[end - 1].event, ordered[end].event, has_failed, is_prompt) { break }
+    if not continues(ordered[end - 1].event, ordered[end].event, seen, has_failed, is_prompt) {
+      break
+    }
+
     end += 1
   }
 
@@ -115,10 +126,16 @@ fn is_repeat(kept: [Message], next: Message, link: Duration) -> Bool {
 
   earlier = match next.event {
     // The cell may already be preparing to move the phone on.
-    :complete | :reconnect(_) =>
+    :complete =>
       kept.last_where(message => message.event is not :prepare(_) | :reject(_) | :cancel(_))
-    :admit(_) | :reject(_) | :cancel(_) | :release => kept.last()
-    // The first two always begin something new, and the others do no harm if they're repeated.
+    // After a failure, the phone may be getting its own number back once more.
+    :reconnect(_) => kept.last_where(
+      message => message.event is not :prepare(_) | :transfer(_) | :reject(_) | :cancel(_)
+    )
+    // The phone may have come since. The admit names it, so it isn't the number's next holder.
+    :admit(_) => kept.last_where(message => message.event.is_opening() or message.event is :release)
+    :reject(_) | :cancel(_) | :release => kept.last()
+    // The first two always begin something new, and a leg may have the others more than once.
     :connect | :prepare(_) | :transfer(_) | :failure => return false
   }
 
