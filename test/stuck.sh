@@ -2,14 +2,26 @@
 # A cell that's stuck logs one line over and over. $PROGRAM should take about a second for each log.
 set -eu
 
-for event in transfer; do
-  awk -v event="$event" 'BEGIN {
+# Takes the event, and how many attempts and drops it should give.
+check() {
+  awk -v event="$1" 'BEGIN {
     print "time,cell,number,event,peer_cell,peer_number"
     for (i = 0; i < 500000; i++)
       printf "2027-01-07T%02d:%02d:%02d.%dZ,A,1,%s,B,2\n",
         i / 36000, i / 600 % 60, i / 10 % 60, i % 10, event
   }' > stuck.csv
 
-  timeout 30 "$PROGRAM" stuck.csv > out || { echo "$event: exit code $?"; exit 1; }
-  grep -q '^1 handover attempt, and 0 drops' out
-done
+  timeout 30 "$PROGRAM" stuck.csv > out || { echo "$1: exit code $?"; exit 1; }
+  grep -Eq "^$2 handover attempts?, and $3 drops? " out || { echo "$1: $(head -1 out)"; exit 1; }
+}
+
+check connect 0 0
+check prepare 500,000 0
+check admit 45,455 0  # One in eleven is more than a second after the last that counted.
+check reject 45,455 0
+check cancel 45,455 0
+check complete 45,455 0
+check failure 0 1
+check reconnect 0 45,455
+check release 0 0
+check transfer 1 0
