@@ -26,8 +26,10 @@ pub fn Request.ending(self) -> read Message? {
 // Whether an event about the same target belongs to this request, or else starts another.
 fn Request.accepts(self, event: Event) -> Bool {
   match event {
-    :transfer(_) =>
-      @ending() is none and not (@last_transfer() is some(sent) and sent.event != event)
+    :transfer(_) => {
+      last = @messages[@messages.size - 1].event
+      last is :prepare(_) or last == event
+    }
     // A reject and a cancel can cross, so a request may have one of each.
     :reject(_) | :cancel(_) => @messages.all(message => message.event != event)
     else => false
