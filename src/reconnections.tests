@@ -88,3 +88,20 @@ test "a connection that was released after its transfer was called off isn't lin
   expect linked_to("{ended}; 3000 A/1 connect; 4000 A/1 failure") == "3000"
   expect linked_to(ended.replace("B/2", "D/2")) == "7"
 }
+
+test "a failure that's left over undoes each guess before it" {
+  expect linked_to("""
+    -20000 A/1 connect; -19000 A/1 failure
+    -18000 A/1 connect; -17000 B/3 reconnect A/1; -1000 A/1 failure
+    0 A/1 connect; 60000 A/1 failure
+    """)
+    == "unclear_number unclear_number"
+}
+
+test "a holder that has reconnected gives way only to one that failed, with none left over" {
+  reused = "7 A/1 connect; 100 A/1 failure; 200 B/3 reconnect A/1; 1000 A/1 connect"
+  expect linked_to("{reused}; 2000 A/1 failure") == "7 1000"
+  expect linked_to(reused) == "7 unclear_number"
+  expect linked_to("{reused}; 2000 A/1 failure; 2100 B/4 reconnect A/1")
+    == "7 unclear_number unclear_number"
+}
