@@ -1,14 +1,17 @@
 # Notes
 
 ## Open questions
-- SPEC.md gives no log format, so the CSV in README.md is our own. Can the vendor's logs supply it? In particular, does a reconnection name the cell and number that the phone used last?
+- SPEC.md gives no log format, so the CSV in README.md is our own. Can the vendor's logs supply it? In particular, does a reconnection name the cell and number that the phone used last? If it can name the source of a handover that has just completed, that handover should be too early. Today it succeeds, and the reconnection is unknown.
 - How long is "just after" a handover, and how quick is "rapid" bouncing? We chose 3 s and 5 s, and both are options.
-- How long does a cell take to notice a drop? A failure that's logged before the reconnection is taken as the time of the drop, so a slow cell needs a longer `--early`.
-- How late can a cell repeat a line? We chose 1 s. A second complete after that is taken for another phone whose admit was lost, and so for another attempt.
+- How long does a cell take to notice a drop? A failure that's logged before the reconnection is taken as the time of the drop, so a slow cell needs a longer `--early`. So is one that's logged up to `--skew` after it. If cells only learn of a drop from the reconnection, a slow return to the old cell then votes too late, against rules 2 and 4. The alternative is unknown, also for phones that really reconnect within `--skew`.
+- How long can a phone take to reconnect? We chose 10 s, as `--link`. A slower one is joined to the number's next holder if that's quiet, against rule 3, and can vote. The alternative is to let any older failure with no reconnection be a rival, which makes unknown each later drop under that number whose failure is late or missing.
+- Does a cell log every failure within `--link`? We don't assume so. So if a number is given out again between a failure and its reconnection, and the next holder is quiet, even a quick return can be unknown, against rule 4. If it does, the holder that failed could always be chosen.
+- Does a cell log a cancel or a release just before the failure or reconnection that caused it? We allow `--skew` for that even within one cell, so a transfer that's canceled that shortly before a drop is blamed for it, and a large `--skew` can add votes. The alternative is to trust each cell's own order.
+- Can a cell hand a phone over to itself, to change its number? That counts as any other handover, so it can be a ping-pong, and a quick return after it is its wrong cell, and not too early for the handover before. The alternative is to treat both numbers as one stay.
+- How late can a cell repeat a line? We chose 1 s. A second complete after that is taken for another phone whose admit was lost, and so for another attempt. So is one after a transfer or a failure, and any other line that's repeated after the release is another connection's.
 - Can the logs lose lines? Some losses leave a log that looks whole. After these, two connections may be taken for one, and only a lasting id for each phone would prevent that:
   - a release together with the number's next connect, admit or reconnect
   - a failure, an opening or a release of a number that's reused within `--link`
-  - a reconnection, if the number's next holder drops within `--link` too, and its failure is logged more than `--link` late
 - Two more losses can't be noticed, and can move a vote. One is the prepare, the admit and the transfer of a handover that comes just after another, so that a drop during it is blamed on the first. The other is the cancel of a transfer, so that a drop within `--link` is blamed on that transfer.
 
 ## Rules that must always hold
@@ -21,22 +24,24 @@
 
 ## Other rules
 - One bad line, such as an unknown event, stops the run, since skipping a release could join two connections. An empty file is an empty log.
-- A line that's repeated at once, or in a second file, counts once. For a connect or a prepare, "at once" means at the same time. For an admit, complete, reconnect, reject, cancel or release, it means within 1 s, or `--link` if that's shorter. Prepares, rejects and cancels may come between a complete or a reconnect and its repeat.
+- A line that's repeated at once, or in a second file, counts once. For a connect or a prepare, "at once" means at the same time. For an admit, complete, reconnect, reject, cancel or release, it means within 1 s, or `--link` if that's shorter. Prepares, rejects and cancels may come between a complete and its repeat, transfers too for a reconnect, and anything but a release or an opening for an admit.
 - Lines with the same cell, number and time keep their order. If they're in different files, that's the order on the command line, which is the one exception to rule 6.
 - Every window includes its end, so a drop exactly 3 s after a handover is just after it.
 - Two steps of a handover or a recovery are linked only within `--link` (10 s), except that a source's own messages about one target may be any time apart, and that a failure may be logged any time after its reconnection.
 - Clocks may differ by `--skew` (50 ms). Beyond that, or if a link has a rival, a handover's two sides may count as two attempts.
 - A failure and a reconnection that can't be linked are two unknown episodes. A fresh connect is never taken for a reconnection.
-- A number's holder that failed is preferred to one that was only quiet, unless a reconnection that can't be linked could account for that failure.
+- Among a number's holders, a reconnection goes to one whose phone was seen and whose failure is within `--link` of it. Each other holder must have left, ended normally, been heard since, kept the number for more than `--link` afterward, or been explained by an earlier reconnection that could only be its phone's.
+- Those last two don't count if a reconnection that can't be linked could account for the failure, or if the holder that kept the number later fails with no reconnection of its own.
+- A number that was admitted and never used isn't a holder if the source heard the phone after calling the handover off.
 - A reconnection doesn't continue a connection that had been released with no failure or unfinished transfer.
 - A drop's time is the earlier of its failure and its reconnection. With no failure logged, or none until more than `--link` later, a reconnection elsewhere is judged only during a transfer or just after a handover.
 - If the failure is logged more than `--skew` after the reconnection, or never, the drop may have been up to `--link` earlier, though not before the cell last served the phone. Where that leaves open whether it was just after a handover, the handover is unknown, and so is a drop that ended in another cell.
 - Too late with no transfer needs evidence that the phone began in that cell, or had been there longer than `--early`. It counts even if the target had rejected the phone.
 - If a phone drops just after one handover and during the next transfer, the transfer is blamed, unless the phone returns to the cell that it had just left. If the logs can't rule out such a return, as when they don't say how long the phone had been in the cell, the transfer is unknown.
 - A handover is unknown, and not a wrong cell, if the next one may still have been prepared or admitted at the drop. That one's transfer could have been lost.
-- A completed handover is unknown if the target's log ends within `--early` with the connection still open, or if the phone was soon told to move back and the result is missing.
+- A completed handover is unknown if the target's log ends within `--early` with the connection still open, or if a handover back began within `--bounce` and its result is missing. A prepare or an admit is enough for that, unless the phone stayed or went elsewhere.
 - Nor does a handover succeed if a reconnection within `--early` names its number and can't be linked, even if the cell went on serving that number or handed it on.
-- Each prepare is a new attempt. A repeated transfer isn't, nor does it show that the phone was still there to hear it. A completion outweighs a cancel.
+- Each prepare is a new attempt. A repeated transfer isn't, even after a failure, unless it follows a cancel or a reject. Nor does it show that the phone was still there to hear it. A completion outweighs a cancel.
 - A ping-pong is between two cells, so A, B, C, A isn't one. In a run of bounces, each handover but the last counts.
 - A failure that the source logs after the phone has reached the target is an unknown episode of its own. So is a reconnection that names the source, and if that's just after the handover into the source, that handover doesn't succeed.
 - An episode with only one known cell is listed under that cell alone.

@@ -38,11 +38,11 @@ The report begins like this:
       +0.900s  quay/40  failure                 sample/quay.csv:4
       +1.240s  mill/18  reconnect from quay/40  sample/mill.csv:6
 
-`--help` lists the options. It exits with 0 after a report, 1 for a bad line in a log, 2 for a wrong option or an unreadable file, and 3 if output was lost. The logs are held in memory, and a million lines take about a second and 450 MB.
+`--help` lists the options. It exits with 0 after a report, 1 for a bad line in a log, 2 for a wrong option or an unreadable file, 3 if output was lost, and 141 if its reader went away, as with `| head`. The logs are held in memory, and a million lines take about a second and 450 MB.
 
 ## Logs
 
-A log is CSV with the columns `time,cell,number,event,peer_cell,peer_number`, in any order, and other columns are ignored. A file may hold one cell or many, needn't be sorted, and may be `-` for standard input. `time` is RFC 3339, and `number` is the cell's temporary number for the connection, as in `70` or `0x46`.
+A log is CSV with the columns `time,cell,number,event,peer_cell,peer_number`, in any order, and other columns are ignored, though no two may have the same name. A file may hold one cell or many, and may be `-` for standard input. It needn't be sorted, except that lines with the same cell, number and time have to be in the order in which they happened, so name a cell's older file first. `time` is RFC 3339, and `number` is the cell's temporary number for the connection, as in `70` or `0x46`.
 
 | event | Means | peer_cell and peer_number |
 |-|-|-|
@@ -56,6 +56,8 @@ A log is CSV with the columns `time,cell,number,event,peer_cell,peer_number`, in
 | failure | The cell lost the radio link | |
 | reconnect | A phone that had dropped got this number | the cell and number that it last used |
 | release | The number is free again | |
+
+Set `--link` (10 s) above the longest that a phone takes to reconnect. A slower reconnection can be taken for that of the number's next holder.
 
 ## Outcomes
 
@@ -90,7 +92,7 @@ These are proved for any logs, from the parsed lines to the episodes and their v
 
 **Reused numbers.**
 - When a cell's lines are cut into connections, none goes on past a release, or past its number being given out again. Repeats are taken out before that.
-- A reconnection only continues a connection with the number that it names. It never continues one that had been released, more than `--skew` before, with no failure or transfer. That it's linked to the right one of a number's other holders, or linked at all, is only tested.
+- A reconnection only continues a connection with the number that it names. It never continues one that had been released, more than `--skew` before, with no failure, and with each of its transfers canceled or rejected. That it's linked to the right one of a number's other holders, or linked at all, is only tested. So it isn't proved that two connections are never joined, and NOTES.md lists logs in which they are.
 
 **Too early.**
 - If a phone drops within `--early` of a completed handover, and its linked reconnection is in the old cell, that handover's episode is too early. The exception is where the logs also show the phone reaching another cell by a later handover. Even then the first doesn't succeed.
@@ -98,7 +100,7 @@ These are proved for any logs, from the parsed lines to the episodes and their v
 
 **The other verdicts, and the advice.**
 - Given a drop's facts, exactly when it's too early, too late, a wrong cell or a same-cell drop, and whether the handover into the cell or the transfer out of it is blamed. Gathering those facts, such as whether a transfer was under way or the phone had settled, is only tested, except as above.
-- A handover with no drop blamed on it is a ping-pong exactly when a handover out of its connection completes in the old cell within `--bounce`.
+- A handover with no drop blamed on it is a ping-pong exactly when a handover that the new cell logged for that connection is paired with a completion in the old cell within `--bounce`. That a bounce with lines missing is unknown, and not a success, is only tested.
 - Only too-early, too-late, wrong-cell and ping-pong episodes vote, as in the table above. A direction is advised exactly when it has `--min-votes` and at least twice the other's votes, so never against most of them.
 
-Reading the logs, the other outcomes, the reasons for unknown, all that's printed, and that a run never panics are only tested. The tests include simulated drives whose true outcomes and votes are known. They have clocks that differ, numbers that are reused at once, failures that are logged after the reconnection, drops during a preparation or a second handover, and lines that are lost or repeated.
+Reading the logs, the other outcomes, the reasons for unknown, all that's printed, and that a run never panics are only tested. The tests include simulated drives whose true outcomes and votes are known. They have clocks that differ, numbers that are reused at once, failures that are logged after the reconnection, drops during a preparation or a second handover, and lines that are lost or repeated. Other tests have phones take turns with one number, and compare their episodes with those that they'd have with a number each.
