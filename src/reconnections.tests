@@ -102,6 +102,7 @@ test "a holder that has reconnected gives way only to one that failed, with none
   reused = "7 A/1 connect; 100 A/1 failure; 200 B/3 reconnect A/1; 1000 A/1 connect"
   expect linked_to("{reused}; 2000 A/1 failure") == "7 1000"
   expect linked_to(reused) == "7 unclear_number"
+  expect linked_to("{reused}; 2000 A/1 release") == "unclear_number unclear_number"
   expect linked_to("{reused}; 2000 A/1 failure; 2100 B/4 reconnect A/1")
     == "7 unclear_number unclear_number"
 }
