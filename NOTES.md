@@ -30,7 +30,7 @@
 - Two steps of a handover or a recovery are linked only within `--link` (10 s), except that a source's own messages about one target may be any time apart, and that a failure may be logged any time after its reconnection.
 - Clocks may differ by `--skew` (50 ms). Beyond that, or if a link has a rival, a handover's two sides may count as two attempts.
 - A failure and a reconnection that can't be linked are two unknown episodes. A fresh connect is never taken for a reconnection.
-- Among a number's holders, a reconnection goes to one whose phone was seen and whose failure is within `--link` of it. Each other holder must have left, ended normally, been heard since, kept the number for more than `--link` afterward, or been explained by an earlier reconnection that could only be its phone's.
+- If a number had several recent holders, a reconnection goes to one whose phone was seen and whose failure is within `--link` of it. Each other holder must have left, ended normally, been heard since, kept the number for more than `--link` afterward, or been explained by an earlier reconnection that could only be its phone's.
 - Those last two don't count if a reconnection that can't be linked could account for the failure, or if the holder that kept the number later fails with no reconnection of its own.
 - A number that was admitted and never used isn't a holder if the source heard the phone after calling the handover off.
 - A reconnection doesn't continue a connection that had been released with no failure or unfinished transfer.
