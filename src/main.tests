@@ -3,6 +3,7 @@ import time
 import server/scenarios { CommandResult, run_command, start_command, write_file }
 import ./advice { Route, Votes }
 import ./drives { Drive }
+import ./stories
 
 const log_a = """
   time,cell,number,event,peer_cell,peer_number
@@ -166,4 +167,41 @@ test "a drive's true votes and their advice are printed, in any order of the log
 
     expect voted == drive.votes
   })
+}
+
+// Checks what --episodes lists for a story. Each row begins with its time in seconds, and has its
+// lines as bare numbers.
+fn expect_rows(text: Str, rows: [Str], options: Str = "") {
+  var expected = "time,kind,from,to,outcome,missing,reconnected_in,lines\n"
+  for row in rows {
+    (verdict, some(lines)) = row.cut_last(',') else panic("a row ends with its lines")
+    expected.add("1970-01-01T00:00:{verdict.replace(" ", "Z,")},")
+    expected.add("{lines.words().map(line => "log.csv:{line}").join(" ")}\n")
+  }
+
+  write_file("log.csv", stories.as_csv(text))
+  expect run_command("log.csv --episodes {options}") == CommandResult { stdout: expected }
+}
+
+// Lines 2 to 5 of a log, in which a phone is told to move from A/1 to B/2.
+const told = "0 A/1 connect; 10000 A/1 prepare B; 10010 B/2 admit A/1; 10020 A/1 transfer B/2"
+
+test "a wide --skew doesn't blame a drop on a transfer that its cell had canceled" with scenarios {
+  with_tool(
+    () => expect_rows(
+      "{told}; 10500 A/1 cancel B; 10510 B/2 release; 12000 A/1 failure; 12300 A/3 reconnect A/1",
+      ["10.000 attempt,A,B,canceled,,,3 4 5 6", "12.000 drop,A,A,same_cell,,A,2 8 9"],
+      "--skew 2s",
+    )
+  )
+}
+
+test "nor does it join a reconnection to a connection that its cell had released" with scenarios {
+  with_tool(
+    () => expect_rows(
+      "0 A/1 connect; 11000 A/1 release; 12000 A/3 reconnect A/1",
+      ["12.000 drop,A,A,unknown,unclear_number,A,4"],
+      "--skew 2s",
+    )
+  )
 }

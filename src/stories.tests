@@ -4,7 +4,9 @@ import time
 import ./logs
 import ./messages { Message }
 
-pub fn story(text: Str) -> List<Message> {
+pub fn story(text: Str) -> List<Message> { logs.parse(as_csv(text), 0) }
+
+pub fn as_csv(text: Str) -> Text {
   var log = "time,cell,number,event,peer_cell,peer_number\n"
   for line in text.replace(";", "\n").lines() {
     words = line.words().list()
@@ -13,7 +15,7 @@ pub fn story(text: Str) -> List<Message> {
     log.add("{time.format(at)},{columns(address)},{event},{columns(words.get(3) else "")}\n")
   }
 
-  logs.parse(log, 0)
+  log
 }
 
 fn columns(address: Str) -> Text {
