@@ -3,6 +3,7 @@
 import ./attempts { Attempt }
 import ./legs { Leg, LegId, Legs }
 import ./matching
+import ./messages { Message }
 import ./outcomes { Gap }
 import ./strays { Stray, Strays }
 import ./windows { Windows }
@@ -51,10 +52,11 @@ fn choose(holders: [Standing]) -> Int? {
   if holders.has(:silent) or holders[chosen + 1..].has(:failed) { none } else { chosen }
 }
 
-// Returns none if the log shows that the leg's phone can't be the one that reconnected `at`.
-fn standing(leg: Leg, at: Moment, limits: Windows) -> Standing? {
-  claim if had_ended_normally(leg, at, limits.skew) { result is none or result == :released }
+// Returns none if the log shows that the leg's phone can't be the one that reconnected.
+fn standing(leg: Leg, reconnection: Message, limits: Windows) -> Standing? {
+  claim if had_ended_normally(leg, reconnection, limits.skew) { result is none or result == :released }
 
+  at = reconnection.at
   if leg.last_heard() is some(heard) and heard > at + limits.skew { return none }
   if leg.failure() is some(failure) {
     if at - failure.at > limits.link { return none }
@@ -126,7 +128,7 @@ fn inquire(legs: Legs, id: LegId, vacant: Set<LegId>, limits: Windows) -> Inquir
   gap: Gap = if holders.is_empty() { :no_connection } else { :unclear_number }
   suspects = holders
     .filter(holder => not vacant.has(holder))
-    .filter_map(holder => (holder, try standing(legs.all[holder], at, limits)))
+    .filter_map(holder => (holder, try standing(legs.all[holder], legs.all[id].first(), limits)))
   Inquiry { stray: Stray { leg: id, previous, at, gap }, suspects }
 }
 
@@ -163,11 +165,11 @@ fn undo_guesses(edit next_leg: Map<LegId, LegId>, inquiries: [Inquiry]) {
   }
 }
 
-// Whether the leg was released before that time, with no failure or unfinished transfer.
-spec fn had_ended_normally(leg: Leg, at: Moment, skew: Duration) -> Bool {
+// Whether the leg was released before the reconnection, with no failure or unfinished transfer.
+spec fn had_ended_normally(leg: Leg, reconnection: Message, skew: Duration) -> Bool {
   last = leg.messages[leg.messages.size - 1]
   last.event is :release
-    and last.at.micros() < at.micros() - skew.micros()
+    and windows.is_surely_before(last, reconnection, skew)
     and every message in leg.messages { message.event is not :failure }
     and every i in 0..leg.messages.size {
       if leg.messages[i].event is :transfer(target) {
@@ -185,7 +187,7 @@ pub spec fn may_continue(legs: Legs, dropped: LegId, next: LegId, skew: Duration
   reconnection = legs.all[next].messages[0]
   reconnection.event is :reconnect(previous)
     and previous == legs.all[dropped].messages[0].address
-    and not had_ended_normally(legs.all[dropped], reconnection.at, skew)
+    and not had_ended_normally(legs.all[dropped], reconnection, skew)
 }
 
 // Whether a reconnection that begins this leg is either linked or a stray.

@@ -9,8 +9,8 @@ import ./report
 import ./stories { handed_over, story }
 import ./windows
 
-fn analyze(logged: [Message]) -> List<Episode> {
-  episodes.build(Evidence(logged, windows.defaults))
+fn analyze(logged: [Message], skew: Duration = windows.defaults.skew) -> List<Episode> {
+  episodes.build(Evidence(logged, windows.Windows { ..windows.defaults, skew }))
 }
 
 // Describes an episode as a Drive does, and checks that all its messages are about one phone.
@@ -181,6 +181,22 @@ test "in any logs, no failure counts twice, and the cells' order doesn't matter"
     .map(message => message.origin.line)
   expect Set.of(failures).size == failures.size
   _ = report.write(judged, report.Style { min_votes: 1, examples: 1, file_names: ["log"] })
+}
+
+// The lines still name other cells.
+fn in_one_cell(logged: [Message]) -> List<Message> {
+  logged.map(message => Message { ..message, address: Address { ..message.address, cell: "A" } })
+}
+
+test "if every line is from one cell, any skew of 50 ms or more gives the same answer" (seed: u64) {
+  logged = in_one_cell(nonsense(seed))
+  expect analyze(logged, skew: each(51ms, 2s, 1h)) == analyze(logged, skew: 50ms)
+}
+
+test "nor does it matter to that cell that another one has logged something" (seed: u64) {
+  logged = in_one_cell(nonsense(seed))
+  elsewhere = story("0 Z/1 connect; 90000 Z/1 release")
+  expect analyze(logged + elsewhere, skew: 2s) == analyze(logged, skew: 50ms)
 }
 
 test "the logs that once linked a leg to itself" {

@@ -1,3 +1,5 @@
+import ./messages { Message }
+
 pub type Window = Duration where it >= 0s, "can't be negative"
 
 // The lengths of time that linking and judging depend on.
@@ -9,3 +11,9 @@ pub data Windows {
 }
 
 pub const defaults = Windows { early: 3s, bounce: 5s, link: 10s, skew: 50ms }
+
+// Whether one line came before another, whatever their cells' clocks do.
+pub spec fn is_surely_before(first: Message, second: Message, skew: Duration) -> Bool {
+  lead = second.at.micros() - first.at.micros()
+  lead > skew.micros() or (first.address.cell == second.address.cell and lead > 50_000)
+}
