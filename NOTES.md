@@ -6,7 +6,6 @@
 - How long does a cell take to notice a drop? A failure that's logged before the reconnection is taken as the time of the drop, so a slow cell needs a longer `--early`. So is one that's logged up to `--skew` after it. If cells only learn of a drop from the reconnection, a slow return to the old cell then votes too late, against rules 2 and 4. The alternative is unknown, also for phones that really reconnect within `--skew`.
 - How long can a phone take to reconnect? We chose 10 s, as `--link`. A slower one is joined to the number's next holder if that's quiet, against rule 3, and can vote. The alternative is to let any older failure with no reconnection be a rival, which makes unknown each later drop under that number whose failure is late or missing.
 - Does a cell log every failure within `--link`? We don't assume so. So if a number is given out again between a failure and its reconnection, and the next holder is quiet, even a quick return can be unknown, against rule 4. If it does, the holder that failed could always be chosen.
-- Does a cell log a cancel or a release just before the failure or reconnection that caused it? We allow `--skew` for that even within one cell, so a transfer that's canceled that shortly before a drop is blamed for it, and a large `--skew` can add votes. The alternative is to trust each cell's own order.
 - Can a cell hand a phone over to itself, to change its number? That counts as any other handover, so it can be a ping-pong, and a quick return after it is its wrong cell, and not too early for the handover before. The alternative is to treat both numbers as one stay.
 - How late can a cell repeat a line? We chose 1 s. A second complete after that is taken for another phone whose admit was lost, and so for another attempt. So is one after a transfer or a failure, and any other line that's repeated after the release is another connection's.
 - Can the logs lose lines? Some losses leave a log that looks whole. After these, two connections may be taken for one, and only a lasting id for each phone would prevent that:
@@ -21,6 +20,7 @@
 4. A drop just after a handover, followed by a return to the old cell, counts as too early.
 5. I'm never told to move a threshold against most of the evidence.
 6. The verdicts don't depend on the order in which I name the cells' logs.
+7. If every line is from one cell, any `--skew` of 50 ms or more gives the same answer.
 
 ## Other rules
 - One bad line, such as an unknown event, stops the run, since skipping a release could join two connections. An empty file is an empty log.
@@ -28,7 +28,8 @@
 - Lines with the same cell, number and time keep their order. If they're in different files, that's the order on the command line, which is the one exception to rule 6.
 - Every window includes its end, so a drop exactly 3 s after a handover is just after it.
 - Two steps of a handover or a recovery are linked only within `--link` (10 s), except that a source's own messages about one target may be any time apart, and that a failure may be logged any time after its reconnection.
-- Clocks may differ by `--skew` (50 ms). Beyond that, or if a link has a rival, a handover's two sides may count as two attempts.
+- Two cells' clocks may differ by `--skew` (50 ms). Beyond that, or if a link has a rival, a handover's two sides may count as two attempts.
+- Between one cell's own lines, every rule allows 50 ms in place of `--skew`, or `--skew` if that's less. So a transfer that's canceled that shortly before a drop is still blamed for it.
 - A failure and a reconnection that can't be linked are two unknown episodes. A fresh connect is never taken for a reconnection.
 - If a number had several recent holders, a reconnection goes to one whose phone was seen and whose failure is within `--link` of it. Each other holder must have left, ended normally, been heard since, kept the number for more than `--link` afterward, or been explained by an earlier reconnection that could only be its phone's.
 - Those last two don't count if a reconnection that can't be linked could account for the failure, or if the holder that kept the number later fails with no reconnection of its own.

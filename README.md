@@ -59,6 +59,8 @@ A log is CSV with the columns `time,cell,number,event,peer_cell,peer_number`, in
 
 Set `--link` (10 s) above the longest that a phone takes to reconnect. A slower reconnection can be taken for that of the number's next holder.
 
+`--skew` (50 ms) is how far two cells' clocks may differ. Between one cell's own lines, 50 ms is allowed in its place, or `--skew` if that's less.
+
 ## Outcomes
 
 Each attempt to move a phone from A to B gets one outcome. So does each drop that's blamed on no attempt.

@@ -40,11 +40,12 @@ fn Request.accepts(self, event: Event) -> Bool {
 pub data Attempt { request: Request?, arrival: LegId? }
   where request is not none or arrival is not none
 
-// Returns the source's leg if this attempt is how the phone left it, given when the phone was known
-// to have reached the target.
-pub fn Attempt.vacated_leg(self, legs: Legs, reached: Moment, skew: Duration) -> LegId? {
+// Returns the source's leg if this attempt is how the phone left it, given the line which shows
+// that the phone had reached the target.
+pub fn Attempt.vacated_leg(self, legs: Legs, reached: Message, limits: Windows) -> LegId? {
   id = try @request?.leg
-  if legs.all[id].last_heard() is some(heard) and heard > reached + skew { none } else { id }
+  slack = limits.slack(legs.all[id].address().cell, reached.address.cell)
+  if legs.all[id].last_heard() is some(heard) and heard > reached.at + slack { none } else { id }
 }
 
 // Whether the leg began with a handover.
@@ -224,14 +225,15 @@ fn links_by_transfer(legs: Legs, requests: [Request], limits: Windows) -> List<(
   for index, request in requests {
     transfer = request.first_transfer() else continue
     :transfer(target) = transfer.event else panic("it's a transfer")
-    earliest = transfer.at - limits.skew
+    slack = limits.slack(transfer.address.cell, target.cell)
+    earliest = transfer.at - slack
     latest = transfer.at + limits.link
     for id in legs.holders(target, earliest, latest) {
       first = legs.all[id].first()
       fits = match first.event {
         :admit(source) => {
-          legs.holders_around(source, first.at, limits.skew).has(request.leg)
-            and legs.holders_around(target, transfer.at, limits.skew).has(id)
+          legs.holders_around(source, first.at, slack).has(request.leg)
+            and legs.holders_around(target, transfer.at, slack).has(id)
             and not (legs.all[id].first_seen() is some(seen) and seen.at < earliest)
         }
         // With no admit to name the source, nobody else may have had the number in between.
@@ -273,11 +275,12 @@ fn links_by_admit(
   for id in arrivals {
     admit = legs.all[id].first()
     :admit(source) = admit.event else continue
-    [holder] = legs.holders_around(source, admit.at, limits.skew) else continue
+    slack = limits.slack(source.cell, admit.address.cell)
+    [holder] = legs.holders_around(source, admit.at, slack) else continue
     if holder == id { continue }
     sent = waiting.get((holder, admit.address.cell)) else continue
     start = sent.partition_point(index => requests[index].first().at < admit.at - limits.link)
-    end = sent.partition_point(index => requests[index].first().at <= admit.at + limits.skew)
+    end = sent.partition_point(index => requests[index].first().at <= admit.at + slack)
     nearest =
       sent[start..end].min_by(index => (requests[index].first().at - admit.at).abs()) else continue
     links.push((nearest, id))

@@ -221,7 +221,7 @@ fn outcome_without_drop(facts: Evidence, incidents: Incidents, id: AttemptId) ->
   if attempt.arrival is some(leg) and facts.completion(attempt) is some(completion) {
     if facts.source(attempt) is none { return :unknown(:no_source) }
     if doubt_about_stay(facts, incidents, leg, completion.at) is some(gap) { return :unknown(gap) }
-    if is_named_by_stray(facts, leg, completion.at) { return :unknown(:unclear_number) }
+    if is_named_by_stray(facts, completion) { return :unknown(:unclear_number) }
     if incidents.get(leg)?.drop.reconnected_in is none and facts.has_open_return(attempt) {
       return :unknown(:unclear_return)
     }
@@ -261,11 +261,13 @@ fn doubt_about_stay(facts: Evidence, incidents: Incidents, id: LegId, arrived: M
     return gap
   }
 
-  if facts.reconnections.suspected.get(id) is some(reconnected) {
-    if reconnected <= safe_after { return :unclear_number }
-    if reconnected <= safe_after + facts.limits.link {
+  for next in facts.reconnections.suspected_of(id) {
+    reconnection = facts.leg(next).first()
+    if reconnection.at <= safe_after { return :unclear_number }
+    if reconnection.at <= safe_after + facts.limits.link {
       failure = leg.failure() else return :no_failure
-      if failure.at > reconnected + facts.limits.skew { return :late_failure }
+      slack = facts.limits.slack(failure.address.cell, reconnection.address.cell)
+      if failure.at > reconnection.at + slack { return :late_failure }
     }
   }
 
@@ -275,9 +277,9 @@ fn doubt_about_stay(facts: Evidence, incidents: Incidents, id: LegId, arrived: M
 
 // Whether a phone gave this leg's number just after the handover, and no leg is known to be its.
 // That counts even if the cell went on serving the leg, as it may not have noticed the drop.
-fn is_named_by_stray(facts: Evidence, id: LegId, arrived: Moment) -> Bool {
-  (from, until) = (arrived - facts.limits.skew, arrived + facts.limits.early)
-  facts.reconnections.strays.any_names(facts.leg(id).address(), from, until)
+fn is_named_by_stray(facts: Evidence, completion: Message) -> Bool {
+  until = completion.at + facts.limits.early
+  facts.reconnections.strays.any_names(completion.address, completion, until, facts.limits)
 }
 
 fn of_drop(facts: Evidence, id: LegId, incident: Incident) -> Episode {

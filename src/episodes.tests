@@ -1,10 +1,12 @@
 import ./stories { handed_over, story, transferred }
 import ./windows
 
-fn episodes_of(text: Str) -> List<Episode> { build(Evidence(story(text), windows.defaults)) }
+fn episodes_of(text: Str, skew: Duration = windows.defaults.skew) -> List<Episode> {
+  build(Evidence(story(text), windows.Windows { ..windows.defaults, skew }))
+}
 
-fn judged(text: Str) -> Text {
-  episodes_of(text).map(e => "{e.from else "?"}>{e.to else "?"} {e.outcome}").join("; ")
+fn judged(text: Str, skew: Duration = windows.defaults.skew) -> Text {
+  episodes_of(text, skew).map(e => "{e.from else "?"}>{e.to else "?"} {e.outcome}").join("; ")
 }
 
 test "a handover succeeds if the phone stays, hangs up or moves on" {
@@ -279,4 +281,40 @@ test "an admit that's repeated after the phone has come is one handover" {
   dropped = "{handed_over}; 1100 B/2 admit A/1; 1500 B/2 failure; 9000 B/7 connect"
   expect judged(dropped) == "A>B unknown(no_reconnection)"
   expect judged("{dropped}; 1600 A/3 reconnect B/2") == "A>B too_early"
+}
+
+test "a cell's own lines may be out of order by 50 ms, or by the skew if that's less" {
+  (skew, slack) = each((2s, 50), (50ms, 50), (20ms, 20), (0s, 0))
+  canceled = "{transferred}; 2000 A/1 cancel B; 5000 C/3 reconnect A/1"
+  expect judged("{canceled}; {2000 + slack} A/1 failure", skew) == "A>B wrong_cell"
+  expect judged("{canceled}; {2001 + slack} A/1 failure", skew) == "A>B canceled; A>C too_late"
+}
+
+test "another cell's reconnection may be out by the whole skew" {
+  canceled = "{transferred}; 2000 A/1 cancel B"
+  expect judged("{canceled}; 4000 C/3 reconnect A/1", 2s) == "A>B wrong_cell"
+  expect judged("{canceled}; 4001 C/3 reconnect A/1", 2s) == "A>B canceled; A>C unknown(no_failure)"
+  expect judged("{canceled}; 2051 A/3 reconnect A/1", 2s) == "A>B canceled; A>A same_cell"
+
+  released = "0 A/1 connect; 1000 A/1 release"
+  expect judged("{released}; 3000 C/3 reconnect A/1", 2s) == "A>C unknown(no_failure)"
+  expect judged("{released}; 3001 C/3 reconnect A/1", 2s) == "A>C unknown(unclear_number)"
+}
+
+test "a wide skew doesn't reopen a preparation that had ended before the phone was last heard" {
+  ended = "{prepared_onward}; 1120 B/2 cancel C; 1200 B/2 prepare D; 1210 B/2 reject D"
+  expect judged("{ended}; 3900 C/4 reconnect B/2", 2s)
+    == "A>B wrong_cell; B>C canceled; B>D rejected"
+}
+
+test "an unlinked reconnection before the completion counts by its own cell's slack" {
+  stays = "{handed_over}; 9000 B/2 prepare C"
+  (line, outcome) = each(
+    ("949 B/3", Outcome.succeeded),
+    ("950 B/3", Outcome.unknown(:unclear_number)),
+    ("-1001 C/3", Outcome.succeeded),
+    ("-1000 C/3", Outcome.unknown(:unclear_number)),
+  )
+  found = episodes_of("{stays}; 100 B/4 reconnect B/2; {line} reconnect B/2", 2s)
+  expect found.first_where(episode => episode.is_attempt())?.outcome == outcome
 }

@@ -68,7 +68,7 @@ pub fn Evidence.new(take logged: List<Message>, limits: Windows) -> Evidence {
 
   cut = Legs(logged, limits.link)
   tried = attempts.find(cut, limits)
-  lone_admits = lone_admits_by_source(cut, tried, limits.skew)
+  lone_admits = lone_admits_by_source(cut, tried, limits)
   linked = reconnections.link(cut, tried, limits)
 
   // It starts with no attempts, since its claims don't allow any that aren't indexed.
@@ -85,13 +85,18 @@ pub fn Evidence.new(take logged: List<Message>, limits: Windows) -> Evidence {
   evidence
 }
 
-fn lone_admits_by_source(cut: Legs, tried: [Attempt], skew: Duration) -> Map<LegId, List<Message>> {
+fn lone_admits_by_source(
+  cut: Legs,
+  tried: [Attempt],
+  limits: Windows,
+) -> Map<LegId, List<Message>> {
   var admits = Map<LegId, List<Message>>()
   for attempt in tried {
     if attempt.request is none and attempt.arrival is some(id) {
       first = cut.all[id].first()
       :admit(source) = first.event else continue
-      for holder in cut.holders_around(source, first.at, skew) {
+      slack = limits.slack(source.cell, first.address.cell)
+      for holder in cut.holders_around(source, first.at, slack) {
         admits.get_or_insert(holder, []).push(first)
       }
     }
@@ -121,7 +126,7 @@ pub fn Evidence.target(self, attempt: Attempt) -> Cell {
 }
 
 pub fn Evidence.completion(self, attempt: Attempt) -> read Message? {
-  claim result?.at == rules.completed_at(self, attempt)
+  claim result == rules.completion_of(self, attempt)
 
   @leg(try attempt.arrival).completion()
 }
@@ -130,9 +135,9 @@ fn Evidence.reconnection(self, id: LegId) -> read Message? {
   @leg(try @reconnections.next_leg.get(id)).first()
 }
 
-// By when the phone is known to have reached the target. Even if the target never saw it, the phone
-// may have named the target as its last cell when it reconnected.
-pub fn Evidence.reached(self, attempt: Attempt) -> Moment? {
+// The line which shows that the phone had reached the target. Even if the target never saw it, the
+// phone may have named the target as its last cell when it reconnected.
+pub fn Evidence.reached(self, attempt: Attempt) -> read Message? {
   claim if attempt.arrival is some(there)
       and attempts.is_arrival(@legs, there)
       and @has_dropped(there) {
@@ -140,7 +145,7 @@ pub fn Evidence.reached(self, attempt: Attempt) -> Moment? {
   }
 
   id = try attempt.arrival
-  @leg(id).first_seen()?.at else @reconnection(id)?.at
+  @leg(id).first_seen() else @reconnection(id)
 }
 
 // Whether the phone left this leg by a handover.
@@ -149,7 +154,7 @@ pub fn Evidence.has_left(self, id: LegId) -> Bool {
 
   @departures(id).any(departure => {
     attempt = @attempts[departure]
-    @reached(attempt) is some(at) and attempt.vacated_leg(@legs, at, @limits.skew) is not none
+    @reached(attempt) is some(line) and attempt.vacated_leg(@legs, line, @limits) is not none
   })
 }
 
@@ -287,19 +292,19 @@ pub fn Evidence.incident(self, id: LegId) -> Incident? {
   var signs = List<Message>()
   if leg.failure() is some(failure) { signs.push(failure) }
   if reconnection is some(message) { signs.push(message) }
-  at = try signs.map(message => message.at).min()
+  dropped = Reading.of(try signs.min_by(message => message.at), leg, @limits)
 
-  under_way = @under_way(id, at)
+  under_way = @under_way(id, dropped)
   transferring = under_way.last_where(departure => {
     @request(departure).last_transfer() is some(transfer) and leg.last_seen() == transfer
   })
 
-  earliest = earliest_drop(leg, at, @limits)
+  earliest = earliest_drop(leg, dropped, @limits)
   drop = Drop {
     cell: leg.address().cell,
-    at,
-    earliest,
-    failure: failure_line(leg, at, @limits),
+    at: dropped.at,
+    earliest: earliest.at,
+    failure: failure_line(leg, dropped.at, @limits),
     reconnected_in: reconnection?.address.cell,
     arrival: @arrival(id),
     began_here: leg.first().event is :connect | :reconnect(_),
@@ -326,22 +331,34 @@ pub fn Evidence.incident(self, id: LegId) -> Incident? {
   Incident { drop, outcome: verdict.outcome, blamed, under_way, messages: signs }
 }
 
+// A time by some cell's clock, and how far out of order it may be with the dropped leg's lines.
+data Reading { at: Moment, slack: Duration }
+
+fn Reading.of(line: Message, leg: Leg, limits: Windows) -> Reading {
+  Reading { at: line.at, slack: limits.slack(leg.address().cell, line.address.cell) }
+}
+
 // The attempts to move the phone out of this leg that hadn't ended at that time.
-fn Evidence.under_way(self, id: LegId, at: Moment) -> List<AttemptId> {
+fn Evidence.under_way(self, id: LegId, time: Reading) -> List<AttemptId> {
   claim every departure in result { @may_blame(id, departure) }
   claim every departure in result { @attempts[departure].request?.leg == id }
 
   @departures(id).filter(departure => {
-    @reached(@attempts[departure]) is none and is_under_way(@request(departure), at, @limits)
+    @reached(@attempts[departure]) is none and is_under_way(@request(departure), time, @limits.link)
   })
 }
 
-// How early a phone that had dropped by `at` may have done so. Only a failure that was logged by
-// then gives the time.
-fn earliest_drop(leg: Leg, at: Moment, limits: Windows) -> Moment {
-  if leg.failure() is some(failure) and failure.at <= at + limits.skew { return at }
-  slowest = at - limits.link
-  min(max(leg.last_heard() else slowest, slowest), at)
+// How early a phone that had dropped by `latest` may have done so. Only a failure that was logged
+// by then gives the time.
+fn earliest_drop(leg: Leg, latest: Reading, limits: Windows) -> Reading {
+  if leg.failure() is some(failure) and failure.at <= latest.at + latest.slack { return latest }
+
+  var earliest = Reading { ..latest, at: latest.at - limits.link }
+  if leg.last_heard() is some(heard) and heard >= earliest.at {
+    earliest = Reading { at: heard, slack: limits.slack(leg.address().cell, leg.address().cell) }
+  }
+
+  if earliest.at < latest.at { earliest } else { latest }
 }
 
 // How the leg's failure was logged, for a phone that had dropped by `at`.
@@ -360,11 +377,11 @@ fn Evidence.arrival(self, id: LegId) -> Arrival? {
 }
 
 // A source cancels its request once it learns of the drop, so only an earlier cancel counts.
-fn is_under_way(request: Request, at: Moment, limits: Windows) -> Bool {
+fn is_under_way(request: Request, time: Reading, link: Duration) -> Bool {
   if request.ending() is some(ending)
-      and (ending.event is :reject(_) or ending.at < at - limits.skew) {
+      and (ending.event is :reject(_) or ending.at < time.at - time.slack) {
     return false
   }
 
-  at - (request.last_transfer()?.at else request.first().at) <= limits.link
+  time.at - (request.last_transfer()?.at else request.first().at) <= link
 }

@@ -271,7 +271,7 @@ pub fn Legs.is_logged_until(self, cell: Str, moment: Moment) -> Bool {
   @log_ends.get(cell) is some(end) and end >= moment
 }
 
-// Returns the legs that may have held the address when another cell's clock said `at`.
-pub fn Legs.holders_around(self, address: Address, at: Moment, skew: Duration) -> List<LegId> {
-  @holders(address, at - skew, at + skew)
+// Returns the legs that may have held the address within `slack` of `at`.
+pub fn Legs.holders_around(self, address: Address, at: Moment, slack: Duration) -> List<LegId> {
+  @holders(address, at - slack, at + slack)
 }

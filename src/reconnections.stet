@@ -11,9 +11,12 @@ import ./windows { Windows }
 pub data Reconnections {
   next_leg: Map<LegId, LegId>,  // By the leg that dropped.
   strays: Strays,
-  // For each leg, the earliest reconnection that may be its phone's, whether or not it's linked.
-  suspected: Map<LegId, Moment>,
+  // For each leg, the legs that its phone may have reconnected in, whether or not they're linked.
+  suspected: Map<LegId, List<LegId>>,
 }
+
+// From the earliest.
+pub fn Reconnections.suspected_of(self, id: LegId) -> [LegId] { @suspected.get(id) else return [] }
 
 // What the logs say about one recent holder of the number.
 type Standing =
@@ -54,16 +57,19 @@ fn choose(holders: [Standing]) -> Int? {
 
 // Returns none if the log shows that the leg's phone can't be the one that reconnected.
 fn standing(leg: Leg, reconnection: Message, limits: Windows) -> Standing? {
-  claim if had_ended_normally(leg, reconnection, limits.skew) { result is none or result == :released }
+  claim if had_ended_normally(leg, reconnection, limits.skew) {
+    result is none or result == :released
+  }
 
   at = reconnection.at
-  if leg.last_heard() is some(heard) and heard > at + limits.skew { return none }
+  slack = limits.slack(leg.address().cell, reconnection.address.cell)
+  if leg.last_heard() is some(heard) and heard > at + slack { return none }
   if leg.failure() is some(failure) {
     if at - failure.at > limits.link { return none }
     is_near = failure.at - at <= limits.link
 
     // If all that's left of a leg is later, it may not even have begun by then.
-    if leg.first().at > at + limits.skew {
+    if leg.first().at > at + slack {
       return if is_near { :silent } else { none }
     }
 
@@ -77,7 +83,7 @@ fn standing(leg: Leg, reconnection: Message, limits: Windows) -> Standing? {
   // A source may release a phone that it has told to move, and never learn that it was lost.
   if leg.unfinished_transfer() is some(sent) and at - sent.at <= limits.link { return :silent }
 
-  if leg.is_released() and leg.last().at < at - limits.skew { return :released }
+  if leg.is_released() and leg.last().at < at - slack { return :released }
   if leg.last().at - at <= limits.link { return :silent }
   if leg.failure() is none { :carried_on } else { :failed_later }
 }
@@ -121,15 +127,16 @@ spec fn Inquiry.has_fair_choice(self, legs: Legs, skew: Duration) -> Bool {
 fn inquire(legs: Legs, id: LegId, vacant: Set<LegId>, limits: Windows) -> Inquiry? {
   claim if result is some(inquiry) { inquiry.has_fair_choice(legs, limits.skew) }
 
-  :reconnect(previous) = legs.all[id].first().event else return none
-  at = legs.all[id].first().at
-  holders =
-    legs.holders(previous, at - limits.link, at + limits.skew).filter(holder => holder != id)
+  first = legs.all[id].first()
+  :reconnect(previous) = first.event else return none
+  (at, cell) = (first.at, first.address.cell)
+  slack = limits.slack(previous.cell, cell)
+  holders = legs.holders(previous, at - limits.link, at + slack).filter(holder => holder != id)
   gap: Gap = if holders.is_empty() { :no_connection } else { :unclear_number }
   suspects = holders
     .filter(holder => not vacant.has(holder))
-    .filter_map(holder => (holder, try standing(legs.all[holder], legs.all[id].first(), limits)))
-  Inquiry { stray: Stray { leg: id, previous, at, gap }, suspects }
+    .filter_map(holder => (holder, try standing(legs.all[holder], first, limits)))
+  Inquiry { stray: Stray { leg: id, cell, previous, at, gap }, suspects }
 }
 
 // A holder that carried on may have dropped too, if its cell was very slow to notice, and one that
@@ -195,7 +202,10 @@ pub spec fn Reconnections.accounts_for(self, legs: Legs, id: LegId) -> Bool {
   first = legs.all.get(Int(id))?.messages[0] else return true
   :reconnect(previous) = first.event else return true
   (any _, next in @next_leg { next == id }) or any stray in @strays.all {
-    stray.leg == id and stray.previous == previous and stray.at == first.at
+    stray.leg == id
+      and stray.cell == first.address.cell
+      and stray.previous == previous
+      and stray.at == first.at
   }
 }
 
@@ -222,13 +232,14 @@ fn all_inquiries(legs: Legs, tried: [Attempt], limits: Windows) -> List<Inquiry>
     if legs.all.get(Int(id))?.messages[0] is some(first) and first.event is :reconnect(previous) {
       any inquiry in result {
         inquiry.stray.leg == id
+          and inquiry.stray.cell == first.address.cell
           and inquiry.stray.previous == previous
           and inquiry.stray.at == first.at
       }
     }
   }
 
-  vacant = Set.of(tried.filter_map(attempt => vacant_side(attempt, legs, limits.skew)))
+  vacant = Set.of(tried.filter_map(attempt => vacant_side(attempt, legs, limits)))
   var inquiries = List<Inquiry>()
   for id: LegId, _ in legs.all {
     if inquire(legs, id, vacant, limits) is some(inquiry) { inquiries.push(inquiry) }
@@ -239,9 +250,9 @@ fn all_inquiries(legs: Legs, tried: [Attempt], limits: Windows) -> List<Inquiry>
 
 // Returns the source's leg if the phone is known to have moved, or the target's if it's known to
 // have stayed.
-fn vacant_side(attempt: Attempt, legs: Legs, skew: Duration) -> LegId? {
+fn vacant_side(attempt: Attempt, legs: Legs, limits: Windows) -> LegId? {
   target = try attempt.arrival
-  if legs.all[target].first_seen() is some(seen) { return attempt.vacated_leg(legs, seen.at, skew) }
+  if legs.all[target].first_seen() is some(seen) { return attempt.vacated_leg(legs, seen, limits) }
 
   request = try attempt.request
   called_off = try request.ending()
@@ -304,13 +315,13 @@ fn settle(inquiries: [Inquiry]) -> Map<LegId, LegId> {
 }
 
 // `inquiries` are from the earliest.
-fn suspicions(inquiries: [Inquiry], next_leg: Map<LegId, LegId>) -> Map<LegId, Moment> {
-  var suspected = Map<LegId, Moment>()
+fn suspicions(inquiries: [Inquiry], next_leg: Map<LegId, LegId>) -> Map<LegId, List<LegId>> {
+  var suspected = Map<LegId, List<LegId>>()
   for inquiry in inquiries {
     linked = if inquiry.is_linked(next_leg) { inquiry.choice() } else { none }
     for (holder, _) in inquiry.suspects {
       if linked is none or holder == linked {
-        _ = suspected.get_or_insert(holder, inquiry.stray.at)
+        suspected.get_or_insert(holder, []).push(inquiry.stray.leg)
       }
     }
   }

@@ -5,6 +5,7 @@ import ./episodes { Episode }
 import ./evidence { Evidence }
 import ./legs { LegId }
 import ./messages { Cell, Message }
+import ./windows
 
 spec fn logged_in(facts: Evidence, id: LegId) -> [Message] {
   if Int(id) < facts.legs.all.size { facts.legs.all[id].messages } else { [] }
@@ -25,8 +26,12 @@ pub spec fn new_cell(facts: Evidence, attempt: Attempt) -> Cell? {
   logged_in(facts, try attempt.arrival).first()?.address.cell
 }
 
+pub spec fn completion_of(facts: Evidence, attempt: Attempt) -> Message? {
+  logged_in(facts, try attempt.arrival).first_where(message => message.event is :complete)
+}
+
 pub spec fn completed_at(facts: Evidence, attempt: Attempt) -> Moment? {
-  logged_in(facts, try attempt.arrival).first_where(message => message.event is :complete)?.at
+  completion_of(facts, attempt)?.at
 }
 
 // The reconnection that's linked to this leg.
@@ -72,13 +77,13 @@ pub spec fn must_be_too_early(facts: Evidence, attempt: Attempt) -> Bool {
 // Whether a reconnection just after the handover names its new number, and is linked to no leg.
 pub spec fn is_named_unexplained(facts: Evidence, attempt: Attempt) -> Bool {
   there = attempt.arrival else return false
-  arrived = completed_at(facts, attempt) else return false
+  completion = completion_of(facts, attempt) else return false
   any id: LegId {
     logged_in(facts, id).first() is some(line)
       and line.event is :reconnect(previous)
       and logged_in(facts, there).first()?.address == previous
-      and is_within(facts.limits.skew, line.at, arrived)
-      and is_within(facts.limits.early, arrived, line.at)
+      and not windows.is_surely_before(line, completion, facts.limits.skew)
+      and is_within(facts.limits.early, completion.at, line.at)
       and every _, next in facts.reconnections.next_leg { next != id }
   }
 }

@@ -1,10 +1,11 @@
 // Reconnections that couldn't be linked, indexed by the number that each phone gave.
 import ./legs { LegId }
-import ./messages { Address }
+import ./messages { Address, Cell, Message }
 import ./outcomes { Gap }
+import ./windows { Windows }
 
-// `leg` is the one that the reconnection opened.
-pub data Stray { leg: LegId, previous: Address, at: Moment, gap: Gap }
+// `leg` is the one that the reconnection opened, in `cell`.
+pub data Stray { leg: LegId, cell: Cell, previous: Address, at: Moment, gap: Gap }
 
 pub type Strays { pub readonly all: List<Stray>, by_previous: Map<Address, List<Stray>> }
   claim every stray in @all {
@@ -42,10 +43,24 @@ pub fn Strays.new(take all: List<Stray>) -> Strays {
   Strays { all, by_previous }
 }
 
-// Whether a phone gave this number at some time from `from` to `until`.
-pub fn Strays.any_names(self, address: Address, from: Moment, until: Moment) -> Bool {
-  claim result == any stray in @all { stray.previous == address and from <= stray.at <= until }
+fn Stray.may_follow(self, line: Message, limits: Windows) -> Bool {
+  @at >= line.at - limits.slack(@cell, line.address.cell)
+}
+
+// Whether a phone may have given this number after the line `from`, and by `until`.
+pub fn Strays.any_names(
+  self,
+  address: Address,
+  from: Message,
+  until: Moment,
+  limits: Windows,
+) -> Bool {
+  claim result == any stray in @all {
+    stray.previous == address and stray.may_follow(from, limits) and stray.at <= until
+  }
 
   naming = @by_previous.get(address) else return false
-  naming.get(naming.partition_point(stray => stray.at < from)) is some(next) and next.at <= until
+  start = naming.partition_point(stray => stray.at < from.at - limits.skew)
+  next = naming[start..].first_where(stray => stray.may_follow(from, limits)) else return false
+  next.at <= until
 }

@@ -12,6 +12,14 @@ pub data Windows {
 
 pub const defaults = Windows { early: 3s, bounce: 5s, link: 10s, skew: 50ms }
 
+// A cell may log things that happen together in either order.
+const slack_within_cell = 50ms
+
+// How far out of order a line of one cell and a line of another, or of the same, may be.
+pub fn Windows.slack(self, cell: Str, other: Str) -> Duration {
+  if cell == other { min(@skew, slack_within_cell) } else { @skew }
+}
+
 // Whether one line came before another, whatever their cells' clocks do.
 pub spec fn is_surely_before(first: Message, second: Message, skew: Duration) -> Bool {
   lead = second.at.micros() - first.at.micros()
