@@ -205,3 +205,34 @@ test "nor does it join a reconnection to a connection that its cell had released
     )
   )
 }
+
+// Lines 2 to 7, in which that handover completes.
+const moved: Text = "{told}; 10060 B/2 complete; 10070 A/1 release"
+
+test "a failure that the cell learned from the reconnection has no vote" with scenarios {
+  with_tool(
+    () => expect_rows("{moved}; 14000 A/3 reconnect B/2; 14010 B/2 failure; 14100 B/2 release", [
+      "10.000 attempt,A,B,unknown,late_failure,,3 4 5 6",
+      "14.000 drop,B,A,unknown,late_failure,A,6 8 9",
+    ])
+  )
+}
+
+test "a failure has to lead the reconnection by more than the skew to time a drop" with scenarios {
+  text = """
+    {moved}; 13950 B/2 failure; 14000 A/3 reconnect B/2; 14100 B/2 release
+    20000 A/4 connect; 30000 A/4 prepare B; 30010 B/5 admit A/4; 30020 A/4 transfer B/5
+    30060 B/5 complete; 30070 A/4 release
+    33949 B/5 failure; 34000 A/6 reconnect B/5; 34100 B/5 release
+    40000 A/7 connect; 50000 A/7 prepare B; 50010 B/8 admit A/7; 50020 A/7 transfer B/8
+    50060 B/8 complete; 50070 A/7 release
+    52000 A/9 reconnect B/8; 52010 B/8 failure; 52100 B/8 release
+    """
+  with_tool(() => expect_rows(text, [
+    "10.000 attempt,A,B,unknown,late_failure,,3 4 5 6",
+    "13.950 drop,B,A,unknown,late_failure,A,6 8 9",
+    "30.000 attempt,A,B,succeeded,,,12 13 14 15",
+    "33.949 drop,B,A,too_late,,A,15 17 18",
+    "50.000 attempt,A,B,too_early,,A,21 22 23 24 26 27",
+  ]))
+}
