@@ -241,7 +241,9 @@ fn Drive.lose(edit self, here: Int, reconnected_in: Int, canceled: Int? = none) 
 fn Drive.lose_unnoticed(edit self, here: Int, reconnected_in: Int, delay_ms: Int) -> Int {
   next = @open(reconnected_in, :reconnect, here)
   reconnected = @now
-  @now += 100 + @rng.below(delay_ms - 100)  // The clocks' errors can't hide 100 ms.
+
+  // Often the reconnection is how the cell learns of it, and by their clocks it may then seem first.
+  @now += max(@rng.below(delay_ms + 3000) - 3000, 0)
   @log(here, :failure)
   @log(here, :release)
   @now = reconnected

@@ -277,3 +277,27 @@ test "a bounce is never a success while its prepare, its admit or its transfer i
 
   expect analyze(story(text))[0].outcome is :ping_pong | :unknown(_)
 }
+
+test "a failure that doesn't lead the reconnection by more than the slack counts as late" (
+  seed: u64,
+) {
+  var rng = random.new(seed)
+  skew_ms = [0, 20, 50, 2000][rng.below(4)]
+  cell = ["A", "B", "C"][rng.below(3)]
+  slack_ms = if cell == "B" { min(skew_ms, 50) } else { skew_ms }
+  lead_ms = [0, slack_ms, rng.below(slack_ms + 1), -rng.below(slack_ms + 1)][rng.below(4)]
+
+  // The failure is never just after the handover, or it would show that the drop was too.
+  returned = 4001 + slack_ms + rng.below(12_000)
+  var text = "{handed_over}; {returned} {cell}/3 reconnect B/2; 90000 B/7 connect"
+  for line in ["B/2 prepare C", "B/2 transfer C/5"] {
+    if rng.below(3) == 0 {
+      text.add("; {1100 + rng.below(returned - slack_ms - 1100)} {line}")
+    }
+  }
+
+  skew = Duration.from_ms(skew_ms)
+  prompt = analyze(story("{text}; {returned - lead_ms} B/2 failure"), skew)
+  late = analyze(story("{text}; {returned + 5000} B/2 failure"), skew)
+  expect prompt.map(episode => episode.outcome) == late.map(episode => episode.outcome)
+}
