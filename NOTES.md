@@ -3,7 +3,6 @@
 ## Open questions
 - SPEC.md gives no log format, so the CSV in README.md is our own. Can the vendor's logs supply it? In particular, does a reconnection name the cell and number that the phone used last? If it can name the source of a handover that has just completed, that handover should be too early. Today it succeeds, and the reconnection is unknown.
 - How long is "just after" a handover, and how quick is "rapid" bouncing? We chose 3 s and 5 s, and both are options.
-- How long does a cell take to notice a drop? A failure that's logged before the reconnection is taken as the time of the drop, so a slow cell needs a longer `--early`. So is one that's logged up to `--skew` after it. If cells only learn of a drop from the reconnection, a slow return to the old cell then votes too late, against rules 2 and 4. The alternative is unknown, also for phones that really reconnect within `--skew`.
 - How long can a phone take to reconnect? We chose 10 s, as `--link`. A slower one is joined to the number's next holder if that's quiet, against rule 3, and can vote. The alternative is to let any older failure with no reconnection be a rival, which makes unknown each later drop under that number whose failure is late or missing.
 - Does a cell log every failure within `--link`? We don't assume so. So if a number is given out again between a failure and its reconnection, and the next holder is quiet, even a quick return can be unknown, against rule 4. If it does, the holder that failed could always be chosen.
 - Can a cell hand a phone over to itself, to change its number? That counts as any other handover, so it can be a ping-pong, and a quick return after it is its wrong cell, and not too early for the handover before. The alternative is to treat both numbers as one stay.
@@ -35,8 +34,8 @@
 - Those last two don't count if a reconnection that can't be linked could account for the failure, or if the holder that kept the number later fails with no reconnection of its own.
 - A number that was admitted and never used isn't a holder if the source heard the phone after calling the handover off.
 - A reconnection doesn't continue a connection that had been released with no failure or unfinished transfer.
-- A drop's time is the earlier of its failure and its reconnection. With no failure logged, or none until more than `--link` later, a reconnection elsewhere is judged only during a transfer or just after a handover.
-- If the failure is logged more than `--skew` after the reconnection, or never, the drop may have been up to `--link` earlier, though not before the cell last served the phone. Where that leaves open whether it was just after a handover, the handover is unknown, and so is a drop that ended in another cell.
+- A drop is listed at the earlier of its failure and its reconnection. With no failure logged, or none until more than `--link` later, a reconnection elsewhere is judged only during a transfer or just after a handover.
+- A failure gives the drop's time only if it's logged more than `--skew` before the reconnection, so a cell that's slow to notice needs a longer `--early`. If it's logged any later, or never, the drop may have been up to `--link` before the reconnection, though not before the cell last served the phone. Where that leaves open whether it was just after a handover, the handover is unknown, and so is a drop that ended in another cell.
 - Too late with no transfer needs evidence that the phone began in that cell, or had been there longer than `--early`. It counts even if the target had rejected the phone.
 - If a phone drops just after one handover and during the next transfer, the transfer is blamed, unless the phone returns to the cell that it had just left. If the logs can't rule out such a return, as when they don't say how long the phone had been in the cell, the transfer is unknown.
 - A handover is unknown, and not a wrong cell, if the next one may still have been prepared or admitted at the drop. That one's transfer could have been lost.

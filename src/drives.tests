@@ -107,7 +107,9 @@ fn Drive.play(edit self, plot: Plot, here: Int) -> Int {
     :drop_first => {
       (cell, outcome) = [(source, Outcome.same_cell), (target, Outcome.too_late)][@rng.below(2)]
       @record(source, cell, outcome)
-      @lose(here, cell)
+
+      // After so short a stay, the failure has to give the time. `unnoticed_first` has the others.
+      @lose(here, cell, min_wait_ms: 100)
     }
     :drop_during => {
       choice = @rng.below(3)
@@ -229,11 +231,17 @@ fn Drive.hand_over(edit self, here: Int, target: Int) -> Int {
 }
 
 // The cell may call off a handover to `canceled` once it sees the failure.
-fn Drive.lose(edit self, here: Int, reconnected_in: Int, canceled: Int? = none) -> Int {
+fn Drive.lose(
+  edit self,
+  here: Int,
+  reconnected_in: Int,
+  canceled: Int? = none,
+  min_wait_ms: Int = 0,
+) -> Int {
   @log(here, :failure)
   if canceled is some(target) { @log(here, :cancel, target) }
   @log(here, :release)
-  @now += @rng.below(3000)
+  @now += max(@rng.below(3000), min_wait_ms)
   @open(reconnected_in, :reconnect, here)
 }
 
@@ -242,7 +250,7 @@ fn Drive.lose_unnoticed(edit self, here: Int, reconnected_in: Int, delay_ms: Int
   next = @open(reconnected_in, :reconnect, here)
   reconnected = @now
 
-  // Often the reconnection is how the cell learns of it, and by their clocks it may then seem first.
+  // Often the reconnection is how the cell learns of it, so the failure may even seem to be first.
   @now += max(@rng.below(delay_ms + 3000) - 3000, 0)
   @log(here, :failure)
   @log(here, :release)

@@ -16,7 +16,7 @@ pub type FailureLine =
 pub data Drop {
   cell: Cell,
   at: Moment,        // The earlier of the failure and the reconnection.
-  earliest: Moment,  // How early it may really have been, if the reconnection came first.
+  earliest: Moment,  // How early it may really have been, if no failure gives the time.
   failure: FailureLine,
   reconnected_in: Cell?,
   arrival: Arrival?,

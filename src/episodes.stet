@@ -266,8 +266,7 @@ fn doubt_about_stay(facts: Evidence, incidents: Incidents, id: LegId, arrived: M
     if reconnection.at <= safe_after { return :unclear_number }
     if reconnection.at <= safe_after + facts.limits.link {
       failure = leg.failure() else return :no_failure
-      slack = facts.limits.slack(failure.address.cell, reconnection.address.cell)
-      if failure.at > reconnection.at + slack { return :late_failure }
+      if not facts.limits.is_before(failure, reconnection) { return :late_failure }
     }
   }
 

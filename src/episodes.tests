@@ -175,9 +175,9 @@ test "a completion that's logged twice is one handover" {
 }
 
 test "a failure that's logged after a slow reconnection doesn't say when the phone dropped" {
-  expect judged("{handed_over}; 6000 A/3 reconnect B/2; 6050 B/2 failure")
+  expect judged("{handed_over}; 6000 A/3 reconnect B/2; 5949 B/2 failure")
     == "A>B succeeded; B>A too_late"
-  expect judged("{handed_over}; 6000 A/3 reconnect B/2; 6051 B/2 failure")
+  expect judged("{handed_over}; 6000 A/3 reconnect B/2; {each(5950, 6050, 6051)} B/2 failure")
     == "A>B unknown(late_failure); B>A unknown(late_failure)"
 
   // But the drop was within the link window of the reconnection, and after the phone was last seen.
@@ -317,4 +317,20 @@ test "an unlinked reconnection before the completion counts by its own cell's sl
   )
   found = episodes_of("{stays}; 100 B/4 reconnect B/2; {line} reconnect B/2", 2s)
   expect found.first_where(episode => episode.is_attempt())?.outcome == outcome
+}
+
+test "a failure that gives no time still shows that the phone had dropped by then" {
+  expect judged("{handed_over}; 4000 B/2 failure; 4040 A/3 reconnect B/2") == "A>B too_early"
+  expect judged("{transferred}; 10920 A/1 failure; 10960 C/3 reconnect A/1") == "A>B wrong_cell"
+  expect judged("{handed_over}; 13990 B/2 failure; 14000 A/3 reconnect B/2")
+    == "A>B unknown(late_failure); B>A unknown(late_failure)"
+  expect judged("{handed_over}; 13990 B/2 failure; 14001 A/3 reconnect B/2")
+    == "A>B succeeded; B>A too_late"
+}
+
+test "a failure gives the time if it leads its own cell's reconnection by more than 50 ms" {
+  dropped = "{handed_over}; 6000 B/2 failure"
+  expect judged("{dropped}; 6050 B/3 reconnect B/2", 2s)
+    == "A>B unknown(late_failure); B>B same_cell"
+  expect judged("{dropped}; 6051 B/3 reconnect B/2", 2s) == "A>B succeeded; B>B same_cell"
 }

@@ -299,7 +299,7 @@ pub fn Evidence.incident(self, id: LegId) -> Incident? {
     @request(departure).last_transfer() is some(transfer) and leg.last_seen() == transfer
   })
 
-  earliest = earliest_drop(leg, dropped, @limits)
+  earliest = earliest_drop(leg, reconnection, dropped, @limits)
   drop = Drop {
     cell: leg.address().cell,
     at: dropped.at,
@@ -348,12 +348,18 @@ fn Evidence.under_way(self, id: LegId, time: Reading) -> List<AttemptId> {
   })
 }
 
-// How early a phone that had dropped by `latest` may have done so. Only a failure that was logged
-// by then gives the time.
-fn earliest_drop(leg: Leg, latest: Reading, limits: Windows) -> Reading {
-  if leg.failure() is some(failure) and failure.at <= latest.at + latest.slack { return latest }
+// How early a phone that had dropped by `latest` may have done so. Only a failure that's clearly
+// before the reconnection gives the time, since that may be how the cell learned of the drop.
+fn earliest_drop(
+  leg: Leg,
+  reconnection: read Message?,
+  latest: Reading,
+  limits: Windows,
+) -> Reading {
+  line = reconnection else return latest
+  if leg.failure() is some(failure) and limits.is_before(failure, line) { return latest }
 
-  var earliest = Reading { ..latest, at: latest.at - limits.link }
+  var earliest = Reading { ..Reading.of(line, leg, limits), at: line.at - limits.link }
   if leg.last_heard() is some(heard) and heard >= earliest.at {
     earliest = Reading { at: heard, slack: limits.slack(leg.address().cell, leg.address().cell) }
   }

@@ -287,13 +287,14 @@ test "a failure that doesn't lead the reconnection by more than the slack counts
   slack_ms = if cell == "B" { min(skew_ms, 50) } else { skew_ms }
   lead_ms = [0, slack_ms, rng.below(slack_ms + 1), -rng.below(slack_ms + 1)][rng.below(4)]
 
-  // The failure is never just after the handover, or it would show that the drop was too.
+  // The phone had dropped by the time of its failure. That says more than a late one would, if it's
+  // within a window that the reconnection is past, so no window ends between the two.
   returned = 4001 + slack_ms + rng.below(12_000)
   var text = "{handed_over}; {returned} {cell}/3 reconnect B/2; 90000 B/7 connect"
   for line in ["B/2 prepare C", "B/2 transfer C/5"] {
-    if rng.below(3) == 0 {
-      text.add("; {1100 + rng.below(returned - slack_ms - 1100)} {line}")
-    }
+    at = 1100 + rng.below(returned - slack_ms - 1100)
+    ends_between = returned - lead_ms <= at + 10_000 < returned
+    if rng.below(3) == 0 and not ends_between { text.add("; {at} {line}") }
   }
 
   skew = Duration.from_ms(skew_ms)

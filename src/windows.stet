@@ -20,6 +20,11 @@ pub fn Windows.slack(self, cell: Str, other: Str) -> Duration {
   if cell == other { min(@skew, slack_within_cell) } else { @skew }
 }
 
+// Whether `first` leads `second` by more than the slack.
+pub fn Windows.is_before(self, first: Message, second: Message) -> Bool {
+  first.at < second.at - @slack(first.address.cell, second.address.cell)
+}
+
 // Whether one line came before another, whatever their cells' clocks do.
 pub spec fn is_surely_before(first: Message, second: Message, skew: Duration) -> Bool {
   lead = second.at.micros() - first.at.micros()
