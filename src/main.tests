@@ -236,3 +236,10 @@ test "a failure has to lead the reconnection by more than the skew to time a dro
     "50.000 attempt,A,B,too_early,,A,21 22 23 24 26 27",
   ]))
 }
+
+test "a handover doesn't succeed if a phone comes back under its old number" with scenarios {
+  with_tool(() => expect_rows("{moved}; 10800 A/3 reconnect A/1; 10900 B/2 release", [
+    "10.000 attempt,A,B,unknown,unclear_number,,3 4 5 6",
+    "10.800 drop,A,A,unknown,unclear_number,A,8",
+  ]))
+}
