@@ -167,6 +167,31 @@ test "but only if it names that number, just after the handover" {
   expect found.first_where(episode => episode.to == "B")?.outcome == outcome
 }
 
+test "the source's number counts in the same window, whichever cell logged it" {
+  start = each(
+    handed_over[..],
+    "910 B/2 admit A/1; 1000 B/2 complete",
+    "920 A/1 transfer B/2; 1000 B/2 complete",
+  )
+  cell = each("A", "B", "C")
+  (at, named, outcome) = each(
+    (949, "A/1", Outcome.succeeded),
+    (950, "A/1", Outcome.unknown(:unclear_number)),
+    (4000, "A/1", Outcome.unknown(:unclear_number)),
+    (4001, "A/1", Outcome.succeeded),
+    (1800, "A/2", Outcome.succeeded),
+    (1800, "C/1", Outcome.succeeded),
+  )
+  [handover, drop] = episodes_of("{start}; {at} {cell}/3 reconnect {named}; 9000 B/2 release")
+    else panic("there are two episodes")
+  expect handover.outcome == outcome and drop.outcome is :unknown(_)
+}
+
+test "a reconnection that's linked to the source number's next holder doesn't count" {
+  next_holder = "1100 A/1 connect; 1200 A/1 failure; 1800 A/3 reconnect A/1"
+  expect judged("{handed_over}; {next_holder}; 9000 B/2 release") == "A>B succeeded; A>A same_cell"
+}
+
 test "a completion that's logged twice is one handover" {
   returned = "{handed_over}; 1540 B/2 failure; 1740 A/3 reconnect B/2"
   expect judged("{returned}; 1005 B/2 complete") == "A>B too_early"

@@ -4,7 +4,7 @@ import ./attempts { Attempt }
 import ./episodes { Episode }
 import ./evidence { Evidence }
 import ./legs { LegId }
-import ./messages { Cell, Message }
+import ./messages { Address, Cell, Message }
 import ./windows
 
 spec fn logged_in(facts: Evidence, id: LegId) -> [Message] {
@@ -15,11 +15,13 @@ pub spec fn is_within(window: Duration, start: Moment, end: Moment) -> Bool {
   end.micros() - start.micros() <= window.micros()
 }
 
-pub spec fn old_cell(facts: Evidence, attempt: Attempt) -> Cell? {
-  if attempt.request is some(request) { return request.messages[0].address.cell }
+pub spec fn old_address(facts: Evidence, attempt: Attempt) -> Address? {
+  if attempt.request is some(request) { return request.messages[0].address }
   first = try logged_in(facts, try attempt.arrival).first()
-  if first.event is :admit(source) { source.cell } else { none }
+  if first.event is :admit(source) { source } else { none }
 }
+
+pub spec fn old_cell(facts: Evidence, attempt: Attempt) -> Cell? { old_address(facts, attempt)?.cell }
 
 pub spec fn new_cell(facts: Evidence, attempt: Attempt) -> Cell? {
   if attempt.request is some(request) { return request.target }
@@ -74,14 +76,14 @@ pub spec fn must_be_too_early(facts: Evidence, attempt: Attempt) -> Bool {
     and not was_handed_on(facts, there)
 }
 
-// Whether a reconnection just after the handover names its new number, and is linked to no leg.
+// Whether a reconnection just after the handover names either of its numbers, and is linked to no leg.
 pub spec fn is_named_unexplained(facts: Evidence, attempt: Attempt) -> Bool {
   there = attempt.arrival else return false
   completion = completion_of(facts, attempt) else return false
   any id: LegId {
     logged_in(facts, id).first() is some(line)
       and line.event is :reconnect(previous)
-      and logged_in(facts, there).first()?.address == previous
+      and (logged_in(facts, there).first()?.address == previous or old_address(facts, attempt) == previous)
       and not windows.is_surely_before(line, completion, facts.limits.skew)
       and is_within(facts.limits.early, completion.at, line.at)
       and every _, next in facts.reconnections.next_leg { next != id }
