@@ -1,7 +1,6 @@
 # Notes
 
 ## Open questions
-- SPEC.md gives no log format, so the CSV in README.md is our own. Can the vendor's logs supply it? In particular, does a reconnection name the cell and number that the phone used last? If it can name the source of a handover that has just completed, that handover should be too early. Today it succeeds, and the reconnection is unknown.
 - How long is "just after" a handover, and how quick is "rapid" bouncing? We chose 3 s and 5 s, and both are options.
 - How long can a phone take to reconnect? We chose 10 s, as `--link`. A slower one is joined to the number's next holder if that's quiet, against rule 3, and can vote. The alternative is to let any older failure with no reconnection be a rival, which makes unknown each later drop under that number whose failure is late or missing.
 - Does a cell log every failure within `--link`? We don't assume so. So if a number is given out again between a failure and its reconnection, and the next holder is quiet, even a quick return can be unknown, against rule 4. If it does, the holder that failed could always be chosen.
@@ -40,7 +39,7 @@
 - If a phone drops just after one handover and during the next transfer, the transfer is blamed, unless the phone returns to the cell that it had just left. If the logs can't rule out such a return, as when they don't say how long the phone had been in the cell, the transfer is unknown.
 - A handover is unknown, and not a wrong cell, if the next one may still have been prepared or admitted at the drop. That one's transfer could have been lost.
 - A completed handover is unknown if the target's log ends within `--early` with the connection still open, or if a handover back began within `--bounce` and its result is missing. A prepare or an admit is enough for that, unless the phone stayed or went elsewhere.
-- Nor does a handover succeed if a reconnection within `--early` names its number and can't be linked, even if the cell went on serving that number or handed it on.
+- Nor does a handover succeed if a reconnection within `--early` names its source's or its target's number and can't be linked, even if the cell went on serving that number or handed it on.
 - Each prepare is a new attempt. A repeated transfer isn't, even after a failure, unless it follows a cancel or a reject. Nor does it show that the phone was still there to hear it. A completion outweighs a cancel.
 - A ping-pong is between two cells, so A, B, C, A isn't one. In a run of bounces, each handover but the last counts.
 - A failure that the source logs after the phone has reached the target is an unknown episode of its own. So is a reconnection that names the source, and if that's just after the handover into the source, that handover doesn't succeed.

@@ -98,7 +98,7 @@ These are proved for any logs, from the parsed lines to the episodes and their v
 
 **Too early.**
 - If a phone drops within `--early` of a completed handover, and its linked reconnection is in the old cell, that handover's episode is too early. The exception is where the logs also show the phone reaching another cell by a later handover. Even then the first doesn't succeed.
-- A handover never succeeds if a reconnection within `--early` names its number and is linked to nothing. If the reconnection is linked to that connection, the handover can succeed only if a newer transfer was logged and the phone didn't go back. One that's linked to another holder of the number isn't counted against it.
+- A handover never succeeds if a reconnection within `--early` names its old or its new number and is linked to nothing. If the reconnection is linked to the new connection, the handover can succeed only if a newer transfer was logged and the phone didn't go back. One that's linked to another holder of the number isn't counted against it.
 
 **The other verdicts, and the advice.**
 - Given a drop's facts, exactly when it's too early, too late, a wrong cell or a same-cell drop, and whether the handover into the cell or the transfer out of it is blamed. Gathering those facts, such as whether a transfer was under way or the phone had settled, is only tested, except as above.

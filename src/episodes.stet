@@ -3,7 +3,7 @@
 import ./attempts { Attempt }
 import ./evidence { AttemptId, Evidence, Incident }
 import ./legs { LegId }
-import ./messages { Cell, Event, Message }
+import ./messages { Address, Cell, Event, Message }
 import ./outcomes { Gap, Outcome }
 import ./rules
 import ./strays { Stray }
@@ -219,9 +219,9 @@ fn outcome_without_drop(facts: Evidence, incidents: Incidents, id: AttemptId) ->
 
   attempt = facts.attempts[id]
   if attempt.arrival is some(leg) and facts.completion(attempt) is some(completion) {
-    if facts.source(attempt) is none { return :unknown(:no_source) }
+    source = facts.source_address(attempt) else return :unknown(:no_source)
     if doubt_about_stay(facts, incidents, leg, completion.at) is some(gap) { return :unknown(gap) }
-    if is_named_by_stray(facts, completion) { return :unknown(:unclear_number) }
+    if is_named_by_stray(facts, source, completion) { return :unknown(:unclear_number) }
     if incidents.get(leg)?.drop.reconnected_in is none and facts.has_open_return(attempt) {
       return :unknown(:unclear_return)
     }
@@ -274,11 +274,12 @@ fn doubt_about_stay(facts: Evidence, incidents: Incidents, id: LegId, arrived: M
   :log_ends
 }
 
-// Whether a phone gave this leg's number just after the handover, and no leg is known to be its.
-// That counts even if the cell went on serving the leg, as it may not have noticed the drop.
-fn is_named_by_stray(facts: Evidence, completion: Message) -> Bool {
+// Whether a phone gave either of the handover's numbers just after it, and no leg is known to be
+// its. That counts even if the cell went on serving the leg, as it may not have noticed the drop.
+fn is_named_by_stray(facts: Evidence, source: Address, completion: Message) -> Bool {
   until = completion.at + facts.limits.early
-  facts.reconnections.strays.any_names(completion.address, completion, until, facts.limits)
+  facts.reconnections.strays.any_names(source, completion, until, facts.limits)
+    or facts.reconnections.strays.any_names(completion.address, completion, until, facts.limits)
 }
 
 fn of_drop(facts: Evidence, id: LegId, incident: Incident) -> Episode {

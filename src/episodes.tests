@@ -150,7 +150,7 @@ test "a reconnection that can't be linked still keeps the handover from succeedi
   expect judged("{returned}; 2000 B/2 prepare C; 2010 B/2 reject C")
     == "A>B unknown(unclear_number); B>A unknown(unclear_number); B>C rejected"
   expect judged("{returned}; 1100 B/2 transfer C/3; 1200 C/3 complete; 9000 C/3 release")
-    == "A>B unknown(unclear_number); B>C succeeded; B>A unknown(unclear_number)"
+    == "A>B unknown(unclear_number); B>C unknown(unclear_number); B>A unknown(unclear_number)"
 }
 
 test "but only if it names that number, just after the handover" {
@@ -291,7 +291,7 @@ test "a quick return is too early, even if the last try had the same number" {
 test "a repeated transfer doesn't show that the phone was still there" {
   moved_on = "-910 C/1 admit B/2; -900 B/2 transfer C/1; -800 C/1 complete; -700 B/2 transfer C/1"
   expect judged("{moved_on}; -600 B/2 release; 0 C/1 release; 1600 B/3 reconnect B/2")
-    == "B>C succeeded; B>B unknown(unclear_number)"
+    == "B>C unknown(unclear_number); B>B unknown(unclear_number)"
   expect judged("{handed_over}; 5900 B/2 transfer A/1; 6100 B/2 transfer A/1; 9000 B/2 release")
     == "A>B unknown(unclear_return); B>A unknown(no_completion)"
 }

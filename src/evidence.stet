@@ -2,7 +2,7 @@
 import ./attempts { Attempt, Request }
 import ./drops { Arrival, Drop, FailureLine, Verdict }
 import ./legs { Leg, LegId, Legs }
-import ./messages { Cell, Message }
+import ./messages { Address, Cell, Message }
 import ./outcomes { Outcome }
 import ./reconnections { Reconnections }
 import ./rules
@@ -110,12 +110,18 @@ pub fn Evidence.leg(self, id: LegId) -> read Leg { @legs.all[id] }
 // The attempts to move the phone out of this leg, from the earliest.
 pub fn Evidence.departures(self, id: LegId) -> [AttemptId] { @attempts_from.get(id) else return [] }
 
+pub fn Evidence.source_address(self, attempt: Attempt) -> read Address? {
+  claim result == rules.old_address(self, attempt)
+
+  if attempt.request is some(request) { return request.first().address }
+  :admit(source) = @leg(try attempt.arrival).first().event else return none
+  source
+}
+
 pub fn Evidence.source(self, attempt: Attempt) -> Cell? {
   claim result == rules.old_cell(self, attempt)
 
-  if attempt.request is some(request) { return request.first().address.cell }
-  :admit(source) = @leg(try attempt.arrival).first().event else return none
-  source.cell
+  @source_address(attempt)?.cell
 }
 
 pub fn Evidence.target(self, attempt: Attempt) -> Cell {

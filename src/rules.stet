@@ -21,7 +21,9 @@ pub spec fn old_address(facts: Evidence, attempt: Attempt) -> Address? {
   if first.event is :admit(source) { source } else { none }
 }
 
-pub spec fn old_cell(facts: Evidence, attempt: Attempt) -> Cell? { old_address(facts, attempt)?.cell }
+pub spec fn old_cell(facts: Evidence, attempt: Attempt) -> Cell? {
+  old_address(facts, attempt)?.cell
+}
 
 pub spec fn new_cell(facts: Evidence, attempt: Attempt) -> Cell? {
   if attempt.request is some(request) { return request.target }
@@ -76,14 +78,16 @@ pub spec fn must_be_too_early(facts: Evidence, attempt: Attempt) -> Bool {
     and not was_handed_on(facts, there)
 }
 
-// Whether a reconnection just after the handover names either of its numbers, and is linked to no leg.
+// Whether a reconnection just after the handover names either of its numbers, and is linked to no
+// leg.
 pub spec fn is_named_unexplained(facts: Evidence, attempt: Attempt) -> Bool {
   there = attempt.arrival else return false
   completion = completion_of(facts, attempt) else return false
   any id: LegId {
     logged_in(facts, id).first() is some(line)
       and line.event is :reconnect(previous)
-      and (logged_in(facts, there).first()?.address == previous or old_address(facts, attempt) == previous)
+      and (logged_in(facts, there).first()?.address == previous
+        or old_address(facts, attempt) == previous)
       and not windows.is_surely_before(line, completion, facts.limits.skew)
       and is_within(facts.limits.early, completion.at, line.at)
       and every _, next in facts.reconnections.next_leg { next != id }
