@@ -243,3 +243,42 @@ test "a handover doesn't succeed if a phone comes back under its old number" wit
     "10.800 drop,A,A,unknown,unclear_number,A,8",
   ]))
 }
+
+// Lines 2 to 12, in which B then changes the phone's number to 3.
+const renumbered: Text = """
+  {moved}; 10500 B/2 prepare B; 10510 B/3 admit B/2; 10520 B/2 transfer B/3
+  10560 B/3 complete; 10570 B/2 release
+  """
+
+test "a quick return is too early, though the cell had changed the number" with scenarios {
+  with_tool(() => expect_rows("{renumbered}; 11000 B/3 failure; 11300 A/4 reconnect B/3", [
+    "10.000 attempt,A,B,too_early,,A,3 4 5 6 13 14",
+    "10.500 attempt,B,B,succeeded,,,8 9 10 11",
+  ]))
+}
+
+test "a bounce is a ping-pong, however often the number had changed" with scenarios {
+  text = """
+    {renumbered}; 11000 B/3 prepare B; 11010 B/4 admit B/3; 11020 B/3 transfer B/4
+    11060 B/4 complete; 11070 B/3 release
+    12000 B/4 prepare A; 12010 A/5 admit B/4; 12020 B/4 transfer A/5
+    12060 A/5 complete; 12070 B/4 release; 30000 A/5 release
+    """
+  with_tool(() => expect_rows(text, [
+    "10.000 attempt,A,B,ping_pong,,,3 4 5 6 18 19 20 21",
+    "10.500 attempt,B,B,succeeded,,,8 9 10 11",
+    "11.000 attempt,B,B,succeeded,,,13 14 15 16",
+    "12.000 attempt,B,A,succeeded,,,18 19 20 21",
+  ]))
+}
+
+test "a drop during a change of number is judged as if that hadn't begun" with scenarios {
+  text = """
+    0 A/1 connect; 10000 A/1 prepare A; 10010 A/2 admit A/1; 10020 A/1 transfer A/2
+    11000 A/1 failure; 11300 B/4 reconnect A/1
+    """
+  with_tool(() => expect_rows(text, [
+    "10.000 attempt,A,A,interrupted,,,3 4 5",
+    "11.000 drop,A,B,too_late,,B,2 6 7",
+  ]))
+}
