@@ -37,9 +37,12 @@ type Twist =
   | prepared         // It drops before the transfer.
   | prepared_onward  // The same, just after another handover.
   | sent_onward      // It drops during a transfer that comes just after another handover.
+  | renumbered       // It drops while its cell is changing its number.
+  | renumbered_soon  // The same, just after a handover.
 
 pub type Drive {
   rng: random.Rng,
+  is_rough: Bool,  // It has twists, and its cells change the phones' numbers.
   notice_ms: Int,  // How long after a reconnection a cell may log the failure.
   now: Int = 0,
   phone: Int = 0,
@@ -54,13 +57,14 @@ pub type Drive {
 
 // Some tests keep a seed that once failed, so a drive that isn't rough has to stay as it is.
 pub fn Drive.new(seed: u64, is_rough: Bool = false, notice_ms: Int = 20_000) -> Drive {
-  var drive = Drive { rng: random.new(seed), notice_ms }
+  var drive = Drive { rng: random.new(seed), is_rough, notice_ms }
   for phone in 0..5 {
     drive.phone = phone
     drive.now = drive.rng.below(5000)
     var here = drive.open(drive.rng.below(3), :connect, 0)
     for _ in 0..5 {
-      drive.now += 5100 + drive.rng.below(4000)  // It settles for longer than any window.
+      // It settles for longer than any window.
+      here = drive.linger(here, 5100 + drive.rng.below(4000))
       here = if is_rough and drive.rng.below(2) == 0 {
         drive.twist(Twist.all[drive.rng.below(Twist.all.size)], here)
       } else {
@@ -88,8 +92,7 @@ fn Drive.play(edit self, plot: Plot, here: Int) -> Int {
       @record(source, target, :ping_pong)
       @record(target, source, :succeeded)
       there = @hand_over(here, target)
-      @now += @rng.below(4800)
-      @hand_over(there, source)
+      @hand_over(@linger(there, @rng.below(4800)), source)
     }
     :refuse => {
       @record(source, target, :rejected)
@@ -124,8 +127,7 @@ fn Drive.play(edit self, plot: Plot, here: Int) -> Int {
       choice = @rng.below(3)
       @record(source, target, [Outcome.too_early, :same_cell, :wrong_cell][choice])
       there = @hand_over(here, target)
-      @now += @rng.below(2800)
-      @lose(there, [source, target, third][choice])
+      @lose(@linger(there, @rng.below(2800)), [source, target, third][choice])
     }
   }
 }
@@ -155,15 +157,14 @@ fn Drive.twist(edit self, twist: Twist, here: Int) -> Int {
     :unnoticed_after => {
       @record(source, target, [Outcome.too_early, :same_cell, :wrong_cell][choice])
       there = @hand_over(here, target)
-      @now += @rng.below(2800)
-      @lose_unnoticed(there, cell, @notice_ms)
+      @lose_unnoticed(@linger(there, @rng.below(2800)), cell, @notice_ms)
     }
     :slow_return => {
       unknown = Outcome.unknown(:late_failure)
       @record(source, target, [Outcome.too_early, :same_cell, :wrong_cell][choice], unknown)
       @shown.push(@line(target, cell, [unknown, :same_cell, unknown][choice]))
-      there = @hand_over(here, target)
-      @now += 3100 + @rng.below(9000)
+      there = @linger(@hand_over(here, target), 2800)
+      @now += 300 + @rng.below(9000)
       @lose_unnoticed(there, cell, @notice_ms)
     }
     :prepared => {
@@ -181,20 +182,45 @@ fn Drive.twist(edit self, twist: Twist, here: Int) -> Int {
       }
 
       there = @hand_over(here, target)
-      @now += @rng.below(2800)
-      @lose_leaving(there, onward, cell, is_sent: false)
+      @lose_leaving(@linger(there, @rng.below(2800)), onward, cell, is_sent: false)
     }
     :sent_onward => {
       onward = [source, third][@rng.below(2)]
       in_third: Outcome = if onward == third { :too_late } else { :wrong_cell }
       @record(source, target, [Outcome.too_early, :succeeded, :succeeded][choice])
       @record(target, onward, [Outcome.interrupted, :too_early, in_third][choice])
-      there = @hand_over(here, target)
-      @now += @rng.below(2800)
+      there = @linger(@hand_over(here, target), @rng.below(2800))
       @onward_transfers.push(@entries.size)
       @lose_leaving(there, onward, cell, is_sent: true)
     }
+    :renumbered => {
+      @record(source, source, :interrupted)
+      @record(source, cell, [Outcome.same_cell, :too_late, :too_late][choice])
+      @now += 8000  // As for `unnoticed_first`.
+      @lose_leaving(here, source, cell, is_sent: @rng.below(2) == 0)
+    }
+    :renumbered_soon => {
+      @record(source, target, [Outcome.too_early, :same_cell, :wrong_cell][choice])
+      @record(target, target, :interrupted)
+      there = @linger(@hand_over(here, target), @rng.below(2800))
+      @lose_leaving(there, target, cell, is_sent: @rng.below(2) == 0)
+    }
   }
+}
+
+// The phone stays in its cell for this long, and ends up in the visit that's returned.
+fn Drive.linger(edit self, here: Int, duration_ms: Int) -> Int {
+  until = @now + duration_ms
+  cell = @visits[here].cell
+  var visit = here
+  while @is_rough and until - @now > 150 and @rng.below(3) == 0 {
+    @now += @rng.below(until - @now - 150)  // A handover takes less than 150 ms.
+    @record(cell, cell, :succeeded)
+    visit = @hand_over(visit, cell)
+  }
+
+  @now = until
+  visit
 }
 
 // The phone drops while a handover to `target` is prepared, or after it's been sent there.

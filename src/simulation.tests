@@ -199,6 +199,16 @@ test "nor does it matter to that cell that another one has logged something" (se
   expect analyze(logged + elsewhere, skew: 2s) == analyze(logged, skew: 50ms)
 }
 
+test "in any logs, a handover within one cell takes no blame and no vote" (seed: u64) {
+  judged = analyze(nonsense(seed))
+  expect advice.count_votes(judged).all((route, _) => route.from != route.to)
+  for episode in judged {
+    if not episode.is_attempt() or episode.from != episode.to { continue }
+    expect episode.dropped is none
+    expect (episode.outcome is :succeeded) == episode.timeline.any(line => line.event is :complete)
+  }
+}
+
 test "the logs that once linked a leg to itself" {
   expect analyze(nonsense(12433237996797728861)).size > 0
 }
