@@ -4,7 +4,6 @@
 - How long is "just after" a handover, and how quick is "rapid" bouncing? We chose 3 s and 5 s, and both are options.
 - How long can a phone take to reconnect? We chose 10 s, as `--link`. A slower one is joined to the number's next holder if that's quiet, against rule 3, and can vote. The alternative is to let any older failure with no reconnection be a rival, which makes unknown each later drop under that number whose failure is late or missing.
 - Does a cell log every failure within `--link`? We don't assume so. So if a number is given out again between a failure and its reconnection, and the next holder is quiet, even a quick return can be unknown, against rule 4. If it does, the holder that failed could always be chosen.
-- Can a cell hand a phone over to itself, to change its number? That counts as any other handover, so it can be a ping-pong, and a quick return after it is its wrong cell, and not too early for the handover before. The alternative is to treat both numbers as one stay.
 - How late can a cell repeat a line? We chose 1 s. A second complete after that is taken for another phone whose admit was lost, and so for another attempt. So is one after a transfer or a failure, and any other line that's repeated after the release is another connection's.
 - Can the logs lose lines? Some losses leave a log that looks whole. After these, two connections may be taken for one, and only a lasting id for each phone would prevent that:
   - a release together with the number's next connect, admit or reconnect
@@ -15,7 +14,7 @@
 1. Each handover attempt gets exactly one outcome, and no drop is blamed on two attempts.
 2. Missing evidence is never counted as a handover failure, and never moves a threshold.
 3. A temporary number that's reused after its release never joins two connections.
-4. A drop just after a handover, followed by a return to the old cell, counts as too early.
+4. A drop just after a handover, followed by a return to the old cell, counts as too early, even if the new cell changed the phone's number in between.
 5. I'm never told to move a threshold against most of the evidence.
 6. The verdicts don't depend on the order in which I name the cells' logs.
 7. If every line is from one cell, any `--skew` of 50 ms or more gives the same answer.
@@ -39,8 +38,11 @@
 - If a phone drops just after one handover and during the next transfer, the transfer is blamed, unless the phone returns to the cell that it had just left. If the logs can't rule out such a return, as when they don't say how long the phone had been in the cell, the transfer is unknown.
 - A handover is unknown, and not a wrong cell, if the next one may still have been prepared or admitted at the drop. That one's transfer could have been lost.
 - A completed handover is unknown if the target's log ends within `--early` with the connection still open, or if a handover back began within `--bounce` and its result is missing. A prepare or an admit is enough for that, unless the phone stayed or went elsewhere.
-- Nor does a handover succeed if a reconnection within `--early` names its source's or its target's number and can't be linked, even if the cell went on serving that number or handed it on.
+- Nor does a handover succeed if a reconnection within `--early` names its source's or its target's number and can't be linked, even if the cell went on serving that number or handed it on. That includes a new number that the target had set aside for the phone by then.
 - Each prepare is a new attempt. A repeated transfer isn't, even after a failure, unless it follows a cancel or a reject. Nor does it show that the phone was still there to hear it. A completion outweighs a cancel.
 - A ping-pong is between two cells, so A, B, C, A isn't one. In a run of bounces, each handover but the last counts.
 - A failure that the source logs after the phone has reached the target is an unknown episode of its own. So is a reconnection that names the source, and if that's just after the handover into the source, that handover doesn't succeed.
 - An episode with only one known cell is listed under that cell alone.
+- An old and a new number are one stay if the handover's two sides are linked and the phone is seen under the new number, or names it when it reconnects. They aren't if the old number was changed to two others, or if a reconnection is linked to it.
+- A change of number that nothing came of doesn't show that the phone was still there. One whose completion is missing is unknown if the phone got to the new number.
+- Once the phone has a new number, a failure under the old one is an unknown episode of its own, as if it had left the cell, and a reconnection that names the old one can't be linked.

@@ -77,6 +77,8 @@ Each attempt to move a phone from A to B gets one outcome. So does each drop tha
 | interrupted | A drop that's counted in another episode came first | |
 | unknown | Evidence is missing, and the report says which | |
 
+A handover from a cell to itself only changes the phone's number. It's an attempt with its own outcome and lines, and succeeds once its completion is logged. It's never a ping-pong, is never blamed for a drop, and never votes. A drop during it leaves it interrupted, and is judged as if it hadn't begun. The old and new numbers are one stay, so drops, bounces and missing evidence count for the handover that brought the phone to the cell, and are timed from that. If the two numbers can't be linked, nothing is known of how the stay began.
+
 A threshold is how much better B has to be before A hands over, so raising it makes handovers later. A direction is advised if it has `--min-votes` (1), and at least twice as many votes as the other.
 
 ## What's proved, and what's only tested

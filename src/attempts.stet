@@ -9,6 +9,9 @@ pub data Request { leg: LegId, target: Cell, messages: List<Message> } where mes
 
 pub fn Request.first(self) -> read Message { @messages[0] }
 
+// Whether the cell asked itself, which only changes the phone's number.
+pub fn Request.is_within_cell(self) -> Bool { @target == @first().address.cell }
+
 // When the phone was told to move. The transfer may be repeated after the phone has gone.
 pub fn Request.first_transfer(self) -> read Message? {
   @messages.first_where(message => message.event is :transfer(_))

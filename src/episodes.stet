@@ -54,6 +54,7 @@ pub fn build(facts: Evidence) -> List<Episode> {
 
   // A quick return to the old cell is too early, and a handover never succeeds in spite of one.
   // A handover that's soon undone is a ping-pong, unless a drop is blamed on it.
+  // One within a cell is never either, and takes no blame.
   claim every episode in result { rules.fits_its_attempt(facts, episode) }
 
   incidents = judge_drops(facts)
@@ -155,7 +156,7 @@ fn of_attempt(facts: Evidence, incidents: Incidents, id: AttemptId) -> Episode {
   claim rules.has_its_evidence(facts, result)
   claim rules.fits_its_attempt(facts, result)
   claim result.attempt == id
-  claim result.dropped == blaming(incidents, id, facts.attempts[id])
+  claim result.dropped == blaming(facts, incidents, id)
   claim if result.dropped is some(leg) {
     incidents.get(leg) is some(incident) and result.reports(incident)
   }
@@ -164,7 +165,7 @@ fn of_attempt(facts: Evidence, incidents: Incidents, id: AttemptId) -> Episode {
   var timeline = steps_of(facts, incidents, attempt), reconnected_in: Cell? = none
   at = timeline.map(message => message.at).min() else panic("an attempt has a message")
 
-  dropped = blaming(incidents, id, attempt)
+  dropped = blaming(facts, incidents, id)
   outcome: Outcome = if dropped is some(leg) and incidents.get(leg) is some(incident) {
     reconnected_in = incident.drop.reconnected_in
     timeline.extend(incident.messages)
@@ -204,25 +205,37 @@ fn steps_of(facts: Evidence, incidents: Incidents, attempt: Attempt) -> List<Mes
 }
 
 // Returns the leg whose drop is blamed on this attempt.
-fn blaming(incidents: Incidents, id: AttemptId, attempt: Attempt) -> LegId? {
-  if attempt.arrival is some(leg) and incidents.get(leg)?.blamed == id { return leg }
-  source = try attempt.request?.leg
+fn blaming(facts: Evidence, incidents: Incidents, id: AttemptId) -> LegId? {
+  attempt = facts.attempts[id]
+  if attempt.arrival is some(there) {
+    target = facts.stays.last(there)
+    if incidents.get(target)?.blamed == id { return target }
+  }
+
+  source = facts.stays.last(try attempt.request?.leg)
   if incidents.get(source)?.blamed == id { source } else { none }
 }
 
 fn outcome_without_drop(facts: Evidence, incidents: Incidents, id: AttemptId) -> Outcome {
   proved require are_the_drops(incidents, facts)
   claim result is :succeeded | :interrupted | :rejected | :canceled | :unknown(_)
-  claim if result is :succeeded and blaming(incidents, id, facts.attempts[id]) is none {
+  claim if result is :succeeded and blaming(facts, incidents, id) is none {
     rules.may_succeed(facts, facts.attempts[id])
   }
 
+  claim if rules.is_within_cell(facts, facts.attempts[id]) {
+    (result is :succeeded) == (rules.completed_at(facts, facts.attempts[id]) is not none)
+  }
+
   attempt = facts.attempts[id]
-  if attempt.arrival is some(leg) and facts.completion(attempt) is some(completion) {
+  if attempt.arrival is some(there) and facts.completion(attempt) is some(completion) {
+    if facts.is_within_cell(attempt) { return :succeeded }
+
+    last = facts.stays.last(there)
     source = facts.source_address(attempt) else return :unknown(:no_source)
-    if doubt_about_stay(facts, incidents, leg, completion.at) is some(gap) { return :unknown(gap) }
-    if is_named_by_stray(facts, source, completion) { return :unknown(:unclear_number) }
-    if incidents.get(leg)?.drop.reconnected_in is none and facts.has_open_return(attempt) {
+    if doubt_about_stay(facts, incidents, last, completion.at) is some(gap) { return :unknown(gap) }
+    if is_named_by_stray(facts, source, completion, last) { return :unknown(:unclear_number) }
+    if incidents.get(last)?.drop.reconnected_in is none and facts.has_open_return(attempt) {
       return :unknown(:unclear_return)
     }
 
@@ -232,7 +245,7 @@ fn outcome_without_drop(facts: Evidence, incidents: Incidents, id: AttemptId) ->
   if facts.reached(attempt) is not none { return :unknown(:no_completion) }
 
   request = attempt.request else return :unknown(:no_transfer)
-  if incidents.get(request.leg) is some(incident) and incident.under_way.has(id) {
+  if incidents.get(facts.stays.last(request.leg)) is some(incident) and incident.under_way.has(id) {
     return :interrupted
   }
 
@@ -244,6 +257,7 @@ fn outcome_without_drop(facts: Evidence, incidents: Incidents, id: AttemptId) ->
 }
 
 // Success takes evidence too. Returns what keeps us from ruling out a drop just after the handover.
+// `id` is the last leg of the stay that it began.
 fn doubt_about_stay(facts: Evidence, incidents: Incidents, id: LegId, arrived: Moment) -> Gap? {
   leg = facts.leg(id)
   safe_after = arrived + facts.limits.early
@@ -253,7 +267,7 @@ fn doubt_about_stay(facts: Evidence, incidents: Incidents, id: LegId, arrived: M
     if incident.drop.reconnected_in is not none and incident.outcome is :unknown(gap) { return gap }
   }
 
-  if facts.has_left(id) or (leg.last_heard() is some(heard) and heard > safe_after) { return none }
+  if facts.has_left(id) or facts.is_heard_after(id, safe_after) { return none }
 
   if incidents.get(id) is some(incident) and incident.drop.at <= safe_after {
     // This drop is blamed on a newer transfer, which is only certain if it could be judged.
@@ -261,7 +275,8 @@ fn doubt_about_stay(facts: Evidence, incidents: Incidents, id: LegId, arrived: M
     return gap
   }
 
-  for next in facts.reconnections.suspected_of(id) {
+  numbers = [facts.stays.first(id)] + facts.new_numbers(id)
+  for next in numbers.flat_map(number => facts.reconnections.suspected_of(number)) {
     reconnection = facts.leg(next).first()
     if reconnection.at <= safe_after { return :unclear_number }
     if reconnection.at <= safe_after + facts.limits.link {
@@ -274,17 +289,23 @@ fn doubt_about_stay(facts: Evidence, incidents: Incidents, id: LegId, arrived: M
   :log_ends
 }
 
-// Whether a phone gave either of the handover's numbers just after it, and no leg is known to be
-// its. That counts even if the cell went on serving the leg, as it may not have noticed the drop.
-fn is_named_by_stray(facts: Evidence, source: Address, completion: Message) -> Bool {
+// Whether a phone that couldn't be linked gave one of the handover's numbers just after it, or one
+// that had been set aside for it since. That counts even if the cell went on serving the stay,
+// which ends in `last`, as it may not have noticed the drop.
+fn is_named_by_stray(facts: Evidence, source: Address, completion: Message, last: LegId) -> Bool {
+  strays = facts.reconnections.strays
   until = completion.at + facts.limits.early
-  facts.reconnections.strays.any_names(source, completion, until, facts.limits)
-    or facts.reconnections.strays.any_names(completion.address, completion, until, facts.limits)
+  strays.any_names(source, completion, until, facts.limits)
+    or strays.any_names(completion.address, completion, until, facts.limits)
+    or facts.new_numbers(last).any(id => {
+      opening = facts.leg(id).first()
+      strays.any_names(opening.address, opening, until, facts.limits)
+    })
 }
 
 fn of_drop(facts: Evidence, id: LegId, incident: Incident) -> Episode {
   var timeline = incident.messages
-  if facts.leg(id).first_seen() is some(seen) { timeline.push(seen) }
+  if facts.sightings(id).first() is some(seen) { timeline.push(seen) }
   Episode {
     attempt: none,
     dropped: id,

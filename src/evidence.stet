@@ -2,10 +2,12 @@
 import ./attempts { Attempt, Request }
 import ./drops { Arrival, Drop, FailureLine, Verdict }
 import ./legs { Leg, LegId, Legs }
+import ./matching
 import ./messages { Address, Cell, Message }
 import ./outcomes { Outcome }
 import ./reconnections { Reconnections }
 import ./rules
+import ./stays { Stays }
 import ./windows { Windows }
 
 pub type AttemptId = index of Evidence.attempts
@@ -15,9 +17,10 @@ pub type Evidence {
   pub readonly legs: Legs,
   pub readonly attempts: List<Attempt>,
   pub readonly reconnections: Reconnections,
+  pub readonly stays: Stays,
   attempt_into: Map<LegId, AttemptId> = Map(),
-  attempts_from: Map<LegId, List<AttemptId>> = Map(),
-  // The admits that have no request, by each leg that they may mean.
+  attempts_from: Map<LegId, List<AttemptId>> = Map(),  // By the stay's last leg.
+  // Other cells' admits that have no request, by the last leg of each stay that they may mean.
   lone_admits: Map<LegId, List<Message>> = Map(),
 }
   claim every attempt in @attempts { attempt.request?.leg != attempt.arrival }
@@ -28,6 +31,11 @@ pub type Evidence {
   claim every dropped, next in @reconnections.next_leg {
     reconnections.may_continue(@legs, dropped, next, @limits.skew)
   }
+  // A stay only goes on by a handover within its cell, from a number that was in use and that no
+  // reconnection continues.
+  claim every before, after in @stays.changes {
+    is_renumbering(@legs, @reconnections, @attempts, before, after)
+  }
   // The two indexes agree with the attempts.
   claim every leg, id in @attempt_into { Int(id) < @attempts.size and @attempts[id].arrival == leg }
   claim every id: AttemptId {
@@ -35,20 +43,41 @@ pub type Evidence {
       @attempt_into.get(leg) == id
     }
   }
-  claim every index, attempt in @attempts { is_listed(@attempts_from, index, attempt) }
+  claim every index, attempt in @attempts { is_listed(@attempts_from, @stays, index, attempt) }
   claim every leg, ids in @attempts_from {
     every id in ids {
-      Int(id) < @attempts.size and @attempts[id].request?.leg == leg
+      Int(id) < @attempts.size
+        and @attempts[id].request is some(request)
+        and @stays.last(request.leg) == leg
     }
   }
 
+spec fn is_renumbering(
+  cut: Legs,
+  linked: Reconnections,
+  tried: [Attempt],
+  before: LegId,
+  after: LegId,
+) -> Bool {
+  Int(before) < cut.all.size
+    and cut.all[before].messages.any(message => message.event.shows_phone())
+    and not linked.next_leg.has(before)
+    and any attempt in tried {
+      attempt.arrival == after
+        and attempt.request is some(request)
+        and request.leg == before
+        and request.target == request.messages[0].address.cell
+    }
+}
+
 spec fn is_listed(
   attempts_from: Map<LegId, List<AttemptId>>,
+  joined: Stays,
   index: Int,
   attempt: Attempt,
 ) -> Bool {
   request = attempt.request else return true
-  attempts_from.get(request.leg) is some(ids) and any id in ids { Int(id) == index }
+  attempts_from.get(joined.last(request.leg)) is some(ids) and any id in ids { Int(id) == index }
 }
 
 pub fn Evidence.new(take logged: List<Message>, limits: Windows) -> Evidence {
@@ -68,26 +97,55 @@ pub fn Evidence.new(take logged: List<Message>, limits: Windows) -> Evidence {
 
   cut = Legs(logged, limits.link)
   tried = attempts.find(cut, limits)
-  lone_admits = lone_admits_by_source(cut, tried, limits)
   linked = reconnections.link(cut, tried, limits)
+  joined = Stays(number_changes(cut, tried, linked))
+  lone_admits = lone_admits_by_source(cut, tried, joined, limits)
 
   // It starts with no attempts, since its claims don't allow any that aren't indexed.
-  var evidence = Evidence { limits, legs: cut, attempts: [], reconnections: linked, lone_admits }
+  var evidence = Evidence {
+    limits,
+    legs: cut,
+    attempts: [],
+    reconnections: linked,
+    stays: joined,
+    lone_admits,
+  }
 
   evidence.attempts = tried
   for id: AttemptId, attempt in evidence.attempts {
     if attempt.arrival is some(leg) { evidence.attempt_into[leg] = id }
     if attempt.request is some(request) {
-      evidence.attempts_from.get_or_insert(request.leg, []).push(id)
+      evidence.attempts_from.get_or_insert(evidence.stays.last(request.leg), []).push(id)
     }
   }
 
   evidence
 }
 
+// The handovers within one cell that the phone went through with, as the new leg by the old.
+fn number_changes(cut: Legs, tried: [Attempt], linked: Reconnections) -> Map<LegId, LegId> {
+  claim every before, after in result { is_renumbering(cut, linked, tried, before, after) }
+  claim every a, x in result {
+    every b, y in result { a == b or x != y }
+  }
+
+  changes = tried.filter_map(attempt => {
+    (request, after) = (try attempt.request, try attempt.arrival)
+    if not request.is_within_cell() { return none }
+
+    has_moved = cut.all[after].first_seen() is not none or linked.next_leg.has(after)
+    could_move =
+      cut.all[request.leg].first_seen() is not none and not linked.next_leg.has(request.leg)
+    if has_moved and could_move { (request.leg, after) } else { none }
+  })
+
+  Map.of_pairs(matching.one_to_one(changes))
+}
+
 fn lone_admits_by_source(
   cut: Legs,
   tried: [Attempt],
+  joined: Stays,
   limits: Windows,
 ) -> Map<LegId, List<Message>> {
   var admits = Map<LegId, List<Message>>()
@@ -95,9 +153,10 @@ fn lone_admits_by_source(
     if attempt.request is none and attempt.arrival is some(id) {
       first = cut.all[id].first()
       :admit(source) = first.event else continue
+      if source.cell == first.address.cell { continue }
       slack = limits.slack(source.cell, first.address.cell)
       for holder in cut.holders_around(source, first.at, slack) {
-        admits.get_or_insert(holder, []).push(first)
+        admits.get_or_insert(joined.last(holder), []).push(first)
       }
     }
   }
@@ -107,8 +166,29 @@ fn lone_admits_by_source(
 
 pub fn Evidence.leg(self, id: LegId) -> read Leg { @legs.all[id] }
 
-// The attempts to move the phone out of this leg, from the earliest.
+// The attempts to move the phone during the stay that ends in this leg, even to a new number.
 pub fn Evidence.departures(self, id: LegId) -> [AttemptId] { @attempts_from.get(id) else return [] }
+
+// The lines that show the cell serving the phone during the stay that ends in this leg. A change of
+// number that nothing came of is left out, as if it hadn't begun.
+pub fn Evidence.sightings(self, id: LegId) -> List<Message> {
+  var lines = @stays.ending_in(id)
+    .flat_map(leg => @leg(leg).messages.filter(message => message.event.shows_phone()))
+  while lines.last() is some(line) and line.offers_new_number() { _ = lines.pop() }
+  lines
+}
+
+pub fn Evidence.is_heard_after(self, id: LegId, moment: Moment) -> Bool {
+  legs.last_heard_in(@sightings(id)) is some(heard) and heard > moment
+}
+
+// The legs that were set aside as new numbers during the stay that ends in this leg.
+pub fn Evidence.new_numbers(self, id: LegId) -> List<LegId> {
+  @departures(id).filter_map(departure => {
+    attempt = @attempts[departure]
+    if @is_within_cell(attempt) { attempt.arrival } else { none }
+  })
+}
 
 pub fn Evidence.source_address(self, attempt: Attempt) -> read Address? {
   claim result == rules.old_address(self, attempt)
@@ -129,6 +209,12 @@ pub fn Evidence.target(self, attempt: Attempt) -> Cell {
 
   if attempt.request is some(request) { return request.target }
   @leg(attempt.arrival else panic("an attempt has at least one side")).address().cell
+}
+
+pub fn Evidence.is_within_cell(self, attempt: Attempt) -> Bool {
+  claim result == rules.is_within_cell(self, attempt)
+
+  @source(attempt) == @target(attempt)
 }
 
 pub fn Evidence.completion(self, attempt: Attempt) -> read Message? {
@@ -154,13 +240,17 @@ pub fn Evidence.reached(self, attempt: Attempt) -> read Message? {
   @leg(id).first_seen() else @reconnection(id)
 }
 
-// Whether the phone left this leg by a handover.
+// Whether the phone left this leg by a handover, to another cell or to a new number.
 pub fn Evidence.has_left(self, id: LegId) -> Bool {
-  claim if result { rules.was_handed_on(self, id) }
+  claim if @stays.last(id) != id { result } else if result { rules.was_handed_on(self, id) }
+
+  if @stays.last(id) != id { return true }
 
   @departures(id).any(departure => {
     attempt = @attempts[departure]
-    @reached(attempt) is some(line) and attempt.vacated_leg(@legs, line, @limits) is not none
+    not @is_within_cell(attempt)
+      and @reached(attempt) is some(line)
+      and attempt.vacated_leg(@legs, line, @limits) is not none
   })
 }
 
@@ -168,9 +258,11 @@ pub fn Evidence.has_left(self, id: LegId) -> Bool {
 pub fn Evidence.quick_return(self, attempt: Attempt) -> AttemptId? {
   claim (result is not none) == rules.was_handed_back(self, attempt)
 
+  if @is_within_cell(attempt) { return none }
+
   arrived = try @completion(attempt)
   source = try @source(attempt)
-  @departures(try attempt.arrival).first_where(departure => {
+  @departures(@stays.last(try attempt.arrival)).first_where(departure => {
     back = @attempts[departure]
     returned = @completion(back) else return false
     @target(back) == source and returned.at - arrived.at <= @limits.bounce
@@ -179,15 +271,16 @@ pub fn Evidence.quick_return(self, attempt: Attempt) -> AttemptId? {
 
 // Whether a handover back to the source was soon begun, and may have taken this phone there.
 pub fn Evidence.has_open_return(self, attempt: Attempt) -> Bool {
-  (some(id), some(arrived)) = (attempt.arrival, @completion(attempt)?.at) else return false
+  (some(there), some(arrived)) = (attempt.arrival, @completion(attempt)?.at) else return false
+  id = @stays.last(there)
   source = @source(attempt) else return false
   deadline = arrived + @limits.bounce
 
   // A transfer that wasn't logged may have been lost, unless the phone stayed or went elsewhere.
-  may_have_gone = not (@leg(id).last_heard() is some(heard) and heard > deadline)
-    and @departures(id).all(departure => {
-      @request(departure).target == source or @reached(@attempts[departure]) is none
-    })
+  may_have_gone = not @is_heard_after(id, deadline) and @departures(id).all(departure => {
+    onward = @request(departure)
+    onward.target == source or onward.is_within_cell() or @reached(@attempts[departure]) is none
+  })
 
   was_requested = @departures(id).any(departure => {
     back = @request(departure)
@@ -225,12 +318,17 @@ pub spec fn Evidence.may_blame(self, dropped: LegId, id: AttemptId) -> Bool {
   if Int(id) >= @attempts.size { return false }
 
   attempt = @attempts[id]
-  has_dropped_there = attempt.arrival is some(there) and @has_dropped(there)
-  attempt.arrival == dropped or (attempt.request?.leg == dropped and not has_dropped_there)
+  entered = rules.stay_entered(self, attempt)
+  has_dropped_there = entered is some(there) and @has_dropped(there)
+  not rules.is_within_cell(self, attempt)
+    and (entered == dropped
+      or (rules.stay_left(self, attempt) == dropped and not has_dropped_there))
 }
 
 pub spec fn Evidence.is_request(self, id: AttemptId, from: LegId, to: Cell?) -> Bool {
-  @attempts.get(Int(id))?.request is some(request) and request.leg == from and to == request.target
+  @attempts.get(Int(id))?.request is some(request)
+    and @stays.last(request.leg) == from
+    and to == request.target
 }
 
 // What the leg's own messages settle about its drop.
@@ -239,7 +337,7 @@ pub spec fn Evidence.fits_logs(self, dropped: LegId, incident: Incident) -> Bool
     and (incident.drop.reconnected_in is not none or incident.outcome is :unknown(_))
     and incident.outcome is :too_early | :too_late | :wrong_cell | :same_cell | :unknown(_)
     and every id: AttemptId {
-      if Int(id) < @attempts.size and @attempts[id].arrival == dropped {
+      if Int(id) < @attempts.size and rules.stay_entered(self, @attempts[id]) == dropped {
         @fits_arrival(dropped, id, incident)
       }
     }
@@ -263,8 +361,8 @@ pub fn Evidence.incident(self, id: LegId) -> Incident? {
   // Each failure of a leg that was used is a drop, and so is each reconnection that's linked.
   claim (result is not none) == @has_dropped(id)
 
-  // A drop is only blamed on the handover into its leg, or on one out of it. It can't be
-  // one out of it if the phone dropped in that one's target.
+  // A drop is only blamed on the handover into its cell, or on one out of it. It can't be one out
+  // of it if the phone dropped in that one's target.
   claim if result?.blamed is some(blamed) { @may_blame(id, blamed) }
 
   // Its outcome is the verdict on its facts, unless the phone had already left.
@@ -275,7 +373,7 @@ pub fn Evidence.incident(self, id: LegId) -> Incident? {
   // And it's blamed on the handover that the verdict says.
   claim if result is some(incident) and not @has_left(id) {
     match drops.judge(incident.drop, @limits.early).blame {
-      :arrival => incident.blamed is some(into) and @attempts[into].arrival == id
+      :arrival => incident.blamed is some(into) and rules.stay_entered(self, @attempts[into]) == id
       :transfer => incident.blamed is some(out) and @is_request(out, id, incident.drop.leaving_for)
       :neither => incident.blamed is none
         or (incident.outcome is :too_late
@@ -300,23 +398,25 @@ pub fn Evidence.incident(self, id: LegId) -> Incident? {
   if reconnection is some(message) { signs.push(message) }
   dropped = Reading.of(try signs.min_by(message => message.at), leg, @limits)
 
-  under_way = @under_way(id, dropped)
-  transferring = under_way.last_where(departure => {
-    @request(departure).last_transfer() is some(transfer) and leg.last_seen() == transfer
+  sightings = @sightings(id)
+  leaving = @leaving(id, dropped)
+  transferring = leaving.last_where(departure => {
+    @request(departure).last_transfer() is some(transfer) and sightings.last() == transfer
   })
 
-  earliest = earliest_drop(leg, reconnection, dropped, @limits)
+  into = @handover_into(id)
+  earliest = earliest_drop(leg, reconnection, legs.last_heard_in(sightings), dropped, @limits)
   drop = Drop {
     cell: leg.address().cell,
     at: dropped.at,
     earliest: earliest.at,
     failure: failure_line(leg, dropped.at, @limits),
     reconnected_in: reconnection?.address.cell,
-    arrival: @arrival(id),
-    began_here: leg.first().event is :connect | :reconnect(_),
-    first_seen: leg.first_seen()?.at,
+    arrival: into.map(handover => @arrival(@attempts[handover])),
+    began_here: @leg(@stays.first(id)).first().event is :connect | :reconnect(_),
+    first_seen: sightings.first()?.at,
     leaving_for: transferring.map(departure => @target(@attempts[departure])),
-    may_be_leaving: @lone_admits.has(id) or not @under_way(id, earliest).is_empty(),
+    may_be_leaving: @lone_admits.has(id) or not @leaving(id, earliest).is_empty(),
   }
 
   verdict = if @has_left(id) {
@@ -326,15 +426,21 @@ pub fn Evidence.incident(self, id: LegId) -> Incident? {
   }
 
   blamed: AttemptId? = match verdict.blame {
-    :arrival => @attempt_into.get(id)
+    :arrival => into
     :transfer => transferring
     // If the right cell was already being prepared, that attempt is the one that came too late.
     :neither if verdict.outcome is :too_late =>
-      under_way.last_where(departure => drop.reconnected_in == @request(departure).target)
+      leaving.last_where(departure => drop.reconnected_in == @request(departure).target)
     :neither => none
   }
 
-  Incident { drop, outcome: verdict.outcome, blamed, under_way, messages: signs }
+  Incident {
+    drop,
+    outcome: verdict.outcome,
+    blamed,
+    under_way: @under_way(id, dropped),
+    messages: signs,
+  }
 }
 
 // A time by some cell's clock, and how far out of order it may be with the dropped leg's lines.
@@ -344,14 +450,21 @@ fn Reading.of(line: Message, leg: Leg, limits: Windows) -> Reading {
   Reading { at: line.at, slack: limits.slack(leg.address().cell, line.address.cell) }
 }
 
-// The attempts to move the phone out of this leg that hadn't ended at that time.
+// The stay's departures that hadn't ended at that time.
 fn Evidence.under_way(self, id: LegId, time: Reading) -> List<AttemptId> {
-  claim every departure in result { @may_blame(id, departure) }
-  claim every departure in result { @attempts[departure].request?.leg == id }
-
   @departures(id).filter(departure => {
     @reached(@attempts[departure]) is none and is_under_way(@request(departure), time, @limits.link)
   })
+}
+
+// Those of them that were to another cell, from the earliest.
+fn Evidence.leaving(self, id: LegId, time: Reading) -> List<AttemptId> {
+  claim every departure in result { @may_blame(id, departure) }
+  claim every departure in result { rules.stay_left(self, @attempts[departure]) == id }
+
+  @under_way(id, time)
+    .filter(departure => not @is_within_cell(@attempts[departure]))
+    .sorted_by(departure => @request(departure).first().at)
 }
 
 // How early a phone that had dropped by `latest` may have done so. Only a failure that's clearly
@@ -359,6 +472,7 @@ fn Evidence.under_way(self, id: LegId, time: Reading) -> List<AttemptId> {
 fn earliest_drop(
   leg: Leg,
   reconnection: read Message?,
+  last_heard: Moment?,
   latest: Reading,
   limits: Windows,
 ) -> Reading {
@@ -366,7 +480,7 @@ fn earliest_drop(
   if leg.failure() is some(failure) and limits.is_before(failure, line) { return latest }
 
   var earliest = Reading { ..Reading.of(line, leg, limits), at: line.at - limits.link }
-  if leg.last_heard() is some(heard) and heard >= earliest.at {
+  if last_heard is some(heard) and heard >= earliest.at {
     earliest = Reading { at: heard, slack: limits.slack(leg.address().cell, leg.address().cell) }
   }
 
@@ -383,9 +497,16 @@ fn Evidence.request(self, departure: AttemptId) -> read Request {
   @attempts[departure].request else panic("a departure comes from a request")
 }
 
-fn Evidence.arrival(self, id: LegId) -> Arrival? {
-  attempt = @attempts[try @attempt_into.get(id)]
-  Arrival { from: @source(attempt), at: @completion(attempt)?.at else @leg(id).first().at }
+// The handover that began this leg's stay. If that only changed the number, the old one couldn't be
+// linked, and nothing is known of how the stay began.
+fn Evidence.handover_into(self, id: LegId) -> AttemptId? {
+  into = try @attempt_into.get(@stays.first(id))
+  if @is_within_cell(@attempts[into]) { none } else { into }
+}
+
+fn Evidence.arrival(self, attempt: Attempt) -> Arrival {
+  leg = @leg(attempt.arrival else panic("a stay's handover has an arrival"))
+  Arrival { from: @source(attempt), at: @completion(attempt)?.at else leg.first().at }
 }
 
 // A source cancels its request once it learns of the drop, so only an earlier cancel counts.

@@ -28,24 +28,21 @@ pub fn Leg.completion(self) -> read Message? {
   @messages.first_where(message => message.event is :complete)
 }
 
-// The first and last messages that show the cell serving the phone.
+// The first message that shows the cell serving the phone.
 pub fn Leg.first_seen(self) -> read Message? {
   @messages.first_where(message => message.event.shows_phone())
 }
 
-pub fn Leg.last_seen(self) -> read Message? {
-  @messages.last_where(message => message.event.shows_phone())
-}
+pub fn Leg.last_heard(self) -> Moment? { last_heard_in(@messages) }
 
 // The last time that the phone is known to have been there. A cell may go on repeating a transfer
 // to a phone that has dropped, so only the first of those counts.
-pub fn Leg.last_heard(self) -> Moment? {
-  seen = try @last_seen()
+pub fn last_heard_in(lines: [Message]) -> Moment? {
+  seen = try lines.last_where(message => message.event.shows_phone())
   if seen.event is not :transfer(_) { return seen.at }
 
-  before =
-    @messages.find_last_where(other => other.event.shows_phone() and other.event != seen.event)
-  @messages[(before else 0)..].first_where(message => message.event == seen.event)?.at
+  before = lines.find_last_where(other => other.event.shows_phone() and other.event != seen.event)
+  lines[(before else 0)..].first_where(message => message.event == seen.event)?.at
 }
 
 // The transfer that's the cell's last word to the phone, unless it was called off.

@@ -26,6 +26,15 @@ pub fn Origin.label(self, file_names: [Text]) -> Text { "{file_names[@file]}:{@l
 
 pub data Message { at: Moment, address: Address, event: Event, origin: Origin }
 
+// Whether it's a cell's prepare or transfer to itself.
+pub fn Message.offers_new_number(self) -> Bool {
+  match @event {
+    :prepare(target) => target == @address.cell
+    :transfer(target) => target.cell == @address.cell
+    else => false
+  }
+}
+
 // Whether the cell gives out the number with this event.
 pub fn Event.is_opening(self) -> Bool { self is :connect | :admit(_) | :reconnect(_) }
 

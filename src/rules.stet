@@ -30,6 +30,19 @@ pub spec fn new_cell(facts: Evidence, attempt: Attempt) -> Cell? {
   logged_in(facts, try attempt.arrival).first()?.address.cell
 }
 
+pub spec fn is_within_cell(facts: Evidence, attempt: Attempt) -> Bool {
+  old_cell(facts, attempt) == new_cell(facts, attempt)
+}
+
+// The last leg of the stay that the handover was to end, and of the one that it was to begin.
+pub spec fn stay_left(facts: Evidence, attempt: Attempt) -> LegId? {
+  facts.stays.last(try attempt.request?.leg)
+}
+
+pub spec fn stay_entered(facts: Evidence, attempt: Attempt) -> LegId? {
+  facts.stays.last(try attempt.arrival)
+}
+
 pub spec fn completion_of(facts: Evidence, attempt: Attempt) -> Message? {
   logged_in(facts, try attempt.arrival).first_where(message => message.event is :complete)
 }
@@ -43,9 +56,12 @@ pub spec fn reconnection_of(facts: Evidence, id: LegId) -> Message? {
   logged_in(facts, try facts.reconnections.next_leg.get(id)).first()
 }
 
-// Where the phone reconnected, if it dropped just after this handover completed.
+// Where the phone reconnected, if it dropped just after this handover brought it to a new cell,
+// under whatever number it had by then.
 pub spec fn cell_after_quick_drop(facts: Evidence, attempt: Attempt) -> Cell? {
-  there = try attempt.arrival
+  if is_within_cell(facts, attempt) { return none }
+
+  there = try stay_entered(facts, attempt)
   arrived = try completed_at(facts, attempt)
   reconnection = try reconnection_of(facts, there)
   failure = logged_in(facts, there).first_where(message => message.event is :failure)
@@ -58,14 +74,21 @@ pub spec fn is_quick_return(facts: Evidence, attempt: Attempt) -> Bool {
   cell_after_quick_drop(facts, attempt) is some(cell) and old_cell(facts, attempt) == cell
 }
 
+// Whether the phone was told to move to another cell during the stay that ends in this leg.
 pub spec fn has_transfer(facts: Evidence, id: LegId) -> Bool {
-  logged_in(facts, id).any(message => message.event is :transfer(_))
+  any onward in facts.attempts {
+    stay_left(facts, onward) == id
+      and not is_within_cell(facts, onward)
+      and onward.request is some(request)
+      and request.messages.any(message => message.event is :transfer(_))
+  }
 }
 
-// Whether the logs show the phone reaching another cell by a handover out of this leg.
+// Whether the logs show the phone reaching another cell by a handover out of this stay.
 pub spec fn was_handed_on(facts: Evidence, id: LegId) -> Bool {
   any onward in facts.attempts {
-    onward.request?.leg == id
+    stay_left(facts, onward) == id
+      and not is_within_cell(facts, onward)
       and onward.arrival is some(next)
       and (facts.reconnections.next_leg.has(next)
         or logged_in(facts, next).any(message => message.event.shows_phone()))
@@ -74,45 +97,67 @@ pub spec fn was_handed_on(facts: Evidence, id: LegId) -> Bool {
 
 pub spec fn must_be_too_early(facts: Evidence, attempt: Attempt) -> Bool {
   is_quick_return(facts, attempt)
-    and attempt.arrival is some(there)
+    and stay_entered(facts, attempt) is some(there)
     and not was_handed_on(facts, there)
 }
 
-// Whether a reconnection just after the handover names either of its numbers, and is linked to no
-// leg.
-pub spec fn is_named_unexplained(facts: Evidence, attempt: Attempt) -> Bool {
-  there = attempt.arrival else return false
-  completion = completion_of(facts, attempt) else return false
+// Whether a reconnection that's linked to no leg names this number, from the line `from` until
+// `--early` after `arrived`.
+spec fn is_named(facts: Evidence, address: Address?, from: Message, arrived: Moment) -> Bool {
   any id: LegId {
     logged_in(facts, id).first() is some(line)
       and line.event is :reconnect(previous)
-      and (logged_in(facts, there).first()?.address == previous
-        or old_address(facts, attempt) == previous)
-      and not windows.is_surely_before(line, completion, facts.limits.skew)
-      and is_within(facts.limits.early, completion.at, line.at)
+      and address == previous
+      and not windows.is_surely_before(line, from, facts.limits.skew)
+      and is_within(facts.limits.early, arrived, line.at)
       and every _, next in facts.reconnections.next_leg { next != id }
   }
+}
+
+// Whether one does that just after the handover, for either of its numbers or for one that the new
+// cell had set aside for the phone since.
+pub spec fn is_named_unexplained(facts: Evidence, attempt: Attempt) -> Bool {
+  there = attempt.arrival else return false
+  completion = completion_of(facts, attempt) else return false
+  is_named(facts, old_address(facts, attempt), completion, completion.at)
+    or is_named(facts, logged_in(facts, there).first()?.address, completion, completion.at)
+    or any change in facts.attempts {
+      is_within_cell(facts, change)
+        and stay_left(facts, change) == stay_entered(facts, attempt)
+        and change.arrival is some(leg)
+        and logged_in(facts, leg).first() is some(opening)
+        and is_named(facts, opening.address, opening, completion.at)
+    }
 }
 
 // A handover may only succeed if it completed, and no reconnection just after it tells against it.
 // A quick drop is only excused by a newer transfer, and never if the phone went back.
 pub spec fn may_succeed(facts: Evidence, attempt: Attempt) -> Bool {
-  there = attempt.arrival else return false
+  there = stay_entered(facts, attempt) else return false
   completed_at(facts, attempt) is not none
-    and not is_named_unexplained(facts, attempt)
+    and (is_within_cell(facts, attempt) or not is_named_unexplained(facts, attempt))
     and not is_quick_return(facts, attempt)
     and (cell_after_quick_drop(facts, attempt) is none or has_transfer(facts, there))
 }
 
-// Whether a handover out of the new leg soon took the phone back to the old cell.
+// Whether a handover out of the new cell soon took the phone back to the old one.
 pub spec fn was_handed_back(facts: Evidence, attempt: Attempt) -> Bool {
+  if is_within_cell(facts, attempt) { return false }
+
   arrived = completed_at(facts, attempt) else return false
   any back in facts.attempts {
-    back.request?.leg == attempt.arrival
+    stay_left(facts, back) == stay_entered(facts, attempt)
       and new_cell(facts, back) == old_cell(facts, attempt)
       and completed_at(facts, back) is some(returned)
       and is_within(facts.limits.bounce, arrived, returned)
   }
+}
+
+// Whether the episode has no drop and no outcome that votes, and succeeded exactly if it completed.
+spec fn only_changes_number(facts: Evidence, attempt: Attempt, episode: Episode) -> Bool {
+  episode.dropped is none
+    and episode.outcome is :succeeded | :interrupted | :rejected | :canceled | :unknown(_)
+    and (episode.outcome is :succeeded) == (completed_at(facts, attempt) is not none)
 }
 
 // Whether a verdict on a drop rests on a reconnection that's linked to the leg that dropped.
@@ -134,4 +179,5 @@ pub spec fn fits_its_attempt(facts: Evidence, episode: Episode) -> Bool {
       == (episode.dropped is none and was_handed_back(facts, attempt))
     and (episode.outcome is :too_early or not must_be_too_early(facts, attempt))
     and (episode.outcome is not :succeeded or may_succeed(facts, attempt))
+    and (not is_within_cell(facts, attempt) or only_changes_number(facts, attempt, episode))
 }
