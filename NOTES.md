@@ -43,6 +43,6 @@
 - A ping-pong is between two cells, so A, B, C, A isn't one. In a run of bounces, each handover but the last counts.
 - A failure that the source logs after the phone has reached the target is an unknown episode of its own. So is a reconnection that names the source, and if that's just after the handover into the source, that handover doesn't succeed.
 - An episode with only one known cell is listed under that cell alone.
-- An old and a new number are one stay if the handover's two sides are linked and the phone is seen under the new number, or names it when it reconnects. They aren't if the old number was changed to two others, or if a reconnection is linked to it.
-- A change of number that nothing came of doesn't show that the phone was still there. One whose completion is missing is unknown if the phone got to the new number.
+- An old and a new number are one stay if the handover's two sides are linked and the phone is seen under the new number, or a reconnection is linked to that. They aren't if the old number was changed to two others, or if a reconnection is linked to it.
+- A change of number that nothing came of doesn't show that the phone was still there. It's interrupted even if the phone gives the new number when it reconnects. But if the cell saw the phone under the new number, or logged the failure under that alone, the completion is missing, and the change is unknown.
 - Once the phone has a new number, a failure under the old one is an unknown episode of its own, as if it had left the cell, and a reconnection that names the old one can't be linked.

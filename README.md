@@ -96,7 +96,7 @@ These are proved for any logs, from the parsed lines to the episodes and their v
 
 **Reused numbers.**
 - When a cell's lines are cut into connections, none goes on past a release, or past its number being given out again. Repeats are taken out before that.
-- A reconnection only continues a connection with the number that it names. It never continues one that had been released, more than `--skew` before, with no failure, and with each of its transfers canceled or rejected. That it's linked to the right one of a number's other holders, or linked at all, is only tested. So it isn't proved that two connections are never joined, and NOTES.md lists logs in which they are.
+- A reconnection only continues a connection that had the number that it names, or that its own cell had told to change to that number. It never continues one that had been released, more than `--skew` before, with no failure, and with each of its transfers canceled or rejected. That it's linked to the right one of a number's other holders, or linked at all, is only tested. So it isn't proved that two connections are never joined, and NOTES.md lists logs in which they are.
 
 **Too early.**
 - If a phone drops within `--early` of a completed handover, and its linked reconnection is in the old cell, that handover's episode is too early. The exception is where the logs also show the phone reaching another cell by a later handover. Even then the first doesn't succeed.

@@ -3,7 +3,7 @@
 import ./attempts { Attempt }
 import ./legs { Leg, LegId, Legs }
 import ./matching
-import ./messages { Message }
+import ./messages { Address, Message }
 import ./outcomes { Gap }
 import ./strays { Stray, Strays }
 import ./windows { Windows }
@@ -172,6 +172,60 @@ fn undo_guesses(edit next_leg: Map<LegId, LegId>, inquiries: [Inquiry]) {
   }
 }
 
+// A phone that drops while its cell is changing its number may give the new one. If the cell never
+// saw it there, it's the connection under the old number that dropped.
+fn undo_unfinished_changes(
+  edit next_leg: Map<LegId, LegId>,
+  legs: Legs,
+  tried: [Attempt],
+  limits: Windows,
+) {
+  proved require every dropped, next in next_leg { may_continue(legs, dropped, next, limits.skew) }
+  claim every dropped, next in next_leg { may_continue(legs, dropped, next, limits.skew) }
+  claim every _, next in old next_leg {
+    any _, kept in next_leg { kept == next }
+  }
+
+  for attempt in tried {
+    (some(request), some(unused)) = (attempt.request, attempt.arrival) else continue
+    next = next_leg.get(unused) else continue
+    if next == request.leg or next_leg.has(request.leg) { continue }
+
+    if dropped_during_change(
+      legs.all[request.leg],
+      legs.all[unused],
+      legs.all[next].first(),
+      limits,
+    ) {
+      _ = next_leg.swap_remove(unused)
+      next_leg[request.leg] = next
+    }
+  }
+}
+
+fn dropped_during_change(before: Leg, after: Leg, reconnection: Message, limits: Windows) -> Bool {
+  claim if result {
+    was_given(before, after.messages[0].address)
+      and not had_ended_normally(before, reconnection, limits.skew)
+  }
+
+  // A failure under the new number alone means that it's the completion that's missing.
+  after.address().cell == before.address().cell
+    and after.first_seen() is none
+    and (after.failure() is none or before.failure() is not none)
+    and before.messages.any(message => message.event == :transfer(after.address()))
+    and standing(before, reconnection, limits) is some(stood)
+    and stood is not :released
+}
+
+// Whether the leg had this number, or its own cell told it to change to it.
+spec fn was_given(leg: Leg, address: Address) -> Bool {
+  own = leg.messages[0].address
+  address == own
+    or (address.cell == own.cell
+      and any message in leg.messages { message.event is :transfer(target) and target == address })
+}
+
 // Whether the leg was released before the reconnection, with no failure or unfinished transfer.
 spec fn had_ended_normally(leg: Leg, reconnection: Message, skew: Duration) -> Bool {
   last = leg.messages[leg.messages.size - 1]
@@ -193,7 +247,7 @@ pub spec fn may_continue(legs: Legs, dropped: LegId, next: LegId, skew: Duration
 
   reconnection = legs.all[next].messages[0]
   reconnection.event is :reconnect(previous)
-    and previous == legs.all[dropped].messages[0].address
+    and was_given(legs.all[dropped], previous)
     and not had_ended_normally(legs.all[dropped], reconnection, skew)
 }
 
@@ -210,8 +264,8 @@ pub spec fn Reconnections.accounts_for(self, legs: Legs, id: LegId) -> Bool {
 }
 
 pub fn link(legs: Legs, tried: [Attempt], limits: Windows) -> Reconnections {
-  // A reconnection never continues a connection that had ended normally, or one with another
-  // number.
+  // A reconnection never continues a connection that had ended normally, or one that was never
+  // given the number that it names.
   claim every dropped, next in result.next_leg { may_continue(legs, dropped, next, limits.skew) }
 
   // No reconnection is overlooked.
@@ -220,10 +274,12 @@ pub fn link(legs: Legs, tried: [Attempt], limits: Windows) -> Reconnections {
   var inquiries = all_inquiries(legs, tried, limits)
   inquiries.sort_by(inquiry => inquiry.stray.at)
   set_aside_explained(edit inquiries, legs, tried)
-  next_leg = settle(inquiries)
+  var next_leg = settle(inquiries)
   unlinked =
     inquiries.filter_map(inquiry => if inquiry.is_linked(next_leg) { none } else { inquiry.stray })
-  Reconnections { next_leg, strays: Strays(unlinked), suspected: suspicions(inquiries, next_leg) }
+  suspected = suspicions(inquiries, next_leg)
+  undo_unfinished_changes(edit next_leg, legs, tried, limits)
+  Reconnections { next_leg, strays: Strays(unlinked), suspected }
 }
 
 fn all_inquiries(legs: Legs, tried: [Attempt], limits: Windows) -> List<Inquiry> {

@@ -96,13 +96,26 @@ test "a drop during a change is judged as if it hadn't begun, however it was log
   failed = each("{begun + 100} B/2 failure", "{begun + 310} B/2 failure", "")
   dropped = "{failed}; {begun + 300} {each("A", "B", "C")}/4 reconnect B/2; 90000 B/2 release"
 
-  found = episodes_of("{start}; {offer(begun)}; {dropped}")
+  // The phone may give the new number, though the cell never saw it there.
+  named = dropped.replace("reconnect B/2", each("reconnect B/2", "reconnect B/3"))
+  found = episodes_of("{start}; {offer(begun)}; {named}")
   is_change = found.map(e => e.is_attempt() and e.from == e.to)
   change_at = is_change.find(true) else panic("it's still an attempt")
   others = found[..change_at] + found[change_at + 1..]
   expect found[change_at].outcome == :interrupted
   expect others.map(e => (e.outcome, e.timeline.map(line => line.at)))
     == episodes_of("{start}; {dropped}").map(e => (e.outcome, e.timeline.map(line => line.at)))
+}
+
+test "the old number's failure times the drop, even if the phone gives the new one" {
+  dropped = "{handed_over}; {offer(2000)}; 3000 B/2 failure"
+  expect judged("{dropped}; {each("", "3500 B/3 failure")}; 6000 A/4 reconnect B/3")
+    == "A>B too_early; B>B interrupted"
+
+  // But it isn't tied to a reconnection that's too long after it.
+  expect judged("{dropped}; 13001 A/4 reconnect B/3")
+    == "A>B unknown(no_failure); B>B unknown(no_completion); B>? unknown(already_left)"
+      + "; B>A unknown(no_failure)"
 }
 
 test "if the two numbers can't be linked, nothing is known of how the stay began" {
