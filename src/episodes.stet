@@ -3,7 +3,7 @@
 import ./attempts { Attempt }
 import ./evidence { AttemptId, Evidence, Incident }
 import ./legs { LegId }
-import ./messages { Address, Cell, Event, Message }
+import ./messages { Cell, Event, Message }
 import ./outcomes { Gap, Outcome }
 import ./rules
 import ./strays { Stray }
@@ -232,13 +232,22 @@ fn outcome_without_drop(facts: Evidence, incidents: Incidents, id: AttemptId) ->
     if facts.is_within_cell(attempt) { return :succeeded }
 
     last = facts.stays.last(there)
-    source = facts.source_address(attempt) else return :unknown(:no_source)
+    if facts.source(attempt) is none { return :unknown(:no_source) }
     if doubt_about_stay(facts, incidents, last, completion.at) is some(gap) { return :unknown(gap) }
-    if is_named_by_stray(facts, source, completion, last) { return :unknown(:unclear_number) }
+    if is_named_by_stray(facts, attempt) { return :unknown(:unclear_number) }
     if incidents.get(last)?.drop.reconnected_in is none and facts.has_open_return(attempt) {
       return :unknown(:unclear_return)
     }
 
+    prove rules.stay_entered(facts, attempt) == last
+    prove if rules.cell_after_quick_drop(facts, attempt) is not none { facts.has_dropped(last) }
+    prove if incidents.get(last) is some(incident) { facts.fits_arrival(last, id, incident) }
+    prove if incidents.get(last) is some(incident)
+        and rules.cell_after_quick_drop(facts, attempt) is not none {
+      incident.outcome is not :unknown(_)
+    }
+
+    prove not rules.is_named_unexplained(facts, attempt)
     return :succeeded
   }
 
@@ -290,14 +299,18 @@ fn doubt_about_stay(facts: Evidence, incidents: Incidents, id: LegId, arrived: M
 }
 
 // Whether a phone that couldn't be linked gave one of the handover's numbers just after it, or one
-// that had been set aside for it since. That counts even if the cell went on serving the stay,
-// which ends in `last`, as it may not have noticed the drop.
-fn is_named_by_stray(facts: Evidence, source: Address, completion: Message, last: LegId) -> Bool {
+// that had been set aside for it since. That counts even if the cell went on serving the phone, as
+// it may not have noticed the drop.
+fn is_named_by_stray(facts: Evidence, attempt: Attempt) -> Bool {
+  claim if rules.is_named_unexplained(facts, attempt) { result }
+
+  (some(there), some(completion)) = (attempt.arrival, facts.completion(attempt)) else return false
   strays = facts.reconnections.strays
   until = completion.at + facts.limits.early
-  strays.any_names(source, completion, until, facts.limits)
+  (facts.source_address(attempt) is some(source)
+      and strays.any_names(source, completion, until, facts.limits))
     or strays.any_names(completion.address, completion, until, facts.limits)
-    or facts.new_numbers(last).any(id => {
+    or facts.new_numbers(facts.stays.last(there)).any(id => {
       opening = facts.leg(id).first()
       strays.any_names(opening.address, opening, until, facts.limits)
     })

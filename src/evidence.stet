@@ -184,6 +184,14 @@ pub fn Evidence.is_heard_after(self, id: LegId, moment: Moment) -> Bool {
 
 // The legs that were set aside as new numbers during the stay that ends in this leg.
 pub fn Evidence.new_numbers(self, id: LegId) -> List<LegId> {
+  claim every change in @attempts {
+    if rules.is_within_cell(self, change)
+        and rules.stay_left(self, change) == id
+        and change.arrival is some(leg) {
+      result.has(leg)
+    }
+  }
+
   @departures(id).filter_map(departure => {
     attempt = @attempts[departure]
     if @is_within_cell(attempt) { attempt.arrival } else { none }
@@ -232,7 +240,7 @@ fn Evidence.reconnection(self, id: LegId) -> read Message? {
 pub fn Evidence.reached(self, attempt: Attempt) -> read Message? {
   claim if attempt.arrival is some(there)
       and attempts.is_arrival(@legs, there)
-      and @has_dropped(there) {
+      and @has_dropped(@stays.last(there)) {
     result is not none
   }
 
@@ -452,6 +460,13 @@ fn Reading.of(line: Message, leg: Leg, limits: Windows) -> Reading {
 
 // The stay's departures that hadn't ended at that time.
 fn Evidence.under_way(self, id: LegId, time: Reading) -> List<AttemptId> {
+  claim every departure in result {
+    Int(departure) < @attempts.size
+      and rules.stay_left(self, @attempts[departure]) == id
+      and not (rules.stay_entered(self, @attempts[departure]) is some(there)
+        and @has_dropped(there))
+  }
+
   @departures(id).filter(departure => {
     @reached(@attempts[departure]) is none and is_under_way(@request(departure), time, @limits.link)
   })
@@ -497,9 +512,20 @@ fn Evidence.request(self, departure: AttemptId) -> read Request {
   @attempts[departure].request else panic("a departure comes from a request")
 }
 
+spec fn Evidence.began_stay(self, id: AttemptId, last: LegId) -> Bool {
+  Int(id) < @attempts.size
+    and rules.stay_entered(self, @attempts[id]) == last
+    and not rules.is_within_cell(self, @attempts[id])
+}
+
 // The handover that began this leg's stay. If that only changed the number, the old one couldn't be
 // linked, and nothing is known of how the stay began.
 fn Evidence.handover_into(self, id: LegId) -> AttemptId? {
+  claim if result is some(handover) { @began_stay(handover, @stays.last(id)) }
+  claim every handover: AttemptId {
+    if @began_stay(handover, id) { result == handover }
+  }
+
   into = try @attempt_into.get(@stays.first(id))
   if @is_within_cell(@attempts[into]) { none } else { into }
 }
