@@ -209,13 +209,17 @@ fn dropped_during_change(before: Leg, after: Leg, reconnection: Message, limits:
       and not had_ended_normally(before, reconnection, limits.skew)
   }
 
+  if after.address().cell != before.address().cell or after.first_seen() is not none {
+    return false
+  }
+
+  // This comes first, since it's quick to rule out a long leg that was heard later.
+  stood = standing(before, reconnection, limits) else return false
+
   // A failure under the new number alone means that it's the completion that's missing.
-  after.address().cell == before.address().cell
-    and after.first_seen() is none
+  stood is not :released
     and (after.failure() is none or before.failure() is not none)
     and before.messages.any(message => message.event == :transfer(after.address()))
-    and standing(before, reconnection, limits) is some(stood)
-    and stood is not :released
 }
 
 // Whether the leg had this number, or its own cell told it to change to it.
