@@ -1,14 +1,7 @@
 # Notes
 
 ## Open questions
-- How long is "just after" a handover, and how quick is "rapid" bouncing? We chose 3 s and 5 s, and both are options.
-- How long can a phone take to reconnect? We chose 10 s, as `--link`. A slower one is joined to the number's next holder if that's quiet, against rule 3, and can vote. The alternative is to let any older failure with no reconnection be a rival, which makes unknown each later drop under that number whose failure is late or missing.
-- Does a cell log every failure within `--link`? We don't assume so. So if a number is given out again between a failure and its reconnection, and the next holder is quiet, even a quick return can be unknown, against rule 4. If it does, the holder that failed could always be chosen.
-- How late can a cell repeat a line? We chose 1 s. A second complete after that is taken for another phone whose admit was lost, and so for another attempt. So is one after a transfer or a failure, and any other line that's repeated after the release is another connection's.
-- Can the logs lose lines? Some losses leave a log that looks whole. After these, two connections may be taken for one, and only a lasting id for each phone would prevent that:
-  - a release together with the number's next connect, admit or reconnect
-  - a failure, an opening or a release of a number that's reused within `--link`
-- Two more losses can't be noticed, and can move a vote. One is the prepare, the admit and the transfer of a handover that comes just after another, so that a drop during it is blamed on the first. The other is the cancel of a transfer, so that a drop within `--link` is blamed on that transfer.
+- If a cell changes a phone's number, and lost lines keep the two numbers from being linked, may the handover into that cell still succeed? We judge it by the old number alone, so it can, and a quick drop under the new number is an unknown episode. The alternative is to make that handover unknown too. Neither votes.
 
 ## Rules that must always hold
 1. Each handover attempt gets exactly one outcome, and no drop is blamed on two attempts.
@@ -21,7 +14,7 @@
 
 ## Other rules
 - One bad line, such as an unknown event, stops the run, since skipping a release could join two connections. An empty file is an empty log.
-- A line that's repeated at once, or in a second file, counts once. For a connect or a prepare, "at once" means at the same time. For an admit, complete, reconnect, reject, cancel or release, it means within 1 s, or `--link` if that's shorter. Prepares, rejects and cancels may come between a complete and its repeat, transfers too for a reconnect, and anything but a release or an opening for an admit.
+- A line that's repeated at once, or in a second file, counts once. For a connect or a prepare, "at once" means at the same time. For an admit, complete, reconnect, reject, cancel or release, it means within 1 s, or `--link` if that's shorter. Prepares, rejects and cancels may come between a complete and its repeat, transfers too for a reconnect, and anything but a release or an opening for an admit. A second complete that isn't a repeat is another attempt, and any other line after a release is another connection's.
 - Lines with the same cell, number and time keep their order. If they're in different files, that's the order on the command line, which is the one exception to rule 6.
 - Every window includes its end, so a drop exactly 3 s after a handover is just after it.
 - Two steps of a handover or a recovery are linked only within `--link` (10 s), except that a source's own messages about one target may be any time apart, and that a failure may be logged any time after its reconnection.
@@ -29,7 +22,8 @@
 - Between one cell's own lines, every rule allows 50 ms in place of `--skew`, or `--skew` if that's less. So a transfer that's canceled that shortly before a drop is still blamed for it.
 - A failure and a reconnection that can't be linked are two unknown episodes. A fresh connect is never taken for a reconnection.
 - If a number had several recent holders, a reconnection goes to one whose phone was seen and whose failure is within `--link` of it. Each other holder must have left, ended normally, been heard since, kept the number for more than `--link` afterward, or been explained by an earlier reconnection that could only be its phone's.
-- Those last two don't count if a reconnection that can't be linked could account for the failure, or if the holder that kept the number later fails with no reconnection of its own.
+- A next holder that's quiet stays a rival, since cells may log a failure late or never.
+- A holder that kept the number, or was explained, is still a rival if a reconnection that can't be linked could account for the failure, or if the holder that kept the number later fails with no reconnection of its own.
 - A number that was admitted and never used isn't a holder if the source heard the phone after calling the handover off.
 - A reconnection doesn't continue a connection that had been released with no failure or unfinished transfer.
 - A drop is listed at the earlier of its failure and its reconnection. With no failure logged, or none until more than `--link` later, a reconnection elsewhere is judged only during a transfer or just after a handover.

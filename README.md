@@ -57,8 +57,6 @@ A log is CSV with the columns `time,cell,number,event,peer_cell,peer_number`, in
 | reconnect | A phone that had dropped got this number | the cell and number that it last used |
 | release | The number is free again | |
 
-Set `--link` (10 s) above the longest that a phone takes to reconnect. A slower reconnection can be taken for that of the number's next holder.
-
 `--skew` (50 ms) is how far two cells' clocks may differ. Between one cell's own lines, 50 ms is allowed in its place, or `--skew` if that's less.
 
 ## Outcomes
@@ -77,9 +75,22 @@ Each attempt to move a phone from A to B gets one outcome. So does each drop tha
 | interrupted | A drop that's counted in another episode came first | |
 | unknown | Evidence is missing, and the report says which | |
 
+A failure gives a drop's time only if it's logged more than `--skew` before the reconnection. If not, a return within `--early` is still too early, and a drop after a long stay is still too late, but in between, both the handover and the drop are unknown.
+
 A handover from a cell to itself only changes the phone's number. It's an attempt with its own outcome and lines, and succeeds once its completion is logged. It's never a ping-pong, is never blamed for a drop, and never votes. A drop during it leaves it interrupted, and is judged as if it hadn't begun. The old and new numbers are one stay, so drops, bounces and missing evidence count for the handover that brought the phone to the cell, and are timed from that. If the two numbers can't be linked, nothing is known of how the stay began.
 
 A threshold is how much better B has to be before A hands over, so raising it makes handovers later. A direction is advised if it has `--min-votes` (1), and at least twice as many votes as the other.
+
+## Limits
+
+**Lost lines.** A lost line usually makes an outcome unknown, but some losses leave a log that looks whole.
+- Two connections may be taken for one if a release is lost together with the number's next connect, admit or reconnect. So may they if a number is reused within `--link`, and a failure, a release or the line that gave it out is lost.
+- If a handover comes just after another, and its prepare, admit and transfer are all lost, a drop during it is blamed on the first. If a transfer's cancel is lost, a drop within `--link` is blamed on that transfer. Both can move a vote.
+- If so much of a change of number is lost that the two numbers can't be linked, the handover into that cell can succeed in spite of a quick return.
+
+**A reconnection slower than `--link`.** Set `--link` (10 s) above the longest that a phone takes to reconnect. A slower reconnection can be joined to the number's next holder, if that's quiet, and can then vote.
+
+**A number that's reused at once.** Cells may log a failure late or never. So if a number is given out again between a failure and its reconnection, and the next holder is quiet, even a quick return can be unknown.
 
 ## What's proved, and what's only tested
 
@@ -92,11 +103,11 @@ These are proved for any logs, from the parsed lines to the episodes and their v
 - Each drop is in exactly one episode, so it's never blamed on two attempts, and that episode's outcome is the drop's verdict. That an unlinked reconnection gets an episode of its own is only tested.
 
 **Missing evidence.**
-- An episode is too early, too late, a wrong cell or a same-cell drop only if a reconnection is linked to the connection that dropped. A handover succeeds only if its completion was logged. That a lost line never adds a vote is only tested, and NOTES.md lists the losses that can't be noticed.
+- An episode is too early, too late, a wrong cell or a same-cell drop only if a reconnection is linked to the connection that dropped. A handover succeeds only if its completion was logged. That a lost line never adds a vote is only tested, and Limits has the losses that can't be noticed.
 
 **Reused numbers.**
 - When a cell's lines are cut into connections, none goes on past a release, or past its number being given out again. Repeats are taken out before that.
-- A reconnection only continues a connection that had the number that it names, or that its own cell had told to change to that number. It never continues one that had been released, more than `--skew` before, with no failure, and with each of its transfers canceled or rejected. That it's linked to the right one of a number's other holders, or linked at all, is only tested. So it isn't proved that two connections are never joined, and NOTES.md lists logs in which they are.
+- A reconnection only continues a connection that had the number that it names, or that its own cell had told to change to that number. It never continues one that had been released, more than `--skew` before, with no failure, and with each of its transfers canceled or rejected. That it's linked to the right one of a number's other holders, or linked at all, is only tested. So it isn't proved that two connections are never joined, and Limits has logs in which they are.
 
 **Too early.**
 - If a phone drops within `--early` of a completed handover, and its linked reconnection is in the old cell, that handover's episode is too early. The exception is where the logs also show the phone reaching another cell by a later handover. Even then the first doesn't succeed.
