@@ -107,15 +107,19 @@ These are proved for any logs, from the parsed lines to the episodes and their v
 
 **Reused numbers.**
 - When a cell's lines are cut into connections, none goes on past a release, or past its number being given out again. Repeats are taken out before that.
-- A reconnection only continues a connection that had the number that it names, or that its own cell had told to change to that number. It never continues one that had been released, more than `--skew` before, with no failure, and with each of its transfers canceled or rejected. That it's linked to the right one of a number's other holders, or linked at all, is only tested. So it isn't proved that two connections are never joined, and Limits has logs in which they are.
+- A reconnection only continues a connection that had the number that it names, or that its own cell had told to change to that number. It never continues one that had been released, more than `--skew` before (or 50 ms, in the same cell), with no failure, and with each of its transfers canceled or rejected. That it's linked to the right one of a number's other holders, or linked at all, is only tested. So it isn't proved that two connections are never joined, and Limits has logs in which they are.
 
 **Too early.**
-- If a phone drops within `--early` of a completed handover, and its linked reconnection is in the old cell, that handover's episode is too early. The exception is where the logs also show the phone reaching another cell by a later handover. Even then the first doesn't succeed.
-- A handover never succeeds if a reconnection within `--early` names its old or its new number and is linked to nothing. If the reconnection is linked to the new connection, the handover can succeed only if a newer transfer was logged and the phone didn't go back. One that's linked to another holder of the number isn't counted against it.
+- If a phone drops within `--early` of a completed handover between two cells, and the reconnection that's linked to that stay is in the old cell, that handover's episode is too early, however often the number changed. The exception is where the logs also show the phone reaching another cell by a later handover. Even then the first doesn't succeed.
+- A handover between two cells never succeeds if a reconnection within `--early` names its old or its new number and is linked to nothing. If the reconnection is linked to the new stay, the handover can succeed only if a newer transfer was logged and the phone didn't go back. One that's linked to another holder of the number isn't counted against it.
+
+**Handovers within one cell.**
+- One is never a ping-pong, is never blamed for a drop and never votes. It succeeds exactly when it's paired with a completion.
+- Two numbers are one stay only if such a handover links them. That each change of number is found is only tested, and so is how a drop during one is judged.
 
 **The other verdicts, and the advice.**
-- Given a drop's facts, exactly when it's too early, too late, a wrong cell or a same-cell drop, and whether the handover into the cell or the transfer out of it is blamed. Gathering those facts, such as whether a transfer was under way or the phone had settled, is only tested, except as above.
-- A handover with no drop blamed on it is a ping-pong exactly when a handover that the new cell logged for that connection is paired with a completion in the old cell within `--bounce`. That a bounce with lines missing is unknown, and not a success, is only tested.
+- Given a drop's facts, exactly when it's too early, too late, a wrong cell or a same-cell drop, and whether the handover into the cell or the transfer out of it is blamed. Gathering those facts, such as whether its failure gives its time, a transfer was under way or the phone had settled, is only tested, except as above.
+- A handover between two cells, with no drop blamed on it, is a ping-pong exactly when a handover that the new cell logged during that stay is paired with a completion in the old cell within `--bounce`. That a bounce with lines missing is unknown, and not a success, is only tested.
 - Only too-early, too-late, wrong-cell and ping-pong episodes vote, as in the table above. A direction is advised exactly when it has `--min-votes` and at least twice the other's votes, so never against most of them.
 
-Reading the logs, the other outcomes, the reasons for unknown, all that's printed, and that a run never panics are only tested. The tests include simulated drives whose true outcomes and votes are known. They have clocks that differ, numbers that are reused at once, failures that are logged after the reconnection, drops during a preparation or a second handover, and lines that are lost or repeated. Other tests have phones take turns with one number, and compare their episodes with those that they'd have with a number each.
+Reading the logs, the other outcomes, the reasons for unknown, all that's printed, and that a run never panics are only tested. So is the rule that one cell's logs give the same answer for any `--skew` of 50 ms or more. The tests include simulated drives whose true outcomes and votes are known. They have clocks that differ, numbers that are reused at once or changed within a cell, failures that are logged after the reconnection, drops during a preparation or a second handover, and lines that are lost or repeated. Other tests have phones take turns with one number, and compare their episodes with those that they'd have with a number each.
