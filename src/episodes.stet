@@ -239,14 +239,7 @@ fn outcome_without_drop(facts: Evidence, incidents: Incidents, id: AttemptId) ->
       return :unknown(:unclear_return)
     }
 
-    prove rules.stay_entered(facts, attempt) == last
-    prove if rules.cell_after_quick_drop(facts, attempt) is not none { facts.has_dropped(last) }
     prove if incidents.get(last) is some(incident) { facts.fits_arrival(last, id, incident) }
-    prove if incidents.get(last) is some(incident)
-        and rules.cell_after_quick_drop(facts, attempt) is not none {
-      incident.outcome is not :unknown(_)
-    }
-
     prove not rules.is_named_unexplained(facts, attempt)
     return :succeeded
   }

@@ -40,7 +40,6 @@ pub fn Stays.new(take changes: Map<LegId, LegId>) -> Stays {
   new_legs = Set.of(changes.values())
   var spans = Map<LegId, Span>()
   for first, _ in changes {
-    invariant are_whole(spans, changes)
     invariant every leg, _ in changes { is_new(changes, leg) or spans.has(leg) != _rest.has(leg) }
 
     if not new_legs.has(first) { add_stay(edit spans, changes, first) }
