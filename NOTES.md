@@ -1,7 +1,7 @@
 # Notes
 
 ## Open questions
-- If a cell changes a phone's number, and lost lines keep the two numbers from being linked, may the handover into that cell still succeed? We judge it by the old number alone, so it can, and a quick drop under the new number is an unknown episode. The alternative is to make that handover unknown too. Neither votes.
+None.
 
 ## Rules that must always hold
 1. Each handover attempt gets exactly one outcome, and no drop is blamed on two attempts.
@@ -11,6 +11,8 @@
 5. I'm never told to move a threshold against most of the evidence.
 6. The verdicts don't depend on the order in which I name the cells' logs.
 7. If every line is from one cell, any `--skew` of 50 ms or more gives the same answer.
+8. A route is called better or worse only if it still would be, whichever of its unknown cases went well or wrong.
+9. `--changed` never alters an outcome, and each episode counts in exactly one period.
 
 ## Other rules
 - One bad line, such as an unknown event, stops the run, since skipping a release could join two connections. An empty file is an empty log.
@@ -38,5 +40,8 @@
 - A failure that the source logs after the phone has reached the target is an unknown episode of its own. So is a reconnection that names the source, and if that's just after the handover into the source, that handover doesn't succeed.
 - An episode with only one known cell is listed under that cell alone.
 - An old and a new number are one stay if the handover's two sides are linked and the phone is seen under the new number, or a reconnection is linked to that. They aren't if the old number was changed to two others, or if a reconnection is linked to it.
+- If two numbers can't be linked, the handover into that cell is judged by the old one. So it can succeed, and a quick drop under the new number is an unknown episode.
 - A change of number that nothing came of doesn't show that the phone was still there. It's interrupted even if the phone gives the new number when it reconnects. But if the cell saw the phone under the new number, or logged the failure under that alone, the completion is missing, and the change is unknown.
 - Once the phone has a new number, a failure under the old one is an unknown episode of its own, as if it had left the cell, and a reconnection that names the old one can't be linked.
+- `--min-rate` is refused if it's written with two decimals, even as `2.50`.
+- `--changed` is read to the microsecond, as the logs' times are, and anything finer is dropped.
