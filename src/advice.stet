@@ -2,11 +2,20 @@
 // target has to be before the source hands a phone over, so raising it makes handovers later.
 import ./episodes { Episode }
 import ./messages { Cell }
+import ./rates { Rate }
 
 pub data Route { from: Cell, to: Cell }
 
 // How many episodes speak for each direction.
 pub data Votes { later: Size = 0, earlier: Size = 0 }
+
+// A route's cases. Other episodes, such as a rejected attempt, say nothing about its threshold.
+pub data Tally { votes: Votes = Votes {}, succeeded: Size = 0, unknown: Size = 0 }
+
+pub fn Tally.rate(self) -> Rate {
+  wrong = @votes.later + @votes.earlier
+  Rate { wrong, cases: wrong + @succeeded + @unknown }
+}
 
 pub type Advice = raise | lower | mixed | too_few | keep
 
@@ -51,6 +60,27 @@ pub fn count_votes(judged: [Episode]) -> Map<Route, Votes> {
   }
 
   votes
+}
+
+// An episode is on no route if one of its ends is unknown, or both are the same cell.
+fn route_of(episode: Episode) -> Route? {
+  if episode.from == episode.to { return none }
+  Route { from: try episode.from, to: try episode.to }
+}
+
+// Has each route with an episode or a vote, even if it has no cases.
+pub fn count_cases(judged: [Episode]) -> Map<Route, Tally> {
+  var tallies = Map<Route, Tally>()
+  for route, votes in count_votes(judged) { tallies[route] = Tally { votes } }
+
+  for episode in judged {
+    route = route_of(episode) else continue
+    edit tally = tallies.get_or_insert(route, Tally {})
+    if episode.outcome is :succeeded { tally.succeeded += 1 }
+    if episode.outcome is :unknown(_) { tally.unknown += 1 }
+  }
+
+  tallies
 }
 
 pub fn advise(votes: Votes, min_votes: Int) -> Advice {

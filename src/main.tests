@@ -3,7 +3,7 @@ import time
 import server/scenarios { CommandResult, run_command, start_command, write_file }
 import ./advice { Route, Votes }
 import ./drives { Drive }
-import ./stories
+import ./stories { scenes }
 
 const log_a = """
   time,cell,number,event,peer_cell,peer_number
@@ -29,8 +29,8 @@ test "a quick return is reported as too early, with its timeline" with scenarios
   expected = """
     1 handover attempt, and 0 drops with no attempt
 
-    route   attempts  for later  for earlier  unknown  threshold
-    A -> B         1          1            0        0  raise (hand over later)
+    route   attempts  for later  for earlier  unknown    gone wrong  threshold
+    A -> B         1          1            0        0  1/1 (100.0%)  raise (hand over later)
 
     == A and B ==
 
@@ -157,7 +157,8 @@ test "a drive's true votes and their advice are printed, in any order of the log
     for line in printed.lines() {
       words = line.words().list()
       if line.starts_with("==") { break }  // The overview has ended.
-      [from, "->", to, _, later, earlier, _, advised, ..] = words else continue
+      [from, "->", to, _, later, earlier, _, rate, ..] = words else continue
+      advised = words[if rate == "-" { 8 } else { 9 }]
       route = Route { from, to }
       votes = drive.votes.get(route) else Votes {}
       expect "{later} {earlier} {advised}" == "{votes.later} {votes.earlier} {direction(votes)}"
@@ -179,8 +180,7 @@ fn expect_rows(text: Str, rows: [Str], options: Str = "") {
     expected.add("{lines.words().map(line => "log.csv:{line}").join(" ")}\n")
   }
 
-  write_file("log.csv", stories.as_csv(text))
-  expect run_command("log.csv --episodes {options}") == CommandResult { stdout: expected }
+  expect run_story(text, "--episodes {options}") == CommandResult { stdout: expected }
 }
 
 // Lines 2 to 5 of a log, in which a phone is told to move from A/1 to B/2.
@@ -281,4 +281,73 @@ test "a drop during a change of number is judged as if that hadn't begun" with s
     "10.000 attempt,A,A,interrupted,,,3 4 5",
     "11.000 drop,A,B,too_late,,B,2 6 7",
   ]))
+}
+
+fn run_story(text: Str, options: Str) -> CommandResult {
+  write_file("log.csv", stories.as_csv(text))
+  run_command("log.csv {options}")
+}
+
+fn mixed_traffic() -> Text {
+  scenes(9h, [
+    (12, :succeeded, "A", "B"),
+    (1, :wrong_cell, "A", "B"),
+    (3, :unfinished, "A", "B"),
+    (1, :rejected, "A", "B"),
+    (1, :too_late, "A", "C"),
+    (1, :succeeded, "A", "C"),
+    (1, :rejected, "B", "A"),
+    (1, :succeeded, "A", "A"),
+    (1, :never_back, "A", "?"),
+  ])
+}
+
+const mixed_report = """
+  20 handover attempts, and 2 drops with no attempt
+
+  route   attempts  for later  for earlier  unknown   gone wrong  threshold
+  A -> C         1          0            2        0  2/3 (66.7%)  lower (hand over earlier)
+  A -> B        17          1            0        3  1/16 (6.3%)  raise (hand over later)
+  B -> A         1          0            0        0            -  keep
+
+  == A and B ==
+
+                A -> B  B -> A
+  attempts          17       1
+    succeeded       12       0
+    wrong cell       1       0
+    rejected         1       1
+    unknown          3       0
+
+  Threshold for A -> B: raise (hand over later)
+  3 unknown for A -> B: no transfer, reject or cancel was logged
+  Threshold for B -> A: keep
+
+  == A and C ==
+
+                         A -> C
+  attempts                    1
+    succeeded                 1
+  drops with no attempt       1
+    too late                  1
+
+  Threshold for A -> C: lower (hand over earlier)
+  1 phone was sent from A to a wrong cell, and reconnected in C
+
+  == A alone ==
+
+                         A -> ?  A -> A
+  attempts                    0       1
+    succeeded                 0       1
+  drops with no attempt       1       0
+    unknown                   1       0
+
+  1 unknown for A -> ?: the link failed, and no reconnection is known to be this phone's
+
+  """
+
+test "a route's rate is its votes over its votes, successes and unknowns" with scenarios {
+  with_tool(() => {
+    expect run_story(mixed_traffic(), "--examples 0") == CommandResult { stdout: mixed_report }
+  })
 }

@@ -1,7 +1,7 @@
 // The report for people: an overview, and then a section for each pair of cells.
 import time
 import unicode
-import ./advice { Advice, Route, Votes }
+import ./advice { Advice, Tally }
 import ./episodes { Episode }
 import ./messages { Cell }
 import ./outcomes { Gap, Kind, Outcome }
@@ -14,7 +14,7 @@ pub data Style {
 }
 
 // The episodes that have the same two ends. An end is none if it isn't known.
-data Column { from: Cell?, to: Cell?, episodes: List<Episode> = [], votes: Votes = Votes {} }
+data Column { from: Cell?, to: Cell?, episodes: List<Episode> = [], tally: Tally = Tally {} }
 
 fn Column.title(self) -> Text { "{@from else "?"} -> {@to else "?"}" }
 
@@ -52,8 +52,8 @@ pub fn write(take judged: List<Episode>, style: Style) -> Text {
 // A route that nobody tried gets a column too, if phones should have taken it.
 fn columns_of(take judged: List<Episode>) -> List<Column> {
   var by_ends = Map<(Cell?, Cell?), Column>()
-  for route, votes in advice.count_votes(judged) {
-    by_ends[(route.from, route.to)] = Column { from: route.from, to: route.to, votes }
+  for route, tally in advice.count_cases(judged) {
+    by_ends[(route.from, route.to)] = Column { from: route.from, to: route.to, tally }
   }
 
   for episode in take judged {
@@ -82,14 +82,15 @@ fn overview(columns: [Column], style: Style) -> Text {
     if not column.is_route() { continue }
     rows.push(
       (
-        column.votes.later + column.votes.earlier,
+        column.tally.rate().wrong,
         [
           column.title(),
           "{column.episodes.count(episode => episode.is_attempt())}",
-          "{column.votes.later}",
-          "{column.votes.earlier}",
-          "{column.episodes.count(episode => episode.outcome is :unknown(_))}",
-          advice_text(advice.advise(column.votes, style.min_votes)),
+          "{column.tally.votes.later}",
+          "{column.tally.votes.earlier}",
+          "{column.tally.unknown}",
+          column.tally.rate().label(),
+          advice_text(advice.advise(column.tally.votes, style.min_votes)),
         ],
       )
     )
@@ -99,10 +100,10 @@ fn overview(columns: [Column], style: Style) -> Text {
 
   rows.sort_by(row => -row.0)
   header: List<List<Text>> = [
-    ["route", "attempts", "for later", "for earlier", "unknown", "threshold"],
+    ["route", "attempts", "for later", "for earlier", "unknown", "gone wrong", "threshold"],
   ]
-  "\n"
-    + unicode.format_table(header + rows.map(row => row.1), [:left, :right, :right, :right, :right])
+  lines = header + rows.map(row => row.1)
+  "\n" + unicode.format_table(lines, [:left, :right, :right, :right, :right, :right])
 }
 
 // The outcomes under each total add up to it.
@@ -139,13 +140,13 @@ fn add_counts(
 fn remarks_on(column: Column, style: Style) -> Text {
   var remarks = ""
   if column.is_route() {
-    direction = advice.advise(column.votes, style.min_votes)
+    direction = advice.advise(column.tally.votes, style.min_votes)
     remarks.add("Threshold for {column.title()}: {advice_text(direction)}\n")
   }
 
   // These votes come from episodes in another pair's table.
   misdirected =
-    column.votes.earlier - column.episodes.count(episode => episode.outcome is :too_late)
+    column.tally.votes.earlier - column.episodes.count(episode => episode.outcome is :too_late)
   if misdirected > 0 and column.from is some(from) and column.to is some(to) {
     phones = misdirected.with_noun("phone was", "phones were")
     remarks.add("{phones} sent from {from} to a wrong cell, and reconnected in {to}\n")

@@ -21,10 +21,10 @@ test "each pair has a table with both directions, and a drop with no pair isn't 
     == """
       2 handover attempts, and 3 drops with no attempt
 
-      route   attempts  for later  for earlier  unknown  threshold
-      B -> A         0          0            2        0  lower (hand over earlier)
-      A -> B         2          1            0        1  raise (hand over later)
-      A -> C         0          0            1        0  lower (hand over earlier)
+      route   attempts  for later  for earlier  unknown    gone wrong  threshold
+      B -> A         0          0            2        0  2/2 (100.0%)  lower (hand over earlier)
+      A -> B         2          1            0        1   1/2 (50.0%)  raise (hand over later)
+      A -> C         0          0            1        0  1/1 (100.0%)  lower (hand over earlier)
 
       == A and B ==
 

@@ -28,3 +28,40 @@ pub const transferred = "0 A/1 connect; 900 A/1 prepare B; 910 B/2 admit A/1; 92
 
 // And it arrives at 1000.
 pub const handed_over: Text = "{transferred}; 1000 B/2 complete; 1010 A/1 release"
+
+// What happens to one phone. A wrong cell's phone reconnects in C.
+pub type Scene = succeeded | too_early | wrong_cell | too_late | rejected | unfinished | never_back
+
+// A story that plays each scene so many times, from one cell to another, 20 s apart.
+pub fn scenes(start: Duration, plan: [(Int, Scene, Str, Str)]) -> Text {
+  var text = "", at = start.ms()
+  for (times, scene, from, to) in plan {
+    for _ in 0..times {
+      at += 20_000
+      text.add("{play(scene, from, to, at)}\n")
+    }
+  }
+
+  text
+}
+
+fn play(scene: Scene, from: Str, to: Str, at: Int) -> Text {
+  number = at / 10_000
+  (source, target) = ("{from}/{number}", "{to}/{number + 1}")
+  asked = "{at} {source} prepare {to}"
+  moved = """
+    {asked}; {at + 10} {target} admit {source}
+    {at + 20} {source} transfer {target}; {at + 60} {target} complete
+    """
+  dropped_there = "{moved}; {at + 900} {target} failure"
+  dropped_here = "{at - 5000} {source} connect; {at} {source} failure"
+  match scene {
+    :succeeded => "{moved}; {at + 9000} {target} release"
+    :too_early => "{dropped_there}; {at + 1200} {from}/{number + 1} reconnect {target}"
+    :wrong_cell => "{dropped_there}; {at + 1200} C/{number + 1} reconnect {target}"
+    :too_late => "{dropped_here}; {at + 300} {to}/{number} reconnect {source}"
+    :rejected => "{asked}; {at + 10} {source} reject {to}"
+    :unfinished => asked
+    :never_back => dropped_here
+  }
+}
