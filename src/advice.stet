@@ -2,7 +2,7 @@
 // target has to be before the source hands a phone over, so raising it makes handovers later.
 import ./episodes { Episode }
 import ./messages { Cell }
-import ./rates { Rate }
+import ./rates { Percent, Rate }
 
 pub data Route { from: Cell, to: Cell }
 
@@ -17,7 +17,7 @@ pub fn Tally.rate(self) -> Rate {
   Rate { wrong, cases: wrong + @succeeded + @unknown }
 }
 
-pub type Advice = raise | lower | mixed | too_few | keep
+pub type Advice = raise | lower | mixed | too_few | rare | keep
 
 // The route on which this episode's phone should have been moved later, or not at all.
 fn too_eager(episode: Episode) -> Route? {
@@ -83,22 +83,38 @@ pub fn count_cases(judged: [Episode]) -> Map<Route, Tally> {
   tallies
 }
 
-pub fn advise(votes: Votes, min_votes: Int) -> Advice {
-  // A direction needs `min_votes`, and at least twice as many as the other direction.
+// Whether so many votes reach both `min_votes`, and `min_rate` of the route's cases.
+spec fn is_enough(count: Int, tally: Tally, min_votes: Int, min_rate: Percent) -> Bool {
+  cases = tally.votes.later + tally.votes.earlier + tally.succeeded + tally.unknown
+  count >= max(min_votes, 1) and 1000 * count >= min_rate.tenths * cases
+}
+
+pub fn advise(tally: Tally, min_votes: Int, min_rate: Percent) -> Advice {
+  spec later = tally.votes.later
+  spec earlier = tally.votes.earlier
+
+  // A direction needs enough votes of its own, and at least twice as many as the other direction.
   claim (result is :raise)
-    == (votes.later >= max(min_votes, 1) and votes.later >= 2 * votes.earlier)
+    == (is_enough(later, tally, min_votes, min_rate) and later >= 2 * earlier)
   claim (result is :lower)
-    == (votes.earlier >= max(min_votes, 1) and votes.earlier >= 2 * votes.later)
+    == (is_enough(earlier, tally, min_votes, min_rate) and earlier >= 2 * later)
+  claim (result is :rare)
+    == (max(later, earlier) >= max(min_votes, 1)
+      and not is_enough(max(later, earlier), tally, min_votes, min_rate))
 
   // The advice never goes against most of the evidence, and evidence that all agrees is followed.
-  claim if result is :raise { votes.later > votes.earlier and votes.later >= min_votes }
-  claim if result is :lower { votes.earlier > votes.later and votes.earlier >= min_votes }
-  claim if votes.earlier == 0 and votes.later >= max(min_votes, 1) { result is :raise }
-  claim if votes.later == 0 and votes.earlier >= max(min_votes, 1) { result is :lower }
+  claim if result is :raise { later > earlier and later >= min_votes }
+  claim if result is :lower { earlier > later and earlier >= min_votes }
+  claim if earlier == 0 and is_enough(later, tally, min_votes, min_rate) { result is :raise }
+  claim if later == 0 and is_enough(earlier, tally, min_votes, min_rate) { result is :lower }
 
+  votes = tally.votes
   most = max(votes.later, votes.earlier)
   if most == 0 { return :keep }
   if most < min_votes { return :too_few }
+
+  share = Rate { ..tally.rate(), wrong: most }
+  if not share.reaches(min_rate) { return :rare }
   if most < 2 * min(votes.later, votes.earlier) { return :mixed }
   if votes.later > votes.earlier { :raise } else { :lower }
 }

@@ -24,10 +24,34 @@ test "missing evidence and same-cell drops have no vote" {
 }
 
 test "a direction needs enough votes, and twice as many as the other" {
-  expect advise(Votes {}, 1) == :keep
-  expect advise(Votes { later: 2 }, 3) == :too_few
-  expect advise(Votes { later: 1, earlier: 1 }, 1) == :mixed
-  expect advise(Votes { later: 3, earlier: 2 }, 1) == :mixed
-  expect advise(Votes { later: 4, earlier: 2 }, 4) == :raise
-  expect advise(Votes { later: 2, earlier: 4 }, 1) == :lower
+  expect advise(Tally { votes: Votes {} }, 1, rates.default_floor) == :keep
+  expect advise(Tally { votes: Votes { later: 2 } }, 3, rates.default_floor) == :too_few
+  expect advise(Tally { votes: Votes { later: 1, earlier: 1 } }, 1, rates.default_floor) == :mixed
+  expect advise(Tally { votes: Votes { later: 3, earlier: 2 } }, 1, rates.default_floor) == :mixed
+  expect advise(Tally { votes: Votes { later: 4, earlier: 2 } }, 4, rates.default_floor) == :raise
+  expect advise(Tally { votes: Votes { later: 2, earlier: 4 } }, 1, rates.default_floor) == :lower
+}
+
+fn tally_of(later: Size, earlier: Size, cases: Size) -> Tally {
+  Tally { votes: Votes { later, earlier }, succeeded: cases - later - earlier }
+}
+
+test "a healthy route is left alone, unless the floor is lowered" {
+  expect advise(tally_of(9, 0, 967), 1, rates.default_floor) == :rare
+  expect advise(tally_of(9, 0, 967), 1, Percent { tenths: 9 }) == :raise
+  expect advise(tally_of(0, 1, 5_000_000), 1, Percent { tenths: 0 }) == :lower
+}
+
+test "the floor is exact, and applies to a direction's own votes" {
+  expect advise(tally_of(200, 0, 10_000), 1, rates.default_floor) == :raise
+  expect advise(tally_of(200, 0, 10_001), 1, rates.default_floor) == :rare
+  expect advise(tally_of(1, 2, 101), 1, rates.default_floor) == :rare
+  expect advise(tally_of(0, 3, 3), 1, Percent { tenths: 1000 }) == :lower
+}
+
+test "too little evidence comes before the floor, and the floor before mixed evidence" {
+  expect advise(tally_of(0, 0, 100), 1, rates.default_floor) == :keep
+  expect advise(tally_of(1, 1, 100), 2, rates.default_floor) == :too_few
+  expect advise(tally_of(1, 1, 100), 1, rates.default_floor) == :rare
+  expect advise(tally_of(2, 2, 100), 1, rates.default_floor) == :mixed
 }

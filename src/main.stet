@@ -7,6 +7,7 @@ import ./evidence { Evidence }
 import ./listing
 import ./logs
 import ./messages { Message }
+import ./rates { Percent }
 import ./report
 import ./windows { Window, Windows }
 
@@ -21,11 +22,12 @@ data Options {
   link: Window = windows.defaults.link,  // the longest wait within a handover or a recovery
   skew: Window = windows.defaults.skew,  // how far the cells' clocks may differ
   min_votes: MinVotes = 1,  // episodes needed before a change is advised
+  min_rate: Percent = rates.default_floor,  // the share of a route's cases that a change needs
   examples: Size = 1,  // timelines to show for each outcome of a route
   episodes: Bool,  // list every episode as CSV, in place of the report
 }
 
-Options is cli.Cli { files as "LOG" }
+Options is cli.Cli { files as "LOG", min_rate as "--min-rate PERCENT" }
 
 // The ways that a run can fail. Each one holds the message for the user.
 type Failure = bad_log(Text) | read_failed(Text) | write_failed(Text)
@@ -57,7 +59,13 @@ fn run(options: Options) {
 
   judged = episodes.build(Evidence(read_logs(options.files), limits))
   file_names = options.files.map(file => "{file.text()}")
-  style = report.Style { min_votes: options.min_votes, examples: options.examples, file_names }
+  style = report.Style {
+    min_votes: options.min_votes,
+    min_rate: options.min_rate,
+    examples: options.examples,
+    file_names,
+  }
+
   output = if options.episodes {
     listing.write(judged, file_names)
   } else {

@@ -351,3 +351,64 @@ test "a route's rate is its votes over its votes, successes and unknowns" with s
     expect run_story(mixed_traffic(), "--examples 0") == CommandResult { stdout: mixed_report }
   })
 }
+
+test "--min-rate is compared with the exact rate, and not the printed one" with scenarios {
+  expected = mixed_report.replace("raise (hand over later)", "keep (rarely goes wrong)")
+  with_tool(() => {
+    expect run_story(mixed_traffic(), "--examples 0 --min-rate 6.3")
+      == CommandResult { stdout: expected }
+  })
+}
+
+test "by default, a direction's own votes have to be 2% of the cases" with scenarios {
+  text = scenes(9h, [
+    (1, :too_early, "A", "B"),
+    (49, :unfinished, "A", "B"),
+    (1, :too_early, "B", "A"),
+    (1, :too_late, "B", "A"),
+    (49, :unfinished, "B", "A"),
+  ])
+  expected = """
+    100 handover attempts, and 1 drop with no attempt
+
+    route   attempts  for later  for earlier  unknown   gone wrong  threshold
+    B -> A        50          1            1       49  2/51 (3.9%)  keep (rarely goes wrong)
+    A -> B        50          1            0       49  1/50 (2.0%)  raise (hand over later)
+
+    == A and B ==
+
+                           A -> B  B -> A
+    attempts                   50      50
+      too early                 1       1
+      unknown                  49      49
+    drops with no attempt       0       1
+      too late                  0       1
+
+    Threshold for A -> B: raise (hand over later)
+    49 unknown for A -> B: no transfer, reject or cancel was logged
+    Threshold for B -> A: keep (rarely goes wrong)
+    49 unknown for B -> A: no transfer, reject or cancel was logged
+
+    """
+  with_tool(() => {
+    expect run_story(text, "--examples 0") == CommandResult { stdout: expected }
+  })
+}
+
+fn expect_refused(option: Str, value: Str) {
+  refused = run_command("a.csv {option} {value}")
+  expect refused.exit_code == 2 and refused.stdout == ""
+  expect refused.stderr.lines()[0].contains(option)
+}
+
+test "--min-rate takes 0 to 100, with at most one decimal" with scenarios {
+  with_tool(() => {
+    for value in ["0", "0.1", "100", "100.0"] {
+      expect run_command("a.csv --min-rate {value}").exit_code == 0
+    }
+
+    for value in ["2.55", "2.50", "100.1", "-0.1", "2%", "nan", "99999999999999999999", ""] {
+      expect_refused("--min-rate", value)
+    }
+  })
+}

@@ -5,10 +5,12 @@ import ./advice { Advice, Tally }
 import ./episodes { Episode }
 import ./messages { Cell }
 import ./outcomes { Gap, Kind, Outcome }
+import ./rates { Percent }
 import ./timelines
 
 pub data Style {
   min_votes: Int,
+  min_rate: Percent,
   examples: Int,  // How many timelines to show for each outcome of a route.
   file_names: List<Text>,
 }
@@ -72,6 +74,7 @@ table advice_text(direction: Advice) -> Str {
   :lower   => "lower (hand over earlier)"
   :mixed   => "keep (the evidence points both ways)"
   :too_few => "keep (too little evidence)"
+  :rare    => "keep (rarely goes wrong)"
   :keep    => "keep"
 }
 
@@ -90,7 +93,7 @@ fn overview(columns: [Column], style: Style) -> Text {
           "{column.tally.votes.earlier}",
           "{column.tally.unknown}",
           column.tally.rate().label(),
-          advice_text(advice.advise(column.tally.votes, style.min_votes)),
+          advice_text(advice.advise(column.tally, style.min_votes, style.min_rate)),
         ],
       )
     )
@@ -140,7 +143,7 @@ fn add_counts(
 fn remarks_on(column: Column, style: Style) -> Text {
   var remarks = ""
   if column.is_route() {
-    direction = advice.advise(column.tally.votes, style.min_votes)
+    direction = advice.advise(column.tally, style.min_votes, style.min_rate)
     remarks.add("Threshold for {column.title()}: {advice_text(direction)}\n")
   }
 

@@ -3,7 +3,7 @@ import ./stories { handed_over, story }
 import ./windows
 
 fn report_of(text: Str, examples: Int = 0) -> Text {
-  style = Style { min_votes: 1, examples, file_names: ["log"] }
+  style = Style { min_votes: 1, min_rate: rates.default_floor, examples, file_names: ["log"] }
   write(episodes.build(Evidence(story(text), windows.defaults)), style)
 }
 

@@ -5,6 +5,7 @@ import ./drives { Drive }
 import ./episodes { Episode }
 import ./evidence { Evidence }
 import ./messages { Address, Event, Message, Origin }
+import ./rates
 import ./report
 import ./stories { handed_over, story }
 import ./windows
@@ -180,7 +181,12 @@ test "in any logs, no failure counts twice, and the cells' order doesn't matter"
     .filter(message => message.event is :failure)
     .map(message => message.origin.line)
   expect Set.of(failures).size == failures.size
-  _ = report.write(judged, report.Style { min_votes: 1, examples: 1, file_names: ["log"] })
+  _ = report.write(judged, report.Style {
+    min_votes: 1,
+    min_rate: rates.default_floor,
+    examples: 1,
+    file_names: ["log"],
+  })
 }
 
 // The lines still name other cells.
