@@ -2,12 +2,18 @@
 import csv
 import time
 import ./episodes { Episode }
+import ./periods
 
-pub fn write(judged: [Episode], file_names: [Text]) -> Text {
+pub fn write(judged: [Episode], file_names: [Text], changed: Moment?) -> Text {
   var rows = csv.Writer.for_people(',', line_ending: :lf)
-  rows.write_row(["time", "kind", "from", "to", "outcome", "missing", "reconnected_in", "lines"])
+  var header: List<Text> = [
+    "time", "kind", "from", "to", "outcome", "missing", "reconnected_in", "lines",
+  ]
+  if changed is not none { header.push("period") }
+  rows.write_row(header)
+
   for episode in judged {
-    rows.write_row([
+    var row: List<Text> = [
       time.format(episode.at),
       if episode.is_attempt() { "attempt" } else { "drop" },
       episode.from else "",
@@ -16,7 +22,9 @@ pub fn write(judged: [Episode], file_names: [Text]) -> Text {
       if episode.outcome is :unknown(gap) { gap.name } else { "" },
       episode.reconnected_in else "",
       episode.timeline.map(message => message.origin.label(file_names)).join(" "),
-    ])
+    ]
+    if changed is some(at) { row.push(periods.period_of(episode, at).name) }
+    rows.write_row(row)
   }
 
   rows.take_text()

@@ -23,6 +23,7 @@ data Options {
   skew: Window = windows.defaults.skew,  // how far the cells' clocks may differ
   min_votes: MinVotes = 1,  // episodes needed before a change is advised
   min_rate: Percent = rates.default_floor,  // the share of a route's cases that a change needs
+  changed: Moment?,  // when the thresholds were moved, to compare before and after
   examples: Size = 1,  // timelines to show for each outcome of a route
   episodes: Bool,  // list every episode as CSV, in place of the report
 }
@@ -67,7 +68,9 @@ fn run(options: Options) {
   }
 
   output = if options.episodes {
-    listing.write(judged, file_names)
+    listing.write(judged, file_names, options.changed)
+  } else if options.changed is some(changed) {
+    report.write_change(judged, changed, style)
   } else {
     report.write(judged, style)
   }

@@ -412,3 +412,41 @@ test "--min-rate takes 0 to 100, with at most one decimal" with scenarios {
     }
   })
 }
+
+// A handover begins before 10 s and fails after it, and another phone drops at exactly 10 s.
+const across_change = """
+  9500 A/2 prepare B; 9510 B/3 admit A/2; 9520 A/2 transfer B/3; 9560 B/3 complete
+  10400 B/3 failure; 10700 A/3 reconnect B/3
+  5000 A/4 connect; 10000 A/4 failure; 10300 B/4 reconnect A/4
+  """
+
+test "an episode's period goes by the time at which it's listed" with scenarios {
+  expected = """
+    time,kind,from,to,outcome,missing,reconnected_in,lines,period
+    1970-01-01T00:00:09.500Z,attempt,A,B,too_early,,A,log.csv:2 log.csv:3 log.csv:4 log.csv:5 log.csv:6 log.csv:7,before
+    1970-01-01T00:00:10.000Z,drop,A,B,too_late,,B,log.csv:8 log.csv:9 log.csv:10,after
+
+    """
+  with_tool(() => {
+    expect run_story(across_change, "--episodes --changed 1970-01-01T00:00:10Z")
+      == CommandResult { stdout: expected }
+  })
+}
+
+test "counts, advice and examples come only from after the change" with scenarios {
+  earlier = scenes(9h, [(3, :too_early, "A", "B"), (1, :too_late, "A", "B")])
+  later = scenes(10h, [(1, :too_late, "A", "B")])
+  with_tool(() => {
+    printed = run_story(later + earlier, "--changed 1970-01-01T11:00:00+01:00").stdout
+    expect printed.starts_with("Changed at 1970-01-01T10:00:00.000Z\n\n")
+    expect printed.ends_with("\n\nSince the change: {run_story(later, "").stdout}")
+  })
+}
+
+test "--changed takes a whole RFC 3339 time" with scenarios {
+  with_tool(() => {
+    for value in ["noon", "2027-01-07", "2027-01-07T10:00:00", "2027-02-30T10:00:00Z", "10", ""] {
+      expect_refused("--changed", value)
+    }
+  })
+}

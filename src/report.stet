@@ -5,6 +5,7 @@ import ./advice { Advice, Tally }
 import ./episodes { Episode }
 import ./messages { Cell }
 import ./outcomes { Gap, Kind, Outcome }
+import ./periods { Periods }
 import ./rates { Percent }
 import ./timelines
 
@@ -49,6 +50,12 @@ pub fn write(take judged: List<Episode>, style: Style) -> Text {
   }
 
   output
+}
+
+// Advice comes only from the episodes after the change, as the others' thresholds are gone.
+pub fn write_change(take judged: List<Episode>, changed: Moment, style: Style) -> Text {
+  Periods { after, .. } = take periods.split(judged, changed)
+  "Changed at {time.format(changed)}\n\nSince the change: {write(after, style)}"
 }
 
 // A route that nobody tried gets a column too, if phones should have taken it.
