@@ -1,4 +1,5 @@
 // How often something goes wrong. Rates stay exact fractions, and are only rounded to be printed.
+import big { Integer }
 import decimal
 
 pub type Tenths = Int where 0 <= it <= 1000
@@ -29,3 +30,29 @@ pub fn Rate.label(self) -> Text {
 pub fn Rate.reaches(self, floor: Percent) -> Bool {
   i128(@wrong) * 1000 >= i128(@cases) * floor.tenths
 }
+
+// Whether p = a/m is clearly above q = b/n, with a floor in tenths of a percentage point.
+pub spec fn clearly_above(a: Int, m: Int, b: Int, n: Int, floor: Int) -> Bool {
+  gap = a * n - b * m  // This is (p - q)mn.
+  gap > 0 and 1000 * gap >= floor * (m * n) and beyond_chance(gap, a + b, m + n, m * n)
+}
+
+// This is (p - q)² >= 4r(1 - r)(1/m + 1/n), with r = wrong/cases, and its fractions multiplied out.
+spec fn beyond_chance(gap: Int, wrong: Int, cases: Int, scale: Int) -> Bool {
+  gap * gap * cases >= scale * wrong * (cases - wrong) * 4
+}
+
+pub fn Rate.is_clearly_above(self, other: Rate, floor: Percent) -> Bool {
+  claim result == clearly_above(@wrong, @cases, other.wrong, other.cases, floor.tenths)
+
+  // Five counts are multiplied together, which can outgrow even an i128.
+  gap = product(@wrong, other.cases).sub(product(other.wrong, @cases))
+  scale = product(@cases, other.cases)
+  (wrong, cases) = (@wrong + other.wrong, @cases + other.cases)
+  chance = scale.mul_int(wrong).mul_int(cases - wrong).mul_int(4)
+  gap.sign() > 0
+    and gap.mul_int(1000).compare(scale.mul_int(floor.tenths)) >= 0
+    and gap.mul(gap).mul_int(cases).compare(chance) >= 0
+}
+
+fn product(a: Int, b: Int) -> Integer { Integer.from_int(a).mul_int(b) }
