@@ -450,3 +450,161 @@ test "--changed takes a whole RFC 3339 time" with scenarios {
     }
   })
 }
+
+const changed_at_ten = "--examples 0 --changed 1970-01-01T10:00:00Z"
+
+test "worse routes come first, then better ones, then the rest" with scenarios {
+  earlier = scenes(9h, [
+    (4, :too_early, "A", "B"),
+    (6, :succeeded, "A", "B"),
+    (10, :succeeded, "B", "C"),
+    (9, :too_late, "A", "C"),
+  ])
+  later = scenes(10h, [
+    (10, :succeeded, "A", "B"),
+    (4, :too_late, "B", "C"),
+    (6, :succeeded, "B", "C"),
+    (1, :succeeded, "A", "C"),
+  ])
+  expected = """
+    Changed at 1970-01-01T10:00:00.000Z
+
+    route         before         after  unknown before  unknown after  result
+    B -> C   0/10 (0.0%)  4/10 (40.0%)               0              0  worse
+    A -> B  4/10 (40.0%)   0/10 (0.0%)               0              0  better
+    A -> C  9/9 (100.0%)    0/1 (0.0%)               0              0  too few
+
+    Since the change: 17 handover attempts, and 4 drops with no attempt
+
+    route   attempts  for later  for earlier  unknown    gone wrong  threshold
+    B -> C         6          0            4        0  4/10 (40.0%)  lower (hand over earlier)
+    A -> B        10          0            0        0   0/10 (0.0%)  keep
+    A -> C         1          0            0        0    0/1 (0.0%)  keep
+
+    == A and B ==
+
+                 A -> B
+    attempts         10
+      succeeded      10
+
+    Threshold for A -> B: keep
+
+    == A and C ==
+
+                 A -> C
+    attempts          1
+      succeeded       1
+
+    Threshold for A -> C: keep
+
+    == B and C ==
+
+                           B -> C
+    attempts                    6
+      succeeded                 6
+    drops with no attempt       4
+      too late                  4
+
+    Threshold for B -> C: lower (hand over earlier)
+
+    """
+  with_tool(() => {
+    expect run_story(earlier + later, changed_at_ten) == CommandResult { stdout: expected }
+
+    strict = run_story(earlier + later, "{changed_at_ten} --min-rate 40.1").stdout
+    expect strict.count("no clear change") == 2
+    expect strict.lines()[3..6].map(line => line[..6]).join(", ") == "A -> B, A -> C, B -> C"
+  })
+}
+
+test "a phone that never came back keeps a route from being called better" with scenarios {
+  earlier =
+    scenes(9h, [(4, :too_early, "A", "B"), (5, :succeeded, "A", "B"), (1, :unfinished, "A", "B")])
+  later = scenes(10h, [(10, :succeeded, "A", "B"), (1, :never_back, "A", "?")])
+  expected = """
+    Changed at 1970-01-01T10:00:00.000Z
+
+    route         before        after  unknown before  unknown after  result
+    A -> B  4/10 (40.0%)  0/10 (0.0%)               1              1  no clear change
+
+    Since the change: 10 handover attempts, and 1 drop with no attempt
+
+    route   attempts  for later  for earlier  unknown   gone wrong  threshold
+    A -> B        10          0            0        0  0/10 (0.0%)  keep
+
+    == A and B ==
+
+                 A -> B
+    attempts         10
+      succeeded      10
+
+    Threshold for A -> B: keep
+
+    == A alone ==
+
+                           A -> ?
+    drops with no attempt       1
+      unknown                   1
+
+    1 unknown for A -> ?: the link failed, and no reconnection is known to be this phone's
+
+    """
+  with_tool(() => {
+    expect run_story(earlier + later, changed_at_ten) == CommandResult { stdout: expected }
+  })
+}
+
+test "a route that's only seen before the change is still compared" with scenarios {
+  expected = """
+    Changed at 1970-01-01T11:00:00.000Z
+
+    route         before  after  unknown before  unknown after  result
+    A -> B  2/2 (100.0%)      -               0              0  too few
+
+    Since the change: 0 handover attempts, and 0 drops with no attempt
+
+    """
+  with_tool(() => {
+    expect run_story(across_change, "--changed 1970-01-01T12:00:00+01:00")
+      == CommandResult { stdout: expected }
+  })
+}
+
+// For each route in the first table that's printed, adds up the votes and the cases of its rates.
+fn totals_in(printed: Str) -> Map<Route, (Int, Int)> {
+  var totals = Map<Route, (Int, Int)>()
+  for line in printed.lines()[2..] {
+    words = line.words().list()
+    if words.is_empty() { break }
+    [from, "->", to, ..] = words else continue
+    edit total = totals.get_or_insert(Route { from, to }, (0, 0))
+    for word in words {
+      [votes, cases] = word.split('/').filter_map(part => part.to_int()) else continue
+      total = (total.0 + votes, total.1 + cases)
+    }
+  }
+
+  totals
+}
+
+test "--changed alters no outcome, and each case counts in one period" (seed: u64, cut: u16)
+    with scenarios {
+  var drive = Drive(seed, is_rough: true)
+  logged = drive.logs(rest_ms: 10_100)
+  changed = time.format(logged[Int(cut) % logged.size].at)
+  with_tool(() => {
+    for cell in ["A", "B", "C"] { write_file(cell, log_of(cell, logged)) }
+    whole = run_command("A B C --episodes").stdout
+    expected = whole.lines()[1..].map(row => {
+      "{row},{if row.cut(',').0 < changed { "before" } else { "after" }}"
+    })
+
+    listed = run_command("A B C --episodes --changed {changed}").stdout
+    expect listed.lines()[1..].join("\n") == expected.join("\n")
+
+    compared = run_command("A B C --changed {changed}").stdout
+    totals = totals_in(run_command("A B C").stdout)
+    expect not totals.is_empty() and totals_in(compared) == totals
+    expect run_command("C A B --changed {changed}").stdout == compared
+  })
+}

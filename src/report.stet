@@ -5,9 +5,10 @@ import ./advice { Advice, Tally }
 import ./episodes { Episode }
 import ./messages { Cell }
 import ./outcomes { Gap, Kind, Outcome }
-import ./periods { Periods }
+import ./periods
 import ./rates { Percent }
 import ./timelines
+import ./trends { Comparison, Trend }
 
 pub data Style {
   min_votes: Int,
@@ -54,8 +55,37 @@ pub fn write(take judged: List<Episode>, style: Style) -> Text {
 
 // Advice comes only from the episodes after the change, as the others' thresholds are gone.
 pub fn write_change(take judged: List<Episode>, changed: Moment, style: Style) -> Text {
-  Periods { after, .. } = take periods.split(judged, changed)
-  "Changed at {time.format(changed)}\n\nSince the change: {write(after, style)}"
+  split = periods.split(judged, changed)
+  compared = comparison_table(trends.compare(split, style.min_rate))
+  since = write(take split.after, style)
+  "Changed at {time.format(changed)}\n{compared}\nSince the change: {since}"
+}
+
+table rank(trend: Trend) -> Int {
+  :worse               => 0
+  :better              => 1
+  :unclear or :too_few => 2
+}
+
+fn comparison_table(take compared: List<Comparison>) -> Text {
+  if compared.is_empty() { return "" }
+
+  compared.sort_by(row => (rank(row.trend), row.route.from[..], row.route.to[..]))
+  var lines: List<List<Text>> = [
+    ["route", "before", "after", "unknown before", "unknown after", "result"],
+  ]
+  for row in compared {
+    lines.push([
+      "{row.route.from} -> {row.route.to}",
+      row.before.tally.rate().label(),
+      row.after.tally.rate().label(),
+      "{row.before.unknown()}",
+      "{row.after.unknown()}",
+      row.trend.title,
+    ])
+  }
+
+  "\n" + unicode.format_table(lines, [:left, :right, :right, :right, :right])
 }
 
 // A route that nobody tried gets a column too, if phones should have taken it.

@@ -1,5 +1,5 @@
 import ./evidence { Evidence }
-import ./stories { handed_over, story }
+import ./stories { handed_over, scenes, story }
 import ./windows
 
 fn report_of(text: Str, examples: Int = 0) -> Text {
@@ -68,4 +68,37 @@ test "examples are limited for each outcome, and the earliest come first" {
     "Example of unknown, A -> B, at 1970-01-01T00:00:02.000Z",
     "Example of unknown, A -> B, at 1970-01-01T00:00:04.000Z",
   ]
+}
+
+fn change_at_one_hour(text: Str) -> Text {
+  style = Style { min_votes: 1, min_rate: rates.default_floor, examples: 0, file_names: ["log"] }
+  write_change(episodes.build(Evidence(story(text), windows.defaults)), Moment.epoch() + 1h, style)
+}
+
+test "with no route, there's no table of before and after" {
+  expect change_at_one_hour(scenes(0h, [(1, :succeeded, "A", "A"), (1, :never_back, "A", "?")]))
+    == """
+      Changed at 1970-01-01T01:00:00.000Z
+
+      Since the change: 0 handover attempts, and 0 drops with no attempt
+
+      """
+}
+
+test "every route is compared, and a phone that never came back counts for each from its cell" {
+  earlier =
+    scenes(0h, [(1, :rejected, "B", "A"), (1, :wrong_cell, "A", "B"), (1, :never_back, "B", "?")])
+  later = scenes(1h, [
+    (1, :unfinished, "Annex", "B"),
+    (2, :never_back, "A", "?"),
+    (1, :unfinished, "A", "A"),
+  ])
+  expect change_at_one_hour(earlier + later).lines()[2..8].join("\n") == """
+    route             before       after  unknown before  unknown after  result
+    A -> B      1/1 (100.0%)           -               0              2  too few
+    A -> C      1/1 (100.0%)           -               0              2  too few
+    Annex -> B             -  0/1 (0.0%)               0              1  too few
+    B -> A                 -           -               1              0  too few
+
+    """
 }
