@@ -68,12 +68,41 @@ fn route_of(episode: Episode) -> Route? {
   Route { from: try episode.from, to: try episode.to }
 }
 
+spec fn is_on(episode: Episode, route: Route) -> Bool {
+  route.from != route.to and episode.from == route.from and episode.to == route.to
+}
+
+// Whether these are exactly the route's cases among the episodes.
+pub spec fn Tally.counts(self, judged: [Episode], route: Route) -> Bool {
+  @votes.later == judged.count(episode => asks_for_later(episode, route))
+    and @votes.earlier == judged.count(episode => asks_for_earlier(episode, route))
+    and @counts_others(judged, route)
+}
+
+// The same, of just the cases that aren't votes.
+spec fn Tally.counts_others(self, judged: [Episode], route: Route) -> Bool {
+  @succeeded == judged.count(episode => is_on(episode, route) and episode.outcome is :succeeded)
+    and @unknown
+      == judged.count(episode => is_on(episode, route) and episode.outcome is :unknown(_))
+}
+
 // Has each route with an episode or a vote, even if it has no cases.
 pub fn count_cases(judged: [Episode]) -> Map<Route, Tally> {
-  var tallies = Map<Route, Tally>()
-  for route, votes in count_votes(judged) { tallies[route] = Tally { votes } }
+  claim every route: Route { (result.get(route) else Tally {}).counts(judged, route) }
 
-  for episode in judged {
+  voted = count_votes(judged)
+  var tallies = Map<Route, Tally>()
+  for route, votes in voted { tallies[route] = Tally { votes } }
+
+  for index, episode in judged {
+    invariant every other: Route {
+      (tallies.get(other)?.votes else Votes {}) == (voted.get(other) else Votes {})
+    }
+
+    invariant every other: Route {
+      (tallies.get(other) else Tally {}).counts_others(judged[..index], other)
+    }
+
     route = route_of(episode) else continue
     edit tally = tallies.get_or_insert(route, Tally {})
     if episode.outcome is :succeeded { tally.succeeded += 1 }

@@ -48,11 +48,58 @@ pub fn Rate.is_clearly_above(self, other: Rate, floor: Percent) -> Bool {
   // Five counts are multiplied together, which can outgrow even an i128.
   gap = product(@wrong, other.cases).sub(product(other.wrong, @cases))
   scale = product(@cases, other.cases)
-  (wrong, cases) = (@wrong + other.wrong, @cases + other.cases)
-  chance = scale.mul_int(wrong).mul_int(cases - wrong).mul_int(4)
-  gap.sign() > 0
+  gap.compare(Integer.from_int(0)) > 0
     and gap.mul_int(1000).compare(scale.mul_int(floor.tenths)) >= 0
-    and gap.mul(gap).mul_int(cases).compare(chance) >= 0
+    and is_beyond_chance(gap, @wrong + other.wrong, @cases + other.cases, scale)
+}
+
+fn is_beyond_chance(gap: Integer, wrong: Int, cases: Int, scale: Integer) -> Bool {
+  claim result == beyond_chance(gap.value(), wrong, cases, scale.value())
+
+  chance = scale.mul_int(wrong).mul_int(cases - wrong).mul_int(4)
+  gap.mul(gap).mul_int(cases).compare(chance) >= 0
 }
 
 fn product(a: Int, b: Int) -> Integer { Integer.from_int(a).mul_int(b) }
+
+// A rate that's clearly above another stays so if it rises, or the other falls.
+pub proof fn stays_above(a: Int, more: Int, m: Int, b: Int, fewer: Int, n: Int, floor: Int) {
+  require 0 <= a <= more <= m, 0 <= fewer <= b <= n, clearly_above(a, m, b, n, floor)
+  claim clearly_above(more, m, fewer, n, floor)
+
+  first_may_rise(a, more, m, b, n, floor)
+  mirrored(more, m, b, n, floor)
+  first_may_rise(n - b, n - fewer, n, m - more, m, floor)
+  mirrored(more, m, fewer, n, floor)
+}
+
+// It's the same to compare the cases that went well, the other way around.
+proof fn mirrored(a: Int, m: Int, b: Int, n: Int, floor: Int) {
+  claim clearly_above(a, m, b, n, floor) == clearly_above(n - b, n, m - a, m, floor)
+}
+
+proof fn first_may_rise(a: Int, more: Int, m: Int, b: Int, n: Int, floor: Int) {
+  require 0 <= a <= more <= m, 0 <= b <= n, clearly_above(a, m, b, n, floor)
+  claim clearly_above(more, m, b, n, floor)
+
+  (gap, wider) = (a * n - b * m, more * n - b * m)
+  mul_monotonic(a, more, n)
+  mul_nonnegative(b, m)
+  mul_nonnegative(m, n)
+  mul_nonnegative(b, m + n)
+  mul_monotonic(a, more, b * (m + n))
+  outgrows_chance(gap, wider, a + b, more + b, m + n, m * n)
+}
+
+// The allowance for chance grows no faster than the count of wrong cases, and the gap no slower.
+proof fn outgrows_chance(gap: Int, wider: Int, wrong: Int, more: Int, cases: Int, scale: Int) {
+  require 0 < gap <= wider, 0 < wrong <= more <= cases, scale >= 0, gap * more <= wider * wrong
+  require beyond_chance(gap, wrong, cases, scale)
+  claim beyond_chance(wider, more, cases, scale)
+
+  mul_monotonic(gap * more, wider * wrong, gap * cases)
+  mul_monotonic(gap, wider, wider * wrong * cases)
+  mul_monotonic(scale * wrong * (cases - wrong) * 4, gap * gap * cases, more)
+  mul_monotonic(cases - more, cases - wrong, scale * wrong * more * 4)
+  prove wider * wider * cases * wrong >= scale * more * (cases - more) * 4 * wrong
+}
