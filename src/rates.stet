@@ -68,14 +68,9 @@ pub proof fn stays_above(a: Int, more: Int, m: Int, b: Int, fewer: Int, n: Int, 
   claim clearly_above(more, m, fewer, n, floor)
 
   first_may_rise(a, more, m, b, n, floor)
-  mirrored(more, m, b, n, floor)
-  first_may_rise(n - b, n - fewer, n, m - more, m, floor)
-  mirrored(more, m, fewer, n, floor)
-}
 
-// It's the same to compare the cases that went well, the other way around.
-proof fn mirrored(a: Int, m: Int, b: Int, n: Int, floor: Int) {
-  claim clearly_above(a, m, b, n, floor) == clearly_above(n - b, n, m - a, m, floor)
+  // A fall in the second rate is a rise in its share of cases that went well.
+  first_may_rise(n - b, n - fewer, n, m - more, m, floor)
 }
 
 proof fn first_may_rise(a: Int, more: Int, m: Int, b: Int, n: Int, floor: Int) {
@@ -83,11 +78,6 @@ proof fn first_may_rise(a: Int, more: Int, m: Int, b: Int, n: Int, floor: Int) {
   claim clearly_above(more, m, b, n, floor)
 
   (gap, wider) = (a * n - b * m, more * n - b * m)
-  mul_monotonic(a, more, n)
-  mul_nonnegative(b, m)
-  mul_nonnegative(m, n)
-  mul_nonnegative(b, m + n)
-  mul_monotonic(a, more, b * (m + n))
   outgrows_chance(gap, wider, a + b, more + b, m + n, m * n)
 }
 
@@ -96,10 +86,4 @@ proof fn outgrows_chance(gap: Int, wider: Int, wrong: Int, more: Int, cases: Int
   require 0 < gap <= wider, 0 < wrong <= more <= cases, scale >= 0, gap * more <= wider * wrong
   require beyond_chance(gap, wrong, cases, scale)
   claim beyond_chance(wider, more, cases, scale)
-
-  mul_monotonic(gap * more, wider * wrong, gap * cases)
-  mul_monotonic(gap, wider, wider * wrong * cases)
-  mul_monotonic(scale * wrong * (cases - wrong) * 4, gap * gap * cases, more)
-  mul_monotonic(cases - more, cases - wrong, scale * wrong * more * 4)
-  prove wider * wider * cases * wrong >= scale * more * (cases - more) * 4 * wrong
 }

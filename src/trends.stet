@@ -88,7 +88,8 @@ pub fn judge(before: Sample, after: Sample, floor: Percent) -> Trend {
   claim (result is :better) == (has_enough and is_above_at_closest(before, after, floor))
   claim (result is :worse) == (has_enough and is_above_at_closest(after, before, floor))
 
-  // No verdict rests on a guess about an unknown case.
+  // No verdict rests on a guess about an unknown case. In each direction, the guess that brings
+  // the two rates closest decides for all the others.
   claim if result is :better { is_always_above(before, after, floor) } by {
     closest_decides(before, after, floor)
   }
