@@ -1,6 +1,6 @@
 # handovers
 
-Joins radio cell logs into handover episodes, and says which phones were moved too early, too late or to the wrong cell, or bounced between two cells. For each pair of cells it prints a table, example timelines and the direction in which to move the switching threshold.
+Joins radio cell logs into handover episodes, and says which phones were moved too early, too late or to the wrong cell, or bounced between two cells. For each pair of cells it prints a table, example timelines and the direction in which to move the switching threshold. Once you've moved one, it says whether each route did better or worse.
 
 Build it with `stet build`, which writes tmp/main.
 
@@ -12,11 +12,11 @@ The report begins like this:
 
     5 handover attempts, and 2 drops with no attempt
 
-    route          attempts  for later  for earlier  unknown  threshold
-    mill -> quay          3          3            0        0  raise (hand over later)
-    mill -> ridge         0          0            2        0  lower (hand over earlier)
-    quay -> mill          1          0            0        0  keep
-    ridge -> quay         1          0            0        0  keep
+    route          attempts  for later  for earlier  unknown    gone wrong  threshold
+    mill -> quay          3          3            0        0  3/3 (100.0%)  raise (hand over later)
+    mill -> ridge         0          0            2        0  2/2 (100.0%)  lower (hand over earlier)
+    quay -> mill          1          0            0        0    0/1 (0.0%)  keep
+    ridge -> quay         1          0            0        0    0/1 (0.0%)  keep
 
     == mill and quay ==
 
@@ -79,9 +79,45 @@ A failure gives a drop's time only if it's logged more than `--skew` before the 
 
 A handover from a cell to itself only changes the phone's number. It's an attempt with its own outcome and lines, and succeeds once its completion is logged. It's never a ping-pong, is never blamed for a drop, and never votes. A drop during it leaves it interrupted, and is judged as if it hadn't begun. The old and new numbers are one stay, so drops, bounces and missing evidence count for the handover that brought the phone to the cell, and are timed from that. If the two numbers can't be linked, nothing is known of how the stay began.
 
-A threshold is how much better B has to be before A hands over, so raising it makes handovers later. A direction is advised if it has `--min-votes` (1), and at least twice as many votes as the other.
+## Rates and advice
+
+A route's *cases* are its votes for later and for earlier, its successes and its unknown episodes. Its *rate*, under `gone wrong`, is its votes over its cases. Rates are only rounded to be printed, and every decision uses the exact figures.
+
+A threshold is how much better B has to be before A hands over, so raising it makes handovers later. A direction is advised if its own votes are at least `--min-votes` (1), `--min-rate` (2) percent of the cases, and twice the other's. If the larger vote has `--min-votes` but falls short of `--min-rate`, the advice is `keep (rarely goes wrong)`. `--min-rate` takes 0 to 100, with at most one decimal, and 0 removes the floor.
+
+## Before and after a change
+
+Give the logs from both periods, and with `--changed`, the RFC 3339 time at which you moved the thresholds:
+
+    tmp/main drive/*.csv --changed 2027-01-07T10:00:00Z
+
+The report then begins like this:
+
+    Changed at 2027-01-07T10:00:00.000Z
+
+    route         before         after  unknown before  unknown after  result
+    B -> C   0/10 (0.0%)  4/10 (40.0%)               0              0  worse
+    A -> B  4/10 (40.0%)   0/10 (0.0%)               0              0  better
+    A -> C  9/9 (100.0%)    0/1 (0.0%)               0              0  too few
+
+    Since the change: 17 handover attempts, and 4 drops with no attempt
+
+The usual report follows, from just the episodes after the change. The logs are still joined and judged whole. An episode is *before* if it's listed at a time earlier than the change, and otherwise *after*, which `--episodes` shows in a last column, `period`.
+
+| Result | When (the first that applies) |
+|-|-|
+| too few | Either period has fewer than 10 cases |
+| better | The rate before is clearly above the rate after, even if every unknown case before went well and every one after went wrong |
+| worse | The same, with the periods exchanged |
+| no clear change | Otherwise |
+
+A phone that never came back may be a drop that the change caused. So each unknown `A -> ?` episode is one more unknown case of every route from A, though it isn't in the printed rates or the 10 cases.
+
+A rate p, of m cases, is *clearly above* q, of n cases, if p > q, the gap is at least `--min-rate` percentage points, and (p − q)² ≥ 4r(1 − r)(1/m + 1/n), where r = (pm + qn)/(m + n).
 
 ## Limits
+
+**A comparison doesn't show the cause.** It can't tell your change from anything else that differed between the periods, such as the phones, the roads driven or the load on the cells.
 
 **Lost lines.** A lost line usually makes an outcome unknown, but some losses leave a log that looks whole.
 - Two connections may be taken for one if a release is lost together with the number's next connect, admit or reconnect. So may they if a number is reused within `--link`, and a failure, a release or the line that gave it out is lost.
@@ -94,7 +130,7 @@ A threshold is how much better B has to be before A hands over, so raising it ma
 
 ## What's proved, and what's only tested
 
-These are proved for any logs, from the parsed lines to the episodes and their votes. Each says where its proof stops.
+These are proved for any logs, from the parsed lines to the episodes, their votes and the comparison. Each says where its proof stops.
 
 **One outcome for each attempt.**
 - No line is used twice, or left out unless the same line came at most 1 s before it. Which of those count as repeats is only tested.
@@ -120,6 +156,13 @@ These are proved for any logs, from the parsed lines to the episodes and their v
 **The other verdicts, and the advice.**
 - Given a drop's facts, exactly when it's too early, too late, a wrong cell or a same-cell drop, and whether the handover into the cell or the transfer out of it is blamed. Gathering those facts, such as whether its failure gives its time, a transfer was under way or the phone had settled, is only tested, except as above.
 - A handover between two cells, with no drop blamed on it, is a ping-pong exactly when a handover that the new cell logged during that stay is paired with a completion in the old cell within `--bounce`. That a bounce with lines missing is unknown, and not a success, is only tested.
-- Only too-early, too-late, wrong-cell and ping-pong episodes vote, as in the table above. A direction is advised exactly when it has `--min-votes` and at least twice the other's votes, so never against most of them.
+- Only too-early, too-late, wrong-cell and ping-pong episodes vote, as in the table above. A route's votes, successes and unknown episodes are counted exactly.
+- Given those counts, a direction is advised exactly when it has `--min-votes`, `--min-rate` of the cases and at least twice the other's votes, so never against most of them. A route rarely goes wrong exactly when its larger vote has the first of those and not the second.
+
+**Before and after.**
+- Dividing the episodes at the change puts each in exactly one period, by its time, and alters none. That `--changed` plays no part in judging them is only tested, and so is the `period` column.
+- A compared route's counts are exactly its cases in each period, with the unknown `A -> ?` episodes of its source, and its result is exactly as in the table above. That every route is compared is only tested.
+- If a route is better or worse, the one rate is clearly above the other whichever of its unknown cases went well or wrong.
+- Those proofs use the formula for *clearly above* with its fractions multiplied out, in whole numbers of any size. That this equals the formula as it's written above is only tested.
 
 Reading the logs, the other outcomes, the reasons for unknown, all that's printed, and that a run never panics are only tested. So is the rule that one cell's logs give the same answer for any `--skew` of 50 ms or more. The tests include simulated drives whose true outcomes and votes are known. They have clocks that differ, numbers that are reused at once or changed within a cell, failures that are logged after the reconnection, drops during a preparation or a second handover, and lines that are lost or repeated. Other tests have phones take turns with one number, and compare their episodes with those that they'd have with a number each.
