@@ -123,6 +123,7 @@ A rate p, of m cases, is *clearly above* q, of n cases, if p > q, the gap is at 
 - Two connections may be taken for one if a release is lost together with the number's next connect, admit or reconnect. So may they if a number is reused within `--link`, and a failure, a release or the line that gave it out is lost.
 - If a handover comes just after another, and its prepare, admit and transfer are all lost, a drop during it is blamed on the first. If a transfer's cancel is lost, a drop within `--link` is blamed on that transfer. Both can move a vote.
 - If so much of a change of number is lost that the two numbers can't be linked, the handover into that cell can succeed in spite of a quick return.
+- A handover that's lost whole, or whose source isn't known, is a case of no route. So a rate can be higher or lower than the truth, and on the other side of `--min-rate`.
 
 **A reconnection slower than `--link`.** Set `--link` (10 s) above the longest that a phone takes to reconnect. A slower reconnection can be joined to the number's next holder, if that's quiet, and can then vote.
 
