@@ -1,7 +1,7 @@
 # Notes
 
 ## Open questions
-None.
+- **May drops outweigh ping-pongs even if most of a route's votes are for later?** With 2 too-late drops and 3 ping-pongs, the ticket "Let dropped connections outweigh ping-pongs" asks for `lower (hand over earlier, despite ping-pongs)`. That's against 3 of the 5 votes, which rule 5 forbids, and the ticket doesn't name that rule. So such a route still gets `keep (the evidence points both ways)`. If rule 5 isn't meant to count ping-pongs here, reword it, and the ticket can apply to these routes too.
 
 ## Rules that must always hold
 1. Each handover attempt gets exactly one outcome, and no drop is blamed on two attempts.
@@ -13,6 +13,8 @@ None.
 7. If every line is from one cell, any `--skew` of 50 ms or more gives the same answer.
 8. A route is called better or worse only if it still would be, whichever of its unknown cases went well or wrong.
 9. `--changed` never alters an outcome, and each episode counts in exactly one period.
+10. A route with no ping-pongs gets the same advice whether or not ping-pongs are set aside.
+11. Setting ping-pongs aside changes no outcome, count, rate or before-and-after result.
 
 ## Other rules
 - One bad line, such as an unknown event, stops the run, since skipping a release could join two connections. An empty file is an empty log.
@@ -45,3 +47,4 @@ None.
 - Once the phone has a new number, a failure under the old one is an unknown episode of its own, as if it had left the cell, and a reconnection that names the old one can't be linked.
 - `--min-rate` is refused if it's written with two decimals, even as `2.50`.
 - `--changed` is read to the microsecond, as the logs' times are, and anything finer is dropped.
+- In rule 5, the evidence is all of a route's votes, ping-pongs included. A tie has no majority to go against, so 2 too-late drops outweigh 2 ping-pongs.
