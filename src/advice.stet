@@ -6,8 +6,9 @@ import ./rates { Percent, Rate }
 
 pub data Route { from: Cell, to: Cell }
 
-// How many episodes speak for each direction.
-pub data Votes { later: Size = 0, earlier: Size = 0 }
+// How many episodes speak for each direction, and how many of those for later are ping-pongs.
+pub data Votes { later: Size = 0, earlier: Size = 0, ping_pongs: Size = 0 }
+  where ping_pongs <= later
 
 // A route's cases. Other episodes, such as a rejected attempt, say nothing about its threshold.
 pub data Tally { votes: Votes = Votes {}, succeeded: Size = 0, unknown: Size = 0 }
@@ -43,6 +44,10 @@ spec fn asks_for_earlier(episode: Episode, route: Route) -> Bool {
     and episode.reconnected_in == route.to
 }
 
+spec fn is_ping_pong_on(episode: Episode, route: Route) -> Bool {
+  episode.outcome is :ping_pong and episode.from == route.from and episode.to == route.to
+}
+
 pub fn count_votes(judged: [Episode]) -> Map<Route, Votes> {
   // Only episodes that were judged to have gone wrong have a vote, so an unknown one has none.
   claim every route: Route {
@@ -53,9 +58,19 @@ pub fn count_votes(judged: [Episode]) -> Map<Route, Votes> {
     (result.get(route)?.earlier else 0) == judged.count(episode => asks_for_earlier(episode, route))
   }
 
+  claim every route: Route {
+    (result.get(route)?.ping_pongs else 0)
+      == judged.count(episode => is_ping_pong_on(episode, route))
+  }
+
   var votes = Map<Route, Votes>()
   for episode in judged {
-    if too_eager(episode) is some(route) { votes.get_or_insert(route, Votes {}).later += 1 }
+    if too_eager(episode) is some(route) {
+      edit cast = votes.get_or_insert(route, Votes {})
+      cast.later += 1
+      if episode.outcome is :ping_pong { cast.ping_pongs += 1 }
+    }
+
     if too_slow(episode) is some(route) { votes.get_or_insert(route, Votes {}).earlier += 1 }
   }
 
@@ -76,6 +91,7 @@ spec fn is_on(episode: Episode, route: Route) -> Bool {
 pub spec fn Tally.counts(self, judged: [Episode], route: Route) -> Bool {
   @votes.later == judged.count(episode => asks_for_later(episode, route))
     and @votes.earlier == judged.count(episode => asks_for_earlier(episode, route))
+    and @votes.ping_pongs == judged.count(episode => is_ping_pong_on(episode, route))
     and @counts_others(judged, route)
 }
 

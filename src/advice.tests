@@ -1,5 +1,5 @@
 import ./evidence { Evidence }
-import ./stories { handed_over, story }
+import ./stories { handed_over, scenes, story }
 import ./windows
 
 fn votes_in(text: Str) -> Text {
@@ -16,6 +16,19 @@ test "too early asks for a later handover, and too late for an earlier one" {
 test "a wrong cell counts against its route, and for the route to the right cell" {
   expect votes_in("{handed_over}; 1500 B/2 failure; 1600 C/3 reconnect B/2")
     == "A>B +1 -0; A>C +0 -1"
+}
+
+test "a ping-pong is also counted apart from the other votes for later" {
+  text = scenes(0h, [
+    (3, :ping_pong, "A", "B"),
+    (1, :too_early, "A", "B"),
+    (1, :wrong_cell, "A", "B"),
+    (2, :too_late, "A", "B"),
+  ])
+  expect count_votes(episodes.build(Evidence(story(text), windows.defaults))) == Map.of_pairs([
+    (Route { from: "A", to: "B" }, Votes { later: 5, earlier: 2, ping_pongs: 3 }),
+    (Route { from: "A", to: "C" }, Votes { earlier: 1 }),
+  ])
 }
 
 test "missing evidence and same-cell drops have no vote" {

@@ -301,7 +301,9 @@ fn Drive.record(edit self, from: Int, to: Int, outcome: Outcome, shown_as: Outco
   @truth.push(@line(from, to, outcome))
   @shown.push(@line(from, to, shown_as else outcome))
   if outcome is :too_early | :ping_pong | :wrong_cell {
-    @votes.get_or_insert(Route { from: names[from], to: names[to] }, Votes {}).later += 1
+    edit cast = @votes.get_or_insert(Route { from: names[from], to: names[to] }, Votes {})
+    cast.later += 1
+    if outcome is :ping_pong { cast.ping_pongs += 1 }
   }
 
   if outcome is :too_late | :wrong_cell {

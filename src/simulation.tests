@@ -28,6 +28,7 @@ fn expect_no_false_evidence(damaged: [Message], drive: Drive) {
   for route, votes in advice.count_votes(judged) {
     most = drive.votes.get(route) else advice.Votes {}
     expect votes.later <= most.later and votes.earlier <= most.earlier
+    expect votes.ping_pongs <= most.ping_pongs
   }
 }
 

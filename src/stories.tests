@@ -30,7 +30,15 @@ pub const transferred = "0 A/1 connect; 900 A/1 prepare B; 910 B/2 admit A/1; 92
 pub const handed_over: Text = "{transferred}; 1000 B/2 complete; 1010 A/1 release"
 
 // What happens to one phone. A wrong cell's phone reconnects in C.
-pub type Scene = succeeded | too_early | wrong_cell | too_late | rejected | unfinished | never_back
+pub type Scene =
+  | succeeded
+  | ping_pong  // The handover back succeeds.
+  | too_early
+  | wrong_cell
+  | too_late
+  | rejected
+  | unfinished
+  | never_back
 
 // A story that plays each scene so many times, from one cell to another, 20 s apart.
 pub fn scenes(start: Duration, plan: [(Int, Scene, Str, Str)]) -> Text {
@@ -47,21 +55,26 @@ pub fn scenes(start: Duration, plan: [(Int, Scene, Str, Str)]) -> Text {
 
 fn play(scene: Scene, from: Str, to: Str, at: Int) -> Text {
   number = at / 10_000
-  (source, target) = ("{from}/{number}", "{to}/{number + 1}")
+  (source, target, back) = ("{from}/{number}", "{to}/{number + 1}", "{from}/{number + 1}")
   asked = "{at} {source} prepare {to}"
-  moved = """
-    {asked}; {at + 10} {target} admit {source}
-    {at + 20} {source} transfer {target}; {at + 60} {target} complete
-    """
+  moved = handover(source, target, at)
   dropped_there = "{moved}; {at + 900} {target} failure"
   dropped_here = "{at - 5000} {source} connect; {at} {source} failure"
   match scene {
     :succeeded => "{moved}; {at + 9000} {target} release"
-    :too_early => "{dropped_there}; {at + 1200} {from}/{number + 1} reconnect {target}"
+    :ping_pong => "{moved}; {handover(target, back, at + 1000)}; {at + 9000} {back} release"
+    :too_early => "{dropped_there}; {at + 1200} {back} reconnect {target}"
     :wrong_cell => "{dropped_there}; {at + 1200} C/{number + 1} reconnect {target}"
     :too_late => "{dropped_here}; {at + 300} {to}/{number} reconnect {source}"
     :rejected => "{asked}; {at + 10} {source} reject {to}"
     :unfinished => asked
     :never_back => dropped_here
   }
+}
+
+fn handover(source: Str, target: Str, at: Int) -> Text {
+  """
+    {at} {source} prepare {target.cut('/').0}; {at + 10} {target} admit {source}
+    {at + 20} {source} transfer {target}; {at + 60} {target} complete
+    """
 }
