@@ -18,7 +18,7 @@ pub fn Tally.rate(self) -> Rate {
   Rate { wrong, cases: wrong + @succeeded + @unknown }
 }
 
-pub type Advice = raise | lower | mixed | too_few | rare | keep
+pub type Advice = raise | lower | lower_despite_ping_pongs | mixed | too_few | rare | keep
 
 // The route on which this episode's phone should have been moved later, or not at all.
 fn too_eager(episode: Episode) -> Route? {
@@ -137,6 +137,9 @@ spec fn is_enough(count: Int, tally: Tally, min_votes: Int, min_rate: Percent) -
 pub fn advise(tally: Tally, min_votes: Int, min_rate: Percent) -> Advice {
   spec later = tally.votes.later
   spec earlier = tally.votes.earlier
+  spec points_both_ways = is_enough(max(later, earlier), tally, min_votes, min_rate)
+    and later < 2 * earlier
+    and earlier < 2 * later
 
   // A direction needs enough votes of its own, and at least twice as many as the other direction.
   claim (result is :raise)
@@ -147,9 +150,21 @@ pub fn advise(tally: Tally, min_votes: Int, min_rate: Percent) -> Advice {
     == (max(later, earlier) >= max(min_votes, 1)
       and not is_enough(max(later, earlier), tally, min_votes, min_rate))
 
+  claim (result is :too_few) == (0 < max(later, earlier) < min_votes)
+
+  // Ping-pongs are set aside only if the evidence points both ways, and most isn't for later.
+  claim (result is :mixed | :lower_despite_ping_pongs) == points_both_ways
+  claim (result is :lower_despite_ping_pongs)
+    == (points_both_ways
+      and is_enough(earlier, tally, min_votes, min_rate)
+      and earlier >= 2 * (later - tally.votes.ping_pongs)
+      and earlier >= later)
+  claim if tally.votes.ping_pongs == 0 { result is not :lower_despite_ping_pongs }
+
   // The advice never goes against most of the evidence, and evidence that all agrees is followed.
   claim if result is :raise { later > earlier and later >= min_votes }
   claim if result is :lower { earlier > later and earlier >= min_votes }
+  claim if result is :lower_despite_ping_pongs { 2 * later <= tally.rate().wrong }
   claim if earlier == 0 and is_enough(later, tally, min_votes, min_rate) { result is :raise }
   claim if later == 0 and is_enough(earlier, tally, min_votes, min_rate) { result is :lower }
 
@@ -160,6 +175,15 @@ pub fn advise(tally: Tally, min_votes: Int, min_rate: Percent) -> Advice {
 
   share = Rate { ..tally.rate(), wrong: most }
   if not share.reaches(min_rate) { return :rare }
-  if most < 2 * min(votes.later, votes.earlier) { return :mixed }
+  if most < 2 * min(votes.later, votes.earlier) { return without_ping_pongs(votes) }
   if votes.later > votes.earlier { :raise } else { :lower }
+}
+
+// Looks again at votes that point both ways, since a ping-pong loses nobody's call.
+fn without_ping_pongs(votes: Votes) -> Advice {
+  // They're still evidence, and the advice never goes against most of that.
+  if votes.later > votes.earlier { return :mixed }
+
+  dropped = votes.later - votes.ping_pongs
+  if votes.earlier >= 2 * dropped { :lower_despite_ping_pongs } else { :mixed }
 }

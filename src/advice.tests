@@ -68,3 +68,35 @@ test "too little evidence comes before the floor, and the floor before mixed evi
   expect advise(tally_of(1, 1, 100), 1, rates.default_floor) == :rare
   expect advise(tally_of(2, 2, 100), 1, rates.default_floor) == :mixed
 }
+
+// The advice for a route whose votes for later are so many drops and ping-pongs.
+fn advice_on(earlier: Size, dropped: Size, ping_pongs: Size) -> Advice {
+  votes = Votes { later: dropped + ping_pongs, earlier, ping_pongs }
+  advise(Tally { votes }, 1, rates.default_floor)
+}
+
+test "votes for earlier outweigh ping-pongs, if they're twice the other votes for later" {
+  expect advice_on(earlier: 89, dropped: 1, ping_pongs: 47) == :lower_despite_ping_pongs
+  expect advice_on(earlier: 4, dropped: 2, ping_pongs: 1) == :lower_despite_ping_pongs
+  expect advice_on(earlier: 5, dropped: 3, ping_pongs: 1) == :mixed
+  expect advice_on(earlier: 3, dropped: 2, ping_pongs: 0) == :mixed
+}
+
+test "they outweigh ping-pongs in a tie, but never against most of the votes" {
+  expect advice_on(earlier: 2, dropped: 0, ping_pongs: 2) == :lower_despite_ping_pongs
+  expect advice_on(earlier: 2, dropped: 1, ping_pongs: 1) == :lower_despite_ping_pongs
+  expect advice_on(earlier: 2, dropped: 0, ping_pongs: 3) == :mixed
+  expect advice_on(earlier: 2, dropped: 1, ping_pongs: 2) == :mixed
+}
+
+test "ping-pongs change no other advice, and no rate" {
+  (later, earlier, succeeded) = (each(0..=6), each(0..=6), each(0, 5))
+  (min_votes, min_rate) = (each(1, 4), Percent { tenths: each(0, 500) })
+  plain = Tally { votes: Votes { later, earlier }, succeeded }
+  usual = advise(plain, min_votes, min_rate)
+  for ping_pongs in 0..=later {
+    bouncing = Tally { votes: Votes { later, earlier, ping_pongs }, succeeded }
+    expect bouncing.rate() == plain.rate()
+    if usual is not :mixed { expect advise(bouncing, min_votes, min_rate) == usual }
+  }
+}

@@ -141,7 +141,8 @@ fn log_of(cell: Str, logged: [Message]) -> Text {
 
 fn direction(votes: Votes) -> Str {
   if votes.later > 0 and votes.later >= 2 * votes.earlier { return "raise" }
-  if votes.earlier > 0 and votes.earlier >= 2 * votes.later { "lower" } else { "keep" }
+  if votes.earlier == 0 or votes.later > votes.earlier { return "keep" }
+  if votes.earlier >= 2 * (votes.later - votes.ping_pongs) { "lower" } else { "keep" }
 }
 
 test "a drive's true votes and their advice are printed, in any order of the logs" (seed: u64)

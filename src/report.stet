@@ -107,12 +107,13 @@ fn columns_of(take judged: List<Episode>) -> List<Column> {
 }
 
 table advice_text(direction: Advice) -> Str {
-  :raise   => "raise (hand over later)"
-  :lower   => "lower (hand over earlier)"
-  :mixed   => "keep (the evidence points both ways)"
-  :too_few => "keep (too little evidence)"
-  :rare    => "keep (rarely goes wrong)"
-  :keep    => "keep"
+  :raise                    => "raise (hand over later)"
+  :lower                    => "lower (hand over earlier)"
+  :lower_despite_ping_pongs => "lower (hand over earlier, despite ping-pongs)"
+  :mixed                    => "keep (the evidence points both ways)"
+  :too_few                  => "keep (too little evidence)"
+  :rare                     => "keep (rarely goes wrong)"
+  :keep                     => "keep"
 }
 
 // One row for each route, with the most troubled first.
