@@ -22,7 +22,7 @@ test "a ping-pong is also counted apart from the other votes for later" {
   text = scenes(0h, [
     (3, :ping_pong, "A", "B"),
     (1, :too_early, "A", "B"),
-    (1, :wrong_cell, "A", "B"),
+    (1, :wrong_cell("C"), "A", "B"),
     (2, :too_late, "A", "B"),
   ])
   expect count_votes(episodes.build(Evidence(story(text), windows.defaults))) == Map.of_pairs([

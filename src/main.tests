@@ -292,7 +292,7 @@ fn run_story(text: Str, options: Str) -> CommandResult {
 fn mixed_traffic() -> Text {
   scenes(9h, [
     (12, :succeeded, "A", "B"),
-    (1, :wrong_cell, "A", "B"),
+    (1, :wrong_cell("C"), "A", "B"),
     (3, :unfinished, "A", "B"),
     (1, :rejected, "A", "B"),
     (1, :too_late, "A", "C"),
@@ -607,5 +607,270 @@ test "--changed alters no outcome, and each case counts in one period" (seed: u6
     totals = totals_in(run_command("A B C").stdout)
     expect not totals.is_empty() and totals_in(compared) == totals
     expect run_command("C A B --changed {changed}").stdout == compared
+  })
+}
+
+const despite = "lower (hand over earlier, despite ping-pongs)"
+
+test "drops outweigh ping-pongs if they reach --min-votes, and --min-rate of all the cases"
+    with scenarios {
+  text =
+    scenes(9h, [(3, :too_late, "A", "B"), (2, :ping_pong, "A", "B"), (1, :succeeded, "A", "B")])
+  expected = """
+    5 handover attempts, and 3 drops with no attempt
+
+    route   attempts  for later  for earlier  unknown   gone wrong  threshold
+    A -> B         3          2            3        0  5/6 (83.3%)  lower (hand over earlier, despite ping-pongs)
+    B -> A         2          0            0        0   0/2 (0.0%)  keep
+
+    == A and B ==
+
+                           A -> B  B -> A
+    attempts                    3       2
+      succeeded                 1       2
+      ping-pong                 2       0
+    drops with no attempt       3       0
+      too late                  3       0
+
+    Threshold for A -> B: lower (hand over earlier, despite ping-pongs)
+    Threshold for B -> A: keep
+
+    """
+  with_tool(() => {
+    for (options, advised) in [
+      ("", despite),
+      ("--min-votes 3 --min-rate 50", despite),
+      ("--min-rate 50.1", "keep (rarely goes wrong)"),
+      ("--min-votes 4", "keep (too little evidence)"),
+    ] {
+      expect run_story(text, "--examples 0 {options}")
+        == CommandResult { stdout: expected.replace(despite, advised) }
+    }
+  })
+}
+
+test "too-early drops aren't set aside" with scenarios {
+  text = scenes(9h, [
+    (4, :too_late, "A", "B"),
+    (1, :ping_pong, "A", "B"),
+    (2, :too_early, "A", "B"),
+    (5, :too_late, "C", "D"),
+    (1, :ping_pong, "C", "D"),
+    (3, :too_early, "C", "D"),
+  ])
+  expected = """
+    9 handover attempts, and 9 drops with no attempt
+
+    route   attempts  for later  for earlier  unknown    gone wrong  threshold
+    C -> D         4          4            5        0  9/9 (100.0%)  keep (the evidence points both ways)
+    A -> B         3          3            4        0  7/7 (100.0%)  lower (hand over earlier, despite ping-pongs)
+    B -> A         1          0            0        0    0/1 (0.0%)  keep
+    D -> C         1          0            0        0    0/1 (0.0%)  keep
+
+    == A and B ==
+
+                           A -> B  B -> A
+    attempts                    3       1
+      succeeded                 0       1
+      ping-pong                 1       0
+      too early                 2       0
+    drops with no attempt       4       0
+      too late                  4       0
+
+    Threshold for A -> B: lower (hand over earlier, despite ping-pongs)
+    Threshold for B -> A: keep
+
+    == C and D ==
+
+                           C -> D  D -> C
+    attempts                    4       1
+      succeeded                 0       1
+      ping-pong                 1       0
+      too early                 3       0
+    drops with no attempt       5       0
+      too late                  5       0
+
+    Threshold for C -> D: keep (the evidence points both ways)
+    Threshold for D -> C: keep
+
+    """
+  with_tool(() => {
+    expect run_story(text, "--examples 0") == CommandResult { stdout: expected }
+  })
+}
+
+test "wrong cells still vote both ways when ping-pongs are set aside" with scenarios {
+  text = scenes(9h, [
+    (2, :ping_pong, "A", "B"),
+    (3, :wrong_cell("B"), "A", "C"),
+    (3, :too_late, "D", "E"),
+    (1, :ping_pong, "D", "E"),
+    (1, :too_early, "D", "E"),
+    (1, :wrong_cell("F"), "D", "E"),
+  ])
+  expected = """
+    11 handover attempts, and 3 drops with no attempt
+
+    route   attempts  for later  for earlier  unknown    gone wrong  threshold
+    D -> E         3          3            3        0  6/6 (100.0%)  keep (the evidence points both ways)
+    A -> B         2          2            3        0  5/5 (100.0%)  lower (hand over earlier, despite ping-pongs)
+    A -> C         3          3            0        0  3/3 (100.0%)  raise (hand over later)
+    D -> F         0          0            1        0  1/1 (100.0%)  lower (hand over earlier)
+    B -> A         2          0            0        0    0/2 (0.0%)  keep
+    E -> D         1          0            0        0    0/1 (0.0%)  keep
+
+    == A and B ==
+
+                 A -> B  B -> A
+    attempts          2       2
+      succeeded       0       2
+      ping-pong       2       0
+
+    Threshold for A -> B: lower (hand over earlier, despite ping-pongs)
+    3 phones were sent from A to a wrong cell, and reconnected in B
+    Threshold for B -> A: keep
+
+    == A and C ==
+
+                  A -> C
+    attempts           3
+      wrong cell       3
+
+    Threshold for A -> C: raise (hand over later)
+
+    == D and E ==
+
+                           D -> E  E -> D
+    attempts                    3       1
+      succeeded                 0       1
+      ping-pong                 1       0
+      too early                 1       0
+      wrong cell                1       0
+    drops with no attempt       3       0
+      too late                  3       0
+
+    Threshold for D -> E: keep (the evidence points both ways)
+    Threshold for E -> D: keep
+
+    == D and F ==
+
+    Threshold for D -> F: lower (hand over earlier)
+    1 phone was sent from D to a wrong cell, and reconnected in F
+
+    """
+  with_tool(() => {
+    expect run_story(text, "--examples 0") == CommandResult { stdout: expected }
+  })
+}
+
+test "a route with a clear direction keeps its ping-pongs" with scenarios {
+  text = scenes(9h, [
+    (2, :too_late, "A", "B"),
+    (1, :ping_pong, "A", "B"),
+    (1, :too_late, "C", "D"),
+    (2, :ping_pong, "C", "D"),
+  ])
+  expected = """
+    6 handover attempts, and 3 drops with no attempt
+
+    route   attempts  for later  for earlier  unknown    gone wrong  threshold
+    A -> B         1          1            2        0  3/3 (100.0%)  lower (hand over earlier)
+    C -> D         2          2            1        0  3/3 (100.0%)  raise (hand over later)
+    B -> A         1          0            0        0    0/1 (0.0%)  keep
+    D -> C         2          0            0        0    0/2 (0.0%)  keep
+
+    == A and B ==
+
+                           A -> B  B -> A
+    attempts                    1       1
+      succeeded                 0       1
+      ping-pong                 1       0
+    drops with no attempt       2       0
+      too late                  2       0
+
+    Threshold for A -> B: lower (hand over earlier)
+    Threshold for B -> A: keep
+
+    == C and D ==
+
+                           C -> D  D -> C
+    attempts                    2       2
+      succeeded                 0       2
+      ping-pong                 2       0
+    drops with no attempt       1       0
+      too late                  1       0
+
+    Threshold for C -> D: raise (hand over later)
+    Threshold for D -> C: keep
+
+    """
+  with_tool(() => {
+    expect run_story(text, "--examples 0") == CommandResult { stdout: expected }
+  })
+}
+
+test "only the episodes after the change say whether drops outweigh ping-pongs" with scenarios {
+  earlier = scenes(9h, [(2, :ping_pong, "A", "B"), (2, :too_early, "C", "D")])
+  later = scenes(10h, [
+    (3, :too_late, "A", "B"),
+    (2, :too_early, "A", "B"),
+    (3, :too_late, "C", "D"),
+    (2, :ping_pong, "C", "D"),
+  ])
+  expected = """
+    Changed at 1970-01-01T10:00:00.000Z
+
+    route         before         after  unknown before  unknown after  result
+    A -> B  2/2 (100.0%)  5/5 (100.0%)               0              0  too few
+    B -> A    0/2 (0.0%)             -               0              0  too few
+    C -> D  2/2 (100.0%)  5/5 (100.0%)               0              0  too few
+    D -> C             -    0/2 (0.0%)               0              0  too few
+
+    Since the change: 6 handover attempts, and 6 drops with no attempt
+
+    route   attempts  for later  for earlier  unknown    gone wrong  threshold
+    A -> B         2          2            3        0  5/5 (100.0%)  keep (the evidence points both ways)
+    C -> D         2          2            3        0  5/5 (100.0%)  lower (hand over earlier, despite ping-pongs)
+    D -> C         2          0            0        0    0/2 (0.0%)  keep
+
+    == A and B ==
+
+                           A -> B
+    attempts                    2
+      too early                 2
+    drops with no attempt       3
+      too late                  3
+
+    Threshold for A -> B: keep (the evidence points both ways)
+
+    == C and D ==
+
+                           C -> D  D -> C
+    attempts                    2       2
+      succeeded                 0       2
+      ping-pong                 2       0
+    drops with no attempt       3       0
+      too late                  3       0
+
+    Threshold for C -> D: lower (hand over earlier, despite ping-pongs)
+    Threshold for D -> C: keep
+
+    """
+  with_tool(() => {
+    expect run_story(earlier + later, changed_at_ten) == CommandResult { stdout: expected }
+  })
+}
+
+test "ping-pongs aren't set aside against most of the evidence" with scenarios {
+  text = scenes(9h, [
+    (2, :too_late, "A", "B"),
+    (3, :ping_pong, "A", "B"),
+    (2, :too_late, "C", "D"),
+    (2, :ping_pong, "C", "D"),
+  ])
+  with_tool(() => {
+    printed = run_story(text, "").stdout
+    expect printed.contains("Threshold for A -> B: keep (the evidence points both ways)\n")
+    expect printed.contains("Threshold for C -> D: {despite}\n")
   })
 }

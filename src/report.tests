@@ -86,8 +86,11 @@ test "with no route, there's no table of before and after" {
 }
 
 test "every route is compared, and a phone that never came back counts for each from its cell" {
-  earlier =
-    scenes(0h, [(1, :rejected, "B", "A"), (1, :wrong_cell, "A", "B"), (1, :never_back, "B", "?")])
+  earlier = scenes(0h, [
+    (1, :rejected, "B", "A"),
+    (1, :wrong_cell("C"), "A", "B"),
+    (1, :never_back, "B", "?"),
+  ])
   later = scenes(1h, [
     (1, :unfinished, "Annex", "B"),
     (2, :never_back, "A", "?"),

@@ -29,12 +29,12 @@ pub const transferred = "0 A/1 connect; 900 A/1 prepare B; 910 B/2 admit A/1; 92
 // And it arrives at 1000.
 pub const handed_over: Text = "{transferred}; 1000 B/2 complete; 1010 A/1 release"
 
-// What happens to one phone. A wrong cell's phone reconnects in C.
+// What happens to one phone.
 pub type Scene =
   | succeeded
   | ping_pong  // The handover back succeeds.
   | too_early
-  | wrong_cell
+  | wrong_cell(Text)  // It reconnects in this cell.
   | too_late
   | rejected
   | unfinished
@@ -64,7 +64,7 @@ fn play(scene: Scene, from: Str, to: Str, at: Int) -> Text {
     :succeeded => "{moved}; {at + 9000} {target} release"
     :ping_pong => "{moved}; {handover(target, back, at + 1000)}; {at + 9000} {back} release"
     :too_early => "{dropped_there}; {at + 1200} {back} reconnect {target}"
-    :wrong_cell => "{dropped_there}; {at + 1200} C/{number + 1} reconnect {target}"
+    :wrong_cell(cell) => "{dropped_there}; {at + 1200} {cell}/{number + 1} reconnect {target}"
     :too_late => "{dropped_here}; {at + 300} {to}/{number} reconnect {source}"
     :rejected => "{asked}; {at + 10} {source} reject {to}"
     :unfinished => asked
