@@ -85,6 +85,13 @@ A route's *cases* are its votes for later and for earlier, its successes and its
 
 A threshold is how much better B has to be before A hands over, so raising it makes handovers later. A direction is advised if its own votes are at least `--min-votes` (1), `--min-rate` (2) percent of the cases, and twice the other's. If the larger vote has `--min-votes` but falls short of `--min-rate`, the advice is `keep (rarely goes wrong)`. `--min-rate` takes 0 to 100, with at most one decimal, and 0 removes the floor.
 
+If the larger vote reaches both but isn't twice the other, the advice is `keep (the evidence points both ways)`. But a ping-pong loses nobody's call, so such a route gets a second look with its ping-pongs set aside. The advice is `lower (hand over earlier, despite ping-pongs)` if its votes for earlier:
+- are at least twice its remaining votes for later, which are its too-early and wrong-cell episodes,
+- reach `--min-votes`, and `--min-rate` of all its cases, ping-pongs included, and
+- are no fewer than all its votes for later, since the advice never goes against most of the evidence.
+
+So 89 too-late drops outweigh 47 ping-pongs and a too-early drop, but 2 don't outweigh 3 ping-pongs. The ping-pongs still count in every table, rate and comparison.
+
 ## Before and after a change
 
 Give the logs from both periods, and with `--changed`, the RFC 3339 time at which you moved the thresholds:
@@ -157,8 +164,9 @@ These are proved for any logs, from the parsed lines to the episodes, their vote
 **The other verdicts, and the advice.**
 - Given a drop's facts, exactly when it's too early, too late, a wrong cell or a same-cell drop, and whether the handover into the cell or the transfer out of it is blamed. Gathering those facts, such as whether its failure gives its time, a transfer was under way or the phone had settled, is only tested, except as above.
 - A handover between two cells, with no drop blamed on it, is a ping-pong exactly when a handover that the new cell logged during that stay is paired with a completion in the old cell within `--bounce`. That a bounce with lines missing is unknown, and not a success, is only tested.
-- Only too-early, too-late, wrong-cell and ping-pong episodes vote, as in the table above. A route's votes, successes and unknown episodes are counted exactly.
-- Given those counts, a direction is advised exactly when it has `--min-votes`, `--min-rate` of the cases and at least twice the other's votes, so never against most of them. A route rarely goes wrong exactly when its larger vote has the first of those and not the second.
+- Only too-early, too-late, wrong-cell and ping-pong episodes vote, as in the table above. A route's votes, the ping-pongs among them, its successes and its unknown episodes are counted exactly.
+- Given those counts, a plain `raise` or `lower` is advised exactly when it has `--min-votes`, `--min-rate` of the cases and at least twice the other's votes. A route rarely goes wrong exactly when its larger vote has the first of those and not the second.
+- `despite ping-pongs` is advised exactly as described above, so never for a route with no ping-pongs, and only in place of `keep (the evidence points both ways)`. No advice goes against most of a route's votes, ping-pongs included.
 
 **Before and after.**
 - Dividing the episodes at the change puts each in exactly one period, by its time, and alters none. That `--changed` plays no part in judging them is only tested, and so is the `period` column.
