@@ -138,40 +138,51 @@ A rate p, of m cases, is *clearly above* q, of n cases, if p > q, the gap is at 
 
 ## What's proved, and what's only tested
 
-These are proved for any logs, from the parsed lines to the episodes, their votes and the comparison. Each says where its proof stops.
+These rules are proved for any logs, from the parsed lines to the episodes, their votes and the comparison.
+
+They share one gap: **that the right lines are linked is only tested.** That covers which lines are repeats, which belong to one connection or one attempt, which connection a reconnection continues, and which changes of number are found. So it isn't proved that one real handover counts as just one attempt, or that two connections are never joined. Limits and REVIEWS.md have logs in which each of those goes wrong.
 
 **One outcome for each attempt.**
-- No line is used twice, or left out unless the same line came at most 1 s before it. Which of those count as repeats is only tested.
-- Each remaining prepare, transfer, reject, cancel and arrival is in exactly one attempt, and no attempt has two prepares. That a source's lines are paired with the right arrival is only tested.
+- No line is in two connections. A line is left out only if the same line came at most 1 s before it.
+- Each remaining prepare, transfer, reject, cancel and arrival is in exactly one attempt, and no attempt has two prepares.
 - Each attempt is in exactly one episode, with one outcome and with its own two cells.
-- Each drop is in exactly one episode, so it's never blamed on two attempts, and that episode's outcome is the drop's verdict. That an unlinked reconnection gets an episode of its own is only tested.
+- Each drop is in exactly one episode, and decides its outcome. So it's never blamed on two attempts. That an unlinked reconnection gets an episode of its own is only tested.
 
 **Missing evidence.**
-- An episode is too early, too late, a wrong cell or a same-cell drop only if a reconnection is linked to the connection that dropped. A handover succeeds only if its completion was logged. That a lost line never adds a vote is only tested, and Limits has the losses that can't be noticed.
+- An episode is too early, too late, a wrong cell or a same-cell drop only if a reconnection is linked to the connection that dropped.
+- A handover succeeds only if its completion was logged.
+- That a lost line never adds a vote is only tested, and Limits has the losses that can't be noticed.
 
 **Reused numbers.**
-- When a cell's lines are cut into connections, none goes on past a release, or past its number being given out again. Repeats are taken out before that.
-- A reconnection only continues a connection that had the number that it names, or that its own cell had told to change to that number. It never continues one that had been released, more than `--skew` before (or 50 ms, in the same cell), with no failure, and with each of its transfers canceled or rejected. That it's linked to the right one of a number's other holders, or linked at all, is only tested. So it isn't proved that two connections are never joined, and Limits has logs in which they are.
+- Once repeats are taken out, no connection goes on past its release, or past its number being given out again.
+- A reconnection only continues a connection that had the number that it names, or whose own cell had told it to change to that number.
+- It never continues a connection that had ended normally. That's one with no failure, with each of its transfers canceled or rejected, and released more than `--skew` earlier (or 50 ms, in the same cell).
 
-**Too early.**
-- If a phone drops within `--early` of a completed handover between two cells, and the reconnection that's linked to that stay is in the old cell, that handover's episode is too early, however often the number changed. The exception is where the logs also show the phone reaching another cell by a later handover. Even then the first doesn't succeed.
-- A handover between two cells never succeeds if a reconnection within `--early` names its old or its new number and is linked to nothing. If the reconnection is linked to the new stay, the handover can succeed only if a newer transfer was logged and the phone didn't go back. One that's linked to another holder of the number isn't counted against it.
+**Too early.** Here a *quick drop* is one whose failure or reconnection is logged within `--early` of a completed handover between two cells. Its reconnection has to be linked to the phone's stay in the new cell, under any of the numbers that it had there.
+- After a quick drop and a return to the old cell, the handover is too early. The exception is where the logs also show the phone reaching another cell by a later handover. Even then the first doesn't succeed.
+- After a quick drop and a reconnection anywhere else, the handover can succeed only if a newer transfer was logged.
+- Nor does it succeed if an unlinked reconnection within `--early` names its old or its new number.
+- A reconnection that's linked to any other connection isn't covered. So if the phone gives the number that its next target had set aside, the first handover can succeed though the phone went straight back.
 
 **Handovers within one cell.**
-- One is never a ping-pong, is never blamed for a drop and never votes. It succeeds exactly when it's paired with a completion.
-- Two numbers are one stay only if such a handover links them. That each change of number is found is only tested, and so is how a drop during one is judged.
+- Such a handover is never a ping-pong, is never blamed for a drop and never votes. It succeeds exactly when its completion is linked to it. How a drop during it is judged is only tested.
+- Two numbers are one stay only if such a handover links them.
 
-**The other verdicts, and the advice.**
-- Given a drop's facts, exactly when it's too early, too late, a wrong cell or a same-cell drop, and whether the handover into the cell or the transfer out of it is blamed. Gathering those facts, such as whether its failure gives its time, a transfer was under way or the phone had settled, is only tested, except as above.
-- A handover between two cells, with no drop blamed on it, is a ping-pong exactly when a handover that the new cell logged during that stay is paired with a completion in the old cell within `--bounce`. That a bounce with lines missing is unknown, and not a success, is only tested.
-- Only too-early, too-late, wrong-cell and ping-pong episodes vote, as in the table above. A route's votes, the ping-pongs among them, its successes and its unknown episodes are counted exactly.
-- Given those counts, a plain `raise` or `lower` is advised exactly when it has `--min-votes`, `--min-rate` of the cases and at least twice the other's votes. A route rarely goes wrong exactly when its larger vote has the first of those and not the second.
-- `despite ping-pongs` is advised exactly as described above, so never for a route with no ping-pongs, and only in place of `keep (the evidence points both ways)`. No advice goes against most of a route's votes, ping-pongs included.
+**The other verdicts.**
+- Given the facts about a drop, its outcome and the handover that it's blamed on follow the rules exactly. Working out those facts is only tested: when the phone dropped, how long it had been in the cell, and whether a transfer was under way.
+- A handover between two cells, with no drop blamed on it, is a ping-pong exactly when the new cell logged a handover back during that stay, and its completion came within `--bounce`. That a bounce with lines missing is unknown, and not a success, is only tested.
+
+**Votes and advice.**
+- Only too-early, too-late, wrong-cell and ping-pong episodes vote, as in the table of outcomes. A route's votes, ping-pongs, successes and unknown episodes are counted exactly.
+- Given those counts, a route gets each piece of advice in "Rates and advice" exactly when it meets the conditions there. So a route with no ping-pongs never gets `despite ping-pongs`.
+- No advice goes against most of a route's votes, ping-pongs included.
 
 **Before and after.**
-- Dividing the episodes at the change puts each in exactly one period, by its time, and alters none. That `--changed` plays no part in judging them is only tested, and so is the `period` column.
-- A compared route's counts are exactly its cases in each period, with the unknown `A -> ?` episodes of its source, and its result is exactly as in the table above. That every route is compared is only tested.
-- If a route is better or worse, the one rate is clearly above the other whichever of its unknown cases went well or wrong.
-- Those proofs use the formula for *clearly above* with its fractions multiplied out, in whole numbers of any size. That this equals the formula as it's written above is only tested.
+- Each episode is put, unaltered, in exactly one period, by its time. That `--changed` plays no part in judging episodes is only tested.
+- A compared route's cases are counted exactly, and its result is exactly as in the table of results. That every route is compared is only tested.
+- If a route is better or worse, it still would be whichever of its unknown cases went well or wrong. Those are just the unknown episodes listed under that route, and its source's `A -> ?` ones. It isn't proved that every doubtful handover is among them, and a route can be wrongly called better when some aren't (REVIEWS.md, bug 1).
+- These proofs use the formula for *clearly above* with its fractions multiplied out. That it equals the formula as written is only tested.
 
-Reading the logs, the other outcomes, the reasons for unknown, all that's printed, and that a run never panics are only tested. So is the rule that one cell's logs give the same answer for any `--skew` of 50 ms or more. The tests include simulated drives whose true outcomes and votes are known. They have clocks that differ, numbers that are reused at once or changed within a cell, failures that are logged after the reconnection, drops during a preparation or a second handover, and lines that are lost or repeated. Other tests have phones take turns with one number, and compare their episodes with those that they'd have with a number each.
+**Everything else is only tested:** reading the logs and options, the other outcomes, the reasons for unknown, all that's printed, and that a run never panics. So are the rules that the order of the cells' logs doesn't matter, and that one cell's logs give the same answer for any `--skew` of 50 ms or more.
+
+The tests include simulated drives whose true outcomes and votes are known. They have clocks that differ, numbers that are reused at once or changed within a cell, failures that are logged after the reconnection, drops during a preparation or a second handover, and lines that are lost or repeated. Other tests have phones take turns with one number, and compare their episodes with those that they'd have with a number each.
