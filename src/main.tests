@@ -284,6 +284,74 @@ test "a drop during a change of number is judged as if that hadn't begun" with s
   ]))
 }
 
+// Lines 2 to 7, in which the transfer is canceled.
+const called_off: Text = "{told}; 10600 A/1 cancel B; 10700 B/2 release"
+
+test "a canceled transfer is unknown if the phone may have dropped first" with scenarios {
+  (rest, gap, drop) = each(
+    ("11000 A/5 reconnect A/1", "no_failure", "11.000 drop,A,A,same_cell,,A,2 8"),
+    ("20500 A/5 reconnect A/1", "no_failure", "20.500 drop,A,A,same_cell,,A,2 8"),
+    (
+      "11000 A/5 reconnect A/1; 11010 A/1 failure",
+      "late_failure",
+      "11.000 drop,A,A,same_cell,,A,2 8 9",
+    ),
+    (
+      "11000 C/5 reconnect A/1; 11010 A/1 failure",
+      "late_failure",
+      "11.000 drop,A,C,too_late,,C,2 8 9",
+    ),
+  )
+  rows: List<Str> = ["10.000 attempt,A,B,unknown,{gap},,3 4 5 6", drop]
+  with_tool(() => expect_rows("{called_off}; {rest}", rows))
+}
+
+test "but not if the logs show which came first" with scenarios {
+  canceled: Str = "10.000 attempt,A,B,canceled,,,3 4 5 6"
+  with_tool(() => {
+    expect_rows("{called_off}; 10500 A/1 failure; 11000 A/5 reconnect A/1", [
+      "10.000 attempt,A,B,too_early,,A,3 4 5 8 6 9",
+    ])
+    expect_rows("{called_off}; 10800 A/1 failure; 11000 A/5 reconnect A/1", [
+      canceled,
+      "10.800 drop,A,A,same_cell,,A,2 8 9",
+    ])
+    expect_rows("{called_off}; 21000 A/5 reconnect A/1", [
+      canceled,
+      "21.000 drop,A,A,same_cell,,A,2 8",
+    ])
+    expect_rows("{called_off}; 12000 A/1 prepare C; 12010 A/1 reject C; 13000 A/5 reconnect A/1", [
+      canceled,
+      "12.000 attempt,A,C,rejected,,,8 9",
+      "13.000 drop,A,A,same_cell,,A,2 10",
+    ])
+  })
+}
+
+// Ten handovers that succeed, and ten that fail and are canceled. The source logs each failure so
+// long after its prepare, and the phone is back after 1000 ms.
+fn half_failing(start: Duration, noticed_ms: Int) -> Text {
+  var text = scenes(start, [(10, :succeeded, "A", "B")])
+  for round in 0..10 {
+    at = start.ms() + 50_000 * round
+    text.add("""
+      {at} A/1 prepare B; {at + 10} B/2 admit A/1; {at + 20} A/1 transfer B/2
+      {at + 600} A/1 cancel B; {at + 700} B/2 release; {at + 1000} A/5 reconnect A/1
+      {at + noticed_ms} A/1 failure; {at + 1100} A/1 release;
+      """)
+  }
+
+  text
+}
+
+test "a route isn't better because its failures are logged later" with scenarios {
+  row = "A -> B  10/20 (50.0%)  0/20 (0.0%)               0             10  no clear change"
+  with_tool(() => {
+    printed = run_story(half_failing(9h, 500) + half_failing(10h, 1010), changed_at_ten).stdout
+    expect printed.lines()[3] == row
+  })
+}
+
 fn run_story(text: Str, options: Str) -> CommandResult {
   write_file("log.csv", stories.as_csv(text))
   run_command("log.csv {options}")
