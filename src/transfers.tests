@@ -1,0 +1,54 @@
+// A phone drops during its transfer from A/1 to B/2. What happened is decided first, and then
+// logged in many ways, none of which may excuse the transfer.
+import random
+import ./episodes
+import ./evidence { Evidence }
+import ./outcomes { Outcome }
+import ./stories { story, transferred }
+import ./windows
+
+const sent = 920  // As in `transferred`.
+
+data Mishap { dropped: Int, returned: Int, cell: Text, truth: Outcome }
+
+// Any wait within the link window, with short ones as likely as long ones.
+fn delay(edit rng: random.Rng) -> Int {
+  longest = [100, 1000, 10_000][rng.below(3)]
+  1 + rng.below(longest)
+}
+
+fn Mishap.new(edit rng: random.Rng) -> Mishap {
+  dropped = sent + delay(edit rng)
+  choice = rng.below(3)
+  Mishap {
+    dropped,
+    returned: dropped + delay(edit rng),
+    cell: ["A", "B", "C"][choice],
+    truth: [Outcome.too_early, :too_late, :wrong_cell][choice],
+  }
+}
+
+fn Mishap.reconnection(self) -> Text { "{@returned} {@cell}/5 reconnect A/1" }
+
+// The transfer's outcome, if these lines follow it.
+fn outcome(lines: Str) -> Outcome {
+  episodes.build(Evidence(story("{transferred}; {lines}"), windows.defaults))[0].outcome
+}
+
+test "a failed transfer gets its verdict or is unknown, if its failure is logged late or never" (
+  seed: u64,
+) {
+  var rng = random.new(seed)
+  mishap = Mishap(edit rng)
+  canceled = mishap.dropped + delay(edit rng)
+  text = "{canceled} A/1 cancel B; {mishap.reconnection()}"
+  late = "{text}; {mishap.returned + delay(edit rng)} A/1 failure"
+
+  // Only the reconnection can show that the transfer was still under way.
+  if mishap.returned <= min(canceled + 50, sent + 10_000) {
+    expect outcome(text) == mishap.truth and outcome(late) == mishap.truth
+  } else {
+    expect outcome(text) == :unknown(:no_failure)
+    expect outcome(late) == :unknown(:late_failure)
+  }
+}
