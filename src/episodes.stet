@@ -1,6 +1,6 @@
 // An episode is a handover attempt with the drop that's blamed on it, if any, or else a drop that's
 // blamed on no attempt.
-import ./attempts { Attempt }
+import ./attempts { Attempt, Request }
 import ./evidence { AttemptId, Evidence, Incident }
 import ./legs { LegId }
 import ./messages { Cell, Event, Message }
@@ -252,10 +252,27 @@ fn outcome_without_drop(facts: Evidence, incidents: Incidents, id: AttemptId) ->
   }
 
   if request.ending() is some(ending) {
-    return if ending.event is :reject(_) { :rejected } else { :canceled }
+    if ending.event is :reject(_) { return :rejected }
+
+    gap = doubt_about_cancel(facts, incidents, request, ending.at) else return :canceled
+    return :unknown(gap)
   }
 
   :unknown(if request.last_transfer() is none { :no_transfer } else { :no_completion })
+}
+
+// A source also cancels a transfer that has failed. Returns what keeps us from ruling that out.
+fn doubt_about_cancel(
+  facts: Evidence,
+  incidents: Incidents,
+  request: Request,
+  canceled: Moment,
+) -> Gap? {
+  if request.is_within_cell() or request.first_transfer() is none { return none }
+
+  incident = try incidents.get(facts.stays.last(request.leg))
+  if canceled < try incident.untimed_from { return none }
+  if incident.drop.failure is :missing { :no_failure } else { :late_failure }
 }
 
 // Success takes evidence too. Returns what keeps us from ruling out a drop just after the handover.

@@ -240,7 +240,7 @@ test "a preparation that had ended leaves no doubt, and nor does a return to the
 test "a lost failure doesn't move the blame between a handover and the next transfer" {
   sent = "{prepared_onward}; 1120 B/2 transfer C/3"
   expect judged("{sent}; 1210 B/2 cancel C; 2000 C/4 reconnect B/2")
-    == "A>B unknown(unclear_onward); B>C canceled"
+    == "A>B unknown(unclear_onward); B>C unknown(no_failure)"
   expect judged("{sent}; 5000 A/4 reconnect B/2")
     == "A>B unknown(no_failure); B>C unknown(no_failure)"
 }
@@ -318,8 +318,10 @@ test "a cell's own lines may be out of order by 50 ms, or by the skew if that's 
 test "another cell's reconnection may be out by the whole skew" {
   canceled = "{transferred}; 2000 A/1 cancel B"
   expect judged("{canceled}; 4000 C/3 reconnect A/1", 2s) == "A>B wrong_cell"
-  expect judged("{canceled}; 4001 C/3 reconnect A/1", 2s) == "A>B canceled; A>C unknown(no_failure)"
-  expect judged("{canceled}; 2051 A/3 reconnect A/1", 2s) == "A>B canceled; A>A same_cell"
+  expect judged("{canceled}; 4001 C/3 reconnect A/1", 2s)
+    == "A>B unknown(no_failure); A>C unknown(no_failure)"
+  expect judged("{canceled}; 2051 A/3 reconnect A/1", 2s)
+    == "A>B unknown(no_failure); A>A same_cell"
 
   released = "0 A/1 connect; 1000 A/1 release"
   expect judged("{released}; 3000 C/3 reconnect A/1", 2s) == "A>C unknown(no_failure)"
@@ -358,4 +360,20 @@ test "a failure gives the time if it leads its own cell's reconnection by more t
   expect judged("{dropped}; 6050 B/3 reconnect B/2", 2s)
     == "A>B unknown(late_failure); B>B same_cell"
   expect judged("{dropped}; 6051 B/3 reconnect B/2", 2s) == "A>B succeeded; B>B same_cell"
+}
+
+test "a drop with no time may have come before a cancel that's the link window and the slack earlier" {
+  (cell, slack) = each(("A", 50), ("C", 2000))
+  (late_by, outcome) = each((0, Outcome.unknown(:no_failure)), (1, Outcome.canceled))
+  text = "{transferred}; 2000 A/1 cancel B; {12_000 + slack + late_by} {cell}/3 reconnect A/1"
+  expect episodes_of(text, 2s)[0].outcome == outcome
+}
+
+test "such a drop leaves a preparation or a change of number canceled, and a transfer rejected" {
+  (lines, outcome) = each(
+    ("900 A/1 prepare B; 1000 A/1 cancel B", "A>B canceled"),
+    ("900 A/1 transfer A/2; 1000 A/1 cancel A", "A>A canceled"),
+    ("900 A/1 transfer B/2; 1000 A/1 reject B", "A>B rejected"),
+  )
+  expect judged("0 A/1 connect; {lines}; 2000 A/3 reconnect A/1") == "{outcome}; A>A same_cell"
 }

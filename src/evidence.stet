@@ -312,6 +312,9 @@ pub data Incident {
   blamed: AttemptId?,
   under_way: List<AttemptId>,  // The attempts to move the phone that hadn't ended yet.
   messages: List<Message>,     // The failure and the reconnection.
+  // If no failure gives its time, the drop may have come before any of its cell's lines from then
+  // on.
+  untimed_from: Moment?,
 }
 
 pub spec fn Evidence.has_dropped(self, id: LegId) -> Bool {
@@ -413,7 +416,8 @@ pub fn Evidence.incident(self, id: LegId) -> Incident? {
   })
 
   into = @handover_into(id)
-  earliest = earliest_drop(leg, reconnection, legs.last_heard_in(sightings), dropped, @limits)
+  untimed = earliest_drop(leg, reconnection, legs.last_heard_in(sightings), dropped, @limits)
+  earliest = untimed else dropped
   drop = Drop {
     cell: leg.address().cell,
     at: dropped.at,
@@ -448,6 +452,7 @@ pub fn Evidence.incident(self, id: LegId) -> Incident? {
     blamed,
     under_way: @under_way(id, dropped),
     messages: signs,
+    untimed_from: untimed.map(from => from.at - from.slack),
   }
 }
 
@@ -482,17 +487,18 @@ fn Evidence.leaving(self, id: LegId, time: Reading) -> List<AttemptId> {
     .sorted_by(departure => @request(departure).first().at)
 }
 
-// How early a phone that had dropped by `latest` may have done so. Only a failure that's clearly
-// before the reconnection gives the time, since that may be how the cell learned of the drop.
+// How early a phone that had dropped by `latest` may have done so, or none if the failure gives the
+// time. For that it has to be clearly before any reconnection, which may be how the cell learned of
+// the drop.
 fn earliest_drop(
   leg: Leg,
   reconnection: read Message?,
   last_heard: Moment?,
   latest: Reading,
   limits: Windows,
-) -> Reading {
-  line = reconnection else return latest
-  if leg.failure() is some(failure) and limits.is_before(failure, line) { return latest }
+) -> Reading? {
+  line = try reconnection
+  if leg.failure() is some(failure) and limits.is_before(failure, line) { return none }
 
   var earliest = Reading { ..Reading.of(line, leg, limits), at: line.at - limits.link }
   if last_heard is some(heard) and heard >= earliest.at {
