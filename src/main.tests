@@ -352,6 +352,37 @@ test "a route isn't better because its failures are logged later" with scenarios
   })
 }
 
+// Lines 2 to 12, in which A admits another phone under the first one's number, and the first
+// reconnects giving that number.
+const reused: Text = """
+  {moved}; 0 C/7 connect; 10300 C/7 prepare A; 10310 A/1 admit C/7
+  10800 D/5 reconnect A/1; 10900 B/2 release
+  """
+
+// Lines 2 to 16, in which that other phone comes, and hangs up much later.
+const taken_over: Text =
+  "{reused}; 10320 C/7 transfer A/1; 10360 A/1 complete; 10400 C/7 release; 90000 A/1 release"
+
+test "a phone that gives its source's number isn't joined to that number's next holder"
+    with scenarios {
+  (text, other) = each(
+    ("{taken_over}", "10.300 attempt,C,A,unknown,unclear_number,,9 10 13 14"),
+    ("{reused}; 11000 C/7 cancel A; 11100 A/1 release", "10.300 attempt,C,A,canceled,,,9 10 13"),
+  )
+  with_tool(() => expect_rows(text, [
+    "10.000 attempt,A,B,unknown,unclear_number,,3 4 5 6",
+    other,
+    "10.800 drop,A,D,unknown,unclear_number,D,11",
+  ]))
+}
+
+test "but the next holder is joined if its own failure is logged" with scenarios {
+  with_tool(() => expect_rows("{taken_over}; 10600 A/1 failure", [
+    "10.000 attempt,A,B,succeeded,,,3 4 5 6",
+    "10.300 attempt,C,A,wrong_cell,,D,9 10 13 14 17 11",
+  ]))
+}
+
 fn run_story(text: Str, options: Str) -> CommandResult {
   write_file("log.csv", stories.as_csv(text))
   run_command("log.csv {options}")

@@ -106,3 +106,22 @@ test "a holder that has reconnected gives way only to one that failed, with none
   expect linked_to("{reused}; 2000 A/1 failure; 2100 B/4 reconnect A/1")
     == "7 unclear_number unclear_number"
 }
+
+test "a holder with no failure isn't linked, however the other one is cleared" {
+  expect linked_to(
+    each(
+      "7 A/1 transfer B/2; 50 B/2 complete; 60 A/1 release; 100 A/1 connect",
+      "7 A/1 transfer A/2; 50 A/2 complete; 60 A/1 release; 100 A/1 connect",
+      "-6000 A/1 failure; 60 A/1 release; 100 A/1 connect",
+      "7 A/1 transfer B/2; 60 A/1 release; 100 A/1 connect; 6000 A/1 prepare B",
+    )
+  ) == "unclear_number"
+}
+
+test "a phone that was handed over is a recent holder until the link window after its release" {
+  moved = "-6000 A/1 transfer B/2; -5950 B/2 complete; 100 A/1 connect"
+  expect linked_to("{moved}; -5001 A/1 release") == "100"
+  expect linked_to("{moved}; -5000 A/1 release") == "unclear_number"
+  expect linked_to("{moved}; -5000 A/1 release; 15000 A/1 failure") == "100"
+  expect linked_to("{moved}; -5000 A/1 release; 15001 A/1 failure") == "unclear_number"
+}
