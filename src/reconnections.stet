@@ -255,6 +255,29 @@ pub spec fn may_continue(legs: Legs, dropped: LegId, next: LegId, skew: Duration
     and not had_ended_normally(legs.all[dropped], reconnection, skew)
 }
 
+spec fn saw_phone(legs: Legs, id: LegId) -> Bool {
+  legs.all.get(Int(id)) is some(leg) and leg.messages.any(message => message.event.shows_phone())
+}
+
+// Whether the leg had a phone, and logged a failure within `window` of that time.
+spec fn failed_near(legs: Legs, id: LegId, at: Moment, window: Duration) -> Bool {
+  saw_phone(legs, id) and any line in legs.all[id].messages {
+    line.event is :failure and at - line.at <= window and line.at - at <= window
+  }
+}
+
+// Whether the leg that `next` continues failed at about that time, or else no other phone had
+// recently held the number.
+spec fn is_no_guess(legs: Legs, dropped: LegId, next: LegId, limits: Windows) -> Bool {
+  line = legs.all.get(Int(next))?.messages[0] else return false
+  :reconnect(previous) = line.event else return false
+  until = line.at + limits.slack(previous.cell, line.address.cell)
+  failed_near(legs, dropped, line.at, limits.link)
+    or every holder in legs.holders(previous, line.at - limits.link, until) {
+      holder == dropped or holder == next or not saw_phone(legs, holder)
+    }
+}
+
 // Whether a reconnection that begins this leg is either linked or a stray.
 pub spec fn Reconnections.accounts_for(self, legs: Legs, id: LegId) -> Bool {
   first = legs.all.get(Int(id))?.messages[0] else return true
@@ -271,6 +294,9 @@ pub fn link(legs: Legs, tried: [Attempt], limits: Windows) -> Reconnections {
   // A reconnection never continues a connection that had ended normally, or one that was never
   // given the number that it names.
   claim every dropped, next in result.next_leg { may_continue(legs, dropped, next, limits.skew) }
+
+  // If two phones recently held a number, a reconnection never joins one with no failure logged.
+  claim every dropped, next in result.next_leg { is_no_guess(legs, dropped, next, limits) }
 
   // No reconnection is overlooked.
   claim every id: LegId { result.accounts_for(legs, id) }
