@@ -7,7 +7,7 @@
 1. Each handover attempt gets exactly one outcome, and no drop is blamed on two attempts.
 2. Missing evidence is never counted as a handover failure, and never moves a threshold.
 3. A temporary number that's reused after its release never joins two connections.
-4. A drop just after a handover, followed by a return to the old cell, counts as too early, even if the new cell changed the phone's number in between.
+4. A drop just after a handover, followed by a return to the old cell, counts as too early, even if the new cell changed the phone's number in between. Rule 12 comes first.
 5. I'm never told to move a threshold against most of the evidence.
 6. The verdicts don't depend on the order in which I name the cells' logs.
 7. If every line is from one cell, any `--skew` of 50 ms or more gives the same answer.
@@ -15,6 +15,7 @@
 9. `--changed` never alters an outcome, and each episode counts in exactly one period.
 10. A route with no ping-pongs gets the same advice whether or not ping-pongs are set aside.
 11. Setting ping-pongs aside changes no outcome, count, rate or before-and-after result.
+12. If two phones recently held a number, a reconnection never joins one with no failure logged.
 
 ## Other rules
 - One bad line, such as an unknown event, stops the run, since skipping a release could join two connections. An empty file is an empty log.
@@ -25,6 +26,7 @@
 - Two cells' clocks may differ by `--skew` (50 ms). Beyond that, or if a link has a rival, a handover's two sides may count as two attempts.
 - Between one cell's own lines, every rule allows 50 ms in place of `--skew`, or `--skew` if that's less. So a transfer that's canceled that shortly before a drop is still blamed for it.
 - A failure and a reconnection that can't be linked are two unknown episodes. A fresh connect is never taken for a reconnection.
+- A recent holder is any connection that may have had the number within `--link` before the reconnection. That includes one that was handed over or given a new number, and an earlier one of the same phone. With no release or failure logged, it had the number until that was given out again.
 - If a number had several recent holders, a reconnection goes to one whose phone was seen and whose failure is within `--link` of it. Each other holder must have left, ended normally, been heard since, kept the number for more than `--link` afterward, or been explained by an earlier reconnection that could only be its phone's.
 - A next holder that's quiet stays a rival, since cells may log a failure late or never.
 - A holder that kept the number, or was explained, is still a rival if a reconnection that can't be linked could account for the failure, or if the holder that kept the number later fails with no reconnection of its own.

@@ -137,7 +137,7 @@ A rate p, of m cases, is *clearly above* q, of n cases, if p > q, the gap is at 
 
 **A reconnection slower than `--link`.** Set `--link` (10 s) above the longest that a phone takes to reconnect. A slower reconnection can be joined to the number's next holder, if that's quiet, and can then vote.
 
-**A number that's reused at once.** Cells may log a failure late or never. So if a number is given out again between a failure and its reconnection, and the next holder is quiet, even a quick return can be unknown.
+**A number that's reused at once.** Cells may log a failure late or never. So if a number is given out again between a failure and its reconnection, and the next holder is quiet, even a quick return can be unknown. And if a number had two holders within `--link`, a reconnection only joins one whose failure is logged within `--link` of it, even if the other had been handed over. So a quick return under a recently reused number, with no failure logged, is unknown.
 
 ## What's proved, and what's only tested
 
@@ -160,6 +160,7 @@ They share one gap: **that the right lines are linked is only tested.** That cov
 - Once repeats are taken out, no connection goes on past its release, or past its number being given out again.
 - A reconnection only continues a connection that had the number that it names, or whose own cell had told it to change to that number.
 - It never continues a connection that had ended normally. That's one with no failure, with each of its transfers canceled or rejected, and released more than `--skew` earlier (or 50 ms, in the same cell).
+- If another connection that had a phone is among the number's recent holders, it only continues one whose failure is logged within `--link` of it. Finding the recent holders is only tested.
 
 **Too early.** Here a *quick drop* is one whose failure or reconnection is logged within `--early` of a completed handover between two cells. Its reconnection has to be linked to the phone's stay in the new cell, under any of the numbers that it had there.
 - After a quick drop and a return to the old cell, the handover is too early. The exception is where the logs also show the phone reaching another cell by a later handover. Even then the first doesn't succeed.

@@ -28,7 +28,7 @@ type Standing =
   | released      // It had already ended, with no sign of trouble.
 
 // Returns the position of the holder that reconnected, unless that would be a guess.
-fn choose(holders: [Standing]) -> Int? {
+fn choose(holders: [Standing], is_reused: Bool) -> Int? {
   // A connection that ended normally is never continued by a later reconnection.
   claim if result is some(chosen) {
     0 <= chosen < holders.size and holders[chosen] is not :released
@@ -47,7 +47,7 @@ fn choose(holders: [Standing]) -> Int? {
     }
   }
 
-  if holders.size == 1 {
+  if holders.size == 1 and not is_reused {
     return if holders[0] is :released { none } else { 0 }
   }
 
@@ -92,12 +92,13 @@ fn standing(leg: Leg, reconnection: Message, limits: Windows) -> Standing? {
 data Inquiry {
   stray: Stray,  // What it's reported as, unless it's linked.
   suspects: List<(LegId, Standing)>,
+  is_reused: Bool,  // The number had several recent holders, even if some aren't suspects.
 }
 
 fn Inquiry.choice(self) -> LegId? {
   claim if result is some(chosen) { @allows(chosen) }
 
-  choose(@suspects.map(suspect => suspect.1)).map(chosen => @suspects[chosen].0)
+  choose(@suspects.map(suspect => suspect.1), @is_reused).map(chosen => @suspects[chosen].0)
 }
 
 fn Inquiry.suspect_legs(self) -> List<LegId> { @suspects.map(suspect => suspect.0) }
@@ -108,7 +109,9 @@ fn Inquiry.is_linked(self, next_leg: Map<LegId, LegId>) -> Bool {
 
 // Whether the reconnection could be linked to this holder.
 spec fn Inquiry.allows(self, holder: LegId) -> Bool {
-  any suspect in @suspects { suspect.0 == holder and suspect.1 is not :released }
+  any suspect in @suspects {
+    suspect.0 == holder and suspect.1 is not :released and (suspect.1 is :failed or not @is_reused)
+  }
 }
 
 spec fn Inquiry.narrows(self, wider: Inquiry) -> Bool {
@@ -117,15 +120,15 @@ spec fn Inquiry.narrows(self, wider: Inquiry) -> Bool {
   }
 }
 
-spec fn Inquiry.has_fair_choice(self, legs: Legs, skew: Duration) -> Bool {
+spec fn Inquiry.has_fair_choice(self, legs: Legs, limits: Windows) -> Bool {
   every holder: LegId {
-    if @allows(holder) { may_continue(legs, holder, @stray.leg, skew) }
+    if @allows(holder) { is_fair(legs, holder, @stray.leg, limits) }
   }
 }
 
 // Returns none unless the leg began with a reconnection.
 fn inquire(legs: Legs, id: LegId, vacant: Set<LegId>, limits: Windows) -> Inquiry? {
-  claim if result is some(inquiry) { inquiry.has_fair_choice(legs, limits.skew) }
+  claim if result is some(inquiry) { inquiry.has_fair_choice(legs, limits) }
 
   first = legs.all[id].first()
   :reconnect(previous) = first.event else return none
@@ -136,7 +139,20 @@ fn inquire(legs: Legs, id: LegId, vacant: Set<LegId>, limits: Windows) -> Inquir
   suspects = holders
     .filter(holder => not vacant.has(holder))
     .filter_map(holder => (holder, try standing(legs.all[holder], first, limits)))
-  Inquiry { stray: Stray { leg: id, cell, previous, at, gap }, suspects }
+
+  // A phone that has left may still give its old number, but one that never came didn't hold it.
+  is_reused =
+    holders.count(holder => not vacant.has(holder) or legs.all[holder].first_seen() is not none) > 1
+  prove every suspect in suspects { holders.has(suspect.0) and not vacant.has(suspect.0) }
+  prove every suspect in suspects {
+    if suspect.1 is :failed { failed_near(legs, suspect.0, at, limits.link) }
+  }
+
+  prove is_reused or every suspect in suspects {
+    every holder in holders { holder == suspect.0 or not saw_phone(legs, holder) }
+  }
+
+  Inquiry { stray: Stray { leg: id, cell, previous, at, gap }, suspects, is_reused }
 }
 
 // A holder that carried on may have dropped too, if its cell was very slow to notice, and one that
@@ -180,8 +196,8 @@ fn undo_unfinished_changes(
   tried: [Attempt],
   limits: Windows,
 ) {
-  proved require every dropped, next in next_leg { may_continue(legs, dropped, next, limits.skew) }
-  claim every dropped, next in next_leg { may_continue(legs, dropped, next, limits.skew) }
+  proved require every dropped, next in next_leg { is_fair(legs, dropped, next, limits) }
+  claim every dropped, next in next_leg { is_fair(legs, dropped, next, limits) }
   claim every _, next in old next_leg {
     any _, kept in next_leg { kept == next }
   }
@@ -278,6 +294,10 @@ spec fn is_no_guess(legs: Legs, dropped: LegId, next: LegId, limits: Windows) ->
     }
 }
 
+spec fn is_fair(legs: Legs, dropped: LegId, next: LegId, limits: Windows) -> Bool {
+  may_continue(legs, dropped, next, limits.skew) and is_no_guess(legs, dropped, next, limits)
+}
+
 // Whether a reconnection that begins this leg is either linked or a stray.
 pub spec fn Reconnections.accounts_for(self, legs: Legs, id: LegId) -> Bool {
   first = legs.all.get(Int(id))?.messages[0] else return true
@@ -313,7 +333,7 @@ pub fn link(legs: Legs, tried: [Attempt], limits: Windows) -> Reconnections {
 }
 
 fn all_inquiries(legs: Legs, tried: [Attempt], limits: Windows) -> List<Inquiry> {
-  claim every inquiry in result { inquiry.has_fair_choice(legs, limits.skew) }
+  claim every inquiry in result { inquiry.has_fair_choice(legs, limits) }
   claim every id: LegId {
     if legs.all.get(Int(id))?.messages[0] is some(first) and first.event is :reconnect(previous) {
       any inquiry in result {
