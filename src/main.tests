@@ -383,6 +383,30 @@ test "but the next holder is joined if its own failure is logged" with scenarios
   ]))
 }
 
+test "preparing another cell doesn't excuse a failed transfer, though a newer transfer does"
+    with scenarios {
+  dropped = "{told}; 10030 A/1 prepare C; 10500 A/1 failure; 11100 A/1 release"
+  returned = "{dropped}; 11000 A/5 reconnect A/1"
+  with_tool(() => {
+    expect_rows(returned, [
+      "10.000 attempt,A,B,too_early,,A,3 4 5 7 9",
+      "10.030 attempt,A,C,interrupted,,,6",
+    ])
+    expect_rows("{dropped}; 11000 C/5 reconnect A/1", [
+      "10.000 attempt,A,B,wrong_cell,,C,3 4 5 7 9",
+      "10.030 attempt,A,C,interrupted,,,6",
+    ])
+    expect_rows("{returned}; 10040 A/1 reject C", [
+      "10.000 attempt,A,B,too_early,,A,3 4 5 7 9",
+      "10.030 attempt,A,C,rejected,,,6 10",
+    ])
+    expect_rows("{returned}; 10040 C/3 admit A/1; 10050 A/1 transfer C/3", [
+      "10.000 attempt,A,B,interrupted,,,3 4 5",
+      "10.030 attempt,A,C,too_early,,A,6 10 11 7 9",
+    ])
+  })
+}
+
 fn run_story(text: Str, options: Str) -> CommandResult {
   write_file("log.csv", stories.as_csv(text))
   run_command("log.csv {options}")
