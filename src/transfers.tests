@@ -52,3 +52,26 @@ test "a failed transfer gets its verdict or is unknown, if its failure is logged
     expect outcome(late) == :unknown(:late_failure)
   }
 }
+
+test "a failed transfer gets its verdict, whatever its cell prepared before the drop" (seed: u64) {
+  var rng = random.new(seed)
+  mishap = Mishap(edit rng)
+  var text = mishap.reconnection()
+  for _ in 0..1 + rng.below(3) {
+    (at, cell) = (sent + rng.below(mishap.dropped - sent), ["A", "C", "D"][rng.below(3)])
+    text.add("; {at} A/1 prepare {cell}")
+    if rng.below(2) == 0 {
+      text.add("; {at} A/1 {["reject", "cancel"][rng.below(2)]} {cell}")
+    }
+  }
+
+  // The cell may repeat the transfer, and let the number go. Only a slow return needs the failure.
+  repeated = mishap.dropped + delay(edit rng)
+  if rng.below(2) == 0 { text.add("; {repeated} A/1 transfer B/2") }
+  if rng.below(2) == 0 { text.add("; {repeated + 1} A/1 release") }
+  if rng.below(2) == 0 or mishap.returned > sent + 10_000 {
+    text.add("; {mishap.dropped} A/1 failure")
+  }
+
+  expect outcome(text) == mishap.truth
+}
