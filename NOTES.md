@@ -41,6 +41,7 @@
 - A completed handover is unknown if the target's log ends within `--early` with the connection still open, or if a handover back began within `--bounce` and its result is missing. A prepare or an admit is enough for that, unless the phone stayed or went elsewhere.
 - Nor does a handover succeed if a reconnection within `--early` names its source's or its target's number and can't be linked, even if the cell went on serving that number or handed it on. That includes a new number that the target had set aside for the phone by then.
 - Each prepare is a new attempt. A repeated transfer isn't, even after a failure, unless it follows a cancel or a reject. Nor does it show that the phone was still there to hear it. A completion outweighs a cancel.
+- A transfer is blamed for a drop until it's canceled or rejected, a newer one is sent, or `--link` has passed since it was last sent. A prepare alone never ends it, even of the same cell, and nor does a change of number that nothing came of.
 - A ping-pong is between two cells, so A, B, C, A isn't one. In a run of bounces, each handover but the last counts.
 - A failure that the source logs after the phone has reached the target is an unknown episode of its own. So is a reconnection that names the source, and if that's just after the handover into the source, that handover doesn't succeed.
 - An episode with only one known cell is listed under that cell alone.

@@ -77,6 +77,8 @@ Each attempt to move a phone from A to B gets one outcome. So does each drop tha
 
 A failure gives a drop's time only if it's logged more than `--skew` before the reconnection. If not, a return within `--early` is still too early, and a drop after a long stay is still too late, but in between, both the handover and the drop are unknown.
 
+A prepare alone never ends a transfer, so a drop after both is blamed on the transfer. A newer transfer does end it.
+
 A source also cancels a transfer that has failed. So a transfer to another cell is unknown, and not canceled, if:
 - no failure gives the time of its phone's drop, and that may have come before the cancel (`late_failure` or `no_failure`). The drop is an episode of its own.
 

@@ -48,7 +48,7 @@ pub data Attempt { request: Request?, arrival: LegId? }
 pub fn Attempt.vacated_leg(self, legs: Legs, reached: Message, limits: Windows) -> LegId? {
   id = try @request?.leg
   slack = limits.slack(legs.all[id].address().cell, reached.address.cell)
-  if legs.all[id].last_heard() is some(heard) and heard > reached.at + slack { none } else { id }
+  if legs.all[id].last_heard is some(heard) and heard > reached.at + slack { none } else { id }
 }
 
 // Whether the leg began with a handover.

@@ -377,3 +377,9 @@ test "such a drop leaves a preparation or a change of number canceled, and a tra
   )
   expect judged("0 A/1 connect; {lines}; 2000 A/3 reconnect A/1") == "{outcome}; A>A same_cell"
 }
+
+test "preparing the same cell again doesn't end a transfer" {
+  dropped = "{transferred}; 1000 A/1 prepare B; 1500 A/1 failure; 1600 A/3 reconnect A/1"
+  expect judged(dropped) == "A>B too_early; A>B interrupted"
+  expect judged("{dropped}; 1010 A/1 reject B") == "A>B too_early; A>B rejected"
+}

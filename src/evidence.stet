@@ -411,8 +411,9 @@ pub fn Evidence.incident(self, id: LegId) -> Incident? {
 
   sightings = @sightings(id)
   leaving = @leaving(id, dropped)
+  newest = newest_transfer(sightings)
   transferring = leaving.last_where(departure => {
-    @request(departure).last_transfer() is some(transfer) and sightings.last() == transfer
+    @request(departure).last_transfer() is some(transfer) and newest == transfer
   })
 
   into = @handover_into(id)
@@ -454,6 +455,13 @@ pub fn Evidence.incident(self, id: LegId) -> Incident? {
     messages: signs,
     untimed_from: untimed.map(from => from.at - from.slack),
   }
+}
+
+// A stay's last transfer to another cell, unless the phone has had a new number since.
+fn newest_transfer(sightings: [Message]) -> read Message? {
+  line =
+    try sightings.last_where(seen => seen.event is not :prepare(_) and not seen.offers_new_number())
+  if line.event is :transfer(_) and sightings.last()?.address == line.address { line } else { none }
 }
 
 // A time by some cell's clock, and how far out of order it may be with the dropped leg's lines.

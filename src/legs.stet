@@ -2,7 +2,8 @@
 // Everything after this links legs, and never bare numbers.
 import ./messages { Address, Cell, Event, Message }
 
-pub type Leg { pub readonly messages: List<Message> } where messages.size > 0
+pub type Leg { pub readonly messages: List<Message>, pub readonly last_heard: Moment? }
+  where messages.size > 0
   claim every message in @messages { message.address == @messages[0].address }
   // Nothing that's logged after a release belongs to the connection that was released.
   claim every i in 1..@messages.size { @messages[i - 1].event is not :release }
@@ -33,7 +34,12 @@ pub fn Leg.first_seen(self) -> read Message? {
   @messages.first_where(message => message.event.shows_phone())
 }
 
-pub fn Leg.last_heard(self) -> Moment? { last_heard_in(@messages) }
+// Whether the event replaces `sent` as the cell's last word to the phone. Preparing another cell
+// doesn't replace a transfer, so the same transfer after that is still a repeat.
+fn supersedes(event: Event, sent: read Event?) -> Bool {
+  if (event, sent) is (:prepare(cell), some(:transfer(target))) { return cell == target.cell }
+  event.shows_phone()
+}
 
 // The last time that the phone is known to have been there. A cell may go on repeating a transfer
 // to a phone that has dropped, so only the first of those counts.
@@ -41,13 +47,21 @@ pub fn last_heard_in(lines: [Message]) -> Moment? {
   seen = try lines.last_where(message => message.event.shows_phone())
   if seen.event is not :transfer(_) { return seen.at }
 
-  before = lines.find_last_where(other => other.event.shows_phone() and other.event != seen.event)
-  lines[(before else 0)..].first_where(message => message.event == seen.event)?.at
+  before = lines.find_last_where(
+    other => supersedes(other.event, seen.event) and other.event != seen.event
+  )
+  since = lines[(before else 0)..]
+  sent = try since.first_where(message => message.event == seen.event)
+  prepared = since.last_where(message => message.event is :prepare(_)) else return sent.at
+  max(sent.at, prepared.at)
 }
 
-// The transfer that's the cell's last word to the phone, unless it was called off.
+// The transfer that's the cell's last word to the phone, unless it was called off. A prepare isn't
+// said to the phone.
 pub fn Leg.unfinished_transfer(self) -> read Message? {
-  index = try @messages.find_last_where(message => message.event.shows_phone())
+  index = try @messages.find_last_where(
+    message => message.event.shows_phone() and message.event is not :prepare(_)
+  )
   :transfer(target) = @messages[index].event else return none
   is_off = @messages[index..].any(message => {
     message.event is :cancel(cell) | :reject(cell) and cell == target.cell
@@ -99,7 +113,7 @@ fn first_leg(ordered: [Message], link: Duration) -> Leg {
   var end = 1, has_failed = false, seen: read Event? = none
   while end < ordered.size and ordered[end].address == ordered[0].address {
     if ordered[end - 1].event is :failure { has_failed = true }
-    if ordered[end - 1].event.shows_phone() { seen = ordered[end - 1].event }
+    if supersedes(ordered[end - 1].event, seen) { seen = ordered[end - 1].event }
     is_prompt = ordered[end].at - ordered[end - 1].at <= link
     if not continues(ordered[end - 1].event, ordered[end].event, seen, has_failed, is_prompt) {
       break
@@ -108,7 +122,7 @@ fn first_leg(ordered: [Message], link: Duration) -> Leg {
     end += 1
   }
 
-  Leg { messages: copy ordered[..end] }
+  Leg { messages: copy ordered[..end], last_heard: last_heard_in(ordered[..end]) }
 }
 
 // This is short, since the same line after a longer time may be from the number's next holder, if

@@ -63,7 +63,7 @@ fn standing(leg: Leg, reconnection: Message, limits: Windows) -> Standing? {
 
   at = reconnection.at
   slack = limits.slack(leg.address().cell, reconnection.address.cell)
-  if leg.last_heard() is some(heard) and heard > at + slack { return none }
+  if leg.last_heard is some(heard) and heard > at + slack { return none }
   if leg.failure() is some(failure) {
     if at - failure.at > limits.link { return none }
     is_near = failure.at - at <= limits.link
@@ -362,7 +362,7 @@ fn vacant_side(attempt: Attempt, legs: Legs, limits: Windows) -> LegId? {
 
   request = try attempt.request
   called_off = try request.ending()
-  heard = try legs.all[request.leg].last_heard()
+  heard = try legs.all[request.leg].last_heard
   if heard > called_off.at { target } else { none }
 }
 

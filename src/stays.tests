@@ -2,6 +2,7 @@ import ./episodes { Episode }
 import ./evidence { Evidence }
 import ./stories { handed_over, story }
 import ./windows
+import ./outcomes { Outcome }
 
 fn episodes_of(text: Str) -> List<Episode> {
   episodes.build(Evidence(story(text), windows.defaults))
@@ -144,4 +145,14 @@ test "a failure under the old number, once the phone has the new one, is an epis
   expect judged(
     "{handed_over}; {offer(2000)}; 2060 B/3 complete; 2500 B/2 failure; 9000 B/3 release"
   ) == "A>B succeeded; B>B succeeded; B>? unknown(already_left)"
+}
+
+test "a change of number only ends a transfer if the phone goes through with it" {
+  sent = "0 B/2 connect; 1000 B/2 transfer C/1; {offer(2000)}"
+  (rest, outcome) = each(
+    ("2500 B/2 prepare D; 3000 B/2 failure; 3100 B/4 reconnect B/2", Outcome.too_early),
+    ("2500 B/3 prepare D; 3000 B/3 failure; 3100 B/4 reconnect B/3", Outcome.interrupted),
+    ("2060 B/3 complete; 3000 B/3 failure; 3100 B/4 reconnect B/3", Outcome.interrupted),
+  )
+  expect episodes_of("{sent}; {rest}")[0].outcome == outcome
 }
