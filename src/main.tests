@@ -407,6 +407,29 @@ test "preparing another cell doesn't excuse a failed transfer, though a newer tr
   })
 }
 
+test "a canceled transfer is unknown if an unlinked reconnection names either number"
+    with scenarios {
+  (text, drop) = each(
+    (
+      "{told}; 11100 A/1 cancel B; 11200 B/2 release; 11000 A/5 reconnect A/1; 4000 A/1 release; 5000 A/1 connect",
+      "11.000 drop,A,A",
+    ),
+    ("{called_off}; 11000 A/5 reconnect B/2", "11.000 drop,B,A"),
+    ("{called_off}; 20600 A/5 reconnect A/1; 12000 A/1 release", "20.600 drop,A,A"),
+  )
+  with_tool(() => expect_rows(text, [
+    "10.000 attempt,A,B,unknown,unclear_number,,3 4 5 6",
+    "{drop},unknown,unclear_number,A,8",
+  ]))
+}
+
+test "but not if that's more than --link after the cancel" with scenarios {
+  with_tool(() => expect_rows("{called_off}; 20601 A/5 reconnect A/1; 12000 A/1 release", [
+    "10.000 attempt,A,B,canceled,,,3 4 5 6",
+    "20.601 drop,A,A,unknown,unclear_number,A,8",
+  ]))
+}
+
 fn run_story(text: Str, options: Str) -> CommandResult {
   write_file("log.csv", stories.as_csv(text))
   run_command("log.csv {options}")
