@@ -55,6 +55,7 @@ pub fn build(facts: Evidence) -> List<Episode> {
   // A quick return to the old cell is too early, and a handover never succeeds in spite of one.
   // A handover that's soon undone is a ping-pong, unless a drop is blamed on it.
   // One within a cell is never either, and takes no blame.
+  // A transfer is never canceled in spite of an unlinked reconnection that names it.
   claim every episode in result { rules.fits_its_attempt(facts, episode) }
 
   incidents = judge_drops(facts)
@@ -223,6 +224,7 @@ fn outcome_without_drop(facts: Evidence, incidents: Incidents, id: AttemptId) ->
     rules.may_succeed(facts, facts.attempts[id])
   }
 
+  claim if result is :canceled { rules.may_be_canceled(facts, facts.attempts[id]) }
   claim if rules.is_within_cell(facts, facts.attempts[id]) {
     (result is :succeeded) == (rules.completed_at(facts, facts.attempts[id]) is not none)
   }

@@ -102,14 +102,14 @@ pub spec fn must_be_too_early(facts: Evidence, attempt: Attempt) -> Bool {
 }
 
 // Whether a reconnection that's linked to no leg names this number, from the line `from` until
-// `--early` after `arrived`.
-spec fn is_named(facts: Evidence, address: Address?, from: Message, arrived: Moment) -> Bool {
+// `window` after `last`.
+spec fn is_named(facts: Evidence, address: Address?, from: Message, last: Moment, window: Duration) -> Bool {
   any id: LegId {
     logged_in(facts, id).first() is some(line)
       and line.event is :reconnect(previous)
       and address == previous
       and not windows.is_surely_before(line, from, facts.limits.skew)
-      and is_within(facts.limits.early, arrived, line.at)
+      and is_within(window, last, line.at)
       and every _, next in facts.reconnections.next_leg { next != id }
   }
 }
@@ -119,14 +119,15 @@ spec fn is_named(facts: Evidence, address: Address?, from: Message, arrived: Mom
 pub spec fn is_named_unexplained(facts: Evidence, attempt: Attempt) -> Bool {
   there = attempt.arrival else return false
   completion = completion_of(facts, attempt) else return false
-  is_named(facts, old_address(facts, attempt), completion, completion.at)
-    or is_named(facts, logged_in(facts, there).first()?.address, completion, completion.at)
+  early = facts.limits.early
+  is_named(facts, old_address(facts, attempt), completion, completion.at, early)
+    or is_named(facts, logged_in(facts, there).first()?.address, completion, completion.at, early)
     or any change in facts.attempts {
       is_within_cell(facts, change)
         and stay_left(facts, change) == stay_entered(facts, attempt)
         and change.arrival is some(leg)
         and logged_in(facts, leg).first() is some(opening)
-        and is_named(facts, opening.address, opening, completion.at)
+        and is_named(facts, opening.address, opening, completion.at, early)
     }
 }
 
@@ -138,6 +139,20 @@ pub spec fn may_succeed(facts: Evidence, attempt: Attempt) -> Bool {
     and (is_within_cell(facts, attempt) or not is_named_unexplained(facts, attempt))
     and not is_quick_return(facts, attempt)
     and (cell_after_quick_drop(facts, attempt) is none or has_transfer(facts, there))
+}
+
+// An attempt may only be canceled if its source logged that. Nor may a transfer to another cell, if
+// an unlinked reconnection names either of its numbers by `--link` after the cancel.
+pub spec fn may_be_canceled(facts: Evidence, attempt: Attempt) -> Bool {
+  request = attempt.request else return false
+  ending = request.messages.first_where(line => line.event is :reject(_) | :cancel(_)) else return false
+  if ending.event is not :cancel(_) { return false }
+
+  sent = request.messages.first_where(line => line.event is :transfer(_)) else return true
+  is_within_cell(facts, attempt)
+    or (sent.event is :transfer(target)
+      and not is_named(facts, sent.address, sent, ending.at, facts.limits.link)
+      and not is_named(facts, target, sent, ending.at, facts.limits.link))
 }
 
 // Whether a handover out of the new cell soon took the phone back to the old one.
@@ -179,5 +194,6 @@ pub spec fn fits_its_attempt(facts: Evidence, episode: Episode) -> Bool {
       == (episode.dropped is none and was_handed_back(facts, attempt))
     and (episode.outcome is :too_early or not must_be_too_early(facts, attempt))
     and (episode.outcome is not :succeeded or may_succeed(facts, attempt))
+    and (episode.outcome is not :canceled or may_be_canceled(facts, attempt))
     and (not is_within_cell(facts, attempt) or only_changes_number(facts, attempt, episode))
 }

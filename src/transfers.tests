@@ -75,3 +75,29 @@ test "a failed transfer gets its verdict, whatever its cell prepared before the 
 
   expect outcome(text) == mishap.truth
 }
+
+test "a failed transfer is never canceled, whichever number its phone gives" (seed: u64) {
+  var rng = random.new(seed)
+  mishap = Mishap(edit rng)
+  canceled = mishap.dropped + delay(edit rng)
+  named = ["A/1", "B/2", "A/3"][rng.below(3)]
+  var text = "0 A/1 connect; {sent} A/1 transfer B/2; {canceled} A/1 cancel B"
+  text.add("; {mishap.returned} {mishap.cell}/5 reconnect {named}")
+  if named == "A/3" { text.add("; {mishap.dropped} A/1 transfer A/3") }
+  for line in [
+    "-900 {named} connect; -100 {named} release",
+    "{sent} B/2 admit A/1",
+    "{mishap.dropped} A/3 admit A/1",
+    "{canceled + delay(edit rng)} A/1 release",
+    "{canceled + delay(edit rng)} {named} release",
+    "{mishap.returned + delay(edit rng)} {named} failure",
+  ] {
+    if rng.below(2) == 0 { text.add("; {line}") }
+  }
+
+  // A phone that gives the target's number may be taken to have got there.
+  found = episodes.build(Evidence(story(text), windows.defaults))[0].outcome
+  expect found == mishap.truth
+    or found is :unknown(_)
+    or (found is :same_cell and named == "B/2" and mishap.cell == "B")
+}
