@@ -16,6 +16,7 @@
 10. A route with no ping-pongs gets the same advice whether or not ping-pongs are set aside.
 11. Setting ping-pongs aside changes no outcome, count, rate or before-and-after result.
 12. If two phones recently held a number, a reconnection never joins one with no failure logged.
+13. A transfer to another cell is never called canceled if a logged reconnection may have come from a drop during it.
 
 ## Other rules
 - One bad line, such as an unknown event, stops the run, since skipping a release could join two connections. An empty file is an empty log.
@@ -35,6 +36,7 @@
 - A drop is listed at the earlier of its failure and its reconnection. With no failure logged, or none until more than `--link` later, a reconnection elsewhere is judged only during a transfer or just after a handover.
 - A failure gives the drop's time only if it's logged more than `--skew` before the reconnection, so a cell that's slow to notice needs a longer `--early`. If it's logged any later, or never, the drop may have been up to `--link` before the reconnection, though not before the cell last served the phone. Where that leaves open whether it was just after a handover, the handover is unknown, and so is a drop that ended in another cell.
 - If such a drop may have come before a cancel, a transfer to another cell is unknown, and not canceled. A preparation or a change of number is still canceled, and a transfer that was rejected is still rejected.
+- A canceled transfer is also unknown if an unlinked reconnection names either of its numbers, even if the source has heard the phone since. A new number that the source sent the phone before the cancel counts too. So does a reconnection that's linked to the target's number, if nothing says whose that was.
 - Too late with no transfer needs evidence that the phone began in that cell, or had been there longer than `--early`. It counts even if the target had rejected the phone.
 - If a phone drops just after one handover and during the next transfer, the transfer is blamed, unless the phone returns to the cell that it had just left. If the logs can't rule out such a return, as when they don't say how long the phone had been in the cell, the transfer is unknown.
 - A handover is unknown, and not a wrong cell, if the next one may still have been prepared or admitted at the drop. That one's transfer could have been lost.

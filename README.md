@@ -81,6 +81,7 @@ A prepare alone never ends a transfer, so a drop after both is blamed on the tra
 
 A source also cancels a transfer that has failed. So a transfer to another cell is unknown, and not canceled, if:
 - no failure gives the time of its phone's drop, and that may have come before the cancel (`late_failure` or `no_failure`). The drop is an episode of its own.
+- an unlinked reconnection names either of its numbers, from the transfer until `--link` after the cancel (`unclear_number`). The reconnection is an unknown episode too.
 
 A handover from a cell to itself only changes the phone's number. It's an attempt with its own outcome and lines, and succeeds once its completion is logged. It's never a ping-pong, is never blamed for a drop, and never votes. A drop during it leaves it interrupted, and is judged as if it hadn't begun. The old and new numbers are one stay, so drops, bounces and missing evidence count for the handover that brought the phone to the cell, and are timed from that. If the two numbers can't be linked, nothing is known of how the stay began.
 

@@ -255,6 +255,7 @@ fn outcome_without_drop(facts: Evidence, incidents: Incidents, id: AttemptId) ->
 
   if request.ending() is some(ending) {
     if ending.event is :reject(_) { return :rejected }
+    if facts.is_within_cell(attempt) { return :canceled }
 
     gap = doubt_about_cancel(facts, incidents, request, ending.at) else return :canceled
     return :unknown(gap)
@@ -270,11 +271,39 @@ fn doubt_about_cancel(
   request: Request,
   canceled: Moment,
 ) -> Gap? {
-  if request.is_within_cell() or request.first_transfer() is none { return none }
+  sent = try request.first_transfer()
+  if incidents.get(facts.stays.last(request.leg)) is some(incident)
+      and incident.untimed_from is some(from)
+      and from <= canceled {
+    return if incident.drop.failure is :missing { :no_failure } else { :late_failure }
+  }
 
-  incident = try incidents.get(facts.stays.last(request.leg))
-  if canceled < try incident.untimed_from { return none }
-  if incident.drop.failure is :missing { :no_failure } else { :late_failure }
+  if is_named_elsewhere(facts, request.leg, sent, canceled) { :unclear_number } else { none }
+}
+
+// Whether a reconnection that isn't linked to this leg gave one of its transfer's numbers, or a new
+// one that the phone was sent before the cancel.
+fn is_named_elsewhere(facts: Evidence, id: LegId, sent: Message, canceled: Moment) -> Bool {
+  until = canceled + facts.limits.link
+  facts.reconnections.strays.any_names(sent.address, sent, until, facts.limits)
+    or is_target_named(facts, sent, until)
+    or facts.leg(id).between(sent.at, canceled).any(line => {
+      line.offers_new_number() and is_target_named(facts, line, until)
+    })
+}
+
+// Whether a phone that can't be identified gave the transfer's target number by `until`. That
+// includes one that's linked to a leg with no line to say whose it was.
+fn is_target_named(facts: Evidence, sent: Message, until: Moment) -> Bool {
+  :transfer(target) = sent.event else return false
+  slack = facts.limits.slack(sent.address.cell, target.cell)
+  facts.reconnections.strays.any_names(target, sent, until, facts.limits)
+    or facts.legs.holders_around(target, sent.at, slack).any(holder => {
+      facts.is_anonymous(holder)
+        and facts.reconnection(holder) is some(line)
+        and not facts.limits.is_before(line, sent)
+        and line.at <= until
+    })
 }
 
 // Success takes evidence too. Returns what keeps us from ruling out a drop just after the handover.

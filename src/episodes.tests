@@ -383,3 +383,23 @@ test "preparing the same cell again doesn't end a transfer" {
   expect judged(dropped) == "A>B too_early; A>B interrupted"
   expect judged("{dropped}; 1010 A/1 reject B") == "A>B too_early; A>B rejected"
 }
+
+test "an unlinked reconnection only counts against a canceled transfer once that's been sent" {
+  (line, outcome) = each(
+    ("869 C/3 reconnect A/1", Outcome.canceled),
+    ("870 C/3 reconnect A/1", Outcome.unknown(:unclear_number)),
+    ("869 C/3 reconnect B/2", Outcome.canceled),
+    ("870 C/3 reconnect B/2", Outcome.unknown(:unclear_number)),
+    ("1500 C/3 reconnect A/2", Outcome.canceled),
+    ("1500 C/3 reconnect B/1", Outcome.canceled),
+  )
+  found = episodes_of("{transferred}; 2000 A/1 cancel B; 3000 A/1 prepare D; {line}")
+  expect found.first_where(episode => episode.to == "B")?.outcome == outcome
+}
+
+test "so does one that's linked to the target's number, if its admit was lost" {
+  canceled = "900 A/1 transfer B/2; 2000 A/1 cancel B; 20000 B/2 release"
+  expect judged("{canceled}; 12000 A/3 reconnect B/2")
+    == "A>B unknown(unclear_number); B>A unknown(no_failure)"
+  expect judged("{canceled}; 12001 A/3 reconnect B/2") == "A>B canceled; B>A unknown(no_failure)"
+}

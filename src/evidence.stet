@@ -231,7 +231,13 @@ pub fn Evidence.completion(self, attempt: Attempt) -> read Message? {
   @leg(try attempt.arrival).completion()
 }
 
-fn Evidence.reconnection(self, id: LegId) -> read Message? {
+// Whether nothing says which phone had this leg.
+pub fn Evidence.is_anonymous(self, id: LegId) -> Bool {
+  not @leg(id).first().event.is_opening()
+    and not (@attempt_into.get(id) is some(into) and @attempts[into].request is not none)
+}
+
+pub fn Evidence.reconnection(self, id: LegId) -> read Message? {
   @leg(try @reconnections.next_leg.get(id)).first()
 }
 

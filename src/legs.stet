@@ -29,6 +29,11 @@ pub fn Leg.completion(self) -> read Message? {
   @messages.first_where(message => message.event is :complete)
 }
 
+pub fn Leg.between(self, from: Moment, until: Moment) -> [Message] {
+  later = @messages[@messages.partition_point(message => message.at < from)..]
+  later[..later.partition_point(message => message.at <= until)]
+}
+
 // The first message that shows the cell serving the phone.
 pub fn Leg.first_seen(self) -> read Message? {
   @messages.first_where(message => message.event.shows_phone())

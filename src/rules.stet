@@ -103,7 +103,13 @@ pub spec fn must_be_too_early(facts: Evidence, attempt: Attempt) -> Bool {
 
 // Whether a reconnection that's linked to no leg names this number, from the line `from` until
 // `window` after `last`.
-spec fn is_named(facts: Evidence, address: Address?, from: Message, last: Moment, window: Duration) -> Bool {
+spec fn is_named(
+  facts: Evidence,
+  address: Address?,
+  from: Message,
+  last: Moment,
+  window: Duration,
+) -> Bool {
   any id: LegId {
     logged_in(facts, id).first() is some(line)
       and line.event is :reconnect(previous)
@@ -145,7 +151,8 @@ pub spec fn may_succeed(facts: Evidence, attempt: Attempt) -> Bool {
 // an unlinked reconnection names either of its numbers by `--link` after the cancel.
 pub spec fn may_be_canceled(facts: Evidence, attempt: Attempt) -> Bool {
   request = attempt.request else return false
-  ending = request.messages.first_where(line => line.event is :reject(_) | :cancel(_)) else return false
+  ending =
+    request.messages.first_where(line => line.event is :reject(_) | :cancel(_)) else return false
   if ending.event is not :cancel(_) { return false }
 
   sent = request.messages.first_where(line => line.event is :transfer(_)) else return true
