@@ -430,6 +430,21 @@ test "but not if that's more than --link after the cancel" with scenarios {
   ]))
 }
 
+test "a slow cancel or a second failure doesn't hide a drop's verdict" with scenarios {
+  returned = "{moved}; 11000 B/2 failure; 11500 A/3 reconnect B/2"
+  too_early: Str = "10.000 attempt,A,B,too_early,,A,3 4 5 6 8 9"
+  with_tool(() => {
+    expect_rows("{returned}; 10900 B/2 prepare C; 21100 B/2 cancel C; 21110 B/2 release", [
+      too_early,
+      "10.900 attempt,B,C,interrupted,,,10 11",
+    ])
+    expect_rows("{returned}; 21200 B/2 failure", [too_early])
+    expect_rows("{told}; 10500 A/1 failure; 11000 B/3 reconnect A/1; 40000 A/1 cancel B", [
+      "10.000 attempt,A,B,too_late,,B,3 4 5 6 7 8",
+    ])
+  })
+}
+
 fn run_story(text: Str, options: Str) -> CommandResult {
   write_file("log.csv", stories.as_csv(text))
   run_command("log.csv {options}")
