@@ -115,6 +115,14 @@ fn first_leg(ordered: [Message], link: Duration) -> Leg {
   require ordered.size > 0
   claim result.messages.size <= ordered.size and result.messages == ordered[..result.messages.size]
 
+  // A connection that failed keeps each cancel, reject and further failure, until it's released.
+  claim if result.messages.any(message => message.event is :failure)
+      and not result.is_released()
+      and ordered.get(result.messages.size) is some(next)
+      and next.address == ordered[0].address {
+    next.event is not :cancel(_) | :reject(_) | :failure
+  }
+
   var end = 1, has_failed = false, seen: read Event? = none
   while end < ordered.size and ordered[end].address == ordered[0].address {
     if ordered[end - 1].event is :failure { has_failed = true }

@@ -319,3 +319,26 @@ test "a failure that doesn't lead the reconnection by more than the slack counts
   late = analyze(story("{text}; {returned + 5000} B/2 failure"), skew)
   expect prompt.map(episode => episode.outcome) == late.map(episode => episode.outcome)
 }
+
+test "it doesn't matter how slowly a cell winds up a connection that has failed" (seed: u64) {
+  var rng = random.new(seed)
+  failed = 1200 + rng.below(6000)
+  var prompt = "{handed_over}; 1100 B/2 prepare C; 1110 B/2 prepare D; {failed} B/2 failure"
+  for line in [
+    "1120 B/2 transfer C/3",
+    "{failed + rng.below(10_001)} {["A", "B", "C"][rng.below(3)]}/6 reconnect B/2",
+  ] {
+    if rng.below(3) > 0 { prompt.add("; {line}") }
+  }
+
+  var slow = copy prompt, at = failed
+  for line in ["failure", "cancel C", "reject D", "cancel D", "failure", "release"] {
+    if rng.below(2) == 0 { continue }
+    at += 1 + rng.below([20_000, 100_000_000][rng.below(2)])
+    prompt.add("; {failed + 1} B/2 {line}")
+    slow.add("; {at} B/2 {line}")
+  }
+
+  expect analyze(story(slow)).map(episode => (episode.to, episode.outcome))
+    == analyze(story(prompt)).map(episode => (episode.to, episode.outcome))
+}
