@@ -78,7 +78,8 @@ pub fn Leg.unfinished_transfer(self) -> read Message? {
 pub fn Leg.has_ended(self) -> Bool { @is_released() or @failure() is not none }
 
 // Whether `next` can belong to the same connection as the event before it. `is_prompt` says that
-// they're within the link window, and `seen` is the last event that showed the phone.
+// they're within the link window, as were all the events since any failure. `seen` is the cell's
+// last word to the phone.
 fn continues(
   previous: Event,
   next: Event,
@@ -88,6 +89,7 @@ fn continues(
 ) -> Bool {
   if previous is :release or next.is_opening() { return false }
   if next is :release { return true }
+  if has_failed and next is :cancel(_) | :reject(_) | :failure { return true }
 
   // A phone that's admitted comes soon or never, and a link that has failed stays failed.
   if (previous is :admit(_) or has_failed) and not is_prompt { return false }
@@ -123,11 +125,12 @@ fn first_leg(ordered: [Message], link: Duration) -> Leg {
     next.event is not :cancel(_) | :reject(_) | :failure
   }
 
-  var end = 1, has_failed = false, seen: read Event? = none
+  var end = 1, has_failed = false, is_prompt = true, seen: read Event? = none
   while end < ordered.size and ordered[end].address == ordered[0].address {
+    had_lapsed = has_failed and not is_prompt
     if ordered[end - 1].event is :failure { has_failed = true }
     if supersedes(ordered[end - 1].event, seen) { seen = ordered[end - 1].event }
-    is_prompt = ordered[end].at - ordered[end - 1].at <= link
+    is_prompt = not had_lapsed and ordered[end].at - ordered[end - 1].at <= link
     if not continues(ordered[end - 1].event, ordered[end].event, seen, has_failed, is_prompt) {
       break
     }

@@ -16,12 +16,19 @@ test "reuse is noticed even if the release wasn't logged" {
   expect times(story("1 A/1 failure; 2 A/1 cancel B; 3 A/1 prepare B")) == "[[1, 2], [3]]"
 }
 
-test "what's logged long after an admit or a failure is another connection's, unless it's a release" {
+test "what's logged long after an admit is another connection's, unless it's a release" {
   (first, next) =
-    each(("admit B/1", "complete"), ("admit B/1", "prepare B"), ("failure", "failure"))
+    each(("admit B/1", "complete"), ("admit B/1", "prepare B"), ("admit B/1", "failure"))
   expect times(story("0 A/1 {first}; 10000 A/1 {next}")) == "[[0, 10000]]"
   expect times(story("0 A/1 {first}; 10001 A/1 {next}")) == "[[0], [10001]]"
   expect times(story("0 A/1 {first}; 10001 A/1 release")) == "[[0, 10001]]"
+}
+
+test "a failed connection is wound up however late, but isn't served again" {
+  late = "0 A/1 transfer B/1; 1 A/1 failure; 90000 A/1 {each("cancel B", "reject B", "failure")}"
+  expect times(story("{late}; 180000 A/1 release")) == "[[0, 1, 90000, 180000]]"
+  next = each("transfer B/1", "prepare B", "connect")
+  expect times(story("{late}; 90001 A/1 {next}")) == "[[0, 1, 90000], [90001]]"
 }
 
 test "cells have their own numbers, and a log needn't be sorted" {
