@@ -316,8 +316,8 @@ pub data Incident {
   drop: Drop,
   outcome: Outcome,
   blamed: AttemptId?,
-  under_way: List<AttemptId>,  // The attempts to move the phone that hadn't ended yet.
-  messages: List<Message>,     // The failure and the reconnection.
+  under_way: Set<AttemptId>,  // The attempts to move the phone that hadn't ended yet.
+  messages: List<Message>,    // The failure and the reconnection.
   // If no failure gives its time, the drop may have come before any of its cell's lines from then
   // on.
   untimed_from: Moment?,
@@ -457,7 +457,7 @@ pub fn Evidence.incident(self, id: LegId) -> Incident? {
     drop,
     outcome: verdict.outcome,
     blamed,
-    under_way: @under_way(id, dropped),
+    under_way: Set.of(@under_way(id, dropped)),
     messages: signs,
     untimed_from: untimed.map(from => from.at - from.slack),
   }

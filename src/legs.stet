@@ -5,6 +5,7 @@ import ./messages { Address, Cell, Event, Message }
 pub type Leg { pub readonly messages: List<Message>, pub readonly last_heard: Moment? }
   where messages.size > 0
   claim every message in @messages { message.address == @messages[0].address }
+  claim (@last_heard is not none) == @messages.any(message => message.event.shows_phone())
   // Nothing that's logged after a release belongs to the connection that was released.
   claim every i in 1..@messages.size { @messages[i - 1].event is not :release }
   // Nor does a leg go on when its number is given out again, even if the release wasn't logged.
@@ -36,6 +37,7 @@ pub fn Leg.between(self, from: Moment, until: Moment) -> [Message] {
 
 // The first message that shows the cell serving the phone.
 pub fn Leg.first_seen(self) -> read Message? {
+  if @last_heard is none { return none }
   @messages.first_where(message => message.event.shows_phone())
 }
 
