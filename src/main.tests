@@ -557,6 +557,25 @@ test "by default, a direction's own votes have to be 2% of the cases" with scena
   })
 }
 
+test "unknown cases don't make a route look as if it rarely goes wrong" with scenarios {
+  (later, earlier, succeeded, unknown, advised) = each(
+    (1, 0, 9, 1, "1/11 (9.1%)  keep (too much is unknown)"),
+    (0, 1, 0, 10, "1/11 (9.1%)  keep (too much is unknown)"),
+    (0, 1, 10, 12, "1/23 (4.3%)  keep (rarely goes wrong)"),
+    (1, 1, 9, 2, "2/13 (15.4%)  keep (rarely goes wrong)"),
+    (0, 0, 0, 3, "0/3 (0.0%)  keep"),
+  )
+  text = scenes(9h, [
+    (later, :too_early, "A", "B"),
+    (earlier, :too_late, "A", "B"),
+    (succeeded, :succeeded, "A", "B"),
+    (unknown, :unfinished, "A", "B"),
+  ])
+  with_tool(() => {
+    expect run_story(text, "--min-rate 10").stdout.lines()[3].ends_with(advised)
+  })
+}
+
 fn expect_refused(option: Str, value: Str) {
   refused = run_command("a.csv {option} {value}")
   expect refused.exit_code == 2 and refused.stdout == ""
