@@ -150,6 +150,12 @@ pub fn advise(tally: Tally, min_votes: Int, min_rate: Percent) -> Advice {
     == (max(later, earlier) >= max(min_votes, 1)
       and not is_enough(max(later, earlier), tally, min_votes, min_rate))
 
+  // A route is only said to rarely go wrong if that's so without its unknown cases too.
+  spec known = Tally { ..tally, unknown: 0 }
+  claim if result is :rare {
+    not is_enough(max(later, earlier), known, min_votes, min_rate)
+  }
+
   claim (result is :too_few) == (0 < max(later, earlier) < min_votes)
 
   // Ping-pongs are set aside only if the evidence points both ways, and most isn't for later.
