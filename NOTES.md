@@ -17,6 +17,7 @@
 11. Setting ping-pongs aside changes no outcome, count, rate or before-and-after result.
 12. If two phones recently held a number, a reconnection never joins one with no failure logged.
 13. A transfer to another cell is never called canceled if a logged reconnection may have come from a drop during it.
+14. I'm told that a route rarely goes wrong only if that's so without its unknown cases too.
 
 ## Other rules
 - One bad line, such as an unknown event, stops the run, since skipping a release could join two connections. An empty file is an empty log.

@@ -89,7 +89,7 @@ A handover from a cell to itself only changes the phone's number. It's an attemp
 
 A route's *cases* are its votes for later and for earlier, its successes and its unknown episodes. Its *rate*, under `gone wrong`, is its votes over its cases. Rates are only rounded to be printed, and every decision uses the exact figures.
 
-A threshold is how much better B has to be before A hands over, so raising it makes handovers later. A direction is advised if its own votes are at least `--min-votes` (1), `--min-rate` (2) percent of the cases, and twice the other's. If the larger vote has `--min-votes` but falls short of `--min-rate`, the advice is `keep (rarely goes wrong)`. `--min-rate` takes 0 to 100, with at most one decimal, and 0 removes the floor.
+A threshold is how much better B has to be before A hands over, so raising it makes handovers later. A direction is advised if its own votes are at least `--min-votes` (1), `--min-rate` (2) percent of the cases, and twice the other's. If the larger vote has `--min-votes` but falls short of `--min-rate`, the advice is `keep (rarely goes wrong)`, or `keep (too much is unknown)` if it does reach `--min-rate` of the cases that aren't unknown. `--min-rate` takes 0 to 100, with at most one decimal, and 0 removes the floor.
 
 If the larger vote reaches both but isn't twice the other, the advice is `keep (the evidence points both ways)`. But a ping-pong loses nobody's call, so such a route gets a second look with its ping-pongs set aside. The advice is `lower (hand over earlier, despite ping-pongs)` if its votes for earlier:
 - are at least twice its remaining votes for later, which are its too-early and wrong-cell episodes,
@@ -182,6 +182,7 @@ They share one gap: **that the right lines are linked is only tested.** That cov
 **Votes and advice.**
 - Only too-early, too-late, wrong-cell and ping-pong episodes vote, as in the table of outcomes. A route's votes, ping-pongs, successes and unknown episodes are counted exactly.
 - Given those counts, a route gets each piece of advice in "Rates and advice" exactly when it meets the conditions there. So a route with no ping-pongs never gets `despite ping-pongs`.
+- A route is only said to rarely go wrong if its larger vote falls short of `--min-rate` without its unknown cases too.
 - No advice goes against most of a route's votes, ping-pongs included.
 
 **Before and after.**

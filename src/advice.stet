@@ -18,7 +18,15 @@ pub fn Tally.rate(self) -> Rate {
   Rate { wrong, cases: wrong + @succeeded + @unknown }
 }
 
-pub type Advice = raise | lower | lower_despite_ping_pongs | mixed | too_few | rare | keep
+pub type Advice =
+  | raise
+  | lower
+  | lower_despite_ping_pongs
+  | mixed
+  | too_few
+  | rare
+  | too_much_unknown
+  | keep
 
 // The route on which this episode's phone should have been moved later, or not at all.
 fn too_eager(episode: Episode) -> Route? {
@@ -146,7 +154,7 @@ pub fn advise(tally: Tally, min_votes: Int, min_rate: Percent) -> Advice {
     == (is_enough(later, tally, min_votes, min_rate) and later >= 2 * earlier)
   claim (result is :lower)
     == (is_enough(earlier, tally, min_votes, min_rate) and earlier >= 2 * later)
-  claim (result is :rare)
+  claim (result is :rare | :too_much_unknown)
     == (max(later, earlier) >= max(min_votes, 1)
       and not is_enough(max(later, earlier), tally, min_votes, min_rate))
 
@@ -154,6 +162,10 @@ pub fn advise(tally: Tally, min_votes: Int, min_rate: Percent) -> Advice {
   spec known = Tally { ..tally, unknown: 0 }
   claim if result is :rare {
     not is_enough(max(later, earlier), known, min_votes, min_rate)
+  }
+
+  claim if result is :too_much_unknown {
+    is_enough(max(later, earlier), known, min_votes, min_rate)
   }
 
   claim (result is :too_few) == (0 < max(later, earlier) < min_votes)
@@ -180,7 +192,11 @@ pub fn advise(tally: Tally, min_votes: Int, min_rate: Percent) -> Advice {
   if most < min_votes { return :too_few }
 
   share = Rate { ..tally.rate(), wrong: most }
-  if not share.reaches(min_rate) { return :rare }
+  if not share.reaches(min_rate) {
+    known_share = Rate { wrong: most, cases: share.cases - tally.unknown }
+    return if known_share.reaches(min_rate) { :too_much_unknown } else { :rare }
+  }
+
   if most < 2 * min(votes.later, votes.earlier) { return without_ping_pongs(votes) }
   if votes.later > votes.earlier { :raise } else { :lower }
 }

@@ -515,7 +515,7 @@ test "a route's rate is its votes over its votes, successes and unknowns" with s
 }
 
 test "--min-rate is compared with the exact rate, and not the printed one" with scenarios {
-  expected = mixed_report.replace("raise (hand over later)", "keep (rarely goes wrong)")
+  expected = mixed_report.replace("raise (hand over later)", "keep (too much is unknown)")
   with_tool(() => {
     expect run_story(mixed_traffic(), "--examples 0 --min-rate 6.3")
       == CommandResult { stdout: expected }
@@ -534,7 +534,7 @@ test "by default, a direction's own votes have to be 2% of the cases" with scena
     100 handover attempts, and 1 drop with no attempt
 
     route   attempts  for later  for earlier  unknown   gone wrong  threshold
-    B -> A        50          1            1       49  2/51 (3.9%)  keep (rarely goes wrong)
+    B -> A        50          1            1       49  2/51 (3.9%)  keep (too much is unknown)
     A -> B        50          1            0       49  1/50 (2.0%)  raise (hand over later)
 
     == A and B ==
@@ -548,7 +548,7 @@ test "by default, a direction's own votes have to be 2% of the cases" with scena
 
     Threshold for A -> B: raise (hand over later)
     49 unknown for A -> B: no transfer, reject or cancel was logged
-    Threshold for B -> A: keep (rarely goes wrong)
+    Threshold for B -> A: keep (too much is unknown)
     49 unknown for B -> A: no transfer, reject or cancel was logged
 
     """

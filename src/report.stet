@@ -113,6 +113,7 @@ table advice_text(direction: Advice) -> Str {
   :mixed                    => "keep (the evidence points both ways)"
   :too_few                  => "keep (too little evidence)"
   :rare                     => "keep (rarely goes wrong)"
+  :too_much_unknown         => "keep (too much is unknown)"
   :keep                     => "keep"
 }
 
