@@ -1,14 +1,16 @@
 # Notes
 
 ## Open questions
-- **May drops outweigh ping-pongs even if most of a route's votes are for later?** With 2 too-late drops and 3 ping-pongs, the ticket "Let dropped connections outweigh ping-pongs" asks for `lower (hand over earlier, despite ping-pongs)`. That's against 3 of the 5 votes, which rule 5 forbids, and the ticket doesn't name that rule. So such a route still gets `keep (the evidence points both ways)`. If rule 5 isn't meant to count ping-pongs here, reword it, and the ticket can apply to these routes too.
+- **Is a phone its own rival if it gets a number back by a handover?** After B/2, B/3 and B/2 again within `--link`, or a bounce that ends under the old number, a quick return with no failure logged is unknown. That follows the ticket's "a recently reused number", though rule 12 only speaks of two phones, and rule 4 would call it too early.
+- **Should a reject after a drop excuse a transfer?** A transfer with a reject is `rejected` and isn't blamed, even if the reject is logged after the failure. The ticket only changes that for cancels.
+- **Is a drop more than `--link` after a transfer still "during" it, in rule 13?** If a failure gives that time, the transfer is taken to have lapsed, so a later cancel leaves it `canceled`.
 
 ## Rules that must always hold
 1. Each handover attempt gets exactly one outcome, and no drop is blamed on two attempts.
 2. Missing evidence is never counted as a handover failure, and never moves a threshold.
 3. A temporary number that's reused after its release never joins two connections.
-4. A drop just after a handover, followed by a return to the old cell, counts as too early, even if the new cell changed the phone's number in between. Rule 12 comes first.
-5. I'm never told to move a threshold against most of the evidence.
+4. A drop just after a handover, followed by a return to the old cell, counts as too early, even if the new cell changed the phone's number in between. The exception is a recently reused number with no failure logged (rule 12).
+5. I'm never told to move a threshold against most of the evidence, ping-pongs included.
 6. The verdicts don't depend on the order in which I name the cells' logs.
 7. If every line is from one cell, any `--skew` of 50 ms or more gives the same answer.
 8. A route is called better or worse only if it still would be, whichever of its unknown cases went well or wrong.
@@ -55,4 +57,4 @@
 - Once the phone has a new number, a failure under the old one is an unknown episode of its own, as if it had left the cell, and a reconnection that names the old one can't be linked.
 - `--min-rate` is refused if it's written with two decimals, even as `2.50`.
 - `--changed` is read to the microsecond, as the logs' times are, and anything finer is dropped.
-- In rule 5, the evidence is all of a route's votes, ping-pongs included. A tie has no majority to go against, so 2 too-late drops outweigh 2 ping-pongs.
+- In rule 5, the evidence is all of a route's votes. A tie has no majority to go against, so 2 too-late drops outweigh 2 ping-pongs.

@@ -71,7 +71,7 @@ Each attempt to move a phone from A to B gets one outcome. So does each drop tha
 | wrong cell | The same, but it reconnected in a third cell, C. After a completion, no other handover may be open | A -> B later, A -> C earlier |
 | too late | It dropped in A, with no handover begun or before one completed, and reconnected in B | A -> B earlier |
 | same-cell drop | It reconnected where it dropped, with no transfer under way | |
-| rejected, canceled | The source logged that | |
+| rejected, canceled | The source logged that, but see below for a canceled transfer | |
 | interrupted | A drop that's counted in another episode came first | |
 | unknown | Evidence is missing, and the report says which | |
 
@@ -157,10 +157,12 @@ They share one gap: **that the right lines are linked is only tested.** That cov
 **Missing evidence.**
 - An episode is too early, too late, a wrong cell or a same-cell drop only if a reconnection is linked to the connection that dropped.
 - A handover succeeds only if its completion was logged.
+- An attempt is canceled only if its source logged a cancel. A transfer to another cell never is if an unlinked reconnection names either of its numbers, from the transfer until `--link` after the cancel. That it isn't when a linked drop may have come before the cancel is only tested.
 - That a lost line never adds a vote is only tested, and Limits has the losses that can't be noticed.
 
 **Reused numbers.**
 - Once repeats are taken out, no connection goes on past its release, or past its number being given out again.
+- Until then, a connection that failed is never cut off before a cancel, a reject or a further failure, however late.
 - A reconnection only continues a connection that had the number that it names, or whose own cell had told it to change to that number.
 - It never continues a connection that had ended normally. That's one with no failure, with each of its transfers canceled or rejected, and released more than `--skew` earlier (or 50 ms, in the same cell).
 - If another connection that had a phone is among the number's recent holders, it only continues one whose failure is logged within `--link` of it. Finding the recent holders is only tested.
@@ -188,9 +190,9 @@ They share one gap: **that the right lines are linked is only tested.** That cov
 **Before and after.**
 - Each episode is put, unaltered, in exactly one period, by its time. That `--changed` plays no part in judging episodes is only tested.
 - A compared route's cases are counted exactly, and its result is exactly as in the table of results. That every route is compared is only tested.
-- If a route is better or worse, it still would be whichever of its unknown cases went well or wrong. Those are just the unknown episodes listed under that route, and its source's `A -> ?` ones. It isn't proved that every doubtful handover is among them, and a route can be wrongly called better when some aren't (REVIEWS.md, bug 1).
+- If a route is better or worse, it still would be whichever of its unknown cases went well or wrong. Those are just the unknown episodes listed under that route, and its source's `A -> ?` ones. It isn't proved that every doubtful handover is among them, and a route can be wrongly called better when some aren't. REVIEWS.md's second list of questions has examples.
 - These proofs use the formula for *clearly above* with its fractions multiplied out. That it equals the formula as written is only tested.
 
 **Everything else is only tested:** reading the logs and options, the other outcomes, the reasons for unknown, all that's printed, and that a run never panics. So are the rules that the order of the cells' logs doesn't matter, and that one cell's logs give the same answer for any `--skew` of 50 ms or more.
 
-The tests include simulated drives whose true outcomes and votes are known. They have clocks that differ, numbers that are reused at once or changed within a cell, failures that are logged after the reconnection, drops during a preparation or a second handover, and lines that are lost or repeated. Other tests have phones take turns with one number, and compare their episodes with those that they'd have with a number each.
+The tests include simulated drives whose true outcomes and votes are known. They have clocks that differ, numbers that are reused at once or changed within a cell, failures that are logged after the reconnection, drops during a preparation or a second handover, and lines that are lost or repeated. Other tests have phones take turns with one number, and compare their episodes with those that they'd have with a number each. Others drop a phone during its transfer, and vary when that's canceled, what else is prepared and which number the phone gives.

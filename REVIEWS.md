@@ -1,5 +1,7 @@
 # Reviews
 
+Bugs 1, 2, 3, 8 and 9 have since been fixed, and the owner has settled that rule 5 counts ping-pongs. The other bugs still stand.
+
 ## 2027-01-08, of commit 42d340e
 
 **Tried**, all through the built program:
