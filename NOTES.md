@@ -1,6 +1,7 @@
 # Notes
 
 ## Open questions
+- **Should the report leave out why a canceled transfer is unknown?** The third case of the ticket "Stop hiding failed handovers, or blaming another phone" has no line `10 unknown for A -> B: the failure was logged too late to say when the phone dropped`. The ticket's words don't ask for that, and every other case gives a reason for each unknown. So the line is still printed, and the report differs from that case by just that line.
 - **Is a phone its own rival if it gets a number back by a handover?** After B/2, B/3 and B/2 again within `--link`, or a bounce that ends under the old number, a quick return with no failure logged is unknown. That follows the ticket's "a recently reused number", though rule 12 only speaks of two phones, and rule 4 would call it too early.
 - **Should a reject after a drop excuse a transfer?** A transfer with a reject is `rejected` and isn't blamed, even if the reject is logged after the failure. The ticket only changes that for cancels.
 - **Is a drop more than `--link` after a transfer still "during" it, in rule 13?** If a failure gives that time, the transfer is taken to have lapsed, so a later cancel leaves it `canceled`.

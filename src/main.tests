@@ -345,10 +345,37 @@ fn half_failing(start: Duration, noticed_ms: Int) -> Text {
 }
 
 test "a route isn't better because its failures are logged later" with scenarios {
-  row = "A -> B  10/20 (50.0%)  0/20 (0.0%)               0             10  no clear change"
+  expected = """
+    Changed at 1970-01-01T10:00:00.000Z
+
+    route          before        after  unknown before  unknown after  result
+    A -> B  10/20 (50.0%)  0/20 (0.0%)               0             10  no clear change
+
+    Since the change: 20 handover attempts, and 10 drops with no attempt
+
+    route   attempts  for later  for earlier  unknown   gone wrong  threshold
+    A -> B        20          0            0       10  0/20 (0.0%)  keep
+
+    == A and B ==
+
+                 A -> B
+    attempts         20
+      succeeded      10
+      unknown        10
+
+    Threshold for A -> B: keep
+    10 unknown for A -> B: the failure was logged too late to say when the phone dropped
+
+    == A alone ==
+
+                           A -> A
+    drops with no attempt      10
+      same-cell drop           10
+
+    """
   with_tool(() => {
     printed = run_story(half_failing(9h, 500) + half_failing(10h, 1010), changed_at_ten).stdout
-    expect printed.lines()[3] == row
+    expect printed == expected
   })
 }
 
