@@ -28,7 +28,7 @@
 - Lines with the same cell, number and time keep their order. If they're in different files, that's the order on the command line, which is the one exception to rule 6.
 - Every window includes its end, so a drop exactly 3 s after a handover is just after it.
 - Two steps of a handover or a recovery are linked only within `--link` (10 s), except that a source's own messages about one target may be any time apart, and that a failure may be logged any time after its reconnection.
-- A cancel, reject or further failure belongs to the connection that failed, however late, until its number is released or given out again. Only the first failure can give the drop's time.
+- A cancel, reject or further failure belongs to the connection that failed, however late, until its number is released or given out again. A prepare, a completion or a transfer after the failure is taken to show that it was given out, unless that's a prompt repeat of a transfer. Only the first failure can give the drop's time.
 - Two cells' clocks may differ by `--skew` (50 ms). Beyond that, or if a link has a rival, a handover's two sides may count as two attempts.
 - Between one cell's own lines, every rule allows 50 ms in place of `--skew`, or `--skew` if that's less. So a transfer that's canceled that shortly before a drop is still blamed for it.
 - A failure and a reconnection that can't be linked are two unknown episodes. A fresh connect is never taken for a reconnection.
