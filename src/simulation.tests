@@ -121,6 +121,8 @@ test "lost lines never join two phones or add a vote" (seed: u64, is_rough: Bool
 
 test "the losses that once joined two phones" { check_lost_lines(8248861250101272943) }
 
+test "the losses that once added a vote" { check_lost_lines(4294963001032711, is_rough: true) }
+
 test "nor does any one lost line" (seed: u64) {
   var drive = Drive(seed, is_rough: true)
   whole = drive.logs(long_rest_ms)
