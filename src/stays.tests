@@ -156,3 +156,18 @@ test "a change of number only ends a transfer if the phone goes through with it"
   )
   expect episodes_of("{sent}; {rest}")[0].outcome == outcome
 }
+
+test "a drop in the next handover is never a wrong cell for the last, while any line shows the next" {
+  var text = "{handed_over}; {offer(2000)}; 3000 C/5 reconnect B/3"
+  for line in ["2500 B/3 prepare C", "2510 C/4 admit B/3", "2520 B/3 transfer C/4"] {
+    if each(true, false) { text.add("; {line}") }
+  }
+
+  if text.ends_with("reconnect B/3") { return }
+
+  for line in ["2060 B/3 complete", "2070 B/2 release", "2600 B/3 failure", "2610 B/3 release"] {
+    if each(true, false) { text.add("; {line}") }
+  }
+
+  expect episodes_of(text)[0].outcome is :succeeded | :unknown(_)
+}
