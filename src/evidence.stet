@@ -435,7 +435,7 @@ pub fn Evidence.incident(self, id: LegId) -> Incident? {
     began_here: @leg(@stays.first(id)).first().event is :connect | :reconnect(_),
     first_seen: sightings.first()?.at,
     leaving_for: transferring.map(departure => @target(@attempts[departure])),
-    may_be_leaving: @lone_admits.has(id) or not @leaving(id, earliest).is_empty(),
+    may_be_leaving: @has_lone_admit(id) or not @leaving(id, earliest).is_empty(),
   }
 
   verdict = if @has_left(id) {
@@ -461,6 +461,11 @@ pub fn Evidence.incident(self, id: LegId) -> Incident? {
     messages: signs,
     untimed_from: untimed.map(from => from.at - from.slack),
   }
+}
+
+// Whether an admit with no request names the stay, or a new number that the phone may have taken.
+fn Evidence.has_lone_admit(self, id: LegId) -> Bool {
+  @lone_admits.has(id) or @new_numbers(id).any(number => @lone_admits.has(number))
 }
 
 // A stay's last transfer to another cell, unless the phone has had a new number since.
