@@ -1,26 +1,18 @@
 # Notes
 
-## Open questions
-- **Should the report leave out why a canceled transfer is unknown?** The third case of the ticket "Stop hiding failed handovers, or blaming another phone" has no line `10 unknown for A -> B: the failure was logged too late to say when the phone dropped`. The ticket's words don't ask for that, and every other case gives a reason for each unknown. So the line is still printed, and the report differs from that case by just that line.
-- **Is a phone its own rival if it gets a number back by a handover?** After B/2, B/3 and B/2 again within `--link`, or a bounce that ends under the old number, a quick return with no failure logged is unknown. That follows the ticket's "a recently reused number", though rule 12 only speaks of two phones, and rule 4 would call it too early.
-- **Should a reject after a drop excuse a transfer?** A transfer with a reject is `rejected` and isn't blamed, even if the reject is logged after the failure. The ticket only changes that for cancels.
-- **Is a drop more than `--link` after a transfer still "during" it, in rule 13?** If a failure gives that time, the transfer is taken to have lapsed, so a later cancel leaves it `canceled`.
-
 ## Rules that must always hold
 1. Each handover attempt gets exactly one outcome, and no drop is blamed on two attempts.
 2. Missing evidence is never counted as a handover failure, and never moves a threshold.
 3. A temporary number that's reused after its release never joins two connections.
-4. A drop just after a handover, followed by a return to the old cell, counts as too early, even if the new cell changed the phone's number in between. The exception is a recently reused number with no failure logged (rule 12).
+4. A drop just after a handover, followed by a return to the old cell, counts as too early, even if the new cell changed the phone's number in between. The exception is a recently reused number with no failure logged (rule 10).
 5. I'm never told to move a threshold against most of the evidence, ping-pongs included.
 6. The verdicts don't depend on the order in which I name the cells' logs.
 7. If every line is from one cell, any `--skew` of 50 ms or more gives the same answer.
 8. A route is called better or worse only if it still would be, whichever of its unknown cases went well or wrong.
 9. `--changed` never alters an outcome, and each episode counts in exactly one period.
-10. A route with no ping-pongs gets the same advice whether or not ping-pongs are set aside.
-11. Setting ping-pongs aside changes no outcome, count, rate or before-and-after result.
-12. If two phones recently held a number, a reconnection never joins one with no failure logged.
-13. A transfer to another cell is never called canceled if a logged reconnection may have come from a drop during it.
-14. I'm told that a route rarely goes wrong only if that's so without its unknown cases too.
+10. If two phones recently held a number, a reconnection never joins one with no failure logged. A number counts as reused even if the same phone got it back by a handover.
+11. A transfer to another cell is never called canceled if a logged reconnection may have come from a drop during it. A drop that a failure puts more than `--link` after a transfer isn't during it.
+12. I'm told that a route rarely goes wrong only if that's so without its unknown cases too.
 
 ## Other rules
 - One bad line, such as an unknown event, stops the run, since skipping a release could join two connections. An empty file is an empty log.
@@ -48,7 +40,7 @@
 - A completed handover is unknown if the target's log ends within `--early` with the connection still open, or if a handover back began within `--bounce` and its result is missing. A prepare or an admit is enough for that, unless the phone stayed or went elsewhere.
 - Nor does a handover succeed if a reconnection within `--early` names its source's or its target's number and can't be linked, even if the cell went on serving that number or handed it on. That includes a new number that the target had set aside for the phone by then.
 - Each prepare is a new attempt. A repeated transfer isn't, even after a failure, unless it follows a cancel or a reject. Nor does it show that the phone was still there to hear it. A completion outweighs a cancel.
-- A transfer is blamed for a drop until it's canceled or rejected, a newer one is sent, or `--link` has passed since it was last sent. A prepare alone never ends it, even of the same cell, and nor does a change of number that nothing came of.
+- A transfer is blamed for a drop until it's canceled or rejected, a newer one is sent, or `--link` has passed since it was last sent. A reject excuses it, however late that's logged. A prepare alone never ends it, even of the same cell, and nor does a change of number that nothing came of.
 - A ping-pong is between two cells, so A, B, C, A isn't one. In a run of bounces, each handover but the last counts.
 - A failure that the source logs after the phone has reached the target is an unknown episode of its own. So is a reconnection that names the source, and if that's just after the handover into the source, that handover doesn't succeed.
 - An episode with only one known cell is listed under that cell alone.
