@@ -1,9 +1,8 @@
-import ./evidence { Evidence }
-import ./stories { handed_over, scenes, story }
-import ./windows
+import ./analysis { episodes_of }
+import ./stories { handed_over, scenes }
 
 fn votes_in(text: Str) -> Text {
-  count_votes(episodes.build(Evidence(story(text), windows.defaults)))
+  count_votes(episodes_of(text))
     .map((route, votes) => "{route.from}>{route.to} +{votes.later} -{votes.earlier}")
     .join("; ")
 }
@@ -25,7 +24,7 @@ test "a ping-pong is also counted apart from the other votes for later" {
     (1, :wrong_cell("C"), "A", "B"),
     (2, :too_late, "A", "B"),
   ])
-  expect count_votes(episodes.build(Evidence(story(text), windows.defaults))) == Map.of_pairs([
+  expect count_votes(episodes_of(text)) == Map.of_pairs([
     (Route { from: "A", to: "B" }, Votes { later: 5, earlier: 2, ping_pongs: 3 }),
     (Route { from: "A", to: "C" }, Votes { earlier: 1 }),
   ])

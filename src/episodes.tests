@@ -1,13 +1,5 @@
-import ./stories { handed_over, story, transferred }
-import ./windows
-
-fn episodes_of(text: Str, skew: Duration = windows.defaults.skew) -> List<Episode> {
-  build(Evidence(story(text), windows.Windows { ..windows.defaults, skew }))
-}
-
-fn judged(text: Str, skew: Duration = windows.defaults.skew) -> Text {
-  episodes_of(text, skew).map(e => "{e.from else "?"}>{e.to else "?"} {e.outcome}").join("; ")
-}
+import ./analysis { episodes_of, judged }
+import ./stories { handed_over, transferred }
 
 test "a handover succeeds if the phone stays, hangs up or moves on" {
   expect judged("{handed_over}; {each("4000 B/7 connect", "1100 B/2 release")}") == "A>B succeeded"

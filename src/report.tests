@@ -1,10 +1,9 @@
-import ./evidence { Evidence }
-import ./stories { handed_over, scenes, story }
-import ./windows
+import ./analysis { episodes_of }
+import ./stories { handed_over, scenes }
 
 fn report_of(text: Str, examples: Int = 0) -> Text {
   style = Style { min_votes: 1, min_rate: rates.default_floor, examples, file_names: ["log"] }
-  write(episodes.build(Evidence(story(text), windows.defaults)), style)
+  write(episodes_of(text), style)
 }
 
 test "logs with no episodes give one line" {
@@ -72,7 +71,7 @@ test "examples are limited for each outcome, and the earliest come first" {
 
 fn change_at_one_hour(text: Str) -> Text {
   style = Style { min_votes: 1, min_rate: rates.default_floor, examples: 0, file_names: ["log"] }
-  write_change(episodes.build(Evidence(story(text), windows.defaults)), Moment.epoch() + 1h, style)
+  write_change(episodes_of(text), Moment.epoch() + 1h, style)
 }
 
 test "with no route, there's no table of before and after" {

@@ -1,10 +1,7 @@
 // Phones take turns with one number in cell B. Their episodes are compared with those of the same
 // logs in which each phone has a number of its own, so that no line can be mistaken for another's.
 import random
-import ./episodes
-import ./evidence { Evidence }
-import ./stories { story }
-import ./windows
+import ./analysis { episodes_of, label }
 
 // What happens while a phone has the number.
 type Turn =
@@ -78,27 +75,27 @@ fn Script.play(edit self, turn: Turn, phone: Int, here: Str, slowest_ms: Int) {
 }
 
 // Describes the episodes of a few turns that are drawn from `kinds`.
-fn judged(seed: u64, kinds: [Turn], slowest_ms: Int, is_reused: Bool) -> List<Text> {
+fn play_turns(seed: u64, kinds: [Turn], slowest_ms: Int, is_reused: Bool) -> List<Text> {
   var script = Script { rng: random.new(seed) }
   for phone in 0..2 + script.rng.below(5) {
     turn = kinds[script.rng.below(kinds.size)]
     script.play(turn, phone, "B/{if is_reused { 0 } else { phone }}", slowest_ms)
   }
 
-  episodes.build(Evidence(story(script.text), windows.defaults)).map(episode => {
+  episodes_of(script.text).map(episode => {
     lines = episode.timeline.map(message => message.origin.line)
-    "{episode.from else "?"}>{episode.to else "?"} {episode.outcome} {lines}"
+    "{label(episode)} {lines}"
   })
 }
 
 test "reusing a number can make an episode unknown, but never changes it otherwise" (seed: u64) {
-  apart = judged(seed, Turn.all, 9000, is_reused: false)
-  reused = judged(seed, Turn.all, 9000, is_reused: true)
+  apart = play_turns(seed, Turn.all, 9000, is_reused: false)
+  reused = play_turns(seed, Turn.all, 9000, is_reused: true)
   expect reused.filter(episode => not (apart.has(episode) or episode.contains("unknown"))) == []
 }
 
 test "nor does it hide anything, if each phone is accounted for before the next comes" (seed: u64) {
   // With a failure that has no reconnection near it, the logs could mean either of two phones.
   kinds = Turn.all.filter(turn => turn is not :vanishes | :returns_unnoticed)
-  expect judged(seed, kinds, 0, is_reused: true) == judged(seed, kinds, 0, is_reused: false)
+  expect play_turns(seed, kinds, 0, is_reused: true) == play_turns(seed, kinds, 0, is_reused: false)
 }

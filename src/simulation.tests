@@ -1,24 +1,19 @@
 // Checks the whole analysis against simulated drives, and on logs that make no sense.
 import random
 import ./advice
+import ./analysis { analyze, label }
 import ./drives { Drive }
 import ./episodes { Episode }
-import ./evidence { Evidence }
 import ./messages { Address, Event, Message, Origin }
 import ./rates
 import ./report
 import ./stories { handed_over, story }
-import ./windows
-
-fn analyze(logged: [Message], skew: Duration = windows.defaults.skew) -> List<Episode> {
-  episodes.build(Evidence(logged, windows.Windows { ..windows.defaults, skew }))
-}
 
 // Describes an episode as a Drive does, and checks that all its messages are about one phone.
 fn summary(episode: Episode) -> Text {
   phone = episode.timeline[0].origin.line
   expect episode.timeline.all(message => message.origin.line == phone)
-  "{phone} {episode.from else "?"}>{episode.to else "?"} {episode.outcome}"
+  "{phone} {label(episode)}"
 }
 
 fn expect_no_false_evidence(damaged: [Message], drive: Drive) {

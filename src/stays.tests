@@ -1,16 +1,6 @@
-import ./episodes { Episode }
-import ./evidence { Evidence }
-import ./stories { handed_over, story }
-import ./windows
+import ./analysis { episodes_of, judged }
 import ./outcomes { Outcome }
-
-fn episodes_of(text: Str) -> List<Episode> {
-  episodes.build(Evidence(story(text), windows.defaults))
-}
-
-fn judged(text: Str) -> Text {
-  episodes_of(text).map(e => "{e.from else "?"}>{e.to else "?"} {e.outcome}").join("; ")
-}
+import ./stories { handed_over }
 
 // The lines that begin to change the phone's number from B/2 to B/3.
 fn offer(at: Int) -> Text {

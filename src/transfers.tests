@@ -1,11 +1,9 @@
 // A phone drops during its transfer from A/1 to B/2. What happened is decided first, and then
 // logged in many ways, none of which may excuse the transfer.
 import random
-import ./episodes
-import ./evidence { Evidence }
+import ./analysis { episodes_of }
 import ./outcomes { Outcome }
-import ./stories { story, transferred }
-import ./windows
+import ./stories { transferred }
 
 const sent = 920  // As in `transferred`.
 
@@ -31,9 +29,7 @@ fn Mishap.new(edit rng: random.Rng) -> Mishap {
 fn Mishap.reconnection(self) -> Text { "{@returned} {@cell}/5 reconnect A/1" }
 
 // The transfer's outcome, if these lines follow it.
-fn outcome(lines: Str) -> Outcome {
-  episodes.build(Evidence(story("{transferred}; {lines}"), windows.defaults))[0].outcome
-}
+fn outcome(lines: Str) -> Outcome { episodes_of("{transferred}; {lines}")[0].outcome }
 
 test "a failed transfer gets its verdict or is unknown, if its failure is logged late or never" (
   seed: u64,
@@ -96,7 +92,7 @@ test "a failed transfer is never canceled, whichever number its phone gives" (se
   }
 
   // A phone that gives the target's number may be taken to have got there.
-  found = episodes.build(Evidence(story(text), windows.defaults))[0].outcome
+  found = episodes_of(text)[0].outcome
   expect found == mishap.truth
     or found is :unknown(_)
     or (found is :same_cell and named == "B/2" and mishap.cell == "B")
