@@ -23,10 +23,10 @@ fn columns(address: Str) -> Text {
   "{cell},{number else ""}"
 }
 
-// A phone is told to move from A/1 to B/2.
+// A phone is told to move from A/1 to B/2. As a log, this is lines 2 to 5.
 pub const transferred = "0 A/1 connect; 900 A/1 prepare B; 910 B/2 admit A/1; 920 A/1 transfer B/2"
 
-// And it arrives at 1000.
+// The same, and it arrives at 1000. As a log, this is lines 2 to 7.
 pub const handed_over: Text = "{transferred}; 1000 B/2 complete; 1010 A/1 release"
 
 // What happens to one phone.
