@@ -81,7 +81,7 @@ test "votes for earlier outweigh ping-pongs, if they're twice the other votes fo
   expect advice_on(earlier: 3, dropped: 2, ping_pongs: 0) == :mixed
 }
 
-test "they outweigh ping-pongs in a tie, but never against most of the votes" {
+test "votes for earlier outweigh ping-pongs in a tie, but never against most of the votes" {
   expect advice_on(earlier: 2, dropped: 0, ping_pongs: 2) == :lower_despite_ping_pongs
   expect advice_on(earlier: 2, dropped: 1, ping_pongs: 1) == :lower_despite_ping_pongs
   expect advice_on(earlier: 2, dropped: 0, ping_pongs: 3) == :mixed

@@ -111,7 +111,7 @@ test "a quick transfer back that may have worked leaves the handover unknown" {
   expect judged("{told_back}; 2100 B/2 cancel A") == "A>B succeeded; B>A canceled"
 }
 
-test "so does a quick preparation or admit, unless the phone stayed or went elsewhere" {
+test "a quick prepare or admit back leaves a handover unknown, unless the phone stayed or moved on" {
   line = each("B/2 prepare A", "A/5 admit B/2")
   (rest, outcome) = each(
     ("6000 {line}", Outcome.unknown(:unclear_return)),
@@ -145,7 +145,7 @@ test "a reconnection that can't be linked still keeps the handover from succeedi
     == "A>B unknown(unclear_number); B>C unknown(unclear_number); B>A unknown(unclear_number)"
 }
 
-test "but only if it names that number, just after the handover" {
+test "an unlinked reconnection only counts against a handover if it names its number just after it" {
   (line, outcome) = each(
     ("949 A/3 reconnect B/2", Outcome.succeeded),
     ("950 A/3 reconnect B/2", Outcome.unknown(:unclear_number)),
@@ -159,7 +159,7 @@ test "but only if it names that number, just after the handover" {
   expect found.first_where(episode => episode.to == "B")?.outcome == outcome
 }
 
-test "the source's number counts in the same window, whichever cell logged it" {
+test "a handover is unknown if its source's number is given just after it, in any cell" {
   start = each(
     handed_over[..],
     "910 B/2 admit A/1; 1000 B/2 complete",
@@ -361,7 +361,7 @@ test "a drop with no time may have come before a cancel that's the link window a
   expect episodes_of(text, 2s)[0].outcome == outcome
 }
 
-test "such a drop leaves a preparation or a change of number canceled, and a transfer rejected" {
+test "an untimed drop leaves a preparation or a change of number canceled, and a transfer rejected" {
   (lines, outcome) = each(
     ("900 A/1 prepare B; 1000 A/1 cancel B", "A>B canceled"),
     ("900 A/1 transfer A/2; 1000 A/1 cancel A", "A>A canceled"),
@@ -389,7 +389,7 @@ test "an unlinked reconnection only counts against a canceled transfer once that
   expect found.first_where(episode => episode.to == "B")?.outcome == outcome
 }
 
-test "so does one that's linked to the target's number, if its admit was lost" {
+test "a canceled transfer whose admit was lost is unknown if a phone gives the target's number" {
   canceled = "900 A/1 transfer B/2; 2000 A/1 cancel B; 20000 B/2 release"
   expect judged("{canceled}; 12000 A/3 reconnect B/2")
     == "A>B unknown(unclear_number); B>A unknown(no_failure)"

@@ -194,7 +194,8 @@ test "a wide --skew doesn't blame a drop on a transfer that its cell had cancele
   )
 }
 
-test "nor does it join a reconnection to a connection that its cell had released" with scenarios {
+test "a wide --skew doesn't join a reconnection to a connection that its cell had released"
+    with scenarios {
   with_tool(
     () => expect_rows(
       "0 A/1 connect; 11000 A/1 release; 12000 A/3 reconnect A/1",
@@ -300,7 +301,8 @@ test "a canceled transfer is unknown if the phone may have dropped first" with s
   with_tool(() => expect_rows("{called_off}; {rest}", rows))
 }
 
-test "but not if the logs show which came first" with scenarios {
+test "a canceled transfer has a verdict if the logs show whether the drop came first"
+    with scenarios {
   canceled: Str = "00.900 attempt,A,B,canceled,,,3 4 5 6"
   with_tool(() => {
     expect_rows("{called_off}; 1400 A/1 failure; 1900 A/5 reconnect A/1", [
@@ -397,7 +399,7 @@ test "a phone that gives its source's number isn't joined to that number's next 
   ]))
 }
 
-test "but the next holder is joined if its own failure is logged" with scenarios {
+test "a number's next holder is joined if its own failure is logged" with scenarios {
   with_tool(() => expect_rows("{taken_over}; 1600 A/1 failure", [
     "00.900 attempt,A,B,succeeded,,,3 4 5 6",
     "01.300 attempt,C,A,wrong_cell,,D,9 10 13 14 17 11",
@@ -444,7 +446,7 @@ test "a canceled transfer is unknown if an unlinked reconnection names either nu
   ]))
 }
 
-test "but not if that's more than --link after the cancel" with scenarios {
+test "an unlinked reconnection more than --link after a cancel leaves it canceled" with scenarios {
   with_tool(() => expect_rows("{called_off}; 11501 A/5 reconnect A/1; 2900 A/1 release", [
     "00.900 attempt,A,B,canceled,,,3 4 5 6",
     "11.501 drop,A,A,unknown,unclear_number,A,8",

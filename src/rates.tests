@@ -25,7 +25,7 @@ test "a rate isn't clearly above itself, even if chance plays no part" {
 }
 
 // These limits were worked out apart from the program, in exact fractions.
-test "one case decides it, among millions or billions" {
+test "one case decides whether a rate is clearly above another, among millions or billions" {
   expect rate(1_431_218, 5_000_000).is_clearly_above(rate(2_000_000, 7_000_000), no_floor)
   expect not rate(1_431_217, 5_000_000).is_clearly_above(rate(2_000_000, 7_000_000), no_floor)
   expect rate(3_000_178_888, 9_000_000_000)

@@ -32,7 +32,7 @@ test "the holder that failed is linked, and not the one before or after it" {
   expect linked_to("7 A/1 connect; 8 A/1 failure; 9 A/1 release; 10 A/1 connect; {later}") == "7"
 }
 
-test "unless the next one fails too, with no reconnection of its own" {
+test "a holder that failed isn't linked if the next one fails too, with no reconnection of its own" {
   both = "7 A/1 connect; 8 A/1 failure; 9 A/1 release; 10 A/1 connect; 60000 A/1 failure"
   expect linked_to(both) == "unclear_number"
   expect linked_to("{both}; 60100 B/1 reconnect A/1") == "7 10"
@@ -72,7 +72,7 @@ test "a failure that may be a stray's doesn't outweigh a later holder that was q
     == "unclear_number unclear_number"
 }
 
-test "nor does one whose reconnection became a stray for that reason" {
+test "a link that's undone as a guess undoes the next guess too" {
   expect linked_to("""
     -29000 A/1 failure; -28000 A/1 connect; -20000 A/1 failure; -19900 B/3 reconnect A/1
     -19000 A/1 connect; -15000 B/4 reconnect A/1; 0 A/1 failure

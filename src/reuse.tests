@@ -94,7 +94,7 @@ test "reusing a number can make an episode unknown, but never changes it otherwi
   expect reused.filter(episode => not (apart.has(episode) or episode.contains("unknown"))) == []
 }
 
-test "nor does it hide anything, if each phone is accounted for before the next comes" (seed: u64) {
+test "reuse hides nothing if each phone is accounted for before the next comes" (seed: u64) {
   // With a failure that has no reconnection near it, the logs could mean either of two phones.
   kinds = Turn.all.filter(turn => turn is not :vanishes | :returns_unnoticed)
   expect play_turns(seed, kinds, 0, is_reused: true) == play_turns(seed, kinds, 0, is_reused: false)

@@ -87,7 +87,7 @@ test "when numbers are reused at once, each verdict is right or unknown" (
   check_quick_reuse(seed, is_rough)
 }
 
-test "the reuse that once gave a wrong verdict" {
+test "the quick reuse that once gave a wrong verdict is right or unknown" {
   check_quick_reuse(1474989450252488350)
   check_quick_reuse(5869245689204465788)
 }
@@ -114,11 +114,15 @@ test "lost lines never join two phones or add a vote" (seed: u64, is_rough: Bool
   check_lost_lines(seed, is_rough)
 }
 
-test "the losses that once joined two phones" { check_lost_lines(8248861250101272943) }
+test "the lost lines that once joined two phones keep them apart" {
+  check_lost_lines(8248861250101272943)
+}
 
-test "the losses that once added a vote" { check_lost_lines(4294963001032711, is_rough: true) }
+test "the lost lines that once added a vote add none" {
+  check_lost_lines(4294963001032711, is_rough: true)
+}
 
-test "nor does any one lost line" (seed: u64) {
+test "no one lost line joins two phones or adds a vote" (seed: u64) {
   var drive = Drive(seed, is_rough: true)
   whole = drive.logs(long_rest_ms)
   for index, message in whole {
@@ -127,7 +131,10 @@ test "nor does any one lost line" (seed: u64) {
   }
 }
 
-test "nor do lost handover lines, when numbers are reused at once" (seed: u64, is_rough: Bool) {
+test "lost handover lines never join two phones or add a vote, when numbers are reused at once" (
+  seed: u64,
+  is_rough: Bool,
+) {
   var drive = Drive(seed, is_rough), rng = random.new(seed)
   crowded = drive.logs(0)
   damaged = crowded.filter(message => {
@@ -137,7 +144,7 @@ test "nor do lost handover lines, when numbers are reused at once" (seed: u64, i
   expect_no_false_evidence(damaged, drive)
 }
 
-test "nor does a missing log" (seed: u64, is_rough: Bool) {
+test "a missing log never joins two phones or adds a vote" (seed: u64, is_rough: Bool) {
   (rest_ms, notice_ms) = each((0, 9900), (0, 20_000), (long_rest_ms, 20_000))
   var drive = Drive(seed, is_rough, notice_ms)
   damaged = drive.logs(rest_ms).filter(message => message.address.cell != "B")
@@ -197,7 +204,7 @@ test "if every line is from one cell, any skew of 50 ms or more gives the same a
   expect analyze(logged, skew: each(51ms, 2s, 1h)) == analyze(logged, skew: 50ms)
 }
 
-test "nor does it matter to that cell that another one has logged something" (seed: u64) {
+test "another cell's unrelated lines don't make a wide skew matter to one cell's log" (seed: u64) {
   logged = in_one_cell(nonsense(seed))
   elsewhere = story("0 Z/1 connect; 90000 Z/1 release")
   expect analyze(logged + elsewhere, skew: 2s) == analyze(logged, skew: 50ms)
@@ -213,7 +220,7 @@ test "in any logs, a handover within one cell takes no blame and no vote" (seed:
   }
 }
 
-test "the logs that once linked a leg to itself" {
+test "the logs that once linked a leg to itself give episodes" {
   expect analyze(nonsense(12433237996797728861)).size > 0
 }
 

@@ -20,7 +20,7 @@ test "a drop under the new number is timed from the handover into the cell" {
     == "A>B succeeded; B>B succeeded; B>A too_late"
 }
 
-test "so is a bounce" {
+test "a bounce under the new number is timed from the handover into the cell" {
   back = "5900 A/5 admit B/3; 5910 B/3 transfer A/5; 9000 A/5 release; 9000 B/3 release"
   expect judged("{changed}; {back}; 6000 A/5 complete")
     == "A>B ping_pong; B>B succeeded; B>A succeeded"
