@@ -1,19 +1,15 @@
 #!/bin/sh
 # Compares two long periods with the built program, $PROGRAM, on one busy route and many quiet ones.
 set -eu
+log_awk=$(cat "$(dirname "$0")/log.awk")
 cases=${CASES:-50000}
 
 # In each period, A -> B has $cases cases. One in 25 goes wrong before, and one in 50 after.
-awk -v cases="$cases" '
-  function put(ms, rest) {
-    printf "2027-01-%02dT%02d:%02d:%02d.%03dZ,%s\n",
-      day, ms / 3600000, ms / 60000 % 60, ms / 1000 % 60, ms % 1000, rest
-  }
+awk -v cases="$cases" "$log_awk"'
   BEGIN {
-    print "time,cell,number,event,peer_cell,peer_number"
     for (day = 1; day <= 2; day++) {
       for (i = 0; i < cases; i++) {
-        t = i * 10
+        t = (day - 1) * 86400000 + i * 10
         n++
         put(t, "A," n ",transfer,B," n);       put(t + 40, "B," n ",complete,,")
         if (i % (25 * day) > 0) { put(t + 9000, "B," n ",release,,"); continue }

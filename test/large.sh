@@ -1,15 +1,11 @@
 #!/bin/sh
 # Runs large logs through the built program, $PROGRAM, in shapes that a slow search would choke on.
 set -eu
+log_awk=$(cat "$(dirname "$0")/log.awk")
 rounds=${ROUNDS:-40000}
 
-awk -v rounds="$rounds" '
-  function put(ms, rest) {
-    printf "2027-01-%02dT%02d:%02d:%02d.%03dZ,%s\n",
-      1 + ms / 86400000, ms / 3600000 % 24, ms / 60000 % 60, ms / 1000 % 60, ms % 1000, rest
-  }
+awk -v rounds="$rounds" "$log_awk"'
   BEGIN {
-    print "time,cell,number,event,peer_cell,peer_number"
     for (i = 0; i < rounds; i++) {
       t = i * 6000
       # A handover that is too early, with numbers that are reused over and over.

@@ -2,15 +2,11 @@
 # Connections that failed are never released, and their cells go on logging about them for weeks.
 # $PROGRAM should take a few seconds.
 set -eu
+log_awk=$(cat "$(dirname "$0")/log.awk")
 rounds=120000
 
-awk -v rounds="$rounds" '
-  function put(ms, rest) {
-    printf "2027-01-%02dT%02d:%02d:%02d.%03dZ,%s\n",
-      1 + ms / 86400000, ms / 3600000 % 24, ms / 60000 % 60, ms / 1000 % 60, ms % 1000, rest
-  }
+awk -v rounds="$rounds" "$log_awk"'
   BEGIN {
-    print "time,cell,number,event,peer_cell,peer_number"
     put(0, "B,1,admit,A,1")
     for (i = 0; i < rounds; i++) {
       t = i * 12000

@@ -1,20 +1,16 @@
 #!/bin/sh
 # A cell keeps changing two phones' numbers, for a million lines. $PROGRAM should take a few seconds.
 set -eu
+log_awk=$(cat "$(dirname "$0")/log.awk")
 rounds=110000
 
-awk -v rounds="$rounds" '
-  function put(ms, rest) {
-    printf "2027-01-%02dT%02d:%02d:%02d.%03dZ,%s\n",
-      1 + ms / 86400000, ms / 3600000 % 24, ms / 60000 % 60, ms / 1000 % 60, ms % 1000, rest
-  }
+awk -v rounds="$rounds" "$log_awk"'
   function offer(t, cell, before, after) {
     put(t, cell "," before ",prepare," cell ",")
     put(t + 10, cell "," after ",admit," cell "," before)
     put(t + 20, cell "," before ",transfer," cell "," after)
   }
   BEGIN {
-    print "time,cell,number,event,peer_cell,peer_number"
     put(0, "B,0,admit,A,1");  put(50, "B,0,complete,,");  put(0, "C,0,connect,,")
     for (i = 1; i <= rounds; i++) {
       t = i * 1000

@@ -1,15 +1,12 @@
 #!/bin/sh
 # A cell that's stuck logs one line over and over. $PROGRAM should take about a second for each log.
 set -eu
+log_awk=$(cat "$(dirname "$0")/log.awk")
 
 # Takes the event, and how many attempts and drops it should give.
 check() {
-  awk -v event="$1" 'BEGIN {
-    print "time,cell,number,event,peer_cell,peer_number"
-    for (i = 0; i < 500000; i++)
-      printf "2027-01-07T%02d:%02d:%02d.%dZ,A,1,%s,B,2\n",
-        i / 36000, i / 600 % 60, i / 10 % 60, i % 10, event
-  }' > stuck.csv
+  awk -v event="$1" "$log_awk"'
+    BEGIN { for (i = 0; i < 500000; i++) put(i * 100, "A,1," event ",B,2") }' > stuck.csv
 
   timeout 30 "$PROGRAM" stuck.csv > out || { echo "$1: exit code $?"; exit 1; }
   grep -Eq "^$2 handover attempts?, and $3 drops? " out || { echo "$1: $(head -1 out)"; exit 1; }
