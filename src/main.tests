@@ -105,6 +105,113 @@ test "logs come from files and standard input" with scenarios {
   })
 }
 
+// The same logs, with a later drop and a handover that never got further than its prepare.
+const longer_a: Text = """
+  {log_a}
+  2027-01-07T09:01:12.220Z,A,18,failure,,
+  2027-01-07T09:01:30.000Z,A,19,prepare,B,
+  """
+
+const longer_b: Text = "{log_b}\n2027-01-07T09:01:12.720Z,B,41,reconnect,A,18"
+
+const longer_report = """
+  2 handover attempts, and 1 drop with no attempt
+
+  route   attempts  for later  for earlier  unknown   gone wrong  threshold
+  A -> B         2          1            1        1  2/3 (66.7%)  keep (the evidence points both ways)
+
+  == A and B ==
+
+                         A -> B
+  attempts                    2
+    too early                 1
+    unknown                   1
+  drops with no attempt       1
+    too late                  1
+
+  Threshold for A -> B: keep (the evidence points both ways)
+  1 unknown for A -> B: no transfer, reject or cancel was logged
+
+  Example of too early, A -> B, at 2027-01-07T09:00:10.000Z
+    +0.000s  A/17  prepare B            a.csv:3
+    +0.010s  B/40  admit from A/17      b.csv:2
+    +0.020s  A/17  transfer to B/40     a.csv:4
+    +0.060s  B/40  complete             b.csv:3
+    +0.900s  B/40  failure              b.csv:4
+    +1.200s  A/18  reconnect from B/40  a.csv:6
+
+  Example of too late, A -> B, at 2027-01-07T09:01:12.220Z
+    -61.020s  A/18  reconnect from B/40  a.csv:6
+     +0.000s  A/18  failure              a.csv:7
+     +0.500s  B/41  reconnect from A/18  b.csv:5
+
+  Example of unknown, A -> B, at 2027-01-07T09:01:30.000Z
+    +0.000s  A/19  prepare B  a.csv:8
+    (no transfer, reject or cancel was logged)
+
+  """
+
+test "an attempt, a drop and an unknown episode each get a timeline" with scenarios {
+  with_tool(() => {
+    write_file("a.csv", longer_a)
+    write_file("b.csv", longer_b)
+    expect run_command("b.csv a.csv") == CommandResult { stdout: longer_report }
+  })
+}
+
+test "standard input may be unsorted, with its own columns, time zone and radix" with scenarios {
+  input = """
+    event,rsrp,peer_number,peer_cell,number,cell,time
+    failure,-121,,,0x28,B,2027-01-07T10:00:10.900+01:00
+    admit,-98,0x11,A,0x28,B,2027-01-07T10:00:10.010+01:00
+    complete,-104,,,40,B,2027-01-07T10:00:10.060+01:00
+    reconnect,-90,18,A,0x29,B,2027-01-07T10:01:12.720+01:00
+    """
+  expected = longer_report
+    .replace("b.csv:2", "-:3")
+    .replace("b.csv:3", "-:4")
+    .replace("b.csv:4", "-:2")
+    .replace("b.csv:5", "-:5")
+  with_tool(() => {
+    write_file("a.csv", longer_a)
+    expect run_command("a.csv -", input) == CommandResult { stdout: expected }
+  })
+}
+
+test "a line in two overlapping files is listed under the first, and a file may be empty"
+    with scenarios {
+  older = """
+    time,cell,number,event,peer_cell,peer_number
+    2027-01-07T09:00:05.000Z,A,1,connect,,
+    2027-01-07T09:00:10.000Z,A,1,prepare,B,
+    2027-01-07T09:00:10.010Z,B,2,admit,A,1
+    2027-01-07T09:00:10.020Z,A,1,transfer,B,2
+    2027-01-07T09:00:10.060Z,B,2,complete,,
+    2027-01-07T09:00:10.100Z,A,1,release,,
+    """
+  newer = """
+    time,cell,number,event,peer_cell,peer_number
+    2027-01-07T09:00:10.000Z,A,1,prepare,B,
+    2027-01-07T09:00:10.010Z,B,2,admit,A,1
+    2027-01-07T09:00:10.020Z,A,1,transfer,B,2
+    2027-01-07T09:00:10.060Z,B,2,complete,,
+    2027-01-07T09:00:10.100Z,A,1,release,,
+    2027-01-07T09:00:11.000Z,B,2,failure,,
+    2027-01-07T09:00:11.500Z,C,3,reconnect,B,2
+    """
+  expected = """
+    time,kind,from,to,outcome,missing,reconnected_in,lines
+    2027-01-07T09:00:10.000Z,attempt,A,B,wrong_cell,,C,old.csv:3 old.csv:4 old.csv:5 old.csv:6 new.csv:7 new.csv:8
+
+    """
+  with_tool(() => {
+    write_file("old.csv", older)
+    write_file("empty.csv", "")
+    write_file("new.csv", newer)
+    expect run_command("old.csv empty.csv new.csv --episodes") == CommandResult { stdout: expected }
+  })
+}
+
 test "the logs may be named in any order, or twice" with scenarios {
   with_tool(() => {
     expect run_command("b.csv a.csv b.csv") == run_command("a.csv b.csv")
@@ -121,6 +228,19 @@ test "a bad line or a missing file stops the run before it prints anything" with
     expect run_command("a.csv x")
       == CommandResult { exit_code: 2, stderr: "handovers: \"x\": no such file or folder\n" }
     expect run_command("").exit_code == 2
+  })
+}
+
+test "a refusal names the file at fault, and a bad line's number" with scenarios {
+  with_tool(() => {
+    expect run_command("a.csv gone.csv")
+      == CommandResult { exit_code: 2, stderr: "handovers: \"gone.csv\": no such file or folder\n" }
+
+    write_file("a.csv", longer_a.replace("release", "relase"))
+    expect run_command("b.csv a.csv") == CommandResult {
+      exit_code: 1,
+      stderr: "handovers: a.csv:5: event \"relase\" isn't a known event\n",
+    }
   })
 }
 
