@@ -3,17 +3,89 @@ import server/scenarios { CommandResult }
 import ../main { run_story, with_tool }
 import ../stories { handed_over, transferred }
 
-// Checks what --episodes lists for a story. Each row begins with its time in seconds, and has its
-// lines as bare numbers.
+// Checks what --episodes lists for a story. Each row begins with its time, as in 05.000 or
+// 01:05.000, and has its lines as bare numbers.
 fn expect_rows(text: Str, rows: [Str], options: Str = "") {
   var expected = "time,kind,from,to,outcome,missing,reconnected_in,lines\n"
   for row in rows {
     (verdict, some(lines)) = row.cut_last(',') else panic("a row ends with its lines")
-    expected.add("1970-01-01T00:00:{verdict.replace(" ", "Z,")},")
+    minutes = if verdict.has(':') { "" } else { "00:" }
+    expected.add("1970-01-01T00:{minutes}{verdict.replace(" ", "Z,")},")
     expected.add("{lines.words().map(line => "log.csv:{line}").join(" ")}\n")
   }
 
   expect run_story(text, "--episodes {options}") == CommandResult { stdout: expected }
+}
+
+test "an unknown episode is listed with the evidence that's missing" with scenarios {
+  text = """
+    5000 A/1 connect; 10000 A/1 prepare B; 10010 B/2 admit A/1; 10020 A/1 transfer B/2
+
+    110000 B/12 complete; 120000 B/12 release
+
+    205000 A/21 connect; 210000 A/21 prepare B; 210010 B/22 admit A/21; 210020 A/21 transfer B/22
+    210060 B/22 complete; 210100 A/21 release; 212000 B/22 prepare A; 220000 B/22 release
+
+    305000 A/31 connect; 310000 A/31 prepare B; 310010 B/32 admit A/31; 310020 A/31 transfer B/32
+    310060 B/32 complete; 310100 A/31 release; 310900 B/32 prepare C; 311000 B/32 failure
+    311500 D/33 reconnect B/32
+
+    410000 A/41 failure; 410500 B/42 reconnect A/41
+
+    505000 A/51 connect; 510000 A/51 prepare B; 510010 B/52 admit A/51; 510020 A/51 transfer B/52
+    510060 B/52 complete; 510500 A/51 failure; 520000 B/52 release
+
+    605000 A/61 connect; 610000 A/61 prepare B; 610010 B/62 admit A/61; 610020 A/61 transfer B/62
+    610060 B/62 complete; 610100 A/61 release
+    """
+  rows: List<Str> = [
+    "00:10.000 attempt,A,B,unknown,no_completion,,3 4 5",
+    "01:50.000 attempt,,B,unknown,no_source,,6",
+    "03:30.000 attempt,A,B,unknown,unclear_return,,9 10 11 12",
+    "03:32.000 attempt,B,A,unknown,no_transfer,,14",
+    "05:10.000 attempt,A,B,unknown,unclear_onward,D,17 18 19 20 23 24",
+    "05:10.900 attempt,B,C,interrupted,,,22",
+    "06:50.000 drop,A,B,unknown,no_history,B,25 26",
+    "08:30.000 attempt,A,B,succeeded,,,28 29 30 31",
+    "08:30.500 drop,A,,unknown,already_left,,27 32",
+    "10:10.000 attempt,A,B,unknown,log_ends,,35 36 37 38",
+  ]
+  with_tool(() => expect_rows(text, rows))
+}
+
+test "--early, --bounce and --link each include their end, and no more" with scenarios {
+  text = """
+    5000 A/1 connect; 10000 A/1 prepare B; 10010 B/2 admit A/1; 10020 A/1 transfer B/2
+    10060 B/2 complete; 10100 A/1 release; 11060 B/2 failure; 11500 A/3 reconnect B/2
+
+    105000 A/11 connect; 110000 A/11 prepare B; 110010 B/12 admit A/11; 110020 A/11 transfer B/12
+    110060 B/12 complete; 110100 A/11 release; 111061 B/12 failure; 111500 A/13 reconnect B/12
+
+    205000 A/21 connect; 210000 A/21 prepare B; 210010 B/22 admit A/21; 210020 A/21 transfer B/22
+    210060 B/22 complete; 210100 A/21 release; 212000 B/22 prepare A; 212010 A/23 admit B/22
+    212020 B/22 transfer A/23; 212060 A/23 complete; 212100 B/22 release; 220000 A/23 release
+
+    305000 A/31 connect; 310000 A/31 prepare B; 310010 B/32 admit A/31; 310020 A/31 transfer B/32
+    310060 B/32 complete; 310100 A/31 release; 312000 B/32 prepare A; 312010 A/33 admit B/32
+    312020 B/32 transfer A/33; 312061 A/33 complete; 312100 B/32 release; 320000 A/33 release
+
+    405000 A/41 connect; 410000 A/41 failure; 414000 B/42 reconnect A/41
+
+    505000 A/51 connect; 510000 A/51 failure; 514001 B/52 reconnect A/51
+    """
+  rows: List<Str> = [
+    "00:10.000 attempt,A,B,too_early,,A,3 4 5 6 8 9",
+    "01:50.000 attempt,A,B,succeeded,,,11 12 13 14",
+    "01:51.061 drop,B,A,too_late,,A,14 16 17",
+    "03:30.000 attempt,A,B,ping_pong,,,19 20 21 22 24 25 26 27",
+    "03:32.000 attempt,B,A,succeeded,,,24 25 26 27",
+    "05:10.000 attempt,A,B,succeeded,,,31 32 33 34",
+    "05:12.000 attempt,B,A,succeeded,,,36 37 38 39",
+    "06:50.000 drop,A,B,too_late,,B,42 43 44",
+    "08:30.000 drop,A,,unknown,no_reconnection,,45 46",
+    "08:34.001 drop,A,B,unknown,no_connection,B,47",
+  ]
+  with_tool(() => expect_rows(text, rows, "--early 1s --bounce 2s --link 4s"))
 }
 
 test "a wide --skew doesn't blame a drop on a transfer that its cell had canceled" with scenarios {
@@ -143,6 +215,34 @@ test "preparing another cell doesn't excuse a failed transfer, though a newer tr
   })
 }
 
+test "a reject excuses a transfer, even if it's logged after the drop" with scenarios {
+  text = """
+    205000 A/21 connect; 210000 A/21 prepare B; 210010 B/22 admit A/21; 210020 A/21 transfer B/22
+    210500 A/21 failure; 210600 A/21 reject B; 211000 A/25 reconnect A/21
+    """
+  rows: List<Str> = [
+    "03:30.000 attempt,A,B,rejected,,,3 4 5 7",
+    "03:30.500 drop,A,A,same_cell,,A,2 6 8",
+  ]
+  with_tool(() => expect_rows(text, rows))
+}
+
+test "a drop that's timed more than --link after a transfer isn't during it" with scenarios {
+  text = """
+    305000 A/31 connect; 310000 A/31 prepare B; 310010 B/32 admit A/31; 310020 A/31 transfer B/32
+    320020 A/31 failure; 320100 A/31 cancel B; 320500 A/35 reconnect A/31
+
+    405000 A/41 connect; 410000 A/41 prepare B; 410010 B/42 admit A/41; 410020 A/41 transfer B/42
+    420021 A/41 failure; 420100 A/41 cancel B; 420500 A/45 reconnect A/41
+    """
+  rows: List<Str> = [
+    "05:10.000 attempt,A,B,too_early,,A,3 4 5 6 7 8",
+    "06:50.000 attempt,A,B,canceled,,,10 11 12 14",
+    "07:00.021 drop,A,A,same_cell,,A,9 13 15",
+  ]
+  with_tool(() => expect_rows(text, rows))
+}
+
 // Lines 2 to 7, in which the transfer is canceled.
 const called_off: Text = "{transferred}; 1500 A/1 cancel B; 1600 B/2 release"
 
@@ -247,4 +347,25 @@ test "a number's next holder is joined if its own failure is logged" with scenar
     "00.900 attempt,A,B,succeeded,,,3 4 5 6",
     "01.300 attempt,C,A,wrong_cell,,D,9 10 13 14 17 11",
   ]))
+}
+
+test "a number is reused even if the same phone got it back by a handover" with scenarios {
+  text = """
+    5000 A/1 connect; 10000 A/1 prepare B; 10010 B/2 admit A/1; 10020 A/1 transfer B/2
+    10060 B/2 complete; 10100 A/1 release; 12000 B/2 prepare A; 12010 A/1 admit B/2
+    12020 B/2 transfer A/1; 12060 A/1 complete; 12100 B/2 release; 13000 B/3 reconnect A/1
+
+    105000 A/11 connect; 110000 A/11 prepare B; 110010 B/12 admit A/11; 110020 A/11 transfer B/12
+    110060 B/12 complete; 110100 A/11 release; 112000 B/12 prepare A; 112010 A/11 admit B/12
+    112020 B/12 transfer A/11; 112060 A/11 complete; 112100 B/12 release; 112500 A/11 failure
+    113000 B/13 reconnect A/11
+    """
+  rows: List<Str> = [
+    "00:10.000 attempt,A,B,ping_pong,,,3 4 5 6 8 9 10 11",
+    "00:12.000 attempt,B,A,unknown,unclear_number,,8 9 10 11",
+    "00:13.000 drop,A,B,unknown,unclear_number,B,13",
+    "01:50.000 attempt,A,B,ping_pong,,,15 16 17 18 20 21 22 23",
+    "01:52.000 attempt,B,A,too_early,,B,20 21 22 23 25 26",
+  ]
+  with_tool(() => expect_rows(text, rows))
 }
