@@ -45,9 +45,9 @@ pub data Attempt { request: Request?, arrival: LegId? }
 
 // Returns the source's leg if this attempt is how the phone left it, given the line which shows
 // that the phone had reached the target.
-pub fn Attempt.vacated_leg(self, legs: Legs, reached: Message, limits: Windows) -> LegId? {
+pub fn Attempt.vacated_leg(self, legs: Legs, reached: Message, windows: Windows) -> LegId? {
   id = try @request?.leg
-  slack = limits.slack(legs.all[id].address().cell, reached.address.cell)
+  slack = windows.slack(legs.all[id].address().cell, reached.address.cell)
   if legs.all[id].last_heard is some(heard) and heard > reached.at + slack { none } else { id }
 }
 
@@ -73,7 +73,7 @@ pub spec fn Attempt.count_of(self, message: Message) -> Int {
   if @request is some(request) { request.messages.count_of(message) } else { 0 }
 }
 
-pub fn find(legs: Legs, limits: Windows) -> List<Attempt> {
+pub fn find(legs: Legs, windows: Windows) -> List<Attempt> {
   // Each prepare, transfer, reject and cancel is in exactly one attempt.
   claim every message: Message {
     result.sum(attempt => attempt.count_of(message)) == times_sent(legs.all, message)
@@ -94,7 +94,7 @@ pub fn find(legs: Legs, limits: Windows) -> List<Attempt> {
 
   requests = all_requests(legs)
   arrivals = all_arrivals(legs)
-  links = link_sides(legs, requests, arrivals, limits)
+  links = link_sides(legs, requests, arrivals, windows)
 
   var found = List<Attempt>()
   for index, request in take requests {
@@ -147,7 +147,7 @@ fn link_sides(
   legs: Legs,
   requests: [Request],
   arrivals: [LegId],
-  limits: Windows,
+  windows: Windows,
 ) -> Map<Int, LegId> {
   proved require every id in arrivals { is_arrival(legs, id) }
   claim every index, id in result { can_link(legs, requests, index, id) }
@@ -155,9 +155,9 @@ fn link_sides(
     every other, its in result { index == other or id != its }
   }
 
-  var links = Map.of_pairs(matching.one_to_one(links_by_transfer(legs, requests, limits)))
+  var links = Map.of_pairs(matching.one_to_one(links_by_transfer(legs, requests, windows)))
   leftovers = unlinked(arrivals, links)
-  by_admit = matching.one_to_one(links_by_admit(legs, requests, leftovers, limits))
+  by_admit = matching.one_to_one(links_by_admit(legs, requests, leftovers, windows))
   spec by_transfer = links
   prove every a, x in by_transfer {
     every b, y in by_transfer { a == b or x != y }
@@ -221,16 +221,16 @@ fn requests_of(id: LegId, leg: Leg) -> List<Request> {
 }
 
 // Pairs each request, by its position, with every leg that its transfer could mean.
-fn links_by_transfer(legs: Legs, requests: [Request], limits: Windows) -> List<(Int, LegId)> {
+fn links_by_transfer(legs: Legs, requests: [Request], windows: Windows) -> List<(Int, LegId)> {
   claim every link in result { can_link(legs, requests, link.0, link.1) }
 
   var links = List<(Int, LegId)>()
   for index, request in requests {
     transfer = request.first_transfer() else continue
     :transfer(target) = transfer.event else panic("it's a transfer")
-    slack = limits.slack(transfer.address.cell, target.cell)
+    slack = windows.slack(transfer.address.cell, target.cell)
     earliest = transfer.at - slack
-    latest = transfer.at + limits.link
+    latest = transfer.at + windows.link
     for id in legs.holders(target, earliest, latest) {
       first = legs.all[id].first()
       fits = match first.event {
@@ -258,7 +258,7 @@ fn links_by_admit(
   legs: Legs,
   requests: [Request],
   arrivals: [LegId],
-  limits: Windows,
+  windows: Windows,
 ) -> List<(Int, LegId)> {
   proved require every id in arrivals { is_arrival(legs, id) }
   claim every link in result { can_link(legs, requests, link.0, link.1) }
@@ -278,11 +278,11 @@ fn links_by_admit(
   for id in arrivals {
     admit = legs.all[id].first()
     :admit(source) = admit.event else continue
-    slack = limits.slack(source.cell, admit.address.cell)
+    slack = windows.slack(source.cell, admit.address.cell)
     [holder] = legs.holders_around(source, admit.at, slack) else continue
     if holder == id { continue }
     sent = waiting.get((holder, admit.address.cell)) else continue
-    start = sent.partition_point(index => requests[index].first().at < admit.at - limits.link)
+    start = sent.partition_point(index => requests[index].first().at < admit.at - windows.link)
     end = sent.partition_point(index => requests[index].first().at <= admit.at + slack)
     nearest =
       sent[start..end].min_by(index => (requests[index].first().at - admit.at).abs()) else continue

@@ -284,8 +284,8 @@ fn doubt_about_cancel(
 // Whether a reconnection that isn't linked to this leg gave one of its transfer's numbers, or a new
 // one that the phone was sent before the cancel.
 fn is_named_elsewhere(facts: Evidence, id: LegId, sent: Message, canceled: Moment) -> Bool {
-  until = canceled + facts.limits.link
-  facts.reconnections.strays.any_names(sent.address, sent, until, facts.limits)
+  until = canceled + facts.windows.link
+  facts.reconnections.strays.any_names(sent.address, sent, until, facts.windows)
     or is_target_named(facts, sent, until)
     or facts.leg(id).between(sent.at, canceled).any(line => {
       line.offers_new_number() and is_target_named(facts, line, until)
@@ -296,12 +296,12 @@ fn is_named_elsewhere(facts: Evidence, id: LegId, sent: Message, canceled: Momen
 // includes one that's linked to a leg with no line to say whose it was.
 fn is_target_named(facts: Evidence, sent: Message, until: Moment) -> Bool {
   :transfer(target) = sent.event else return false
-  slack = facts.limits.slack(sent.address.cell, target.cell)
-  facts.reconnections.strays.any_names(target, sent, until, facts.limits)
+  slack = facts.windows.slack(sent.address.cell, target.cell)
+  facts.reconnections.strays.any_names(target, sent, until, facts.windows)
     or facts.legs.holders_around(target, sent.at, slack).any(holder => {
       facts.is_anonymous(holder)
         and facts.reconnection(holder) is some(line)
-        and not facts.limits.is_before(line, sent)
+        and not facts.windows.is_before(line, sent)
         and line.at <= until
     })
 }
@@ -310,7 +310,7 @@ fn is_target_named(facts: Evidence, sent: Message, until: Moment) -> Bool {
 // `id` is the last leg of the stay that it began.
 fn doubt_about_stay(facts: Evidence, incidents: Incidents, id: LegId, arrived: Moment) -> Gap? {
   leg = facts.leg(id)
-  safe_after = arrived + facts.limits.early
+  safe_after = arrived + facts.windows.early
 
   // A reconnection outweighs any sign that the phone had stayed or moved on.
   if incidents.get(id) is some(incident) and incident.drop.at <= safe_after {
@@ -329,9 +329,9 @@ fn doubt_about_stay(facts: Evidence, incidents: Incidents, id: LegId, arrived: M
   for next in numbers.flat_map(number => facts.reconnections.suspected_of(number)) {
     reconnection = facts.leg(next).first()
     if reconnection.at <= safe_after { return :unclear_number }
-    if reconnection.at <= safe_after + facts.limits.link {
+    if reconnection.at <= safe_after + facts.windows.link {
       failure = leg.failure() else return :no_failure
-      if not facts.limits.is_before(failure, reconnection) { return :late_failure }
+      if not facts.windows.is_before(failure, reconnection) { return :late_failure }
     }
   }
 
@@ -347,13 +347,13 @@ fn is_named_by_stray(facts: Evidence, attempt: Attempt) -> Bool {
 
   (some(there), some(completion)) = (attempt.arrival, facts.completion(attempt)) else return false
   strays = facts.reconnections.strays
-  until = completion.at + facts.limits.early
+  until = completion.at + facts.windows.early
   (facts.source_address(attempt) is some(source)
-      and strays.any_names(source, completion, until, facts.limits))
-    or strays.any_names(completion.address, completion, until, facts.limits)
+      and strays.any_names(source, completion, until, facts.windows))
+    or strays.any_names(completion.address, completion, until, facts.windows)
     or facts.new_numbers(facts.stays.last(there)).any(id => {
       opening = facts.leg(id).first()
-      strays.any_names(opening.address, opening, until, facts.limits)
+      strays.any_names(opening.address, opening, until, facts.windows)
     })
 }
 

@@ -13,7 +13,7 @@ import ./windows { Windows }
 pub type AttemptId = index of Evidence.attempts
 
 pub type Evidence {
-  pub readonly limits: Windows,
+  pub readonly windows: Windows,
   pub readonly legs: Legs,
   pub readonly attempts: List<Attempt>,
   pub readonly reconnections: Reconnections,
@@ -29,7 +29,7 @@ pub type Evidence {
   }
   claim every id: LegId { @reconnections.accounts_for(@legs, id) }
   claim every dropped, next in @reconnections.next_leg {
-    reconnections.may_continue(@legs, dropped, next, @limits.skew)
+    reconnections.may_continue(@legs, dropped, next, @windows.skew)
   }
   // A stay only goes on by a handover within its cell, from a number that was in use and that no
   // reconnection continues.
@@ -80,8 +80,8 @@ spec fn is_listed(
   attempts_from.get(joined.last(request.leg)) is some(ids) and any id in ids { Int(id) == index }
 }
 
-pub fn Evidence.new(take logged: List<Message>, limits: Windows) -> Evidence {
-  claim result.limits == limits
+pub fn Evidence.new(take logged: List<Message>, windows: Windows) -> Evidence {
+  claim result.windows == windows
 
   // Apart from repeats, each prepare, transfer and arrival in the logs is in exactly one attempt.
   claim legs.is_thinned(legs.messages_of(result.legs.all), old logged)
@@ -95,15 +95,15 @@ pub fn Evidence.new(take logged: List<Message>, limits: Windows) -> Evidence {
       == Int(attempts.is_arrival(result.legs, id))
   }
 
-  cut = Legs(logged, limits.link)
-  tried = attempts.find(cut, limits)
-  linked = reconnections.link(cut, tried, limits)
+  cut = Legs(logged, windows.link)
+  tried = attempts.find(cut, windows)
+  linked = reconnections.link(cut, tried, windows)
   joined = Stays(number_changes(cut, tried, linked))
-  lone_admits = lone_admits_by_source(cut, tried, joined, limits)
+  lone_admits = lone_admits_by_source(cut, tried, joined, windows)
 
   // It starts with no attempts, since its claims don't allow any that aren't indexed.
   var evidence = Evidence {
-    limits,
+    windows,
     legs: cut,
     attempts: [],
     reconnections: linked,
@@ -146,7 +146,7 @@ fn lone_admits_by_source(
   cut: Legs,
   tried: [Attempt],
   joined: Stays,
-  limits: Windows,
+  windows: Windows,
 ) -> Map<LegId, List<Message>> {
   var admits = Map<LegId, List<Message>>()
   for attempt in tried {
@@ -154,7 +154,7 @@ fn lone_admits_by_source(
       first = cut.all[id].first()
       :admit(source) = first.event else continue
       if source.cell == first.address.cell { continue }
-      slack = limits.slack(source.cell, first.address.cell)
+      slack = windows.slack(source.cell, first.address.cell)
       for holder in cut.holders_around(source, first.at, slack) {
         admits.get_or_insert(joined.last(holder), []).push(first)
       }
@@ -264,7 +264,7 @@ pub fn Evidence.has_left(self, id: LegId) -> Bool {
     attempt = @attempts[departure]
     not @is_within_cell(attempt)
       and @reached(attempt) is some(line)
-      and attempt.vacated_leg(@legs, line, @limits) is not none
+      and attempt.vacated_leg(@legs, line, @windows) is not none
   })
 }
 
@@ -279,7 +279,7 @@ pub fn Evidence.quick_return(self, attempt: Attempt) -> AttemptId? {
   @departures(@stays.last(try attempt.arrival)).first_where(departure => {
     back = @attempts[departure]
     returned = @completion(back) else return false
-    @target(back) == source and returned.at - arrived.at <= @limits.bounce
+    @target(back) == source and returned.at - arrived.at <= @windows.bounce
   })
 }
 
@@ -288,7 +288,7 @@ pub fn Evidence.has_open_return(self, attempt: Attempt) -> Bool {
   (some(there), some(arrived)) = (attempt.arrival, @completion(attempt)?.at) else return false
   id = @stays.last(there)
   source = @source(attempt) else return false
-  deadline = arrived + @limits.bounce
+  deadline = arrived + @windows.bounce
 
   // A transfer that wasn't logged may have been lost, unless the phone stayed or went elsewhere.
   may_have_gone = not @is_heard_after(id, deadline) and @departures(id).all(departure => {
@@ -369,7 +369,7 @@ pub spec fn Evidence.fits_arrival(self, dropped: LegId, id: AttemptId, incident:
 
   is_excused = rules.has_transfer(self, dropped) and not rules.is_quick_return(self, attempt)
   rules.completed_at(self, attempt) is some(arrived)
-    and rules.is_within(@limits.early, arrived, incident.drop.at)
+    and rules.is_within(@windows.early, arrived, incident.drop.at)
     and (incident.blamed == id or incident.outcome is :unknown(_) or is_excused)
 }
 
@@ -384,12 +384,12 @@ pub fn Evidence.incident(self, id: LegId) -> Incident? {
 
   // Its outcome is the verdict on its facts, unless the phone had already left.
   claim if result is some(incident) and not @has_left(id) {
-    incident.outcome == drops.judge(incident.drop, @limits.early).outcome
+    incident.outcome == drops.judge(incident.drop, @windows.early).outcome
   }
 
   // And it's blamed on the handover that the verdict says.
   claim if result is some(incident) and not @has_left(id) {
-    match drops.judge(incident.drop, @limits.early).blame {
+    match drops.judge(incident.drop, @windows.early).blame {
       :arrival => incident.blamed is some(into) and rules.stay_entered(self, @attempts[into]) == id
       :transfer => incident.blamed is some(out) and @is_request(out, id, incident.drop.leaving_for)
       :neither => incident.blamed is none
@@ -413,7 +413,7 @@ pub fn Evidence.incident(self, id: LegId) -> Incident? {
   var signs = List<Message>()
   if leg.failure() is some(failure) { signs.push(failure) }
   if reconnection is some(message) { signs.push(message) }
-  dropped = Reading.of(try signs.min_by(message => message.at), leg, @limits)
+  dropped = Reading.of(try signs.min_by(message => message.at), leg, @windows)
 
   sightings = @sightings(id)
   leaving = @leaving(id, dropped)
@@ -423,13 +423,13 @@ pub fn Evidence.incident(self, id: LegId) -> Incident? {
   })
 
   into = @handover_into(id)
-  untimed = earliest_drop(leg, reconnection, legs.last_heard_in(sightings), dropped, @limits)
+  untimed = earliest_drop(leg, reconnection, legs.last_heard_in(sightings), dropped, @windows)
   earliest = untimed else dropped
   drop = Drop {
     cell: leg.address().cell,
     at: dropped.at,
     earliest: earliest.at,
-    failure: failure_line(leg, dropped.at, @limits),
+    failure: failure_line(leg, dropped.at, @windows),
     reconnected_in: reconnection?.address.cell,
     arrival: into.map(handover => @arrival(@attempts[handover])),
     began_here: @leg(@stays.first(id)).first().event is :connect | :reconnect(_),
@@ -441,7 +441,7 @@ pub fn Evidence.incident(self, id: LegId) -> Incident? {
   verdict = if @has_left(id) {
     Verdict { blame: :neither, outcome: :unknown(:already_left) }
   } else {
-    drops.judge(drop, @limits.early)
+    drops.judge(drop, @windows.early)
   }
 
   blamed: AttemptId? = match verdict.blame {
@@ -478,8 +478,8 @@ fn newest_transfer(sightings: [Message]) -> read Message? {
 // A time by some cell's clock, and how far out of order it may be with the dropped leg's lines.
 data Reading { at: Moment, slack: Duration }
 
-fn Reading.of(line: Message, leg: Leg, limits: Windows) -> Reading {
-  Reading { at: line.at, slack: limits.slack(leg.address().cell, line.address.cell) }
+fn Reading.of(line: Message, leg: Leg, windows: Windows) -> Reading {
+  Reading { at: line.at, slack: windows.slack(leg.address().cell, line.address.cell) }
 }
 
 // The stay's departures that hadn't ended at that time.
@@ -492,7 +492,8 @@ fn Evidence.under_way(self, id: LegId, time: Reading) -> List<AttemptId> {
   }
 
   @departures(id).filter(departure => {
-    @reached(@attempts[departure]) is none and is_under_way(@request(departure), time, @limits.link)
+    @reached(@attempts[departure]) is none
+      and is_under_way(@request(departure), time, @windows.link)
   })
 }
 
@@ -514,23 +515,23 @@ fn earliest_drop(
   reconnection: read Message?,
   last_heard: Moment?,
   latest: Reading,
-  limits: Windows,
+  windows: Windows,
 ) -> Reading? {
   line = try reconnection
-  if leg.failure() is some(failure) and limits.is_before(failure, line) { return none }
+  if leg.failure() is some(failure) and windows.is_before(failure, line) { return none }
 
-  var earliest = Reading { ..Reading.of(line, leg, limits), at: line.at - limits.link }
+  var earliest = Reading { ..Reading.of(line, leg, windows), at: line.at - windows.link }
   if last_heard is some(heard) and heard >= earliest.at {
-    earliest = Reading { at: heard, slack: limits.slack(leg.address().cell, leg.address().cell) }
+    earliest = Reading { at: heard, slack: windows.slack(leg.address().cell, leg.address().cell) }
   }
 
   if earliest.at < latest.at { earliest } else { latest }
 }
 
 // How the leg's failure was logged, for a phone that had dropped by `at`.
-fn failure_line(leg: Leg, at: Moment, limits: Windows) -> FailureLine {
+fn failure_line(leg: Leg, at: Moment, windows: Windows) -> FailureLine {
   failure = leg.failure() else return :missing
-  if failure.at - at > limits.link { :long_after } else { :in_time }
+  if failure.at - at > windows.link { :long_after } else { :in_time }
 }
 
 fn Evidence.request(self, departure: AttemptId) -> read Request {

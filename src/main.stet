@@ -51,14 +51,14 @@ fn read_logs(files: [cli.FileOrDash]) -> List<Message> {
 }
 
 fn run(options: Options) {
-  limits = Windows {
+  windows = Windows {
     early: options.early,
     bounce: options.bounce,
     link: options.link,
     skew: options.skew,
   }
 
-  judged = episodes.build(Evidence(read_logs(options.files), limits))
+  judged = episodes.build(Evidence(read_logs(options.files), windows))
   file_names = options.files.map(file => "{file.text()}")
   style = report.Style {
     min_votes: options.min_votes,

@@ -56,17 +56,17 @@ fn choose(holders: [Standing], is_reused: Bool) -> Int? {
 }
 
 // Returns none if the log shows that the leg's phone can't be the one that reconnected.
-fn standing(leg: Leg, reconnection: Message, limits: Windows) -> Standing? {
-  claim if had_ended_normally(leg, reconnection, limits.skew) {
+fn standing(leg: Leg, reconnection: Message, windows: Windows) -> Standing? {
+  claim if had_ended_normally(leg, reconnection, windows.skew) {
     result is none or result == :released
   }
 
   at = reconnection.at
-  slack = limits.slack(leg.address().cell, reconnection.address.cell)
+  slack = windows.slack(leg.address().cell, reconnection.address.cell)
   if leg.last_heard is some(heard) and heard > at + slack { return none }
   if leg.failure() is some(failure) {
-    if at - failure.at > limits.link { return none }
-    is_near = failure.at - at <= limits.link
+    if at - failure.at > windows.link { return none }
+    is_near = failure.at - at <= windows.link
 
     // If all that's left of a leg is later, it may not even have begun by then.
     if leg.first().at > at + slack {
@@ -81,10 +81,10 @@ fn standing(leg: Leg, reconnection: Message, limits: Windows) -> Standing? {
   }
 
   // A source may release a phone that it has told to move, and never learn that it was lost.
-  if leg.unfinished_transfer() is some(sent) and at - sent.at <= limits.link { return :silent }
+  if leg.unfinished_transfer() is some(sent) and at - sent.at <= windows.link { return :silent }
 
   if leg.is_released() and leg.last().at < at - slack { return :released }
-  if leg.last().at - at <= limits.link { return :silent }
+  if leg.last().at - at <= windows.link { return :silent }
   if leg.failure() is none { :carried_on } else { :failed_later }
 }
 
@@ -120,32 +120,32 @@ spec fn Inquiry.narrows(self, wider: Inquiry) -> Bool {
   }
 }
 
-spec fn Inquiry.has_fair_choice(self, legs: Legs, limits: Windows) -> Bool {
+spec fn Inquiry.has_fair_choice(self, legs: Legs, windows: Windows) -> Bool {
   every holder: LegId {
-    if @allows(holder) { is_fair(legs, holder, @stray.leg, limits) }
+    if @allows(holder) { is_fair(legs, holder, @stray.leg, windows) }
   }
 }
 
 // Returns none unless the leg began with a reconnection.
-fn inquire(legs: Legs, id: LegId, vacant: Set<LegId>, limits: Windows) -> Inquiry? {
-  claim if result is some(inquiry) { inquiry.has_fair_choice(legs, limits) }
+fn inquire(legs: Legs, id: LegId, vacant: Set<LegId>, windows: Windows) -> Inquiry? {
+  claim if result is some(inquiry) { inquiry.has_fair_choice(legs, windows) }
 
   first = legs.all[id].first()
   :reconnect(previous) = first.event else return none
   (at, cell) = (first.at, first.address.cell)
-  slack = limits.slack(previous.cell, cell)
-  holders = legs.holders(previous, at - limits.link, at + slack).filter(holder => holder != id)
+  slack = windows.slack(previous.cell, cell)
+  holders = legs.holders(previous, at - windows.link, at + slack).filter(holder => holder != id)
   gap: Gap = if holders.is_empty() { :no_connection } else { :unclear_number }
   suspects = holders
     .filter(holder => not vacant.has(holder))
-    .filter_map(holder => (holder, try standing(legs.all[holder], first, limits)))
+    .filter_map(holder => (holder, try standing(legs.all[holder], first, windows)))
 
   // A phone that has left may still give its old number, but one that never came didn't hold it.
   is_reused =
     holders.count(holder => not vacant.has(holder) or legs.all[holder].first_seen() is not none) > 1
   prove every suspect in suspects { holders.has(suspect.0) and not vacant.has(suspect.0) }
   prove every suspect in suspects {
-    if suspect.1 is :failed { failed_near(legs, suspect.0, at, limits.link) }
+    if suspect.1 is :failed { failed_near(legs, suspect.0, at, windows.link) }
   }
 
   prove is_reused or every suspect in suspects {
@@ -194,10 +194,10 @@ fn undo_unfinished_changes(
   edit next_leg: Map<LegId, LegId>,
   legs: Legs,
   tried: [Attempt],
-  limits: Windows,
+  windows: Windows,
 ) {
-  proved require every dropped, next in next_leg { is_fair(legs, dropped, next, limits) }
-  claim every dropped, next in next_leg { is_fair(legs, dropped, next, limits) }
+  proved require every dropped, next in next_leg { is_fair(legs, dropped, next, windows) }
+  claim every dropped, next in next_leg { is_fair(legs, dropped, next, windows) }
   claim every _, next in old next_leg {
     any _, kept in next_leg { kept == next }
   }
@@ -211,7 +211,7 @@ fn undo_unfinished_changes(
       legs.all[request.leg],
       legs.all[unused],
       legs.all[next].first(),
-      limits,
+      windows,
     ) {
       _ = next_leg.swap_remove(unused)
       next_leg[request.leg] = next
@@ -219,10 +219,10 @@ fn undo_unfinished_changes(
   }
 }
 
-fn dropped_during_change(before: Leg, after: Leg, reconnection: Message, limits: Windows) -> Bool {
+fn dropped_during_change(before: Leg, after: Leg, reconnection: Message, windows: Windows) -> Bool {
   claim if result {
     was_given(before, after.messages[0].address)
-      and not had_ended_normally(before, reconnection, limits.skew)
+      and not had_ended_normally(before, reconnection, windows.skew)
   }
 
   if after.address().cell != before.address().cell or after.first_seen() is not none {
@@ -230,7 +230,7 @@ fn dropped_during_change(before: Leg, after: Leg, reconnection: Message, limits:
   }
 
   // This comes first, since it's quick to rule out a long leg that was heard later.
-  stood = standing(before, reconnection, limits) else return false
+  stood = standing(before, reconnection, windows) else return false
 
   // A failure under the new number alone means that it's the completion that's missing.
   stood is not :released
@@ -284,18 +284,18 @@ spec fn failed_near(legs: Legs, id: LegId, at: Moment, window: Duration) -> Bool
 
 // Whether the leg that `next` continues failed at about that time, or else no other phone had
 // recently held the number.
-spec fn is_no_guess(legs: Legs, dropped: LegId, next: LegId, limits: Windows) -> Bool {
+spec fn is_no_guess(legs: Legs, dropped: LegId, next: LegId, windows: Windows) -> Bool {
   line = legs.all.get(Int(next))?.messages[0] else return false
   :reconnect(previous) = line.event else return false
-  until = line.at + limits.slack(previous.cell, line.address.cell)
-  failed_near(legs, dropped, line.at, limits.link)
-    or every holder in legs.holders(previous, line.at - limits.link, until) {
+  until = line.at + windows.slack(previous.cell, line.address.cell)
+  failed_near(legs, dropped, line.at, windows.link)
+    or every holder in legs.holders(previous, line.at - windows.link, until) {
       holder == dropped or holder == next or not saw_phone(legs, holder)
     }
 }
 
-spec fn is_fair(legs: Legs, dropped: LegId, next: LegId, limits: Windows) -> Bool {
-  may_continue(legs, dropped, next, limits.skew) and is_no_guess(legs, dropped, next, limits)
+spec fn is_fair(legs: Legs, dropped: LegId, next: LegId, windows: Windows) -> Bool {
+  may_continue(legs, dropped, next, windows.skew) and is_no_guess(legs, dropped, next, windows)
 }
 
 // Whether a reconnection that begins this leg is either linked or a stray.
@@ -310,30 +310,30 @@ pub spec fn Reconnections.accounts_for(self, legs: Legs, id: LegId) -> Bool {
   }
 }
 
-pub fn link(legs: Legs, tried: [Attempt], limits: Windows) -> Reconnections {
+pub fn link(legs: Legs, tried: [Attempt], windows: Windows) -> Reconnections {
   // A reconnection never continues a connection that had ended normally, or one that was never
   // given the number that it names.
-  claim every dropped, next in result.next_leg { may_continue(legs, dropped, next, limits.skew) }
+  claim every dropped, next in result.next_leg { may_continue(legs, dropped, next, windows.skew) }
 
   // If two phones recently held a number, a reconnection never joins one with no failure logged.
-  claim every dropped, next in result.next_leg { is_no_guess(legs, dropped, next, limits) }
+  claim every dropped, next in result.next_leg { is_no_guess(legs, dropped, next, windows) }
 
   // No reconnection is overlooked.
   claim every id: LegId { result.accounts_for(legs, id) }
 
-  var inquiries = all_inquiries(legs, tried, limits)
+  var inquiries = all_inquiries(legs, tried, windows)
   inquiries.sort_by(inquiry => inquiry.stray.at)
   set_aside_explained(edit inquiries, legs, tried)
   var next_leg = settle(inquiries)
   unlinked =
     inquiries.filter_map(inquiry => if inquiry.is_linked(next_leg) { none } else { inquiry.stray })
   suspected = suspicions(inquiries, next_leg)
-  undo_unfinished_changes(edit next_leg, legs, tried, limits)
+  undo_unfinished_changes(edit next_leg, legs, tried, windows)
   Reconnections { next_leg, strays: Strays(unlinked), suspected }
 }
 
-fn all_inquiries(legs: Legs, tried: [Attempt], limits: Windows) -> List<Inquiry> {
-  claim every inquiry in result { inquiry.has_fair_choice(legs, limits) }
+fn all_inquiries(legs: Legs, tried: [Attempt], windows: Windows) -> List<Inquiry> {
+  claim every inquiry in result { inquiry.has_fair_choice(legs, windows) }
   claim every id: LegId {
     if legs.all.get(Int(id))?.messages[0] is some(first) and first.event is :reconnect(previous) {
       any inquiry in result {
@@ -345,10 +345,10 @@ fn all_inquiries(legs: Legs, tried: [Attempt], limits: Windows) -> List<Inquiry>
     }
   }
 
-  vacant = Set.of(tried.filter_map(attempt => vacant_side(attempt, legs, limits)))
+  vacant = Set.of(tried.filter_map(attempt => vacant_side(attempt, legs, windows)))
   var inquiries = List<Inquiry>()
   for id: LegId, _ in legs.all {
-    if inquire(legs, id, vacant, limits) is some(inquiry) { inquiries.push(inquiry) }
+    if inquire(legs, id, vacant, windows) is some(inquiry) { inquiries.push(inquiry) }
   }
 
   inquiries
@@ -356,9 +356,9 @@ fn all_inquiries(legs: Legs, tried: [Attempt], limits: Windows) -> List<Inquiry>
 
 // Returns the source's leg if the phone is known to have moved, or the target's if it's known to
 // have stayed.
-fn vacant_side(attempt: Attempt, legs: Legs, limits: Windows) -> LegId? {
+fn vacant_side(attempt: Attempt, legs: Legs, windows: Windows) -> LegId? {
   target = try attempt.arrival
-  if legs.all[target].first_seen() is some(seen) { return attempt.vacated_leg(legs, seen, limits) }
+  if legs.all[target].first_seen() is some(seen) { return attempt.vacated_leg(legs, seen, windows) }
 
   request = try attempt.request
   called_off = try request.ending()

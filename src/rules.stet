@@ -65,8 +65,8 @@ pub spec fn cell_after_quick_drop(facts: Evidence, attempt: Attempt) -> Cell? {
   arrived = try completed_at(facts, attempt)
   reconnection = try reconnection_of(facts, there)
   failure = logged_in(facts, there).first_where(message => message.event is :failure)
-  is_quick = is_within(facts.limits.early, arrived, reconnection.at)
-    or (failure is some(line) and is_within(facts.limits.early, arrived, line.at))
+  is_quick = is_within(facts.windows.early, arrived, reconnection.at)
+    or (failure is some(line) and is_within(facts.windows.early, arrived, line.at))
   if is_quick { reconnection.address.cell } else { none }
 }
 
@@ -114,7 +114,7 @@ spec fn is_named(
     logged_in(facts, id).first() is some(line)
       and line.event is :reconnect(previous)
       and address == previous
-      and not windows.is_surely_before(line, from, facts.limits.skew)
+      and not windows.is_surely_before(line, from, facts.windows.skew)
       and is_within(window, last, line.at)
       and every _, next in facts.reconnections.next_leg { next != id }
   }
@@ -125,7 +125,7 @@ spec fn is_named(
 pub spec fn is_named_unexplained(facts: Evidence, attempt: Attempt) -> Bool {
   there = attempt.arrival else return false
   completion = completion_of(facts, attempt) else return false
-  early = facts.limits.early
+  early = facts.windows.early
   is_named(facts, old_address(facts, attempt), completion, completion.at, early)
     or is_named(facts, logged_in(facts, there).first()?.address, completion, completion.at, early)
     or any change in facts.attempts {
@@ -158,8 +158,8 @@ pub spec fn may_be_canceled(facts: Evidence, attempt: Attempt) -> Bool {
   sent = request.messages.first_where(line => line.event is :transfer(_)) else return true
   is_within_cell(facts, attempt)
     or (sent.event is :transfer(target)
-      and not is_named(facts, sent.address, sent, ending.at, facts.limits.link)
-      and not is_named(facts, target, sent, ending.at, facts.limits.link))
+      and not is_named(facts, sent.address, sent, ending.at, facts.windows.link)
+      and not is_named(facts, target, sent, ending.at, facts.windows.link))
 }
 
 // Whether a handover out of the new cell soon took the phone back to the old one.
@@ -171,7 +171,7 @@ pub spec fn was_handed_back(facts: Evidence, attempt: Attempt) -> Bool {
     stay_left(facts, back) == stay_entered(facts, attempt)
       and new_cell(facts, back) == old_cell(facts, attempt)
       and completed_at(facts, back) is some(returned)
-      and is_within(facts.limits.bounce, arrived, returned)
+      and is_within(facts.windows.bounce, arrived, returned)
   }
 }
 

@@ -43,8 +43,8 @@ pub fn Strays.new(take all: List<Stray>) -> Strays {
   Strays { all, by_previous }
 }
 
-fn Stray.may_follow(self, line: Message, limits: Windows) -> Bool {
-  @at >= line.at - limits.slack(@cell, line.address.cell)
+fn Stray.may_follow(self, line: Message, windows: Windows) -> Bool {
+  @at >= line.at - windows.slack(@cell, line.address.cell)
 }
 
 // Whether a phone may have given this number after the line `from`, and by `until`.
@@ -53,14 +53,14 @@ pub fn Strays.any_names(
   address: Address,
   from: Message,
   until: Moment,
-  limits: Windows,
+  windows: Windows,
 ) -> Bool {
   claim result == any stray in @all {
-    stray.previous == address and stray.may_follow(from, limits) and stray.at <= until
+    stray.previous == address and stray.may_follow(from, windows) and stray.at <= until
   }
 
   naming = @by_previous.get(address) else return false
-  start = naming.partition_point(stray => stray.at < from.at - limits.skew)
-  next = naming[start..].first_where(stray => stray.may_follow(from, limits)) else return false
+  start = naming.partition_point(stray => stray.at < from.at - windows.skew)
+  next = naming[start..].first_where(stray => stray.may_follow(from, windows)) else return false
   next.at <= until
 }
