@@ -23,7 +23,7 @@ pub type Advice =
   | lower
   | lower_despite_ping_pongs
   | mixed
-  | too_few
+  | too_little_evidence
   | rare
   | too_much_unknown
   | keep
@@ -168,7 +168,7 @@ pub fn advise(tally: Tally, min_votes: Int, min_rate: Percent) -> Advice {
     is_enough(max(later, earlier), known, min_votes, min_rate)
   }
 
-  claim (result is :too_few) == (0 < max(later, earlier) < min_votes)
+  claim (result is :too_little_evidence) == (0 < max(later, earlier) < min_votes)
 
   // Ping-pongs are set aside only if the evidence points both ways, and most isn't for later.
   claim (result is :mixed | :lower_despite_ping_pongs) == points_both_ways
@@ -189,7 +189,7 @@ pub fn advise(tally: Tally, min_votes: Int, min_rate: Percent) -> Advice {
   votes = tally.votes
   most = max(votes.later, votes.earlier)
   if most == 0 { return :keep }
-  if most < min_votes { return :too_few }
+  if most < min_votes { return :too_little_evidence }
 
   share = Rate { ..tally.rate(), wrong: most }
   if not share.reaches(min_rate) {

@@ -37,7 +37,7 @@ test "missing evidence and same-cell drops have no vote" {
 
 test "a direction needs enough votes, and twice as many as the other" {
   expect advise(Tally { votes: Votes {} }, 1, rates.default_floor) == :keep
-  expect advise(Tally { votes: Votes { later: 2 } }, 3, rates.default_floor) == :too_few
+  expect advise(Tally { votes: Votes { later: 2 } }, 3, rates.default_floor) == :too_little_evidence
   expect advise(Tally { votes: Votes { later: 1, earlier: 1 } }, 1, rates.default_floor) == :mixed
   expect advise(Tally { votes: Votes { later: 3, earlier: 2 } }, 1, rates.default_floor) == :mixed
   expect advise(Tally { votes: Votes { later: 4, earlier: 2 } }, 4, rates.default_floor) == :raise
@@ -63,7 +63,7 @@ test "the floor is exact, and applies to a direction's own votes" {
 
 test "too little evidence comes before the floor, and the floor before mixed evidence" {
   expect advise(tally_of(0, 0, 100), 1, rates.default_floor) == :keep
-  expect advise(tally_of(1, 1, 100), 2, rates.default_floor) == :too_few
+  expect advise(tally_of(1, 1, 100), 2, rates.default_floor) == :too_little_evidence
   expect advise(tally_of(1, 1, 100), 1, rates.default_floor) == :rare
   expect advise(tally_of(2, 2, 100), 1, rates.default_floor) == :mixed
 }

@@ -171,7 +171,7 @@ fn of_attempt(facts: Evidence, incidents: Incidents, id: AttemptId) -> Episode {
     reconnected_in = incident.drop.reconnected_in
     timeline.extend(incident.messages)
     incident.outcome
-  } else if facts.quick_return(attempt) is some(back) {
+  } else if facts.handover_back(attempt) is some(back) {
     timeline.append(steps_of(facts, incidents, facts.attempts[back]))
     :ping_pong
   } else {

@@ -268,8 +268,9 @@ pub fn Evidence.has_left(self, id: LegId) -> Bool {
   })
 }
 
-// Returns the handover that soon took the same phone back to this attempt's source.
-pub fn Evidence.quick_return(self, attempt: Attempt) -> AttemptId? {
+// Returns the handover that soon took the same phone back to this attempt's source, which makes a
+// ping-pong.
+pub fn Evidence.handover_back(self, attempt: Attempt) -> AttemptId? {
   claim (result is not none) == rules.was_handed_back(self, attempt)
 
   if @is_within_cell(attempt) { return none }

@@ -111,7 +111,7 @@ table advice_text(direction: Advice) -> Str {
   :lower                    => "lower (hand over earlier)"
   :lower_despite_ping_pongs => "lower (hand over earlier, despite ping-pongs)"
   :mixed                    => "keep (the evidence points both ways)"
-  :too_few                  => "keep (too little evidence)"
+  :too_little_evidence      => "keep (too little evidence)"
   :rare                     => "keep (rarely goes wrong)"
   :too_much_unknown         => "keep (too much is unknown)"
   :keep                     => "keep"
