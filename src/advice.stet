@@ -179,12 +179,10 @@ pub fn advise(tally: Tally, min_votes: Int, min_rate: Percent) -> Advice {
       and earlier >= later)
   claim if tally.votes.ping_pongs == 0 { result is not :lower_despite_ping_pongs }
 
-  // The advice never goes against most of the evidence, and evidence that all agrees is followed.
+  // The advice never goes against most of the evidence.
   claim if result is :raise { later > earlier and later >= min_votes }
   claim if result is :lower { earlier > later and earlier >= min_votes }
   claim if result is :lower_despite_ping_pongs { 2 * later <= tally.rate().wrong }
-  claim if earlier == 0 and is_enough(later, tally, min_votes, min_rate) { result is :raise }
-  claim if later == 0 and is_enough(earlier, tally, min_votes, min_rate) { result is :lower }
 
   votes = tally.votes
   most = max(votes.later, votes.earlier)
