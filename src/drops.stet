@@ -1,23 +1,16 @@
 // Judges a dropped connection by its timing and by where the phone reconnected.
 import ./messages { Cell }
 import ./outcomes { Gap, Outcome }
+import ./timing { DropTime }
 
 // The handover that brought the phone to a cell. If its completion wasn't logged, `at` is when the
 // phone was admitted, which is the earliest that it can have come.
 pub data Arrival { from: Cell?, at: Moment }
 
-// When the cell logged the failure.
-pub type FailureLine =
-  | in_time     // Before the phone reconnected, or within the link window after that.
-  | long_after  // Too long after the reconnection to be evidence about it.
-  | missing
-
 // What the logs say about a drop.
 pub data Drop {
   cell: Cell,
-  at: Moment,        // The earlier of the failure and the reconnection.
-  earliest: Moment,  // How early it may really have been, if no failure gives the time.
-  failure: FailureLine,
+  time: DropTime,
   reconnected_in: Cell?,
   arrival: Arrival?,
   began_here: Bool,      // The phone connected or reconnected in this cell.
@@ -32,7 +25,8 @@ pub type Blame = arrival | transfer | neither
 pub data Verdict { blame: Blame, outcome: Outcome }
 
 spec fn is_just_after_handover(drop: Drop, early: Duration) -> Bool {
-  drop.arrival is some(arrival) and drop.at.micros() - arrival.at.micros() <= early.micros()
+  drop.arrival is some(arrival)
+    and drop.time.latest.at.micros() - arrival.at.micros() <= early.micros()
 }
 
 spec fn returned_to_old_cell(drop: Drop) -> Bool {
@@ -51,7 +45,8 @@ spec fn avoided_old_cell(drop: Drop) -> Bool {
 // No handover can have come just before the drop, even one that wasn't logged.
 spec fn had_settled(drop: Drop, early: Duration) -> Bool {
   drop.began_here
-    or (drop.first_seen is some(seen) and drop.earliest.micros() - seen.micros() > early.micros())
+    or (drop.first_seen is some(seen)
+      and drop.time.earliest.at.micros() - seen.micros() > early.micros())
 }
 
 pub fn judge(drop: Drop, early: Duration) -> Verdict {
@@ -86,7 +81,7 @@ pub fn judge(drop: Drop, early: Duration) -> Verdict {
     had_settled(drop, early) or avoided_old_cell(drop)
   }
 
-  if drop.arrival is some(arrival) and drop.at - arrival.at <= early {
+  if drop.arrival is some(arrival) and drop.time.latest.at - arrival.at <= early {
     outcome = after_handover(drop, arrival)
 
     // A newer transfer takes the blame, unless the phone went back to where it had just come from.
@@ -138,7 +133,7 @@ pub proof fn verdict_with_no_handover(drop: Drop, early: Duration) {
   spec verdict = judge(drop, early)
   claim verdict.blame is :neither
   claim (verdict.outcome is :too_late)
-    == (had_settled(drop, early) and went_elsewhere(drop) and drop.failure is :in_time)
+    == (had_settled(drop, early) and went_elsewhere(drop) and drop.time.failure is :leading | :near)
   claim (verdict.outcome is :same_cell) == (drop.reconnected_in == drop.cell)
   claim verdict.outcome is :too_late | :same_cell | :unknown(_)
 }
@@ -164,8 +159,10 @@ fn during_handover(drop: Drop, target: Cell, early: Duration) -> Outcome {
 fn without_handover(drop: Drop, early: Duration) -> Outcome {
   cell = drop.reconnected_in else return :unknown(:no_reconnection)
   if cell == drop.cell { return :same_cell }
-  if drop.failure is :missing { return :unknown(:no_failure) }
-  if drop.failure is :long_after { return :unknown(:late_failure) }
+
+  // With no handover to explain a drop, it takes a failure to show that there was one.
+  failure = drop.time.failure
+  if failure is :missing | :long_after and failure.gap() is some(gap) { return :unknown(gap) }
 
   gap = doubt_about_settling(drop, early) else return :too_late
   :unknown(gap)
@@ -175,7 +172,7 @@ fn without_handover(drop: Drop, early: Duration) -> Outcome {
 fn doubt_about_settling(drop: Drop, early: Duration) -> Gap? {
   if drop.began_here { return none }
   seen = drop.first_seen else return :no_history
-  if drop.earliest - seen > early { return none }
-  if drop.at - seen <= early { return :no_history }
-  if drop.failure is :missing { :no_failure } else { :late_failure }
+  if drop.time.earliest.at - seen > early { return none }
+  if drop.time.latest.at - seen <= early { return :no_history }
+  drop.time.failure.gap()
 }

@@ -1,10 +1,13 @@
 // The phone came from A to B, and dropped after this long.
-fn drop_after(stay: Duration, reconnected_in: Cell?) -> Drop {
+fn drop_after(
+  stay: Duration,
+  reconnected_in: Cell?,
+  failure: timing.FailureLine = :leading,
+) -> Drop {
+  dropped = timing.Reading { at: Moment.epoch() + stay, slack: 0s }
   Drop {
     cell: "B",
-    at: Moment.epoch() + stay,
-    earliest: Moment.epoch() + stay,
-    failure: :in_time,
+    time: DropTime { earliest: dropped, latest: dropped, failure },
     reconnected_in,
     arrival: Arrival { from: "A", at: Moment.epoch() },
     began_here: false,
@@ -45,8 +48,7 @@ test "a quick return to the old cell is too early, whatever transfer had begun s
 }
 
 test "too late needs the time of the failure, and evidence that no handover came just before" {
-  expect verdict(Drop { ..drop_after(4s, "A"), failure: :missing })
-    == (:neither, :unknown(:no_failure))
+  expect verdict(drop_after(4s, "A", failure: :missing)) == (:neither, :unknown(:no_failure))
 
   unexplained = Drop { ..drop_after(3s, "A"), arrival: none }
   expect verdict(unexplained) == (:neither, :unknown(:no_history))

@@ -7,6 +7,7 @@ import ./messages { Cell, Event, Message }
 import ./outcomes { Gap, Outcome }
 import ./rules
 import ./strays { Stray }
+import ./timing { FailureLine }
 
 // For a drop with no attempt, `from` is where the phone dropped and `to` is where it reconnected.
 pub data Episode {
@@ -257,7 +258,7 @@ fn outcome_without_drop(facts: Evidence, incidents: Incidents, id: AttemptId) ->
     if ending.event is :reject(_) { return :rejected }
     if facts.is_within_cell(attempt) { return :canceled }
 
-    gap = doubt_about_cancel(facts, incidents, request, ending.at) else return :canceled
+    gap = doubt_about_cancel(facts, incidents, request, ending) else return :canceled
     return :unknown(gap)
   }
 
@@ -269,16 +270,16 @@ fn doubt_about_cancel(
   facts: Evidence,
   incidents: Incidents,
   request: Request,
-  canceled: Moment,
+  cancel: Message,
 ) -> Gap? {
   sent = try request.first_transfer()
   if incidents.get(facts.stays.last(request.leg)) is some(incident)
-      and incident.untimed_from is some(from)
-      and from <= canceled {
-    return if incident.drop.failure is :missing { :no_failure } else { :late_failure }
+      and incident.drop.time.failure.gap() is some(gap)
+      and incident.drop.time.earliest.may_precede(cancel) {
+    return gap
   }
 
-  if is_named_elsewhere(facts, request.leg, sent, canceled) { :unclear_number } else { none }
+  if is_named_elsewhere(facts, request.leg, sent, cancel.at) { :unclear_number } else { none }
 }
 
 // Whether a reconnection that isn't linked to this leg gave one of its transfer's numbers, or a new
@@ -313,13 +314,13 @@ fn doubt_about_stay(facts: Evidence, incidents: Incidents, id: LegId, arrived: M
   safe_after = arrived + facts.windows.early
 
   // A reconnection outweighs any sign that the phone had stayed or moved on.
-  if incidents.get(id) is some(incident) and incident.drop.at <= safe_after {
+  if incidents.get(id) is some(incident) and incident.drop.time.latest.at <= safe_after {
     if incident.drop.reconnected_in is not none and incident.outcome is :unknown(gap) { return gap }
   }
 
   if facts.has_left(id) or facts.is_heard_after(id, safe_after) { return none }
 
-  if incidents.get(id) is some(incident) and incident.drop.at <= safe_after {
+  if incidents.get(id) is some(incident) and incident.drop.time.latest.at <= safe_after {
     // This drop is blamed on a newer transfer, which is only certain if it could be judged.
     :unknown(gap) = incident.outcome else return none
     return gap
@@ -329,9 +330,9 @@ fn doubt_about_stay(facts: Evidence, incidents: Incidents, id: LegId, arrived: M
   for next in numbers.flat_map(number => facts.reconnections.suspected_of(number)) {
     reconnection = facts.leg(next).first()
     if reconnection.at <= safe_after { return :unclear_number }
-    if reconnection.at <= safe_after + facts.windows.link {
-      failure = leg.failure() else return :no_failure
-      if not facts.windows.is_before(failure, reconnection) { return :late_failure }
+    if reconnection.at <= safe_after + facts.windows.link
+        and FailureLine.of(leg, reconnection, facts.windows).gap() is some(gap) {
+      return gap
     }
   }
 
@@ -367,7 +368,7 @@ fn of_drop(facts: Evidence, id: LegId, incident: Incident) -> Episode {
     to: incident.drop.reconnected_in,
     reconnected_in: incident.drop.reconnected_in,
     outcome: incident.outcome,
-    at: incident.drop.at,
+    at: incident.drop.time.latest.at,
     timeline: in_order(timeline),
   }
 }

@@ -1,6 +1,6 @@
 // The linked legs, and what they say about each drop.
 import ./attempts { Attempt, Request }
-import ./drops { Arrival, Drop, FailureLine, Verdict }
+import ./drops { Arrival, Drop, Verdict }
 import ./legs { Leg, LegId, Legs }
 import ./matching
 import ./messages { Address, Cell, Message }
@@ -8,6 +8,7 @@ import ./outcomes { Outcome }
 import ./reconnections { Reconnections }
 import ./rules
 import ./stays { Stays }
+import ./timing { DropTime, Reading }
 import ./windows { Windows }
 
 pub type AttemptId = index of Evidence.attempts
@@ -319,9 +320,6 @@ pub data Incident {
   blamed: AttemptId?,
   under_way: Set<AttemptId>,  // The attempts to move the phone that hadn't ended yet.
   messages: List<Message>,    // The failure and the reconnection.
-  // If no failure gives its time, the drop may have come before any of its cell's lines from then
-  // on.
-  untimed_from: Moment?,
 }
 
 pub spec fn Evidence.has_dropped(self, id: LegId) -> Bool {
@@ -370,7 +368,7 @@ pub spec fn Evidence.fits_arrival(self, dropped: LegId, id: AttemptId, incident:
 
   is_excused = rules.has_transfer(self, dropped) and not rules.is_quick_return(self, attempt)
   rules.completed_at(self, attempt) is some(arrived)
-    and rules.is_within(@windows.early, arrived, incident.drop.at)
+    and rules.is_within(@windows.early, arrived, incident.drop.time.latest.at)
     and (incident.blamed == id or incident.outcome is :unknown(_) or is_excused)
 }
 
@@ -414,29 +412,26 @@ pub fn Evidence.incident(self, id: LegId) -> Incident? {
   var signs = List<Message>()
   if leg.failure() is some(failure) { signs.push(failure) }
   if reconnection is some(message) { signs.push(message) }
-  dropped = Reading.of(try signs.min_by(message => message.at), leg, @windows)
+  first_sign = try signs.min_by(message => message.at)
 
   sightings = @sightings(id)
-  leaving = @leaving(id, dropped)
+  time = DropTime(leg, first_sign, reconnection, sightings, @windows)
+  leaving = @leaving(id, time.latest)
   newest = newest_transfer(sightings)
   transferring = leaving.last_where(departure => {
     @request(departure).last_transfer() is some(transfer) and newest == transfer
   })
 
   into = @handover_into(id)
-  untimed = earliest_drop(leg, reconnection, legs.last_heard_in(sightings), dropped, @windows)
-  earliest = untimed else dropped
   drop = Drop {
     cell: leg.address().cell,
-    at: dropped.at,
-    earliest: earliest.at,
-    failure: failure_line(leg, dropped.at, @windows),
+    time,
     reconnected_in: reconnection?.address.cell,
     arrival: into.map(handover => @arrival(@attempts[handover])),
     began_here: @leg(@stays.first(id)).first().event is :connect | :reconnect(_),
     first_seen: sightings.first()?.at,
     leaving_for: transferring.map(departure => @target(@attempts[departure])),
-    may_be_leaving: @has_lone_admit(id) or not @leaving(id, earliest).is_empty(),
+    may_be_leaving: @has_lone_admit(id) or not @leaving(id, time.earliest).is_empty(),
   }
 
   verdict = if @has_left(id) {
@@ -458,9 +453,8 @@ pub fn Evidence.incident(self, id: LegId) -> Incident? {
     drop,
     outcome: verdict.outcome,
     blamed,
-    under_way: Set.of(@under_way(id, dropped)),
+    under_way: Set.of(@under_way(id, time.latest)),
     messages: signs,
-    untimed_from: untimed.map(from => from.at - from.slack),
   }
 }
 
@@ -474,13 +468,6 @@ fn newest_transfer(sightings: [Message]) -> read Message? {
   line =
     try sightings.last_where(seen => seen.event is not :prepare(_) and not seen.offers_new_number())
   if line.event is :transfer(_) and sightings.last()?.address == line.address { line } else { none }
-}
-
-// A time by some cell's clock, and how far out of order it may be with the dropped leg's lines.
-data Reading { at: Moment, slack: Duration }
-
-fn Reading.of(line: Message, leg: Leg, windows: Windows) -> Reading {
-  Reading { at: line.at, slack: windows.slack(leg.address().cell, line.address.cell) }
 }
 
 // The stay's departures that hadn't ended at that time.
@@ -506,33 +493,6 @@ fn Evidence.leaving(self, id: LegId, time: Reading) -> List<AttemptId> {
   @under_way(id, time)
     .filter(departure => not @is_within_cell(@attempts[departure]))
     .sorted_by(departure => @request(departure).first().at)
-}
-
-// How early a phone that had dropped by `latest` may have done so, or none if the failure gives the
-// time. For that it has to be clearly before any reconnection, which may be how the cell learned of
-// the drop.
-fn earliest_drop(
-  leg: Leg,
-  reconnection: read Message?,
-  last_heard: Moment?,
-  latest: Reading,
-  windows: Windows,
-) -> Reading? {
-  line = try reconnection
-  if leg.failure() is some(failure) and windows.is_before(failure, line) { return none }
-
-  var earliest = Reading { ..Reading.of(line, leg, windows), at: line.at - windows.link }
-  if last_heard is some(heard) and heard >= earliest.at {
-    earliest = Reading { at: heard, slack: windows.slack(leg.address().cell, leg.address().cell) }
-  }
-
-  if earliest.at < latest.at { earliest } else { latest }
-}
-
-// How the leg's failure was logged, for a phone that had dropped by `at`.
-fn failure_line(leg: Leg, at: Moment, windows: Windows) -> FailureLine {
-  failure = leg.failure() else return :missing
-  if failure.at - at > windows.link { :long_after } else { :in_time }
 }
 
 fn Evidence.request(self, departure: AttemptId) -> read Request {
@@ -565,7 +525,7 @@ fn Evidence.arrival(self, attempt: Attempt) -> Arrival {
 // A source cancels its request once it learns of the drop, so only an earlier cancel counts.
 fn is_under_way(request: Request, time: Reading, link: Duration) -> Bool {
   if request.ending() is some(ending)
-      and (ending.event is :reject(_) or ending.at < time.at - time.slack) {
+      and (ending.event is :reject(_) or not time.may_precede(ending)) {
     return false
   }
 
