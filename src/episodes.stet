@@ -1,7 +1,8 @@
 // An episode is a handover attempt with the drop that's blamed on it, if any, or else a drop that's
 // blamed on no attempt.
 import ./attempts { Attempt, Request }
-import ./evidence { AttemptId, Evidence, Incident }
+import ./evidence { AttemptId, Evidence }
+import ./incidents { Incident, Incidents, are_the_drops, blaming, fits_arrival, judge_drops }
 import ./legs { LegId }
 import ./messages { Cell, Event, Message }
 import ./outcomes { Gap, Outcome }
@@ -29,8 +30,6 @@ pub spec fn Episode.reports(self, incident: Incident) -> Bool {
     and @reconnected_in == incident.drop.reconnected_in
 }
 
-type Incidents = Map<LegId, Incident>
-
 // Returns the episodes, from the earliest.
 pub fn build(facts: Evidence) -> List<Episode> {
   // Each attempt is in exactly one episode, and so has exactly one outcome.
@@ -46,7 +45,7 @@ pub fn build(facts: Evidence) -> List<Episode> {
   // That episode is the attempt that the drop is blamed on, and its outcome is the drop's verdict.
   claim every episode in result {
     if episode.dropped is some(id) {
-      facts.incident(id) is some(incident) and episode.reports(incident)
+      Incident.of(facts, id) is some(incident) and episode.reports(incident)
     }
   }
 
@@ -132,27 +131,6 @@ fn of_strays(facts: Evidence) -> List<Episode> {
   facts.reconnections.strays.all.map(stray => of_stray(facts, stray))
 }
 
-// Whether these are all the drops, each with a verdict that fits the evidence.
-spec fn are_the_drops(incidents: Incidents, facts: Evidence) -> Bool {
-  (every id: LegId { incidents.has(id) == facts.has_dropped(id) })
-    and every id, incident in incidents {
-      facts.fits_logs(id, incident)
-        and if incident.blamed is some(blamed) { facts.may_blame(id, blamed) }
-    }
-}
-
-fn judge_drops(facts: Evidence) -> Incidents {
-  claim are_the_drops(result, facts)
-  claim every id, incident in result { facts.incident(id) == incident }
-
-  var incidents = Incidents()
-  for id: LegId, _ in facts.legs.all {
-    if facts.incident(id) is some(incident) { incidents[id] = incident }
-  }
-
-  incidents
-}
-
 fn of_attempt(facts: Evidence, incidents: Incidents, id: AttemptId) -> Episode {
   proved require are_the_drops(incidents, facts)
   claim rules.has_its_evidence(facts, result)
@@ -206,18 +184,6 @@ fn steps_of(facts: Evidence, incidents: Incidents, attempt: Attempt) -> List<Mes
   steps
 }
 
-// Returns the leg whose drop is blamed on this attempt.
-fn blaming(facts: Evidence, incidents: Incidents, id: AttemptId) -> LegId? {
-  attempt = facts.attempts[id]
-  if attempt.arrival is some(there) {
-    target = facts.stays.last(there)
-    if incidents.get(target)?.blamed == id { return target }
-  }
-
-  source = facts.stays.last(try attempt.request?.leg)
-  if incidents.get(source)?.blamed == id { source } else { none }
-}
-
 fn outcome_without_drop(facts: Evidence, incidents: Incidents, id: AttemptId) -> Outcome {
   proved require are_the_drops(incidents, facts)
   claim result is :succeeded | :interrupted | :rejected | :canceled | :unknown(_)
@@ -242,7 +208,7 @@ fn outcome_without_drop(facts: Evidence, incidents: Incidents, id: AttemptId) ->
       return :unknown(:unclear_return)
     }
 
-    prove if incidents.get(last) is some(incident) { facts.fits_arrival(last, id, incident) }
+    prove if incidents.get(last) is some(incident) { fits_arrival(facts, last, id, incident) }
     prove not rules.is_named_unexplained(facts, attempt)
     return :succeeded
   }

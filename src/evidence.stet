@@ -1,14 +1,11 @@
-// The linked legs, and what they say about each drop.
+// The linked legs, and what they say about each attempt and each stay.
 import ./attempts { Attempt, Request }
-import ./drops { Arrival, Drop, Verdict }
 import ./legs { Leg, LegId, Legs }
 import ./matching
 import ./messages { Address, Cell, Message }
-import ./outcomes { Outcome }
 import ./reconnections { Reconnections }
 import ./rules
 import ./stays { Stays }
-import ./timing { DropTime, Reading }
 import ./windows { Windows }
 
 pub type AttemptId = index of Evidence.attempts
@@ -313,15 +310,6 @@ pub fn Evidence.has_open_return(self, attempt: Attempt) -> Bool {
   was_requested or (was_admitted and may_have_gone)
 }
 
-// A drop that has been judged.
-pub data Incident {
-  drop: Drop,
-  outcome: Outcome,
-  blamed: AttemptId?,
-  under_way: Set<AttemptId>,  // The attempts to move the phone that hadn't ended yet.
-  messages: List<Message>,    // The failure and the reconnection.
-}
-
 pub spec fn Evidence.has_dropped(self, id: LegId) -> Bool {
   if Int(id) >= @legs.all.size { return false }
 
@@ -330,172 +318,12 @@ pub spec fn Evidence.has_dropped(self, id: LegId) -> Bool {
   @reconnections.next_leg.has(id) or (was_used and logged.any(message => message.event is :failure))
 }
 
-pub spec fn Evidence.may_blame(self, dropped: LegId, id: AttemptId) -> Bool {
-  if Int(id) >= @attempts.size { return false }
-
-  attempt = @attempts[id]
-  entered = rules.stay_entered(self, attempt)
-  has_dropped_there = entered is some(there) and @has_dropped(there)
-  not rules.is_within_cell(self, attempt)
-    and (entered == dropped
-      or (rules.stay_left(self, attempt) == dropped and not has_dropped_there))
-}
-
-pub spec fn Evidence.is_request(self, id: AttemptId, from: LegId, to: Cell?) -> Bool {
-  @attempts.get(Int(id))?.request is some(request)
-    and @stays.last(request.leg) == from
-    and to == request.target
-}
-
-// What the leg's own messages settle about its drop.
-pub spec fn Evidence.fits_logs(self, dropped: LegId, incident: Incident) -> Bool {
-  incident.drop.reconnected_in == rules.reconnection_of(self, dropped)?.address.cell
-    and (incident.drop.reconnected_in is not none or incident.outcome is :unknown(_))
-    and incident.outcome is :too_early | :too_late | :wrong_cell | :same_cell | :unknown(_)
-    and every id: AttemptId {
-      if Int(id) < @attempts.size and rules.stay_entered(self, @attempts[id]) == dropped {
-        @fits_arrival(dropped, id, incident)
-      }
-    }
-}
-
-pub spec fn Evidence.fits_arrival(self, dropped: LegId, id: AttemptId, incident: Incident) -> Bool {
-  attempt = @attempts.get(Int(id)) else return true
-  if rules.cell_after_quick_drop(self, attempt) is none { return true }
-  if rules.must_be_too_early(self, attempt) {
-    return incident.blamed == id and incident.outcome is :too_early
-  }
-
-  is_excused = rules.has_transfer(self, dropped) and not rules.is_quick_return(self, attempt)
-  rules.completed_at(self, attempt) is some(arrived)
-    and rules.is_within(@windows.early, arrived, incident.drop.time.latest.at)
-    and (incident.blamed == id or incident.outcome is :unknown(_) or is_excused)
-}
-
-// Returns the drop that ended this leg, if one did.
-pub fn Evidence.incident(self, id: LegId) -> Incident? {
-  // Each failure of a leg that was used is a drop, and so is each reconnection that's linked.
-  claim (result is not none) == @has_dropped(id)
-
-  // A drop is only blamed on the handover into its cell, or on one out of it. It can't be one out
-  // of it if the phone dropped in that one's target.
-  claim if result?.blamed is some(blamed) { @may_blame(id, blamed) }
-
-  // Its outcome is the verdict on its facts, unless the phone had already left.
-  claim if result is some(incident) and not @has_left(id) {
-    incident.outcome == drops.judge(incident.drop, @windows.early).outcome
-  }
-
-  // And it's blamed on the handover that the verdict says.
-  claim if result is some(incident) and not @has_left(id) {
-    match drops.judge(incident.drop, @windows.early).blame {
-      :arrival => incident.blamed is some(into) and rules.stay_entered(self, @attempts[into]) == id
-      :transfer => incident.blamed is some(out) and @is_request(out, id, incident.drop.leaving_for)
-      :neither => incident.blamed is none
-        or (incident.outcome is :too_late
-          and incident.blamed is some(out)
-          and @is_request(out, id, incident.drop.reconnected_in))
-    }
-  }
-
-  claim if result is some(incident) and @has_left(id) { incident.outcome is :unknown(_) }
-
-  claim if result is some(incident) { @fits_logs(id, incident) }
-
-  leg = @leg(id)
-  reconnection = @reconnection(id)
-
-  // A target that gives up waiting for a phone had no connection to drop.
-  was_never_used = leg.first().event is :admit(_) and leg.first_seen() is none
-  if was_never_used and reconnection is none { return none }
-
-  var signs = List<Message>()
-  if leg.failure() is some(failure) { signs.push(failure) }
-  if reconnection is some(message) { signs.push(message) }
-  first_sign = try signs.min_by(message => message.at)
-
-  sightings = @sightings(id)
-  time = DropTime(leg, first_sign, reconnection, sightings, @windows)
-  leaving = @leaving(id, time.latest)
-  newest = newest_transfer(sightings)
-  transferring = leaving.last_where(departure => {
-    @request(departure).last_transfer() is some(transfer) and newest == transfer
-  })
-
-  into = @handover_into(id)
-  drop = Drop {
-    cell: leg.address().cell,
-    time,
-    reconnected_in: reconnection?.address.cell,
-    arrival: into.map(handover => @arrival(@attempts[handover])),
-    began_here: @leg(@stays.first(id)).first().event is :connect | :reconnect(_),
-    first_seen: sightings.first()?.at,
-    leaving_for: transferring.map(departure => @target(@attempts[departure])),
-    may_be_leaving: @has_lone_admit(id) or not @leaving(id, time.earliest).is_empty(),
-  }
-
-  verdict = if @has_left(id) {
-    Verdict { blame: :neither, outcome: :unknown(:already_left) }
-  } else {
-    drops.judge(drop, @windows.early)
-  }
-
-  blamed: AttemptId? = match verdict.blame {
-    :arrival => into
-    :transfer => transferring
-    // If the right cell was already being prepared, that attempt is the one that came too late.
-    :neither if verdict.outcome is :too_late =>
-      leaving.last_where(departure => drop.reconnected_in == @request(departure).target)
-    :neither => none
-  }
-
-  Incident {
-    drop,
-    outcome: verdict.outcome,
-    blamed,
-    under_way: Set.of(@under_way(id, time.latest)),
-    messages: signs,
-  }
-}
-
 // Whether an admit with no request names the stay, or a new number that the phone may have taken.
-fn Evidence.has_lone_admit(self, id: LegId) -> Bool {
+pub fn Evidence.has_lone_admit(self, id: LegId) -> Bool {
   @lone_admits.has(id) or @new_numbers(id).any(number => @lone_admits.has(number))
 }
 
-// A stay's last transfer to another cell, unless the phone has had a new number since.
-fn newest_transfer(sightings: [Message]) -> read Message? {
-  line =
-    try sightings.last_where(seen => seen.event is not :prepare(_) and not seen.offers_new_number())
-  if line.event is :transfer(_) and sightings.last()?.address == line.address { line } else { none }
-}
-
-// The stay's departures that hadn't ended at that time.
-fn Evidence.under_way(self, id: LegId, time: Reading) -> List<AttemptId> {
-  claim every departure in result {
-    Int(departure) < @attempts.size
-      and rules.stay_left(self, @attempts[departure]) == id
-      and not (rules.stay_entered(self, @attempts[departure]) is some(there)
-        and @has_dropped(there))
-  }
-
-  @departures(id).filter(departure => {
-    @reached(@attempts[departure]) is none
-      and is_under_way(@request(departure), time, @windows.link)
-  })
-}
-
-// Those of them that were to another cell, from the earliest.
-fn Evidence.leaving(self, id: LegId, time: Reading) -> List<AttemptId> {
-  claim every departure in result { @may_blame(id, departure) }
-  claim every departure in result { rules.stay_left(self, @attempts[departure]) == id }
-
-  @under_way(id, time)
-    .filter(departure => not @is_within_cell(@attempts[departure]))
-    .sorted_by(departure => @request(departure).first().at)
-}
-
-fn Evidence.request(self, departure: AttemptId) -> read Request {
+pub fn Evidence.request(self, departure: AttemptId) -> read Request {
   @attempts[departure].request else panic("a departure comes from a request")
 }
 
@@ -507,7 +335,7 @@ spec fn Evidence.began_stay(self, id: AttemptId, last: LegId) -> Bool {
 
 // The handover that began this leg's stay. If that only changed the number, the old one couldn't be
 // linked, and nothing is known of how the stay began.
-fn Evidence.handover_into(self, id: LegId) -> AttemptId? {
+pub fn Evidence.handover_into(self, id: LegId) -> AttemptId? {
   claim if result is some(handover) { @began_stay(handover, @stays.last(id)) }
   claim every handover: AttemptId {
     if @began_stay(handover, id) { result == handover }
@@ -515,19 +343,4 @@ fn Evidence.handover_into(self, id: LegId) -> AttemptId? {
 
   into = try @attempt_into.get(@stays.first(id))
   if @is_within_cell(@attempts[into]) { none } else { into }
-}
-
-fn Evidence.arrival(self, attempt: Attempt) -> Arrival {
-  leg = @leg(attempt.arrival else panic("a stay's handover has an arrival"))
-  Arrival { from: @source(attempt), at: @completion(attempt)?.at else leg.first().at }
-}
-
-// A source cancels its request once it learns of the drop, so only an earlier cancel counts.
-fn is_under_way(request: Request, time: Reading, link: Duration) -> Bool {
-  if request.ending() is some(ending)
-      and (ending.event is :reject(_) or not time.may_precede(ending)) {
-    return false
-  }
-
-  time.at - (request.last_transfer()?.at else request.first().at) <= link
 }

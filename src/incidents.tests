@@ -1,11 +1,12 @@
 import ./stories { handed_over, story, transferred }
+import ./windows
 
 // Each drop, as its cell, its outcome and the target of the attempt that it's blamed on.
 fn incidents(text: Str) -> Text {
   facts = Evidence(story(text), windows.defaults)
   var lines = List<Text>()
   for id: LegId, _ in facts.legs.all {
-    incident = facts.incident(id) else continue
+    incident = Incident.of(facts, id) else continue
     blamed = incident.blamed.map(attempt => facts.target(facts.attempts[attempt])) else "nobody"
     lines.push("{incident.drop.cell} {incident.outcome} blames {blamed}")
   }
