@@ -77,59 +77,85 @@ pub fn Incident.of(facts: Evidence, id: LegId) -> Incident? {
 
   claim if result is some(incident) { fits_logs(facts, id, incident) }
 
+  signs = signs_of_drop(facts, id)
+  first_sign = try signs.min_by(message => message.at)
+  sightings = facts.sightings(id)
+  time = DropTime(facts.leg(id), first_sign, facts.reconnection(id), sightings, facts.windows)
+  candidates = Candidates(facts, id, time.latest, sightings)
+  drop = describe(facts, id, time, sightings, candidates)
+  verdict = verdict_on(facts, id, drop)
+  blamed = candidates.blamed(facts, drop, verdict)
+  under_way = Set.of(under_way_at(facts, id, time.latest))
+  Incident { drop, outcome: verdict.outcome, blamed, under_way, messages: signs }
+}
+
+// The leg's failure and its reconnection. There's neither unless it dropped.
+fn signs_of_drop(facts: Evidence, id: LegId) -> List<Message> {
   leg = facts.leg(id)
   reconnection = facts.reconnection(id)
 
   // A target that gives up waiting for a phone had no connection to drop.
   was_never_used = leg.first().event is :admit(_) and leg.first_seen() is none
-  if was_never_used and reconnection is none { return none }
+  if was_never_used and reconnection is none { return [] }
 
   var signs = List<Message>()
   if leg.failure() is some(failure) { signs.push(failure) }
   if reconnection is some(message) { signs.push(message) }
-  first_sign = try signs.min_by(message => message.at)
+  signs
+}
 
-  sightings = facts.sightings(id)
-  time = DropTime(leg, first_sign, reconnection, sightings, facts.windows)
-  leaving = leaving_at(facts, id, time.latest)
+// The attempts that a drop could be blamed on.
+data Candidates {
+  into: AttemptId?,          // The handover that began the stay.
+  leaving: List<AttemptId>,  // Those to other cells that hadn't ended, from the earliest.
+  transferring: AttemptId?,  // The one of those whose transfer the phone was following.
+}
+
+fn Candidates.new(facts: Evidence, id: LegId, time: Reading, sightings: [Message]) -> Candidates {
+  leaving = leaving_at(facts, id, time)
   newest = newest_transfer(sightings)
   transferring = leaving.last_where(departure => {
     facts.request(departure).last_transfer() is some(transfer) and newest == transfer
   })
 
-  into = facts.handover_into(id)
-  drop = Drop {
-    cell: leg.address().cell,
+  Candidates { into: facts.handover_into(id), leaving, transferring }
+}
+
+fn describe(
+  facts: Evidence,
+  id: LegId,
+  time: DropTime,
+  sightings: [Message],
+  candidates: Candidates,
+) -> Drop {
+  Drop {
+    cell: facts.leg(id).address().cell,
     time,
-    reconnected_in: reconnection?.address.cell,
-    arrival: into.map(handover => arrival_by(facts, facts.attempts[handover])),
+    reconnected_in: facts.reconnection(id)?.address.cell,
+    arrival: candidates.into.map(handover => arrival_by(facts, facts.attempts[handover])),
     began_here: facts.leg(facts.stays.first(id)).first().event is :connect | :reconnect(_),
     first_seen: sightings.first()?.at,
-    leaving_for: transferring.map(departure => facts.target(facts.attempts[departure])),
+    leaving_for: candidates.transferring.map(departure => facts.target(facts.attempts[departure])),
     may_be_leaving: facts.has_lone_admit(id) or not leaving_at(facts, id, time.earliest).is_empty(),
   }
+}
 
-  verdict = if facts.has_left(id) {
-    Verdict { blame: :neither, outcome: :unknown(:already_left) }
-  } else {
-    drops.judge(drop, facts.windows.early)
+fn verdict_on(facts: Evidence, id: LegId, drop: Drop) -> Verdict {
+  if facts.has_left(id) {
+    return Verdict { blame: :neither, outcome: :unknown(:already_left) }
   }
 
-  blamed: AttemptId? = match verdict.blame {
-    :arrival => into
-    :transfer => transferring
+  drops.judge(drop, facts.windows.early)
+}
+
+fn Candidates.blamed(self, facts: Evidence, drop: Drop, verdict: Verdict) -> AttemptId? {
+  match verdict.blame {
+    :arrival => @into
+    :transfer => @transferring
     // If the right cell was already being prepared, that attempt is the one that came too late.
     :neither if verdict.outcome is :too_late =>
-      leaving.last_where(departure => drop.reconnected_in == facts.request(departure).target)
+      @leaving.last_where(departure => drop.reconnected_in == facts.request(departure).target)
     :neither => none
-  }
-
-  Incident {
-    drop,
-    outcome: verdict.outcome,
-    blamed,
-    under_way: Set.of(under_way_at(facts, id, time.latest)),
-    messages: signs,
   }
 }
 
