@@ -22,60 +22,56 @@ pub fn judge(facts: Evidence, incidents: Incidents, id: AttemptId) -> Outcome {
   }
 
   attempt = facts.attempts[id]
-  if attempt.arrival is some(there) and facts.completion(attempt) is some(completion) {
-    if facts.is_within_cell(attempt) { return :succeeded }
+  completion = facts.completion(attempt) else return judge_unfinished(facts, incidents, id)
+  if facts.is_within_cell(attempt) { return :succeeded }
 
-    last = facts.stays.last(there)
-    if facts.source(attempt) is none { return :unknown(:no_source) }
-    if doubt_about_stay(facts, incidents, last, completion.at) is some(gap) { return :unknown(gap) }
-    if is_named_by_stray(facts, attempt) { return :unknown(:unclear_number) }
-    if incidents.get(last)?.drop.reconnected_in is none and facts.has_open_return(attempt) {
-      return :unknown(:unclear_return)
-    }
-
-    prove if incidents.get(last) is some(incident) { fits_arrival(facts, last, id, incident) }
-    prove not rules.is_named_unexplained(facts, attempt)
-    return :succeeded
-  }
-
-  if facts.reached(attempt) is not none { return :unknown(:no_completion) }
-
-  request = attempt.request else return :unknown(:no_transfer)
-  if incidents.get(facts.stays.last(request.leg)) is some(incident) and incident.under_way.has(id) {
-    return :interrupted
-  }
-
-  if request.ending() is some(ending) {
-    if ending.event is :reject(_) { return :rejected }
-    if facts.is_within_cell(attempt) { return :canceled }
-
-    gap = doubt_about_cancel(facts, incidents, request, ending) else return :canceled
+  stay = facts.stays.last(attempt.arrival else panic("a completion is part of an arrival"))
+  if doubt_about_success(facts, incidents, attempt, stay, completion) is some(gap) {
     return :unknown(gap)
   }
 
-  :unknown(if request.last_transfer() is none { :no_transfer } else { :no_completion })
+  prove if incidents.get(stay) is some(incident) { fits_arrival(facts, stay, id, incident) }
+  prove not rules.is_named_unexplained(facts, attempt)
+  :succeeded
 }
 
-// Success takes evidence too. Returns what keeps us from ruling out a drop just after the handover.
-// `id` is the last leg of the stay that it began.
-fn doubt_about_stay(facts: Evidence, incidents: Incidents, id: LegId, arrived: Moment) -> Gap? {
-  leg = facts.leg(id)
+// Returns what keeps a completed handover between two cells from being a success. `stay` is the
+// last leg of the stay that it began.
+fn doubt_about_success(
+  facts: Evidence,
+  incidents: Incidents,
+  attempt: Attempt,
+  stay: LegId,
+  completion: Message,
+) -> Gap? {
+  if facts.source(attempt) is none { return :no_source }
+  if doubt_about_stay(facts, incidents, stay, completion.at) is some(gap) { return gap }
+  if has_stray_after_completion(facts, attempt) { return :unclear_number }
+
+  // A phone that reconnected from this stay hadn't been handed back.
+  has_reconnected = incidents.get(stay)?.drop.reconnected_in is not none
+  if not has_reconnected and facts.has_open_return(attempt) { :unclear_return } else { none }
+}
+
+// Returns what keeps us from ruling out a drop just after the phone arrived.
+fn doubt_about_stay(facts: Evidence, incidents: Incidents, stay: LegId, arrived: Moment) -> Gap? {
   safe_after = arrived + facts.windows.early
-
-  // A reconnection outweighs any sign that the phone had stayed or moved on.
-  if incidents.get(id) is some(incident) and incident.drop.time.latest.at <= safe_after {
-    if incident.drop.reconnected_in is not none and incident.outcome is :unknown(gap) { return gap }
-  }
-
-  if facts.has_left(id) or facts.is_heard_after(id, safe_after) { return none }
-
-  if incidents.get(id) is some(incident) and incident.drop.time.latest.at <= safe_after {
-    // This drop is blamed on a newer transfer, which is only certain if it could be judged.
+  seems_fine = facts.has_left(stay) or facts.is_heard_after(stay, safe_after)
+  if incidents.get(stay) is some(incident) and incident.drop.time.latest.at <= safe_after {
+    // This drop isn't blamed on the handover, which is only certain if it could be judged.
     :unknown(gap) = incident.outcome else return none
-    return gap
+
+    // A reconnection outweighs any sign that the phone had stayed or moved on.
+    return if seems_fine and incident.drop.reconnected_in is none { none } else { gap }
   }
 
-  numbers = [facts.stays.first(id)] + facts.new_numbers(id)
+  if seems_fine { none } else { doubt_about_silence(facts, stay, safe_after) }
+}
+
+// Returns what could hide a drop by `safe_after`, when nothing shows the phone after that.
+fn doubt_about_silence(facts: Evidence, stay: LegId, safe_after: Moment) -> Gap? {
+  leg = facts.leg(stay)
+  numbers = [facts.stays.first(stay)] + facts.new_numbers(stay)
   for next in numbers.flat_map(number => facts.reconnections.suspected_of(number)) {
     reconnection = facts.leg(next).first()
     if reconnection.at <= safe_after { return :unclear_number }
@@ -92,55 +88,73 @@ fn doubt_about_stay(facts: Evidence, incidents: Incidents, id: LegId, arrived: M
 // Whether a phone that couldn't be linked gave one of the handover's numbers just after it, or one
 // that had been set aside for it since. That counts even if the cell went on serving the phone, as
 // it may not have noticed the drop.
-fn is_named_by_stray(facts: Evidence, attempt: Attempt) -> Bool {
+fn has_stray_after_completion(facts: Evidence, attempt: Attempt) -> Bool {
   claim if rules.is_named_unexplained(facts, attempt) { result }
 
   (some(there), some(completion)) = (attempt.arrival, facts.completion(attempt)) else return false
-  strays = facts.reconnections.strays
   until = completion.at + facts.windows.early
-  (facts.source_address(attempt) is some(source)
-      and strays.any_names(source, completion, until, facts.windows))
-    or strays.any_names(completion.address, completion, until, facts.windows)
+  (facts.source_address(attempt) is some(source) and facts.has_stray(source, completion, until))
+    or facts.has_stray(completion.address, completion, until)
     or facts.new_numbers(facts.stays.last(there)).any(id => {
       opening = facts.leg(id).first()
-      strays.any_names(opening.address, opening, until, facts.windows)
+      facts.has_stray(opening.address, opening, until)
     })
 }
 
-// A source also cancels a transfer that has failed. Returns what keeps us from ruling that out.
+// Judges an attempt with no completion.
+fn judge_unfinished(facts: Evidence, incidents: Incidents, id: AttemptId) -> Outcome {
+  attempt = facts.attempts[id]
+  if facts.reached(attempt) is not none { return :unknown(:no_completion) }
+
+  request = attempt.request else return :unknown(:no_transfer)
+  if incidents.get(facts.stays.last(request.leg)) is some(incident) and incident.under_way.has(id) {
+    return :interrupted
+  }
+
+  ending = request.ending() else return :unknown(
+    if request.last_transfer() is none { :no_transfer } else { :no_completion }
+  )
+
+  if ending.event is :reject(_) { return :rejected }
+  gap = doubt_about_cancel(facts, incidents, request, ending) else return :canceled
+  :unknown(gap)
+}
+
+// A source also cancels a transfer that has failed. Returns what keeps us from ruling that out, if
+// the request had a transfer to another cell.
 fn doubt_about_cancel(
   facts: Evidence,
   incidents: Incidents,
   request: Request,
   cancel: Message,
 ) -> Gap? {
+  if request.is_within_cell() { return none }
   sent = try request.first_transfer()
-  if incidents.get(facts.stays.last(request.leg)) is some(incident)
-      and incident.drop.time.failure.gap() is some(gap)
-      and incident.drop.time.earliest.may_precede(cancel) {
+
+  // The phone is known to have dropped, and perhaps before the cancel.
+  if incidents.get(facts.stays.last(request.leg))?.drop.time is some(time)
+      and time.earliest.may_precede(cancel)
+      and time.failure.gap() is some(gap) {
     return gap
   }
 
-  if is_named_elsewhere(facts, request.leg, sent, cancel.at) { :unclear_number } else { none }
-}
-
-// Whether a reconnection that isn't linked to this leg gave one of its transfer's numbers, or a new
-// one that the phone was sent before the cancel.
-fn is_named_elsewhere(facts: Evidence, id: LegId, sent: Message, canceled: Moment) -> Bool {
-  until = canceled + facts.windows.link
-  facts.reconnections.strays.any_names(sent.address, sent, until, facts.windows)
-    or is_target_named(facts, sent, until)
-    or facts.leg(id).between(sent.at, canceled).any(line => {
-      line.offers_new_number() and is_target_named(facts, line, until)
+  // Or some phone came back under its number, the target's, or a new one that it had been sent.
+  until = cancel.at + facts.windows.link
+  may_have_dropped = facts.has_stray(sent.address, sent, until)
+    or unidentified_phone_gave_target(facts, sent, until)
+    or facts.leg(request.leg).between(sent.at, cancel.at).any(line => {
+      line.offers_new_number() and unidentified_phone_gave_target(facts, line, until)
     })
+
+  if may_have_dropped { :unclear_number } else { none }
 }
 
-// Whether a phone that can't be identified gave the transfer's target number by `until`. That
-// includes one that's linked to a leg with no line to say whose it was.
-fn is_target_named(facts: Evidence, sent: Message, until: Moment) -> Bool {
+// Whether a reconnection gave the transfer's target number by `until`, and is either a stray or
+// linked to a leg with no line to say whose it was.
+fn unidentified_phone_gave_target(facts: Evidence, sent: Message, until: Moment) -> Bool {
   :transfer(target) = sent.event else return false
   slack = facts.windows.slack(sent.address.cell, target.cell)
-  facts.reconnections.strays.any_names(target, sent, until, facts.windows)
+  facts.has_stray(target, sent, until)
     or facts.legs.holders_around(target, sent.at, slack).any(holder => {
       facts.is_anonymous(holder)
         and facts.reconnection(holder) is some(line)

@@ -101,6 +101,11 @@ pub fn Evidence.reconnection(self, id: LegId) -> read Message? {
   @leg(try @reconnections.next_leg.get(id)).first()
 }
 
+// Whether a reconnection that couldn't be linked gave this number, from the line `from` to `until`.
+pub fn Evidence.has_stray(self, number: Address, from: Message, until: Moment) -> Bool {
+  @reconnections.strays.any_names(number, from, until, @windows)
+}
+
 // Whether nothing says which phone had this leg.
 pub fn Evidence.is_anonymous(self, id: LegId) -> Bool {
   not @leg(id).first().event.is_opening()
