@@ -2,6 +2,7 @@
 part questions
 
 import ./attempts { Attempt, Request }
+import ./last_word
 import ./legs { Leg, LegId, Legs }
 import ./matching
 import ./messages { Address, Cell, Message }

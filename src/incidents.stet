@@ -3,6 +3,7 @@
 import ./attempts { Attempt, Request }
 import ./drops { Arrival, Drop, Verdict }
 import ./evidence { AttemptId, Evidence }
+import ./last_word
 import ./legs { LegId }
 import ./messages { Cell, Message }
 import ./outcomes { Outcome }
@@ -113,9 +114,9 @@ data Candidates {
 
 fn Candidates.new(facts: Evidence, id: LegId, time: Reading, sightings: [Message]) -> Candidates {
   leaving = leaving_at(facts, id, time)
-  newest = newest_transfer(sightings)
+  followed = last_word.followed_transfer(sightings)
   transferring = leaving.last_where(departure => {
-    facts.request(departure).last_transfer() is some(transfer) and newest == transfer
+    facts.request(departure).last_transfer() is some(transfer) and followed == transfer
   })
 
   Candidates { into: facts.handover_into(id), leaving, transferring }
@@ -157,13 +158,6 @@ fn Candidates.blamed(self, facts: Evidence, drop: Drop, verdict: Verdict) -> Att
       @leaving.last_where(departure => drop.reconnected_in == facts.request(departure).target)
     :neither => none
   }
-}
-
-// A stay's last transfer to another cell, unless the phone has had a new number since.
-fn newest_transfer(sightings: [Message]) -> read Message? {
-  line =
-    try sightings.last_where(seen => seen.event is not :prepare(_) and not seen.offers_new_number())
-  if line.event is :transfer(_) and sightings.last()?.address == line.address { line } else { none }
 }
 
 // Those of them that were to another cell, from the earliest.

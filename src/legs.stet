@@ -1,5 +1,6 @@
 // Cuts the logs into legs. A leg is one connection's use of one temporary number in one cell.
 // Everything after this links legs, and never bare numbers.
+import ./last_word
 import ./messages { Address, Cell, Event, Message }
 
 pub type Leg { pub readonly messages: List<Message>, pub readonly last_heard: Moment? }
@@ -41,54 +42,12 @@ pub fn Leg.first_seen(self) -> read Message? {
   @messages.first_where(message => message.event.shows_phone())
 }
 
-// Whether the event replaces `sent` as the cell's last word to the phone. Preparing another cell
-// doesn't replace a transfer, so the same transfer after that is still a repeat.
-fn supersedes(event: Event, sent: read Event?) -> Bool {
-  if (event, sent) is (:prepare(cell), some(:transfer(target))) { return cell == target.cell }
-  event.shows_phone()
-}
-
-// The last time that the phone is known to have been there. A cell may go on repeating a transfer
-// to a phone that has dropped, so only the first of those counts.
-pub fn last_heard_in(lines: [Message]) -> Moment? {
-  seen = try lines.last_where(message => message.event.shows_phone())
-  if seen.event is not :transfer(_) { return seen.at }
-
-  before = lines.find_last_where(
-    other => supersedes(other.event, seen.event) and other.event != seen.event
-  )
-  since = lines[(before else 0)..]
-  sent = try since.first_where(message => message.event == seen.event)
-  prepared = since.last_where(message => message.event is :prepare(_)) else return sent.at
-  max(sent.at, prepared.at)
-}
-
-// The transfer that's the cell's last word to the phone, unless it was called off. A prepare isn't
-// said to the phone.
-pub fn Leg.unfinished_transfer(self) -> read Message? {
-  index = try @messages.find_last_where(
-    message => message.event.shows_phone() and message.event is not :prepare(_)
-  )
-  :transfer(target) = @messages[index].event else return none
-  is_off = @messages[index..].any(message => {
-    message.event is :cancel(cell) | :reject(cell) and cell == target.cell
-  })
-
-  if is_off { none } else { @messages[index] }
-}
-
 pub fn Leg.has_ended(self) -> Bool { @is_released() or @failure() is not none }
 
 // Whether `next` can belong to the same connection as the event before it. `is_prompt` says that
-// they're within the link window, as were all the events since any failure. `seen` is the cell's
-// last word to the phone.
-fn continues(
-  previous: Event,
-  next: Event,
-  seen: read Event?,
-  has_failed: Bool,
-  is_prompt: Bool,
-) -> Bool {
+// they're within the link window, as were all the events since any failure.
+fn continues(before: [Message], next: Event, has_failed: Bool, is_prompt: Bool) -> Bool {
+  previous = before[before.size - 1].event
   if previous is :release or next.is_opening() { return false }
   if next is :release { return true }
   if has_failed and next is :cancel(_) | :reject(_) | :failure { return true }
@@ -96,7 +55,10 @@ fn continues(
   // A phone that's admitted comes soon or never, and a link that has failed stays failed.
   if (previous is :admit(_) or has_failed) and not is_prompt { return false }
   if next is :complete { return previous is :admit(_) }
-  if next is :transfer(_) and seen == next { return true }
+  if has_failed and next is :transfer(_) {
+    return last_word.repeatable_transfer(before)?.event == next
+  }
+
   not (has_failed and next.shows_phone())
 }
 
@@ -127,20 +89,17 @@ fn first_leg(ordered: [Message], link: Duration) -> Leg {
     next.event is not :cancel(_) | :reject(_) | :failure
   }
 
-  var end = 1, has_failed = false, is_prompt = true, seen: read Event? = none
+  var end = 1, has_failed = false, is_prompt = true
   while end < ordered.size and ordered[end].address == ordered[0].address {
     had_lapsed = has_failed and not is_prompt
     if ordered[end - 1].event is :failure { has_failed = true }
-    if supersedes(ordered[end - 1].event, seen) { seen = ordered[end - 1].event }
     is_prompt = not had_lapsed and ordered[end].at - ordered[end - 1].at <= link
-    if not continues(ordered[end - 1].event, ordered[end].event, seen, has_failed, is_prompt) {
-      break
-    }
+    if not continues(ordered[..end], ordered[end].event, has_failed, is_prompt) { break }
 
     end += 1
   }
 
-  Leg { messages: copy ordered[..end], last_heard: last_heard_in(ordered[..end]) }
+  Leg { messages: copy ordered[..end], last_heard: last_word.last_heard_in(ordered[..end]) }
 }
 
 // This is short, since the same line after a longer time may be from the number's next holder, if

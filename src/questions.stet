@@ -186,5 +186,5 @@ pub fn Evidence.sightings(self, id: LegId) -> List<Message> {
 }
 
 pub fn Evidence.is_heard_after(self, id: LegId, moment: Moment) -> Bool {
-  legs.last_heard_in(@sightings(id)) is some(heard) and heard > moment
+  last_word.last_heard_in(@sightings(id)) is some(heard) and heard > moment
 }

@@ -1,6 +1,7 @@
 // Links each reconnection to the leg that dropped. The phone gives its old cell and number, but by
 // then that number may have been released and given to another phone.
 import ./attempts { Attempt }
+import ./last_word
 import ./legs { Leg, LegId, Legs }
 import ./matching
 import ./messages { Address, Message }
@@ -81,7 +82,9 @@ fn standing(leg: Leg, reconnection: Message, windows: Windows) -> Standing? {
   }
 
   // A source may release a phone that it has told to move, and never learn that it was lost.
-  if leg.unfinished_transfer() is some(sent) and at - sent.at <= windows.link { return :silent }
+  if last_word.unfinished_transfer(leg.messages) is some(sent) and at - sent.at <= windows.link {
+    return :silent
+  }
 
   if leg.is_released() and leg.last().at < at - slack { return :released }
   if leg.last().at - at <= windows.link { return :silent }

@@ -1,5 +1,6 @@
 // Works out when a phone dropped. A cell may log the failure late or never, so that can be a span
 // of time.
+import ./last_word
 import ./legs { Leg }
 import ./messages { Message }
 import ./outcomes { Gap }
@@ -60,7 +61,7 @@ pub fn DropTime.new(
 
   // A phone reconnects within the link window, and it hadn't dropped while it was still heard.
   var earliest = Reading { ..Reading.of(line, leg, windows), at: line.at - windows.link }
-  if legs.last_heard_in(sightings) is some(heard) and heard >= earliest.at {
+  if last_word.last_heard_in(sightings) is some(heard) and heard >= earliest.at {
     earliest = Reading { at: heard, slack: windows.slack(leg.address().cell, leg.address().cell) }
   }
 
