@@ -44,24 +44,6 @@ pub fn Leg.first_seen(self) -> read Message? {
 
 pub fn Leg.has_ended(self) -> Bool { @is_released() or @failure() is not none }
 
-// Whether `next` can belong to the same connection as the event before it. `is_prompt` says that
-// they're within the link window, as were all the events since any failure.
-fn continues(before: [Message], next: Event, has_failed: Bool, is_prompt: Bool) -> Bool {
-  previous = before[before.size - 1].event
-  if previous is :release or next.is_opening() { return false }
-  if next is :release { return true }
-  if has_failed and next is :cancel(_) | :reject(_) | :failure { return true }
-
-  // A phone that's admitted comes soon or never, and a link that has failed stays failed.
-  if (previous is :admit(_) or has_failed) and not is_prompt { return false }
-  if next is :complete { return previous is :admit(_) }
-  if has_failed and next is :transfer(_) {
-    return last_word.repeatable_transfer(before)?.event == next
-  }
-
-  not (has_failed and next.shows_phone())
-}
-
 // `ordered` has each address's messages together, from the earliest.
 fn cut(ordered: [Message], link: Duration) -> List<Leg> {
   // Each message is in exactly one leg.
@@ -89,17 +71,57 @@ fn first_leg(ordered: [Message], link: Duration) -> Leg {
     next.event is not :cancel(_) | :reject(_) | :failure
   }
 
-  var end = 1, has_failed = false, is_prompt = true
+  var end = 1, phase = Phase.served
   while end < ordered.size and ordered[end].address == ordered[0].address {
-    had_lapsed = has_failed and not is_prompt
-    if ordered[end - 1].event is :failure { has_failed = true }
-    is_prompt = not had_lapsed and ordered[end].at - ordered[end - 1].at <= link
-    if not continues(ordered[..end], ordered[end].event, has_failed, is_prompt) { break }
-
+    phase = phase.after(ordered[end - 1].event)
+    if ordered[end].at - ordered[end - 1].at > link { phase = phase.after_silence() }
+    if not continues(phase, ordered[..end], ordered[end].event) { break }
     end += 1
   }
 
   Leg { messages: copy ordered[..end], last_heard: last_word.last_heard_in(ordered[..end]) }
+}
+
+// How far a connection has got. A silence is a gap between its lines of more than the link window.
+type Phase =
+  | awaited    // The number was set aside for a phone, which comes soon or never.
+  | abandoned  // The same, after a silence.
+  | served
+  | just_failed  // A link that has failed stays failed, but the cell may repeat its transfer.
+  | long_failed  // The same, after a silence, when the cell can only be winding it up.
+  | released
+
+fn Phase.after(self, event: Event) -> Phase {
+  if event is :release { return :released }
+  if self is :just_failed | :long_failed { return self }
+
+  match event {
+    :admit(_) => :awaited
+    :failure => :just_failed
+    else => :served
+  }
+}
+
+fn Phase.after_silence(self) -> Phase {
+  match self {
+    :awaited => :abandoned
+    :just_failed => :long_failed
+    else => self
+  }
+}
+
+// Whether `next` can belong to the same connection as the lines before it.
+fn continues(phase: Phase, before: [Message], next: Event) -> Bool {
+  if phase is :released { return false }
+
+  match next {
+    :connect | :admit(_) | :reconnect(_) => false
+    :complete => phase is :awaited
+    :transfer(_) if phase is :just_failed => last_word.repeatable_transfer(before)?.event == next
+    :prepare(_) | :transfer(_) => phase is :awaited | :served
+    :cancel(_) | :reject(_) | :failure => phase is not :abandoned
+    :release => true
+  }
 }
 
 // This is short, since the same line after a longer time may be from the number's next holder, if
