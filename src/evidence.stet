@@ -4,6 +4,7 @@ part questions
 import ./attempts { Attempt, Request }
 import ./last_word
 import ./legs { Leg, LegId, Legs }
+import ./link_rules
 import ./matching
 import ./messages { Address, Cell, Message }
 import ./reconnections { Reconnections }
@@ -30,7 +31,7 @@ pub type Evidence {
   }
   claim every id: LegId { @reconnections.accounts_for(@legs, id) }
   claim every dropped, next in @reconnections.next_leg {
-    reconnections.may_continue(@legs, dropped, next, @windows.skew)
+    link_rules.may_continue(@legs, dropped, next, @windows.skew)
   }
   // A stay only goes on by a handover within its cell, from a number that was in use and that no
   // reconnection continues.

@@ -1,11 +1,11 @@
 // Links each reconnection to the leg that dropped. The phone gives its old cell and number, but by
 // then that number may have been released and given to another phone.
 import ./attempts { Attempt }
-import ./last_word
+import ./inquiries { Inquiry, inquire, standing }
 import ./legs { Leg, LegId, Legs }
+import ./link_rules { had_ended_normally, is_fair, is_no_guess, may_continue, was_given }
 import ./matching
-import ./messages { Address, Message }
-import ./outcomes { Gap }
+import ./messages { Message }
 import ./strays { Stray, Strays }
 import ./windows { Windows }
 
@@ -18,145 +18,6 @@ pub data Reconnections {
 
 // From the earliest.
 pub fn Reconnections.suspected_of(self, id: LegId) -> [LegId] { @suspected.get(id) else return [] }
-
-// What the logs say about one recent holder of the number.
-type Standing =
-  | failed        // Its link failed at about that time.
-  | silent        // It could have dropped without the cell logging it.
-  | carried_on    // It kept the number until well after the reconnection.
-  | failed_later  // It did that, and then its link failed.
-  | explained     // An earlier reconnection shows where its phone went.
-  | released      // It had already ended, with no sign of trouble.
-
-// Returns the position of the holder that reconnected, unless that would be a guess.
-fn choose(holders: [Standing], is_reused: Bool) -> Int? {
-  // A connection that ended normally is never continued by a later reconnection.
-  claim if result is some(chosen) {
-    0 <= chosen < holders.size and holders[chosen] is not :released
-  }
-
-  // No holder is chosen over another that failed, or that fell silent at about that time.
-  claim if result is some(chosen) {
-    every i in 0..holders.size { i == chosen or holders[i] is not :failed | :silent }
-  }
-
-  // One that failed, and has no such rival, is always chosen.
-  claim every failed in 0..holders.size {
-    if holders[failed] is :failed
-        and every i in 0..holders.size { i == failed or holders[i] is not :failed | :silent } {
-      result == failed
-    }
-  }
-
-  if holders.size == 1 and not is_reused {
-    return if holders[0] is :released { none } else { 0 }
-  }
-
-  chosen = try holders.find(:failed)
-  if holders.has(:silent) or holders[chosen + 1..].has(:failed) { none } else { chosen }
-}
-
-// Returns none if the log shows that the leg's phone can't be the one that reconnected.
-fn standing(leg: Leg, reconnection: Message, windows: Windows) -> Standing? {
-  claim if had_ended_normally(leg, reconnection, windows.skew) {
-    result is none or result == :released
-  }
-
-  at = reconnection.at
-  slack = windows.slack(leg.address().cell, reconnection.address.cell)
-  if leg.last_heard is some(heard) and heard > at + slack { return none }
-  if leg.failure() is some(failure) {
-    if at - failure.at > windows.link { return none }
-    is_near = failure.at - at <= windows.link
-
-    // If all that's left of a leg is later, it may not even have begun by then.
-    if leg.first().at > at + slack {
-      return if is_near { :silent } else { none }
-    }
-
-    // A much later failure clears nobody, since the cell may have been slow to notice this drop.
-    // And with no phone seen, the cell may only have given up waiting for one.
-    if is_near {
-      return if leg.first_seen() is none { :silent } else { :failed }
-    }
-  }
-
-  // A source may release a phone that it has told to move, and never learn that it was lost.
-  if last_word.unfinished_transfer(leg.messages) is some(sent) and at - sent.at <= windows.link {
-    return :silent
-  }
-
-  if leg.is_released() and leg.last().at < at - slack { return :released }
-  if leg.last().at - at <= windows.link { return :silent }
-  if leg.failure() is none { :carried_on } else { :failed_later }
-}
-
-// A reconnection, and the holders of its number that it may continue.
-data Inquiry {
-  stray: Stray,  // What it's reported as, unless it's linked.
-  suspects: List<(LegId, Standing)>,
-  is_reused: Bool,  // The number had several recent holders, even if some aren't suspects.
-}
-
-fn Inquiry.choice(self) -> LegId? {
-  claim if result is some(chosen) { @allows(chosen) }
-
-  choose(@suspects.map(suspect => suspect.1), @is_reused).map(chosen => @suspects[chosen].0)
-}
-
-fn Inquiry.suspect_legs(self) -> List<LegId> { @suspects.map(suspect => suspect.0) }
-
-fn Inquiry.is_linked(self, next_leg: Map<LegId, LegId>) -> Bool {
-  @choice() is some(chosen) and next_leg.get(chosen) == @stray.leg
-}
-
-// Whether the reconnection could be linked to this holder.
-spec fn Inquiry.allows(self, holder: LegId) -> Bool {
-  any suspect in @suspects {
-    suspect.0 == holder and suspect.1 is not :released and (suspect.1 is :failed or not @is_reused)
-  }
-}
-
-spec fn Inquiry.narrows(self, wider: Inquiry) -> Bool {
-  @stray == wider.stray and every holder: LegId {
-    if @allows(holder) { wider.allows(holder) }
-  }
-}
-
-spec fn Inquiry.has_fair_choice(self, legs: Legs, windows: Windows) -> Bool {
-  every holder: LegId {
-    if @allows(holder) { is_fair(legs, holder, @stray.leg, windows) }
-  }
-}
-
-// Returns none unless the leg began with a reconnection.
-fn inquire(legs: Legs, id: LegId, vacant: Set<LegId>, windows: Windows) -> Inquiry? {
-  claim if result is some(inquiry) { inquiry.has_fair_choice(legs, windows) }
-
-  first = legs.all[id].first()
-  :reconnect(previous) = first.event else return none
-  (at, cell) = (first.at, first.address.cell)
-  slack = windows.slack(previous.cell, cell)
-  holders = legs.holders(previous, at - windows.link, at + slack).filter(holder => holder != id)
-  gap: Gap = if holders.is_empty() { :no_connection } else { :unclear_number }
-  suspects = holders
-    .filter(holder => not vacant.has(holder))
-    .filter_map(holder => (holder, try standing(legs.all[holder], first, windows)))
-
-  // A phone that has left may still give its old number, but one that never came didn't hold it.
-  is_reused =
-    holders.count(holder => not vacant.has(holder) or legs.all[holder].first_seen() is not none) > 1
-  prove every suspect in suspects { holders.has(suspect.0) and not vacant.has(suspect.0) }
-  prove every suspect in suspects {
-    if suspect.1 is :failed { failed_near(legs, suspect.0, at, windows.link) }
-  }
-
-  prove is_reused or every suspect in suspects {
-    every holder in holders { holder == suspect.0 or not saw_phone(legs, holder) }
-  }
-
-  Inquiry { stray: Stray { leg: id, cell, previous, at, gap }, suspects, is_reused }
-}
 
 // A holder that carried on may have dropped too, if its cell was very slow to notice, and one that
 // seems explained may not be, if lines were lost. So one that failed is only preferred to those if
@@ -239,66 +100,6 @@ fn dropped_during_change(before: Leg, after: Leg, reconnection: Message, windows
   stood is not :released
     and (after.failure() is none or before.failure() is not none)
     and before.messages.any(message => message.event == :transfer(after.address()))
-}
-
-// Whether the leg had this number, or its own cell told it to change to it.
-spec fn was_given(leg: Leg, address: Address) -> Bool {
-  own = leg.messages[0].address
-  address == own
-    or (address.cell == own.cell
-      and any message in leg.messages { message.event is :transfer(target) and target == address })
-}
-
-// Whether the leg was released before the reconnection, with no failure or unfinished transfer.
-spec fn had_ended_normally(leg: Leg, reconnection: Message, skew: Duration) -> Bool {
-  last = leg.messages[leg.messages.size - 1]
-  last.event is :release
-    and windows.is_surely_before(last, reconnection, skew)
-    and every message in leg.messages { message.event is not :failure }
-    and every i in 0..leg.messages.size {
-      if leg.messages[i].event is :transfer(target) {
-        any j in i..leg.messages.size {
-          leg.messages[j].event is :cancel(cell) | :reject(cell) and cell == target.cell
-        }
-      }
-    }
-}
-
-// Whether `next` begins with a reconnection that names a leg which could still have dropped.
-pub spec fn may_continue(legs: Legs, dropped: LegId, next: LegId, skew: Duration) -> Bool {
-  if dropped == next or Int(dropped) >= legs.all.size or Int(next) >= legs.all.size { return false }
-
-  reconnection = legs.all[next].messages[0]
-  reconnection.event is :reconnect(previous)
-    and was_given(legs.all[dropped], previous)
-    and not had_ended_normally(legs.all[dropped], reconnection, skew)
-}
-
-spec fn saw_phone(legs: Legs, id: LegId) -> Bool {
-  legs.all.get(Int(id)) is some(leg) and leg.messages.any(message => message.event.shows_phone())
-}
-
-// Whether the leg had a phone, and logged a failure within `window` of that time.
-spec fn failed_near(legs: Legs, id: LegId, at: Moment, window: Duration) -> Bool {
-  saw_phone(legs, id) and any line in legs.all[id].messages {
-    line.event is :failure and at - line.at <= window and line.at - at <= window
-  }
-}
-
-// Whether the leg that `next` continues failed at about that time, or else no other phone had
-// recently held the number.
-spec fn is_no_guess(legs: Legs, dropped: LegId, next: LegId, windows: Windows) -> Bool {
-  line = legs.all.get(Int(next))?.messages[0] else return false
-  :reconnect(previous) = line.event else return false
-  until = line.at + windows.slack(previous.cell, line.address.cell)
-  failed_near(legs, dropped, line.at, windows.link)
-    or every holder in legs.holders(previous, line.at - windows.link, until) {
-      holder == dropped or holder == next or not saw_phone(legs, holder)
-    }
-}
-
-spec fn is_fair(legs: Legs, dropped: LegId, next: LegId, windows: Windows) -> Bool {
-  may_continue(legs, dropped, next, windows.skew) and is_no_guess(legs, dropped, next, windows)
 }
 
 // Whether a reconnection that begins this leg is either linked or a stray.
@@ -385,18 +186,6 @@ fn set_aside_explained(edit inquiries: List<Inquiry>, legs: Legs, tried: [Attemp
       explained.add(chosen)
       if unused.get(chosen) is some(targets) { explained.extend(targets) }
     }
-  }
-}
-
-fn Inquiry.set_aside(edit self, explained: Set<LegId>) {
-  claim @narrows(old self)
-
-  if not @suspects.any(((holder, stood)) => stood is :failed and not explained.has(holder)) {
-    return
-  }
-
-  for edit suspect in @suspects {
-    if explained.has(suspect.0) and suspect.1 is not :released { suspect.1 = :explained }
   }
 }
 
