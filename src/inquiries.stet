@@ -12,8 +12,15 @@ import ./windows { Windows }
 pub data Inquiry {
   stray: Stray,  // What it's reported as, unless it's linked.
   suspects: List<(LegId, Standing)>,
-  is_reused: Bool,  // The number had several recent holders, even if some aren't suspects.
+  history: History,
 }
+
+// How many phones recently held the number, which decides how much evidence a link needs. It counts
+// holders that aren't suspects too, since a phone that has left may still give its old number.
+pub type History =
+  // No other phone could give it, so a link needs no failure, which may not be logged.
+  | one_holder
+  | reused  // Another could, so even a sole suspect is only linked if its failure is logged.
 
 // What the logs say about one recent holder of the number.
 pub type Standing =
@@ -24,7 +31,8 @@ pub type Standing =
   | explained     // An earlier reconnection shows where its phone went.
   | released      // It had already ended, with no sign of trouble.
 
-// Returns none unless the leg began with a reconnection.
+// Returns none unless the leg began with a reconnection. A `vacant` leg is one that its phone is
+// known to have left, or never to have come to.
 pub fn inquire(legs: Legs, id: LegId, vacant: Set<LegId>, windows: Windows) -> Inquiry? {
   claim if result is some(inquiry) { inquiry.has_fair_choice(legs, windows) }
 
@@ -38,19 +46,20 @@ pub fn inquire(legs: Legs, id: LegId, vacant: Set<LegId>, windows: Windows) -> I
     .filter(holder => not vacant.has(holder))
     .filter_map(holder => (holder, try standing(legs.all[holder], first, windows)))
 
-  // A phone that has left may still give its old number, but one that never came didn't hold it.
-  is_reused =
-    holders.count(holder => not vacant.has(holder) or legs.all[holder].first_seen() is not none) > 1
+  // A phone that was admitted and never came didn't hold the number.
+  phones =
+    holders.count(holder => not vacant.has(holder) or legs.all[holder].first_seen() is not none)
+  history: History = if phones > 1 { :reused } else { :one_holder }
   prove every suspect in suspects { holders.has(suspect.0) and not vacant.has(suspect.0) }
   prove every suspect in suspects {
     if suspect.1 is :failed { failed_near(legs, suspect.0, at, windows.link) }
   }
 
-  prove is_reused or every suspect in suspects {
+  prove history is :reused or every suspect in suspects {
     every holder in holders { holder == suspect.0 or not saw_phone(legs, holder) }
   }
 
-  Inquiry { stray: Stray { leg: id, cell, previous, at, gap }, suspects, is_reused }
+  Inquiry { stray: Stray { leg: id, cell, previous, at, gap }, suspects, history }
 }
 
 // Returns none if the log shows that the leg's phone can't be the one that reconnected.
@@ -91,11 +100,11 @@ pub fn standing(leg: Leg, reconnection: Message, windows: Windows) -> Standing? 
 pub fn Inquiry.choice(self) -> LegId? {
   claim if result is some(chosen) { @allows(chosen) }
 
-  choose(@suspects.map(suspect => suspect.1), @is_reused).map(chosen => @suspects[chosen].0)
+  choose(@suspects.map(suspect => suspect.1), @history).map(chosen => @suspects[chosen].0)
 }
 
 // Returns the position of the holder that reconnected, unless that would be a guess.
-fn choose(holders: [Standing], is_reused: Bool) -> Int? {
+fn choose(holders: [Standing], history: History) -> Int? {
   // A connection that ended normally is never continued by a later reconnection.
   claim if result is some(chosen) {
     0 <= chosen < holders.size and holders[chosen] is not :released
@@ -114,14 +123,16 @@ fn choose(holders: [Standing], is_reused: Bool) -> Int? {
     }
   }
 
-  if holders.size == 1 and not is_reused {
+  if history is :one_holder and holders.size == 1 {
     return if holders[0] is :released { none } else { 0 }
   }
 
+  // A reused number goes to the one holder that failed, unless another could have dropped too.
   chosen = try holders.find(:failed)
   if holders.has(:silent) or holders[chosen + 1..].has(:failed) { none } else { chosen }
 }
 
+// Marks the suspects that are explained, but only in favor of one whose failure isn't.
 pub fn Inquiry.set_aside(edit self, explained: Set<LegId>) {
   claim @narrows(old self)
 
@@ -143,7 +154,9 @@ pub fn Inquiry.is_linked(self, next_leg: Map<LegId, LegId>) -> Bool {
 // Whether the reconnection could be linked to this holder.
 spec fn Inquiry.allows(self, holder: LegId) -> Bool {
   any suspect in @suspects {
-    suspect.0 == holder and suspect.1 is not :released and (suspect.1 is :failed or not @is_reused)
+    suspect.0 == holder
+      and suspect.1 is not :released
+      and (suspect.1 is :failed or @history is :one_holder)
   }
 }
 
