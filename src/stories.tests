@@ -29,6 +29,9 @@ pub const transferred = "0 A/1 connect; 900 A/1 prepare B; 910 B/2 admit A/1; 92
 // The same, and it arrives at 1000. As a log, this is lines 2 to 7.
 pub const handed_over: Text = "{transferred}; 1000 B/2 complete; 1010 A/1 release"
 
+// The phone has come from A, and B has C ready to take it.
+pub const prepared_onward: Text = "{handed_over}; 1100 B/2 prepare C; 1110 C/3 admit B/2"
+
 // What happens to one phone.
 pub type Scene =
   | succeeded
