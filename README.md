@@ -100,18 +100,18 @@ So 89 too-late drops outweigh 47 ping-pongs and a too-early drop, but 2 don't ou
 
 ## Before and after a change
 
-Give the logs from both periods, and with `--changed`, the RFC 3339 time at which you moved the thresholds:
+Give the logs from both periods, and with `--changed`, the RFC 3339 time at which you moved the thresholds. sample/drive has a log from before 10:00 and one from after:
 
-    tmp/main drive/*.csv --changed 2027-01-07T10:00:00Z
+    tmp/main sample/drive/*.csv --changed 2027-01-07T10:00:00Z
 
 The report then begins like this:
 
     Changed at 2027-01-07T10:00:00.000Z
 
-    route         before         after  unknown before  unknown after  result
-    B -> C   0/10 (0.0%)  4/10 (40.0%)               0              0  worse
-    A -> B  4/10 (40.0%)   0/10 (0.0%)               0              0  better
-    A -> C  9/9 (100.0%)    0/1 (0.0%)               0              0  too few
+    route                before         after  unknown before  unknown after  result
+    quay -> ridge   0/10 (0.0%)  4/10 (40.0%)               0              0  worse
+    mill -> quay   4/10 (40.0%)   0/10 (0.0%)               0              0  better
+    mill -> ridge  3/3 (100.0%)    0/1 (0.0%)               0              0  too few
 
     Since the change: 17 handover attempts, and 4 drops with no attempt
 
