@@ -130,23 +130,63 @@ A rate p, of m cases, is *clearly above* q, of n cases, if p > q, the gap is at 
 
 ## Limits
 
-**A comparison doesn't show the cause.** It can't tell your change from anything else that differed between the periods, such as the phones, the roads driven or the load on the cells.
+A lost line usually makes an outcome unknown, but the logs below are misread with no warning. They're grouped by what you'd see. The owner has accepted them as limits.
 
-**Lost lines.** A lost line usually makes an outcome unknown, but some losses leave a log that looks whole.
+### A wrong vote
+
 - Two connections may be taken for one if a release is lost together with the number's next connect, admit or reconnect. So may they if a number is reused within `--link`, and a failure, a release or the line that gave it out is lost.
-- If a handover comes just after another, and its prepare, admit and transfer are all lost, a drop during it is blamed on the first. If a transfer's cancel is lost, a drop within `--link` is blamed on that transfer. Both can move a vote.
-- If so much of a change of number is lost that the two numbers can't be linked, the handover into that cell can succeed in spite of a quick return.
+- A long silence doesn't end a log. So a connection that's open at the end of one day's log can be joined to the next day's, and its handover succeeds.
+- A reconnection that's slower than `--link` can be joined to the number's next holder, if that's quiet. Set `--link` above the longest that a phone takes to reconnect.
+- If a handover comes just after another, and its prepare, admit and transfer are all lost, a drop during it is blamed on the first. If a transfer's cancel is lost, a drop within `--link` is blamed on that transfer.
+- A phone that gives the number that a target had set aside is taken to have reached that target. So a quick return can be a wrong cell for the next handover, and a too-late drop can be a same-cell drop.
+- A reconnection begins a new stay. So a phone that drops twice just after a handover, and reconnects first in the new cell and then in the old, votes too late for the way back.
+- If two reconnections give the same number at the same time, whether one of them votes can depend on the cells' names.
+
+### A wrong `better`
+
+- A comparison can't tell your change from anything else that differed between the periods, such as the phones, the roads driven or the load on the cells.
+- An unknown handover from A to B is only a case of A -> B, though as a wrong cell it would have voted for A -> C too. So A -> C can look better because such episodes became unknown.
+- Same-cell drops aren't cases. So a route looks better if its phones drop as often as before, but now reconnect in the target.
 - A handover that's lost whole, or whose source isn't known, is a case of no route. So a rate can be higher or lower than the truth, and on the other side of `--min-rate`.
 
-**A reconnection slower than `--link`.** Set `--link` (10 s) above the longest that a phone takes to reconnect. A slower reconnection can be joined to the number's next holder, if that's quiet, and can then vote.
+### A lost verdict
 
-**A number that's reused at once.** Cells may log a failure late or never. So if a number is given out again between a failure and its reconnection, and the next holder is quiet, even a quick return can be unknown. And if a number had two holders within `--link`, a reconnection only joins one whose failure is logged within `--link` of it, even if the other had been handed over. So a quick return under a recently reused number, with no failure logged, is unknown.
+These two take a vote from a route without leaving it an unknown case, so they can reverse the advice:
+- If a failed transfer's own line is lost and the phone reconnects in the source, you see an interrupted attempt and a same-cell drop.
+- If so much of a change of number is lost that the two numbers can't be linked, the handover into that cell can succeed in spite of a quick return.
+
+A drop can be unknown, even if it's a quick return, when:
+- nothing says which cell the phone had come from.
+- its number is given out again before the reconnection, and the next holder is quiet.
+- its number had two holders within `--link`, and no failure is logged.
+- a prepare or a new transfer is logged after the failure, even by 5 ms.
+- the cell begins to change the phone's number after the phone has reconnected elsewhere.
+- the phone gets its own number back, and the failure is logged just afterward. That also adds a false `A -> ?` drop, and hides the next real one.
+- the phone tries twice to reconnect, giving the same number, or the release is repeated more than 1 s later.
+
+Dropped calls can also be outvoted. With 89 too-late drops and 90 ping-pongs, the advice is to keep the threshold.
+
+### An extra attempt
+
+An extra attempt is usually unknown, so it lowers its route's rate and can hide a real change. You get one when:
+- a transfer is logged just after the failure, and its prepare just before. The drop's verdict is lost too.
+- an admit comes more than `--skew` after the source's release or failure.
+- a phone gets its own number back, and the source then cancels the failed transfer.
+- prepares of two cells are repeated alternately at the same time, as in one file that's pasted from overlapping exports.
+- the phone's number changes between a prepare and its transfer or cancel.
+- a completion comes more than `--link` after its admit, even with the transfer in between. A quick return after it is unknown.
+- a cell logs a `complete` after a `reconnect`.
+- a handover within a cell keeps the same number. That counts as four attempts, and hides a quick return.
+
+### A slow run
+
+If one connection repeats its transfer for hours while reconnections keep naming it, the time grows with the square of the lines. So 80,000 such lines can take longer than a million ordinary ones.
 
 ## What's proved, and what's only tested
 
 These rules are proved for any logs, from the parsed lines to the episodes, their votes and the comparison.
 
-They share one gap: **that the right lines are linked is only tested.** That covers which lines are repeats, which belong to one connection or one attempt, which connection a reconnection continues, and which changes of number are found. So it isn't proved that one real handover counts as just one attempt, or that two connections are never joined. Limits and REVIEWS.md have logs in which each of those goes wrong.
+They share one gap: **that the right lines are linked is only tested.** That covers which lines are repeats, which belong to one connection or one attempt, which connection a reconnection continues, and which changes of number are found. So it isn't proved that one real handover counts as just one attempt, or that two connections are never joined. Limits says when each of those goes wrong.
 
 **One outcome for each attempt.**
 - No line is in two connections. A line is left out only if the same line came at most 1 s before it.
@@ -190,7 +230,7 @@ They share one gap: **that the right lines are linked is only tested.** That cov
 **Before and after.**
 - Each episode is put, unaltered, in exactly one period, by its time. That `--changed` plays no part in judging episodes is only tested.
 - A compared route's cases are counted exactly, and its result is exactly as in the table of results. That every route is compared is only tested.
-- If a route is better or worse, it still would be whichever of its unknown cases went well or wrong. Those are just the unknown episodes listed under that route, and its source's `A -> ?` ones. It isn't proved that every doubtful handover is among them, and a route can be wrongly called better when some aren't. REVIEWS.md's second list of questions has examples.
+- If a route is better or worse, it still would be whichever of its unknown cases went well or wrong. Those are just the unknown episodes listed under that route, and its source's `A -> ?` ones. It isn't proved that every doubtful handover is among them, and a route can be wrongly called better when some aren't. Limits has examples.
 - These proofs use the formula for *clearly above* with its fractions multiplied out. That it equals the formula as written is only tested.
 
 **Everything else is only tested:** reading the logs and options, the other outcomes, the reasons for unknown, all that's printed, and that a run never panics. So are the rules that the order of the cells' logs doesn't matter, and that one cell's logs give the same answer for any `--skew` of 50 ms or more.
