@@ -1,12 +1,14 @@
 # handovers
 
-Joins radio cell logs into handover episodes, and says which phones were moved too early, too late or to the wrong cell, or bounced between two cells. For each pair of cells it prints a table, example timelines and the direction in which to move the switching threshold. Once you've moved one, it says whether each route did better or worse.
+This command is for radio engineers who tune when cells hand phones over to each other. It reads the cells' logs from a test drive, and finds the phones that were moved too early, too late or to the wrong cell, or that bounced between two cells.
 
-Build it with `stet build`, which writes tmp/main.
+A *route* is one direction between two cells, such as A -> B. Its *threshold* is how much better B's signal has to be before A hands a phone over, so raising it makes handovers later. The command tells you which way to move each route's threshold, and shows example timelines. Once you've moved one, it can tell you whether each route did better or worse.
 
-    tmp/main sample/*.csv                           # the report
-    tmp/main sample/*.csv --early 1s --examples 3   # a stricter "just after", and more timelines
-    tmp/main sample/*.csv --episodes                # every episode as CSV, with its log lines
+## Running it
+
+Build it with `stet build`, which writes tmp/main. Then give it the logs of all your cells, or try the samples:
+
+    tmp/main sample/*.csv
 
 The report begins like this:
 
@@ -38,7 +40,15 @@ The report begins like this:
       +0.900s  quay/40  failure                 sample/quay.csv:4
       +1.240s  mill/18  reconnect from quay/40  sample/mill.csv:6
 
-`--help` lists the options. It exits with 0 after a report, 1 for a bad line in a log, 2 for a wrong option or an unreadable file, 3 if output was lost, and 141 if its reader went away, as with `| head`. The logs are held in memory, and a million lines take about a second and 450 MB.
+The first row says that all three handovers from mill to quay came too soon, so that threshold should go up. In the example, the phone lost its link under a second after it reached quay, and went back to mill.
+
+The first command below only blames a handover for drops within a second of it, and shows more timelines. The second lists every attempt and drop as CSV, with its log lines. The third lists the options.
+
+    tmp/main sample/*.csv --early 1s --examples 3
+    tmp/main sample/*.csv --episodes
+    tmp/main --help
+
+The command exits with 0 after a report, 1 for a bad line in a log, 2 for a wrong option or an unreadable file, 3 if output was lost, and 141 if its reader went away, as with `| head`. The logs are held in memory, and a million lines take about a second and 450 MB.
 
 ## Logs
 
@@ -57,11 +67,15 @@ A log is CSV with the columns `time,cell,number,event,peer_cell,peer_number`, in
 | reconnect | A phone that had dropped got this number | the cell and number that it last used |
 | release | The number is free again | |
 
+No line names a phone, and a cell gives a number out again once it's free. So the command has to work out from the numbers and the times which lines are about the same phone. It then calls them *linked*: a source's lines with its target's, or a reconnection with the connection that dropped. A connection that had a number is one of its *holders*. If the logs could mean either of two holders, the line is left unlinked. `--link` (10 s) is the longest wait between steps that are linked.
+
 `--skew` (50 ms) is how far two cells' clocks may differ. Between one cell's own lines, 50 ms is allowed in its place, or `--skew` if that's less.
 
 ## Outcomes
 
-Each attempt to move a phone from A to B gets one outcome. So does each drop that's blamed on no attempt.
+A *drop* is a phone losing its radio link. A *stay* is one connection's time in one cell, even if the cell changes its number on the way. A *quick return* is a drop just after a handover, followed by a reconnection in the old cell.
+
+An *episode* is an attempt to move a phone from A to B, or a drop that's blamed on no attempt. Each gets one outcome, and some outcomes *vote* for a route's handovers to be later or earlier.
 
 | Outcome | When | Votes for |
 |-|-|-|
@@ -184,6 +198,12 @@ If one connection repeats its transfer for hours while reconnections keep naming
 
 ## What's proved, and what's only tested
 
+It's proved that each attempt that's found gets exactly one outcome, that no connection goes on past its release, and that a drop never votes unless a reconnection is linked to it. A quick return whose lines are linked is proved to be too early, unless the logs also show the phone reaching another cell. The votes, the advice and each route's comparison are proved to follow from the episodes by the rules above.
+
+That the right lines are linked is only tested, and so are reading the logs, timing a drop and printing the report. So look at a few timelines, and at Limits, before you move a threshold. You can stop here unless you need the exact rules.
+
+### The exact rules
+
 These rules are proved for any logs, from the parsed lines to the episodes, their votes and the comparison.
 
 They share one gap: **that the right lines are linked is only tested.** That covers which lines are repeats, which belong to one connection or one attempt, which connection a reconnection continues, and which changes of number are found. So it isn't proved that one real handover counts as just one attempt, or that two connections are never joined. Limits says when each of those goes wrong.
@@ -236,3 +256,20 @@ They share one gap: **that the right lines are linked is only tested.** That cov
 **Everything else is only tested:** reading the logs and options, the other outcomes, the reasons for unknown, all that's printed, and that a run never panics. So are the rules that the order of the cells' logs doesn't matter, and that one cell's logs give the same answer for any `--skew` of 50 ms or more.
 
 The tests include simulated drives whose true outcomes and votes are known. They have clocks that differ, numbers that are reused at once or changed within a cell, failures that are logged after the reconnection, drops during a preparation or a second handover, and lines that are lost or repeated. Other tests have phones take turns with one number, and compare their episodes with those that they'd have with a number each. Others drop a phone during its transfer, and vary when that's canceled, what else is prepared and which number the phone gives.
+
+## Finding your way in the code
+
+A run goes through src/ in this order. The code calls one connection's use of one number a *leg*, and an unlinked reconnection a *stray*.
+
+| Step | Modules |
+|-|-|
+| Read the options and the logs | main, logs |
+| Cut the lines into legs | legs, last_word |
+| Link the legs | attempts, inquiries, reconnections, strays, stays |
+| Index the links, and look things up in them | evidence, questions |
+| Time, judge and blame each drop | incidents, timing, drops |
+| Judge the other attempts, and assemble the episodes | handovers, episodes |
+| Count the votes, and compare the periods | advice, rates, periods, trends |
+| Print | report, timelines, listing |
+
+rules.stet and link_rules.stet define terms for the claims, and are kept apart from the code that they check. Most modules' tests are beside them, those of the whole command are in src/main.tests and src/command/, and the scripts in test/ run the built program. NOTES.md has the rules that must always hold, and the finer ones that aren't given here. To check a change, run `stet prove --thorough` and `stet test --thorough --scripts`.
