@@ -18,9 +18,8 @@ pub data Inquiry {
 // How many phones recently held the number, which decides how much evidence a link needs. It counts
 // holders that aren't suspects too, since a phone that has left may still give its old number.
 pub type History =
-  // No other phone could give it, so a link needs no failure, which may not be logged.
-  | one_holder
-  | reused  // Another could, so even a sole suspect is only linked if its failure is logged.
+  | one_holder  // No other phone could give it, so it's linked even with no failure logged.
+  | reused      // Another could, so even a sole suspect is only linked if its failure is logged.
 
 // What the logs say about one recent holder of the number.
 pub type Standing =

@@ -95,6 +95,7 @@ pub fn judge(before: Sample, after: Sample, floor: Percent) -> Trend {
   }
 
   claim if result is :worse { is_always_above(after, before, floor) } by {
+    // It's the same argument, with the periods exchanged.
     closest_decides(after, before, floor)
   }
 
