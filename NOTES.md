@@ -35,6 +35,7 @@ README.md's Limits has the exceptions that the owner has accepted.
   - the target's log ends within `--early` with the connection still open,
   - a handover back began within `--bounce` and its result is missing (a prepare or an admit is enough, unless the phone stayed or went elsewhere), or
   - an unlinked reconnection within `--early` names its source's number, its target's, or a new one that the target had set aside by then, even if the cell went on serving that number or handed it on.
+- **Ping-pongs.** A, B, C, A isn't one. In a run of bounces, each handover but the last counts.
 - **A number that the phone has left.** Once the phone has reached another cell or a new number, a failure under the old one is an unknown episode of its own, and so is a reconnection that names it.
 - **Changes of number.** An old and a new number are one stay if the handover's two sides are linked, and the phone is seen under the new number or a reconnection is linked to that. They aren't if the old number was changed to two others, or if a reconnection is linked to it. The handover into the cell is then judged by the old number, and a quick drop under the new one is unknown.
 - **A drop during a change of number.** The change is interrupted even if the phone gives the new number when it reconnects. But if the cell saw the phone under the new number, or logged the failure under that alone, the completion is missing, and the change is unknown.

@@ -144,7 +144,7 @@ A rate p, of m cases, is *clearly above* q, of n cases, if p > q, the gap is at 
 
 ## Limits
 
-A lost line usually makes an outcome unknown, but the logs below are misread with no warning. They're grouped by what you'd see. The owner has accepted them as limits.
+A lost line usually makes an outcome unknown, but some logs are misread. They're grouped by what you'd see. The owner has accepted them as limits.
 
 ### A wrong vote
 
@@ -198,7 +198,7 @@ If one connection repeats its transfer for hours while reconnections keep naming
 
 ## What's proved, and what's only tested
 
-It's proved that each attempt that's found gets exactly one outcome, that no connection goes on past its release, and that a drop never votes unless a reconnection is linked to it. A quick return whose lines are linked is proved to be too early, unless the logs also show the phone reaching another cell. The votes, the advice and each route's comparison are proved to follow from the episodes by the rules above.
+It's proved that each attempt that's found gets exactly one outcome, that no connection goes on past its release, and that a drop never votes unless a reconnection is linked to it. A quick return is proved to be too early if it's linked to the stay that a completed handover began, unless the logs also show the phone reaching another cell. The votes, the advice and each route's comparison are proved to follow from the episodes by the rules above.
 
 That the right lines are linked is only tested, and so are reading the logs, timing a drop and printing the report. So look at a few timelines, and at Limits, before you move a threshold. You can stop here unless you need the exact rules.
 
